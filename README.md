@@ -1,0 +1,3 @@
+# Where the Glider Went
+
+An HTTP service that pools pilots' sealed opinions about a lost underwater glider into a search map.

@@ -1,0 +1,10 @@
+// The grid of square cells that a team lays over its chart. Column 0 and row 0 meet at the
+// southwest corner.
+import json { Json }
+
+pub const max_side = 100
+
+pub type Side = Int where 1 <= it <= max_side
+pub type CellMeters = Int where 1 <= it <= 100_000
+
+pub data Grid is Json { columns: Side, rows: Side, cell_meters: CellMeters }

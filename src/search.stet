@@ -1,0 +1,20 @@
+// What a search is about: where to look, and what may have happened to the glider.
+import json { Json }
+import ./grid { Grid }
+
+pub const max_scenarios = 8
+
+pub type Name = Text where 1 <= it.size <= 100
+
+// One account of what happened, such as floating on the surface or lying on the bottom.
+pub data Scenario is Json { name: Name, drifts: Bool }
+
+pub type Scenarios = List<Scenario>
+  where 1 <= it.size <= max_scenarios and have_distinct_names(it),
+    "must list 1 to 8 scenarios, with different names"
+
+fn have_distinct_names(scenarios: [Scenario]) -> Bool {
+  scenarios.all(scenario => scenarios.count(other => other.name == scenario.name) == 1)
+}
+
+pub data Search { name: Name, grid: Grid, scenarios: Scenarios }
