@@ -7,10 +7,15 @@ import server/auth
 import server/config
 import server/http
 import server/members
+import server/private_rows
 import server/saved_state
+import ./access
 import ./accounts
 import ./search_routes
 import ./state { database }
+
+// Only these functions can unlock a Private row.
+claim never uses private_rows.read_as except [access.teammate]
 
 fn add_routes(edit router: http.Router<Text>) {
   accounts.add_routes(edit router)

@@ -1,4 +1,7 @@
 // These tests run the real server on a simulated network, disk and clock.
+import json
+import server/access_test { Customer }
+import server/request_search
 import server/scenarios { Reply, TestClient, anonymous, as_user, day, wait }
 
 fn with_server(scene: fn()) { scenarios.run(main, scene) }
@@ -14,6 +17,19 @@ const small_search = `
     "scenarios": [{"name": "surface", "drifts": true}, {"name": "bottom", "drifts": false}]
   }
   `
+
+// Opens a search with these members as its pilots, and returns its path.
+fn open_search(lead: TestClient, pilots: [Str] = []) -> Text {
+  path = "/searches/{lead.post("/searches", small_search).text_at("id")}"
+  for name in pilots { _ = add_pilot(lead, path, name) }
+  path
+}
+
+// Returns the path of the new pilot's seat.
+fn add_pilot(lead: TestClient, path: Str, name: Str) -> Text {
+  added = lead.post("{path}/pilots", json.object().put("name", name).finish())
+  "{path}/pilots/{added.text_at("id")}"
+}
 
 test "a member opens a search" with scenarios {
   with_server(() => {
@@ -40,4 +56,56 @@ test "an old session needs the password to delete the account" with scenarios {
     expect ann.delete("/me").status() == 403
     expect ann.call("DELETE", "/me", `{"password":"ann password"}`).status() == 204
   })
+}
+
+test "only the team sees a search, and only its lead manages it" with scenarios {
+  with_server(() => {
+    (ann, bo, cy) = (sign_up("ann"), sign_up("bo"), sign_up("cy"))
+    path = open_search(ann, ["bo"])
+    expect bo.get(path).text_at("name") == "Unit 412"
+    expect bo.get("/searches").int_at("searches.size") == 1
+    expect cy.get(path).status() == 404 and cy.get("/searches").int_at("searches.size") == 0
+    expect bo.post("{path}/pilots", `{"name":"cy"}`).status() == 403
+    expect ann.post("{path}/pilots", `{"name":"nobody"}`).status() == 400
+    expect ann.post("{path}/pilots", `{"name":"ann"}`).status() == 409
+
+    cys_seat = add_pilot(ann, path, "cy")
+    anns_seat = "{path}/pilots/{cy.get("{path}/pilots").text_at("pilots.0.id")}"
+    expect bo.delete(cys_seat).status() == 403 and ann.delete(anns_seat).status() == 409
+    expect cy.delete(cys_seat).status() == 204 and cy.get(path).status() == 404
+
+    expect bo.delete(path).status() == 403
+    expect ann.delete(path).status() == 204 and bo.get(path).status() == 404
+  })
+}
+
+test "a deleted account takes its seats and the searches that it led" with scenarios {
+  with_server(() => {
+    (ann, bo) = (sign_up("ann"), sign_up("bo"))
+    (anns, bos) = (open_search(ann, ["bo"]), open_search(bo, ["ann"]))
+    expect ann.delete("/me").status() == 204
+    wait(1m)
+    expect bo.get(anns).status() == 404
+    expect bo.get("{bos}/pilots").int_at("pilots.size") == 1
+  })
+}
+
+// One team, for the two tests below. They find every route by themselves.
+fn set_up_team(name: Str) -> Customer {
+  (lead, pilot, spare) = (sign_up(name), sign_up("{name}pilot"), sign_up("{name}spare"))
+  path = open_search(lead, ["{name}pilot"])
+  spare_seat = add_pilot(lead, path, "{name}spare")
+
+  Customer { people: [lead, pilot], leavers: [(spare, lead.new_request("DELETE", spare_seat, ""))] }
+}
+
+test "each route keeps teams apart" with scenarios {
+  set_time_limit(5m)
+
+  // Accounts belong to no team, so a lead may name any member as a pilot.
+  access_test.run(with_server, set_up_team, [:shared_input("POST /searches/:id/pilots", "name")])
+}
+
+test "no sequence of requests breaks a rule" (seed: request_search.Seed) with scenarios {
+  request_search.run(with_server, seed, set_up_team)
 }

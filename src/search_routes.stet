@@ -1,22 +1,104 @@
-// Opening and reading searches.
+// Opening, reading and deleting searches, and choosing their teams.
+import error
 import json { Json }
 import server/http { Created, Reply, Request, Response, SignedIn }
 import server/private_rows { Private }
 import server/verbs { Verbs }
+import ./access
 import ./grid { Grid }
 import ./search { Name, Scenarios, Search }
-import ./state { database }
+import ./state { database, Role }
 
-pub fn add_routes(edit router: http.Router<Text>) { router.write("POST /searches", open) }
+pub fn add_routes(edit router: http.Router<Text>) {
+  router.write("POST /searches", open)
+  router.read("GET /searches", list)
+  router.read("GET /searches/:id", show)
+  router.write("DELETE /searches/:id", delete)
+  router.read("GET /searches/:id/pilots", list_pilots)
+  router.write("POST /searches/:id/pilots", add_pilot)
+  router.write("DELETE /searches/:id/pilots/:pilot", remove_pilot)
+}
 
 data NewSearch is Json { name: Name, grid: Grid, scenarios: Scenarios }
 data SearchView is Json { id: Text, name: Name, grid: Grid, scenarios: Scenarios }
 
+fn view(id: Str, search: Search) -> SearchView {
+  SearchView { id, name: search.name, grid: search.grid, scenarios: search.scenarios }
+}
+
 fn open(caller: SignedIn<Text>, request: Request, new: NewSearch) -> Response {
-  NewSearch { name, grid, scenarios } = new
+  search = Search { name: new.name, grid: new.grid, scenarios: new.scenarios }
   database.write(request, caller, (state, tx) => {
     id = tx.new_id()
-    state.searches.insert(id, Private(id, Search { name, grid, scenarios }))
-    Created(SearchView { id, name, grid, scenarios }).respond()
+    state.searches.insert(id, Private(id, search))
+    state.seats.insert((id, tx.user_id), :lead)
+    Created(view(id, search)).respond()
+  })
+}
+
+type PageSize = Int where 1 <= it <= 200
+data Wanted is http.Query { from: Text = "", limit: PageSize = 50 }
+data SearchPage is Json { searches: List<SearchView>, next: Text? }
+
+fn list(caller: SignedIn<Text>, request: Request, wanted: Wanted) -> SearchPage {
+  database.read(request, state => {
+    seats = state.seats.all_with_key(it => it.member, caller.id)
+    page = seats.page(wanted.from, wanted.limit, ((id, _), _) => {
+      view(id, access.teammate(state, caller, id).search(state))
+    })
+
+    SearchPage { searches: page.items, next: page.next }
+  })
+}
+
+fn show(caller: SignedIn<Text>, request: Request, id: Str) -> SearchView {
+  database.read(request, state => view(id, access.teammate(state, caller, id).search(state)))
+}
+
+fn delete(caller: SignedIn<Text>, request: Request, id: Str) -> Response {
+  database.write(request, caller, (state, _) => {
+    _ = access.lead(state, caller, id)
+    state.remove_search(id)
+    http.empty(204)
+  })
+}
+
+data NewPilot is Json { name: Text }
+data PilotView is Json { id: Text, name: Text, role: Role }
+data TeamView is Json { pilots: List<PilotView> }
+
+fn list_pilots(caller: SignedIn<Text>, request: Request, id: Str) -> TeamView {
+  members = database.members()
+  database.read(request, state => {
+    _ = access.teammate(state, caller, id)
+    pilots = state.seats.all().under(id).to_list().filter_map((((_, pilot), role)) => {
+      member = try members.get(pilot)  // A deleted account keeps its seat for a moment.
+      PilotView { id: pilot, name: member.name, role }
+    })
+
+    TeamView { pilots: pilots.sorted_by(pilot => pilot.name[..]) }
+  })
+}
+
+fn add_pilot(caller: SignedIn<Text>, request: Request, id: Str, new: NewPilot) -> Response {
+  database.write(request, caller, (state, tx) => {
+    _ = access.lead(state, caller, id)
+    member = error.check_field("name", tx.members.by_name(new.name), "isn't a member's name")
+    if state.seats.has((id, member.id)) {
+      fail error.conflict("they're already on the team", code: "on_team")
+    }
+
+    state.seats.insert((id, member.id), :pilot)
+    Created(PilotView { id: member.id, name: member.name, role: :pilot }).respond()
+  })
+}
+
+fn remove_pilot(caller: SignedIn<Text>, request: Request, id: Str, pilot: Str) -> Response {
+  database.write(request, caller, (state, tx) => {
+    access.teammate(state, caller, id).permit_removal(pilot)
+    if not state.seats.has((id, pilot)) { fail error.not_found() }
+    state.seats.remove((id, pilot))
+    tx.withhold_stored_responses(pilot)
+    http.empty(204)
   })
 }

@@ -1,0 +1,41 @@
+// Who may see and do what. Handlers look inside rows only through these functions.
+import error
+import server/http { SignedIn }
+import server/private_rows { Private, Reader }
+import ./search { Search }
+import ./state { Role, State }
+
+// A signed-in member who is on one search's team.
+pub check Teammate { team: Reader, member: Text, role: Role }
+
+// Anyone who isn't on the team gets 404, as if the search didn't exist.
+pub fn teammate(state: State, caller: SignedIn<Text>, id: Str) -> Teammate {
+  claim succeeds == state.seats.has((id, caller.id))
+  claim if succeeds { result.team.owner == id and result.member == caller.id }
+
+  role = error.found(state.seats.get((id, caller.id)))
+  Teammate { team: private_rows.read_as(id), member: caller.id, role }
+}
+
+pub fn lead(state: State, caller: SignedIn<Text>, id: Str) -> Teammate {
+  viewer = teammate(state, caller, id)
+  if viewer.role is not :lead { fail only_the_lead() }
+  viewer
+}
+
+fn only_the_lead() -> error.Error {
+  error.forbidden("only the lead may do that", code: "lead_only")
+}
+
+// The lead may remove any pilot, and a pilot may leave.
+pub fn Teammate.permit_removal(self, member: Str) {
+  match (@role, member == @member) {
+    (:lead, true) => fail error.conflict("the lead can't leave the search", code: "is_lead")
+    (:pilot, false) => fail only_the_lead()
+    (:lead, false) | (:pilot, true) => {}
+  }
+}
+
+pub fn Teammate.search(self, state: State) -> Search {
+  state.searches.get(@team.owner)?.read(@team) else panic("a seat belongs to a search")
+}
