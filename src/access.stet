@@ -2,6 +2,7 @@
 import error
 import server/http { SignedIn }
 import server/private_rows { Private, Reader }
+import ./opinion { Opinion }
 import ./search { Search }
 import ./state { Role, State }
 
@@ -38,4 +39,10 @@ pub fn Teammate.permit_removal(self, member: Str) {
 
 pub fn Teammate.search(self, state: State) -> Search {
   state.searches.get(@team.owner)?.read(@team) else panic("a seat belongs to a search")
+}
+
+pub fn Teammate.own_opinion(self, state: State) -> Opinion? {
+  claim before private_rows.read_as(owner) { owner == @member }
+
+  state.opinions.get((@team.owner, @member))?.read(private_rows.read_as(@member))
 }

@@ -11,15 +11,17 @@ import server/private_rows
 import server/saved_state
 import ./access
 import ./accounts
+import ./opinion_routes
 import ./search_routes
 import ./state { database }
 
 // Only these functions can unlock a Private row.
-claim never uses private_rows.read_as except [access.teammate]
+claim never uses private_rows.read_as except [access.teammate, access.Teammate.own_opinion]
 
 fn add_routes(edit router: http.Router<Text>) {
   accounts.add_routes(edit router)
   search_routes.add_routes(edit router)
+  opinion_routes.add_routes(edit router)
   router.health("/healthz", () => true)
 }
 

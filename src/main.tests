@@ -3,6 +3,9 @@ import json
 import server/access_test { Customer }
 import server/request_search
 import server/scenarios { Reply, TestClient, anonymous, as_user, day, wait }
+import server/two_worlds
+import ./grid { Area, Coordinate }
+import ./opinion { Belief, Mark, Opinion }
 
 fn with_server(scene: fn()) { scenarios.run(main, scene) }
 
@@ -17,6 +20,12 @@ const small_search = `
     "scenarios": [{"name": "surface", "drifts": true}, {"name": "bottom", "drifts": false}]
   }
   `
+
+// An opinion that one scenario is certain, and began in one cell.
+fn sure_of(scenario: Str, column: Coordinate, row: Coordinate) -> Text {
+  mark = Mark { area: Area { west: column, east: column, south: row, north: row } }
+  json.encode(Opinion { beliefs: [Belief { scenario, weight: 1, marks: [mark] }] })
+}
 
 // Opens a search with these members as its pilots, and returns its path.
 fn open_search(lead: TestClient, pilots: [Str] = []) -> Text {
@@ -90,11 +99,56 @@ test "a deleted account takes its seats and the searches that it led" with scena
   })
 }
 
+test "a pilot reads back and revises only their own opinion" with scenarios {
+  with_server(() => {
+    (ann, bo) = (sign_up("ann"), sign_up("bo"))
+    path = open_search(ann, ["bo"])
+    expect bo.put("{path}/opinion", sure_of("surface", 0, 0)).status() == 204
+    expect bo.put("{path}/opinion", sure_of("bottom", 3, 2)).status() == 204
+    expect bo.get("{path}/opinion").body == sure_of("bottom", 3, 2)
+    expect ann.get("{path}/opinion").status() == 404
+
+    team = ann.get("{path}/pilots")
+    expect team.json_at("pilots.0.has_opinion") == "false"
+    expect team.json_at("pilots.1.has_opinion") == "true"
+  })
+}
+
+test "an opinion has to fit the search" with scenarios {
+  with_server(() => {
+    ann = sign_up("ann")
+    path = "{open_search(ann)}/opinion"
+    expect ann.put(path, sure_of("stolen", 0, 0)).text_at("field") == "beliefs[0].scenario"
+    expect ann.put(path, sure_of("bottom", 4, 0)).text_at("field") == "beliefs[0].marks[0].area"
+    expect ann.put(path, sure_of("bottom", 0, 3)).text_at("field") == "beliefs[0].marks[0].area"
+    expect ann.put(path, `{"beliefs": []}`).status() == 400
+
+    once = json.decode<Opinion>(sure_of("bottom", 0, 0)).beliefs
+    twice = json.encode(Opinion { beliefs: once + once })
+    expect ann.put(path, twice).text_at("field") == "beliefs[1].scenario"
+  })
+}
+
+test "not even the lead can tell what a pilot thinks" with scenarios {
+  two_worlds.run(with_server, worlds => {
+    (ann, bo, cy) = (sign_up("ann"), sign_up("bo"), sign_up("cy"))
+    path = open_search(ann, ["bo", "cy"])
+    _ = worlds.secretly_either(
+      owner: bo,
+      outsiders: [ann, cy, anonymous()],
+      () => bo.put("{path}/opinion", sure_of("surface", 0, 0)),
+      () => bo.put("{path}/opinion", sure_of("bottom", 3, 2)),
+    )
+  })
+}
+
 // One team, for the two tests below. They find every route by themselves.
 fn set_up_team(name: Str) -> Customer {
   (lead, pilot, spare) = (sign_up(name), sign_up("{name}pilot"), sign_up("{name}spare"))
   path = open_search(lead, ["{name}pilot"])
   spare_seat = add_pilot(lead, path, "{name}spare")
+  expect lead.put("{path}/opinion", sure_of("surface", 0, 0)).status() == 204
+  expect pilot.put("{path}/opinion", sure_of("bottom", 3, 2)).status() == 204
 
   Customer { people: [lead, pilot], leavers: [(spare, lead.new_request("DELETE", spare_seat, ""))] }
 }

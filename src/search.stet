@@ -1,4 +1,5 @@
 // What a search is about: where to look, and what may have happened to the glider.
+import error
 import json { Json }
 import ./grid { Grid }
 
@@ -18,3 +19,12 @@ fn have_distinct_names(scenarios: [Scenario]) -> Bool {
 }
 
 pub data Search { name: Name, grid: Grid, scenarios: Scenarios }
+
+pub fn Search.has_scenario(self, name: Str) -> Bool {
+  @scenarios.any(scenario => scenario.name == name)
+}
+
+// Fails with a 400 that names the field, unless `is_valid`.
+pub fn check_input(is_valid: Bool, field: Str, message: Literal) {
+  _ = error.check_field(field, if is_valid { some(()) } else { none }, message)
+}

@@ -2,12 +2,13 @@
 import error
 import json { Json }
 import server/http { Created, Reply, Request, Response, SignedIn }
+import server/members { Member }
 import server/private_rows { Private }
 import server/verbs { Verbs }
 import ./access
 import ./grid { Grid }
 import ./search { Name, Scenarios, Search }
-import ./state { database, Role }
+import ./state { database, Role, State }
 
 pub fn add_routes(edit router: http.Router<Text>) {
   router.write("POST /searches", open)
@@ -64,8 +65,13 @@ fn delete(caller: SignedIn<Text>, request: Request, id: Str) -> Response {
 }
 
 data NewPilot is Json { name: Text }
-data PilotView is Json { id: Text, name: Text, role: Role }
+data PilotView is Json { id: Text, name: Text, role: Role, has_opinion: Bool }
 data TeamView is Json { pilots: List<PilotView> }
+
+fn pilot_view(state: State, id: Str, member: Member, role: Role) -> PilotView {
+  has_opinion = state.opinions.has((id, member.id))
+  PilotView { id: member.id, name: member.name, role, has_opinion }
+}
 
 fn list_pilots(caller: SignedIn<Text>, request: Request, id: Str) -> TeamView {
   members = database.members()
@@ -73,7 +79,7 @@ fn list_pilots(caller: SignedIn<Text>, request: Request, id: Str) -> TeamView {
     _ = access.teammate(state, caller, id)
     pilots = state.seats.all().under(id).to_list().filter_map((((_, pilot), role)) => {
       member = try members.get(pilot)  // A deleted account keeps its seat for a moment.
-      PilotView { id: pilot, name: member.name, role }
+      pilot_view(state, id, member, role)
     })
 
     TeamView { pilots: pilots.sorted_by(pilot => pilot.name[..]) }
@@ -89,7 +95,7 @@ fn add_pilot(caller: SignedIn<Text>, request: Request, id: Str, new: NewPilot) -
     }
 
     state.seats.insert((id, member.id), :pilot)
-    Created(PilotView { id: member.id, name: member.name, role: :pilot }).respond()
+    Created(pilot_view(state, id, member, :pilot)).respond()
   })
 }
 

@@ -2,10 +2,12 @@
 import server/private_rows { Private }
 import server/saved_state { Tx }
 import server/store
+import ./opinion { Opinion }
 import ./search { Search }
 
 const max_searches_led = 50
 const max_team_size = 50
+const max_opinions = 100  // More than a team has, since an opinion stays when its pilot goes.
 
 pub type Role = lead | pilot
 
@@ -19,11 +21,22 @@ pub SeatIndexes is store.Indexes<(Text, Text), Role> {
   }
 }
 
+pub data OpinionIndexes { author: store.Index<Text> }
+
+pub OpinionIndexes is store.Indexes<(Text, Text), Private<Opinion>> {
+  fn add_keys(edit self, _key: (Text, Text), opinion: Private<Opinion>) {
+    @author.add(opinion.owner)
+  }
+}
+
 // Every key begins with a search's id. A Private row can only be read through access.stet.
 pub type State {
   pub searches: store.Table<Text, Private<Search>> = store.Table(),
   // Who is on each team, by search and member.
   pub seats: store.Table<(Text, Text), Role, store.InMemory, SeatIndexes> = store.Table(),
+  // By search and author. These rows belong to their authors, and not to the team.
+  pub opinions: store.Table<(Text, Text), Private<Opinion>, store.InMemory, OpinionIndexes> =
+    store.Table(),
 }
 
 pub State is store.Tables
@@ -33,13 +46,16 @@ pub const database = saved_state.Database<State>.new()
 fn State.is_lead(self, id: Str, member: Str) -> Bool { @seats.get((id, member)) is some(:lead) }
 
 pub fn State.remove_search(edit self, id: Str) {
-  State { searches: _, seats: _ } = self  // A new table won't compile until it's listed here.
+  // A new table won't compile until it's listed here.
+  State { searches: _, seats: _, opinions: _ } = self
   @searches.remove(id)
   _ = @seats.remove_range(:under(id))
+  _ = @opinions.remove_range(:under(id))
 }
 
 // Deletes what a removed member leaves behind. The library calls it as that member.
 pub fn State.remove_member(edit self, edit tx: Tx, _member_id: Str) {
+  for key in @opinions.all_with_key(it => it.author, tx.user_id).keys() { @opinions.remove(key) }
   for (id, member) in @seats.all_with_key(it => it.member, tx.user_id).keys() {
     if @is_lead(id, member) { @remove_search(id) } else { @seats.remove((id, member)) }
   }
@@ -49,8 +65,10 @@ pub State is saved_state.Stored {
   keeps_members = true
 
   fn rules(before: State, after: State, edit tx: Tx) {
-    State { searches: _, seats: _ } = after  // A new table won't compile until it's listed here.
+    // A new table won't compile until it's listed here.
+    State { searches: _, seats: _, opinions: _ } = after
     guard_teams(before, after, edit tx)
+    guard_opinions(before, after, edit tx)
     guard_quotas(before, after, edit tx)
   }
 }
@@ -73,6 +91,15 @@ fn guard_teams(before: State, after: State, edit tx: Tx) {
   tx.guard_rule("only the lead chooses the team, though a pilot may leave it", chosen_by_lead)
 }
 
+fn guard_opinions(before: State, after: State, edit tx: Tx) {
+  by_author = after.opinions.all_changes(before.opinions, ((id, author), _, now) => match now {
+    some(opinion) => author == tx.user_id and opinion.owner == author
+    none => author == tx.user_id or not after.searches.has(id)
+  })
+
+  tx.guard_rule("only its author changes an opinion, while its search exists", by_author)
+}
+
 fn guard_quotas(before: State, after: State, edit tx: Tx) {
   tx.guard_rule(
     "a member leads a limited number of searches",
@@ -87,5 +114,14 @@ fn guard_quotas(before: State, after: State, edit tx: Tx) {
       ((id, _), _, _) => after.seats.count_under(id) <= max_team_size,
     ),
     message: "The team is full.",
+  )
+
+  tx.guard_rule(
+    "a search has a limited number of opinions",
+    after.opinions.all_changes(
+      before.opinions,
+      ((id, _), _, _) => after.opinions.count_under(id) <= max_opinions,
+    ),
+    message: "This search has too many opinions.",
   )
 }

@@ -1,6 +1,7 @@
 // These tests break each rule on purpose. The routes never do, so nothing else would notice if a
 // rule were weakened.
-import ./grid { Grid }
+import ./grid { Area, Grid }
+import ./opinion { Belief, Mark, Weight }
 import ./search { Scenario }
 
 fn open_search(edit state: State, id: Str, lead: Str, name: Str = "Unit 412") {
@@ -14,11 +15,18 @@ fn open_search(edit state: State, id: Str, lead: Str, name: Str = "Unit 412") {
   state.seats.put((id, lead), :lead)
 }
 
-// Ann leads search "s", and Bo is a pilot on it.
+fn seal(edit state: State, author: Str, weight: Weight = 1) {
+  mark = Mark { area: Area { west: 0, east: 0, south: 0, north: 0 } }
+  opinion = Opinion { beliefs: [Belief { scenario: "bottom", weight, marks: [mark] }] }
+  state.opinions.put(("s", author), Private(author, opinion))
+}
+
+// Ann leads search "s", and Bo is a pilot who has given an opinion.
 fn collecting() -> State {
   var state = State {}
   open_search(edit state, "s", "ann")
   state.seats.put(("s", "bo"), :pilot)
+  seal(edit state, "bo")
   state
 }
 
@@ -52,4 +60,24 @@ test "a member leads at most 50 searches, and a team has at most 50 seats" {
   expect is_allowed == collecting().allows("ann", state => {
     for i in 2..total { state.seats.put(("s", "pilot {i}"), :pilot) }
   })
+}
+
+test "only its author changes an opinion" {
+  expect collecting().allows("bo", state => seal(edit state, "bo", 2))
+  expect not collecting().allows("ann", state => seal(edit state, "bo", 2))
+  expect not collecting().allows("ann", state => state.opinions.remove(("s", "bo")))
+}
+
+test "a search has at most 100 opinions" {
+  (others, is_allowed) = each((99, true), (100, false))
+  var full = collecting()
+  for i in 1..others { seal(edit full, "pilot {i}") }
+  expect is_allowed == full.allows("ann", state => seal(edit state, "ann"))
+}
+
+test "an opinion is deleted with its author's account, or with its search" {
+  member = each("ann", "bo")
+  var state = collecting(), tx = saved_state.fake_tx(member, Moment.epoch())
+  state.remove_member(edit tx, member)
+  expect state.opinions.size() == 0
 }

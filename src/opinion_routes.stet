@@ -1,0 +1,31 @@
+// A pilot's own sealed opinion. No route shows one to anyone else.
+import error
+import server/http { Request, Response, SignedIn }
+import server/private_rows { Private }
+import server/verbs { Verbs }
+import ./access
+import ./opinion { Opinion }
+import ./state { database }
+
+pub fn add_routes(edit router: http.Router<Text>) {
+  router.read("GET /searches/:id/opinion", show)
+  router.with(http.Options { max_body: 256 << 10 }, group => {
+    // allow(mass-assignment): the pilot sets every field of their opinion.
+    group.write("PUT /searches/:id/opinion", seal)
+  })
+}
+
+fn show(caller: SignedIn<Text>, request: Request, id: Str) -> Opinion {
+  database.read(
+    request,
+    state => error.found(access.teammate(state, caller, id).own_opinion(state)),
+  )
+}
+
+fn seal(caller: SignedIn<Text>, request: Request, id: Str, opinion: Opinion) -> Response {
+  database.write(request, caller, (state, tx) => {
+    opinion.check_against(access.teammate(state, caller, id).search(state))
+    state.opinions.put((id, tx.user_id), Private(tx.user_id, opinion))
+    http.empty(204)
+  })
+}
