@@ -1,0 +1,28 @@
+// Values that several modules' tests use.
+import sim
+import ./grid { Area, Coordinate, Grid }
+import ./search { Scenario, Search }
+
+pub const surface = Scenario { name: "surface", drifts: true }
+pub const bottom = Scenario { name: "bottom", drifts: false }
+
+// A current of 500 mm/s crosses one of these cells in an hour.
+pub const small_grid = Grid { columns: 4, rows: 3, cell_meters: 1800 }
+
+pub fn search_on(grid: Grid) -> Search {
+  Search { name: "Unit 412", grid, scenarios: [surface, bottom] }
+}
+
+pub fn just(column: Coordinate, row: Coordinate) -> Area {
+  Area { west: column, east: column, south: row, north: row }
+}
+
+pub fn all_of(grid: Grid) -> Area {
+  Area { west: 0, east: grid.columns - 1, south: 0, north: grid.rows - 1 }
+}
+
+// Draws any area of the small grid.
+pub fn any_area() -> Area {
+  (west, south) = (Sim.below(4), Sim.below(3))
+  Area { west, east: west + Sim.below(4 - west), south, north: south + Sim.below(3 - south) }
+}
