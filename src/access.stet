@@ -3,7 +3,9 @@ import error
 import server/http { SignedIn }
 import server/private_rows { Private, Reader }
 import ./opinion { Opinion }
+import ./pooling
 import ./search { Search }
+import ./search_map { SearchMap }
 import ./state { Role, State }
 
 // A signed-in member who is on one search's team.
@@ -45,4 +47,23 @@ pub fn Teammate.own_opinion(self, state: State) -> Opinion? {
   claim before private_rows.read_as(owner) { owner == @member }
 
   state.opinions.get((@team.owner, @member))?.read(private_rows.read_as(@member))
+}
+
+// The only place where other pilots' opinions are unsealed. Nothing but their pool comes out.
+pub fn Teammate.pool_opinions(self, state: State) -> SearchMap {
+  sealed = state.opinions.all().under(@team.owner).values()
+  if sealed.is_empty() {
+    fail error.conflict("nobody has given an opinion", code: "no_opinions")
+  }
+
+  opinions: List<Opinion> = sealed.map(row => {
+    row.read(private_rows.read_as(row.owner)) else panic("a row's owner can read it")
+  })
+
+  pooling.pool(@search(state), opinions)
+}
+
+pub fn Teammate.map(self, state: State) -> SearchMap {
+  state.maps.get(@team.owner)?.read(@team)
+    else fail error.conflict("there's no map until opinions are closed", code: "sealed")
 }

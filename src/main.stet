@@ -11,17 +11,25 @@ import server/private_rows
 import server/saved_state
 import ./access
 import ./accounts
+import ./map_routes
 import ./opinion_routes
+import ./round_routes
 import ./search_routes
 import ./state { database }
 
 // Only these functions can unlock a Private row.
-claim never uses private_rows.read_as except [access.teammate, access.Teammate.own_opinion]
+claim never uses private_rows.read_as except [
+  access.teammate,
+  access.Teammate.own_opinion,
+  access.Teammate.pool_opinions,
+]
 
 fn add_routes(edit router: http.Router<Text>) {
   accounts.add_routes(edit router)
   search_routes.add_routes(edit router)
   opinion_routes.add_routes(edit router)
+  round_routes.add_routes(edit router)
+  map_routes.add_routes(edit router)
   router.health("/healthz", () => true)
 }
 

@@ -1,5 +1,6 @@
 // These tests run the real server on a simulated network, disk and clock.
 import json
+import tasks
 import server/access_test { Customer }
 import server/request_search
 import server/scenarios { Reply, TestClient, anonymous, as_user, day, wait }
@@ -129,16 +130,73 @@ test "an opinion has to fit the search" with scenarios {
   })
 }
 
-test "not even the lead can tell what a pilot thinks" with scenarios {
-  two_worlds.run(with_server, worlds => {
-    (ann, bo, cy) = (sign_up("ann"), sign_up("bo"), sign_up("cy"))
-    path = open_search(ann, ["bo", "cy"])
-    _ = worlds.secretly_either(
-      owner: bo,
-      outsiders: [ann, cy, anonymous()],
-      () => bo.put("{path}/opinion", sure_of("surface", 0, 0)),
-      () => bo.put("{path}/opinion", sure_of("bottom", 3, 2)),
-    )
+test "not even the lead can tell what a pilot thinks, short of closing" with scenarios {
+  two_worlds.run(
+    with_server,
+    worlds => {
+      (ann, bo, cy) = (sign_up("ann"), sign_up("bo"), sign_up("cy"))
+      path = open_search(ann, ["bo", "cy"])
+      _ = worlds.secretly_either(
+        owner: bo,
+        outsiders: [ann, cy, anonymous()],
+        () => bo.put("{path}/opinion", sure_of("surface", 0, 0)),
+        () => bo.put("{path}/opinion", sure_of("bottom", 3, 2)),
+      )
+    },
+    except: ["POST /searches/:id/close"],
+  )
+}
+
+fn close(lead: TestClient, path: Str) -> Reply { lead.post("{path}/close", "") }
+
+test "closing reveals the pooled map, and fixes the opinions" with scenarios {
+  with_server(() => {
+    (ann, bo) = (sign_up("ann"), sign_up("bo"))
+    path = open_search(ann, ["bo"])
+    expect close(ann, path).text_at("error") == "no_opinions"
+    expect ann.put("{path}/opinion", sure_of("surface", 0, 0)).status() == 204
+    expect bo.put("{path}/opinion", sure_of("bottom", 3, 2)).status() == 204
+    expect ann.get("{path}/map").text_at("error") == "sealed"
+    expect close(bo, path).status() == 403
+
+    for _ in 0..2 {
+      expect close(ann.with_header("idempotency-key", "k"), path).status() == 204
+    }
+
+    expect close(ann, path).status() == 409
+    expect bo.put("{path}/opinion", sure_of("surface", 0, 0)).text_at("error") == "closed"
+
+    map = bo.get("{path}/map")
+    expect map.json_at("rows") == "[[0.5,0,0,0],[0,0,0,0],[0,0,0,0.5]]"
+    expect map.json_at("scenarios.1.rows") == "[[0,0,0,0],[0,0,0,0],[0,0,0,0.5]]"
+    expect map.json_at("likeliest.1") == `{"cell":{"column":3,"row":2},"probability":0.5}`
+  })
+}
+
+test "the lead can't drop an opinion by removing its pilot" with scenarios {
+  with_server(() => {
+    (ann, bo) = (sign_up("ann"), sign_up("bo"))
+    path = open_search(ann)
+    seat = add_pilot(ann, path, "bo")
+    expect bo.put("{path}/opinion", sure_of("bottom", 3, 2)).status() == 204
+    expect ann.delete(seat).status() == 204
+    _ = close(ann, path)
+    expect ann.get("{path}/map").json_at("rows.2.3") == "1"
+  })
+}
+
+test "an opinion that races with closing is either pooled or refused" with scenarios {
+  with_server(() => {
+    (ann, bo) = (sign_up("ann"), sign_up("bo"))
+    path = open_search(ann, ["bo"])
+    expect ann.put("{path}/opinion", sure_of("surface", 0, 0)).status() == 204
+    replies = simulate(only: [], () => tasks.map_index(2, i => {
+      if i == 0 { close(ann, path) } else { bo.put("{path}/opinion", sure_of("bottom", 3, 2)) }
+    }))
+
+    if replies[0].status() == 409 { _ = close(ann, path) }
+    expected = if replies[1].status() == 204 { "0.5" } else { "0" }
+    expect ann.get("{path}/map").json_at("rows.2.3") == expected
   })
 }
 
@@ -149,6 +207,10 @@ fn set_up_team(name: Str) -> Customer {
   spare_seat = add_pilot(lead, path, "{name}spare")
   expect lead.put("{path}/opinion", sure_of("surface", 0, 0)).status() == 204
   expect pilot.put("{path}/opinion", sure_of("bottom", 3, 2)).status() == 204
+
+  closed = open_search(lead, ["{name}pilot"])
+  expect pilot.put("{closed}/opinion", sure_of("bottom", 1, 1)).status() == 204
+  _ = close(lead, closed)
 
   Customer { people: [lead, pilot], leavers: [(spare, lead.new_request("DELETE", spare_seat, ""))] }
 }

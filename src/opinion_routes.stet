@@ -24,7 +24,9 @@ fn show(caller: SignedIn<Text>, request: Request, id: Str) -> Opinion {
 
 fn seal(caller: SignedIn<Text>, request: Request, id: Str, opinion: Opinion) -> Response {
   database.write(request, caller, (state, tx) => {
-    opinion.check_against(access.teammate(state, caller, id).search(state))
+    search = access.teammate(state, caller, id).search(state)
+    if state.is_closed(id) { fail error.conflict("opinions are closed", code: "closed") }
+    opinion.check_against(search)
     state.opinions.put((id, tx.user_id), Private(tx.user_id, opinion))
     http.empty(204)
   })

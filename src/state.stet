@@ -4,6 +4,7 @@ import server/saved_state { Tx }
 import server/store
 import ./opinion { Opinion }
 import ./search { Search }
+import ./search_map { SearchMap }
 
 const max_searches_led = 50
 const max_team_size = 50
@@ -37,6 +38,8 @@ pub type State {
   // By search and author. These rows belong to their authors, and not to the team.
   pub opinions: store.Table<(Text, Text), Private<Opinion>, store.InMemory, OpinionIndexes> =
     store.Table(),
+  // A search has a map from the moment that its opinions are closed.
+  pub maps: store.Table<Text, Private<SearchMap>> = store.Table(),
 }
 
 pub State is store.Tables
@@ -45,10 +48,13 @@ pub const database = saved_state.Database<State>.new()
 
 fn State.is_lead(self, id: Str, member: Str) -> Bool { @seats.get((id, member)) is some(:lead) }
 
+pub fn State.is_closed(self, id: Str) -> Bool { @maps.has(id) }
+
 pub fn State.remove_search(edit self, id: Str) {
   // A new table won't compile until it's listed here.
-  State { searches: _, seats: _, opinions: _ } = self
+  State { searches: _, seats: _, opinions: _, maps: _ } = self
   @searches.remove(id)
+  @maps.remove(id)
   _ = @seats.remove_range(:under(id))
   _ = @opinions.remove_range(:under(id))
 }
@@ -66,9 +72,10 @@ pub State is saved_state.Stored {
 
   fn rules(before: State, after: State, edit tx: Tx) {
     // A new table won't compile until it's listed here.
-    State { searches: _, seats: _, opinions: _ } = after
+    State { searches: _, seats: _, opinions: _, maps: _ } = after
     guard_teams(before, after, edit tx)
     guard_opinions(before, after, edit tx)
+    guard_maps(before, after, edit tx)
     guard_quotas(before, after, edit tx)
   }
 }
@@ -98,6 +105,22 @@ fn guard_opinions(before: State, after: State, edit tx: Tx) {
   })
 
   tx.guard_rule("only its author changes an opinion, while its search exists", by_author)
+
+  in_time = after.opinions.all_changes(before.opinions, ((id, _), _, now) => {
+    now is none or not before.is_closed(id)
+  })
+
+  tx.guard_rule("no opinion is added or revised after closing", in_time)
+}
+
+fn guard_maps(before: State, after: State, edit tx: Tx) {
+  by_team = after.maps.all_changes(before.maps, (id, was, now) => match (was, now) {
+    (none, _) => before.is_lead(id, tx.user_id)
+    (_, none) => not after.searches.has(id)
+    else => before.seats.has((id, tx.user_id))
+  })
+
+  tx.guard_rule("the lead closes a search for good, and only its team changes the map", by_team)
 }
 
 fn guard_quotas(before: State, after: State, edit tx: Tx) {

@@ -1,6 +1,6 @@
 // These tests break each rule on purpose. The routes never do, so nothing else would notice if a
 // rule were weakened.
-import ./grid { Area, Grid }
+import ./grid { Area, CellMeters, Grid }
 import ./opinion { Belief, Mark, Weight }
 import ./search { Scenario }
 
@@ -80,4 +80,29 @@ test "an opinion is deleted with its author's account, or with its search" {
   var state = collecting(), tx = saved_state.fake_tx(member, Moment.epoch())
   state.remove_member(edit tx, member)
   expect state.opinions.size() == 0
+}
+
+fn put_map(edit state: State, cell_meters: CellMeters = 100) {
+  map = SearchMap { grid: Grid { columns: 1, rows: 1, cell_meters }, layers: [] }
+  state.maps.put("s", Private("s", map))
+}
+
+fn closed() -> State {
+  var state = collecting()
+  put_map(edit state)
+  state
+}
+
+test "no opinion is added or revised after closing" {
+  expect not closed().allows("ann", state => seal(edit state, "ann"))
+  expect not closed().allows("bo", state => seal(edit state, "bo", 2))
+}
+
+test "the lead closes a search for good, and only its team changes the map" {
+  expect collecting().allows("ann", state => put_map(edit state))
+  expect not collecting().allows("bo", state => put_map(edit state))
+  expect closed().allows("bo", state => put_map(edit state, 200))
+  expect not closed().allows("cy", state => put_map(edit state, 200))
+  expect not closed().allows("ann", state => state.maps.remove("s"))
+  expect closed().allows("ann", state => state.remove_search("s"))
 }

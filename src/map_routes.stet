@@ -1,0 +1,53 @@
+// The search map, as probabilities.
+import json { Json }
+import server/http { Request, SignedIn }
+import server/verbs { Verbs }
+import ./access
+import ./grid { Cell, Grid }
+import ./search_map { Mass, SearchMap }
+import ./state { database }
+
+const likeliest_count = 10
+
+pub fn add_routes(edit router: http.Router<Text>) { router.read("GET /searches/:id/map", show) }
+
+data LikelyCell { cell: Cell, probability: F64 }
+data ScenarioView { name: Text, probability: F64, off_grid: F64, rows: List<List<F64>> }
+
+data MapView is Json {
+  likeliest: List<LikelyCell>,
+  rows: List<List<F64>>,
+  scenarios: List<ScenarioView>,
+}
+
+fn show(caller: SignedIn<Text>, request: Request, id: Str) -> MapView {
+  database.read(request, state => view(access.teammate(state, caller, id).map(state)))
+}
+
+fn view(map: SearchMap) -> MapView {
+  total = map.total()
+  combined: List<Mass> =
+    List.filled_by(map.grid.cell_count(), at => map.layers.sum(layer => layer.cells[at]))
+  possible = List.filled_by(combined.size, at => at).filter(at => combined[at] > 0)
+  ranked = possible.sorted_by(at => -combined[at])
+
+  MapView {
+    likeliest: ranked.first_items(likeliest_count).map(at => LikelyCell {
+      cell: map.grid.cell_at(at),
+      probability: probability(combined[at], total),
+    }),
+    rows: rows_of(combined, map.grid, total),
+    scenarios: map.layers.map(layer => ScenarioView {
+      name: layer.scenario.name,
+      probability: probability(layer.total(), total),
+      off_grid: probability(layer.off_grid, total),
+      rows: rows_of(layer.cells, map.grid, total),
+    }),
+  }
+}
+
+fn rows_of(cells: [Mass], grid: Grid, total: Int) -> List<List<F64>> {
+  cells.chunks(grid.columns).map(row => row.map(mass => probability(mass, total)))
+}
+
+fn probability(mass: Int, total: Int) -> F64 { F64(mass) / F64(total) }
