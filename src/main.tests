@@ -147,7 +147,13 @@ test "not even the lead can tell what a pilot thinks, short of closing" with sce
   )
 }
 
-fn close(lead: TestClient, path: Str) -> Reply { lead.post("{path}/close", "") }
+const one_cell_east = `[{"minutes": 60, "flows": {"surface": {"east_mm_s": 500, "north_mm_s": 0}}}]`
+
+fn conditions(currents: Str) -> Text { `{"currents": ` + currents + `}` }
+
+fn close(lead: TestClient, path: Str, currents: Str = "[]") -> Reply {
+  lead.post("{path}/close", conditions(currents))
+}
 
 test "closing reveals the pooled map, and fixes the opinions" with scenarios {
   with_server(() => {
@@ -197,6 +203,41 @@ test "an opinion that races with closing is either pooled or refused" with scena
     if replies[0].status() == 409 { _ = close(ann, path) }
     expected = if replies[1].status() == 204 { "0.5" } else { "0" }
     expect ann.get("{path}/map").json_at("rows.2.3") == expected
+  })
+}
+
+// Ann is sure that it floated from the southwest corner, and Bo that it sank one cell to the east.
+fn divided_team() -> (TestClient, TestClient, Text) {
+  (ann, bo) = (sign_up("ann"), sign_up("bo"))
+  path = open_search(ann, ["bo"])
+  expect ann.put("{path}/opinion", sure_of("surface", 0, 0)).status() == 204
+  expect bo.put("{path}/opinion", sure_of("bottom", 1, 0)).status() == 204
+  (ann, bo, path)
+}
+
+test "closing moves the drifting scenario, and not the other" with scenarios {
+  with_server(() => {
+    (ann, _, path) = divided_team()
+    _ = close(ann, path, one_cell_east)
+    expect ann.get("{path}/map").json_at("rows.0") == "[0,1,0,0]"
+  })
+}
+
+test "currents that don't suit the search leave it open" with scenarios {
+  with_server(() => {
+    (ann, _, path) = divided_team()
+    patch = `{"area": {"west": 0, "east": 3, "south": 0, "north": 0}, "east_mm_s": 10000, "north_mm_s": 0}`
+    year = `{"minutes": 527040, "flows": {"surface": {"east_mm_s": 0, "north_mm_s": 0, "patches": [`
+      + patch
+      + `]}}}`
+    wrong_scenario = one_cell_east.replace("surface", "bottom")
+    off_grid = "[{year}]".replace(`"east": 3`, `"east": 4`)
+    century = "[{List.filled(100, year).join(",")}]"
+
+    expect close(ann, path, wrong_scenario).text_at("field") == "currents[0].flows"
+    expect close(ann, path, off_grid).text_at("field") == "currents[0].flows"
+    expect close(ann, path, century).text_at("field") == "currents"
+    expect ann.get("{path}/map").text_at("error") == "sealed"
   })
 }
 

@@ -2,6 +2,7 @@
 import sim
 import ./grid { Area, Coordinate, Grid }
 import ./search { Scenario, Search }
+import ./search_map { Layer, Mass, SearchMap }
 
 pub const surface = Scenario { name: "surface", drifts: true }
 pub const bottom = Scenario { name: "bottom", drifts: false }
@@ -11,6 +12,13 @@ pub const small_grid = Grid { columns: 4, rows: 3, cell_meters: 1800 }
 
 pub fn search_on(grid: Grid) -> Search {
   Search { name: "Unit 412", grid, scenarios: [surface, bottom] }
+}
+
+pub fn map_with(floating: [Mass], sunk: [Mass], grid: Grid = small_grid) -> SearchMap {
+  SearchMap {
+    grid,
+    layers: [Layer { scenario: surface, cells: floating }, Layer { scenario: bottom, cells: sunk }],
+  }
 }
 
 pub fn just(column: Coordinate, row: Coordinate) -> Area {

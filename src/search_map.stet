@@ -10,7 +10,13 @@ pub type Mass = Int where 0 <= it
 // One scenario's part of the map. `off_grid` is what currents have carried over the edge.
 pub data Layer { scenario: Scenario, cells: List<Mass>, off_grid: Mass = 0 }
 
-pub fn Layer.total(self) -> Int { @cells.sum() + @off_grid }
+pub spec fn mass_of(layer: Layer) -> Int { layer.cells.sum() + layer.off_grid }
+
+pub fn Layer.total(self) -> Int {
+  claim result == mass_of(self)
+
+  @cells.sum() + @off_grid
+}
 
 pub data SearchMap { grid: Grid, layers: List<Layer> }
   where every layer in layers { layer.cells.size == grid.cell_count() }

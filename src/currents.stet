@@ -1,0 +1,48 @@
+// The currents that the team supplies, as periods that follow one another.
+import json { Json }
+import ./grid { Area, Grid }
+import ./search { Name, Search, check_input }
+
+// Following every cell through this many steps in all takes about a second.
+const max_cell_steps = 200_000_000
+
+pub type Speed = Int where -10_000 <= it <= 10_000  // in millimeters a second
+pub type PeriodMinutes = Int where 1 <= it <= 366 * 24 * 60
+
+pub data Patch is Json { area: Area, east_mm_s: Speed, north_mm_s: Speed }
+
+// How one scenario moves. Patches override it in their areas, and a later patch wins.
+pub data Flow is Json { east_mm_s: Speed, north_mm_s: Speed, patches: List<Patch> = [] }
+
+// Each drifting scenario has its own flow, since the surface moves differently from deep water.
+pub data Period is Json { minutes: PeriodMinutes, flows: Map<Name, Flow> }
+
+// How many steps keep anything from moving over half a cell at a time, and so skipping a patch.
+pub fn Flow.step_count(self, minutes: PeriodMinutes, grid: Grid) -> Int {
+  patch_speeds = @patches.map(patch => max(patch.east_mm_s.abs(), patch.north_mm_s.abs()))
+  fastest_patch = patch_speeds.max() else return 1
+  fastest = max(fastest_patch, max(@east_mm_s.abs(), @north_mm_s.abs()))
+  max(1, (fastest * minutes * 60).ceil_div(grid.cell_meters * 500))
+}
+
+// Fails with 400 unless the currents suit the search. It doesn't look at the map, so a refusal at
+// closing gives away nothing about the sealed opinions.
+pub fn check_against(periods: [Period], search: Search) {
+  drifting = search.scenarios.filter(scenario => scenario.drifts)
+  var steps = 0
+  for i, period in periods {
+    field = "currents[{i}].flows"
+    is_complete = period.flows.size == drifting.size
+      and drifting.all(scenario => period.flows.has(scenario.name))
+    check_input(is_complete, field, "must name each drifting scenario, and no other")
+
+    for _, flow in period.flows {
+      is_on_grid = flow.patches.all(patch => search.grid.covers(patch.area))
+      check_input(is_on_grid, field, "has a patch that runs off the grid")
+
+      steps += flow.step_count(period.minutes, search.grid)
+      is_affordable = steps * search.grid.cell_count() <= max_cell_steps
+      check_input(is_affordable, "currents", "run too long for one round, so send them in several")
+    }
+  }
+}

@@ -1,0 +1,61 @@
+import ./currents { Patch, Speed }
+import ./samples { all_of, just, map_with, small_grid }
+
+fn period(
+  minutes: PeriodMinutes,
+  east_mm_s: Speed,
+  north_mm_s: Speed,
+  patches: [Patch] = [],
+) -> Period {
+  Period { minutes, flows: Map.of_pairs([("surface", Flow { east_mm_s, north_mm_s, patches })]) }
+}
+
+// Where 1,000 of surface mass ends up, from column 1 of row 1.
+fn drifted(periods: [Period]) -> Layer {
+  start: List<Mass> = [0, 0, 0, 0, 0, 1000, 0, 0, 0, 0, 0, 0]
+  drift(map_with(start, start), periods).layers[0]
+}
+
+test "a steady current carries the surface case by its speed and time" {
+  expect drifted([]).cells[5] == 1000
+  expect drifted([period(120, 500, 0)]).cells[7] == 1000
+  expect drifted([period(60, 0, 500)]).cells[9] == 1000
+  expect drifted([period(30, -1000, -1000)]).cells[0] == 1000
+}
+
+test "part of a cell's move is shared among the cells that it overlaps" {
+  expect drifted([period(60, 250, 100)]).cells == [0, 0, 0, 0, 0, 400, 400, 0, 0, 100, 100, 0]
+}
+
+test "a tide that comes back leaves no smear, even from beyond the edge" {
+  expect drifted([period(370, 777, -333), period(370, -777, 333)]).cells[5] == 1000
+}
+
+test "what crosses an edge is counted as off the grid" {
+  half_out = drifted([period(90, -500, 0)])
+  expect half_out.cells[4] == 500 and half_out.off_grid == 500
+  (east, north) = each((10_000, 0), (-10_000, 0), (0, 10_000), (0, -10_000))
+  expect drifted([period(527_040, east, north)]).off_grid == 1000
+}
+
+test "a fast current can't jump over slack water, and the later patch wins" {
+  jet = Patch { area: all_of(small_grid), east_mm_s: 9000, north_mm_s: 0 }
+  slack = Patch { area: just(2, 1), east_mm_s: 0, north_mm_s: 0 }
+  expect drifted([period(600, 0, 0, [jet, slack])]).cells[6] >= 500
+  expect drifted([period(600, 0, 0, [slack, jet])]).cells[6] == 0
+}
+
+type Gentle = Int where -500 <= it <= 500
+
+test "the center of mass moves with the water" (east: Gentle, north: Gentle, is_patched: Bool) {
+  patch = Patch { area: all_of(small_grid), east_mm_s: east, north_mm_s: north }
+  layer = drifted([if is_patched { period(60, 0, 0, [patch]) } else { period(60, east, north) }])
+  var columns = 0, rows = 0
+  for at, mass in layer.cells {
+    columns += mass * (at % 4)
+    rows += mass * (at / 4)
+  }
+
+  // Two halves are each rounded from west to east, and just one from south to north.
+  expect (columns - (1000 + 2 * east)).abs() <= 1 and rows == 1000 + 2 * north
+}
