@@ -1,5 +1,6 @@
 // Values that several modules' tests use.
 import sim
+import ./boat { Boat, BoatMinutes, Equipment, Position }
 import ./grid { Area, Coordinate, Grid }
 import ./search { Scenario, Search }
 import ./search_map { Layer, Mass, SearchMap }
@@ -33,4 +34,21 @@ pub fn all_of(grid: Grid) -> Area {
 pub fn any_area() -> Area {
   (west, south) = (Sim.below(4), Sim.below(3))
   Area { west, east: west + Sim.below(4 - west), south, north: south + Sim.below(3 - south) }
+}
+
+pub const sonar = Equipment {
+  name: "sonar",
+  minutes_per_cell: 30,
+  detects: Map.of_pairs([("bottom", 75)]),
+}
+
+pub const lookout = Equipment {
+  name: "lookout",
+  minutes_per_cell: 10,
+  detects: Map.of_pairs([("surface", 50)]),
+}
+
+// It takes 10 minutes from one of the small grid's cells to the next.
+pub fn boat_with(minutes: BoatMinutes, equipment: [Equipment] = [sonar]) -> Boat {
+  Boat { home: Position { column: 0, row: 0 }, knots: 6, minutes, equipment }
 }

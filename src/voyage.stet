@@ -1,0 +1,56 @@
+// A trip from the boat's home and back. It only accepts sweeps that fit, so a planner can be as
+// clever as it likes, and needs no proof of its own.
+import ./boat { Boat, Position, can_sail, center_of }
+import ./grid { Cell, Grid }
+
+// One pass over a cell. `equipment` is a position in the boat's list, and the minutes count from
+// leaving home.
+pub data Sweep { cell: Cell, equipment: Size, start_minute: Int, end_minute: Int }
+
+// Whether the boat can sail out, make each sweep in turn, and be home within its minutes.
+pub spec fn fits(boat: Boat, grid: Grid, sweeps: [Sweep], home_minute: Int) -> Bool {
+  (every i in 0..sweeps.size { can_follow(boat, grid, sweeps.get(i - 1), sweeps[i]) })
+    and can_reach(boat, grid, sweeps.last(), boat.home, home_minute)
+    and home_minute <= boat.minutes
+}
+
+spec fn can_follow(boat: Boat, grid: Grid, previous: Sweep?, sweep: Sweep) -> Bool {
+  can_reach(boat, grid, previous, center_of(sweep.cell), sweep.start_minute)
+    and boat.equipment.get(sweep.equipment) is some(item)
+    and sweep.end_minute - sweep.start_minute == item.minutes_per_cell
+}
+
+spec fn can_reach(boat: Boat, grid: Grid, previous: Sweep?, to: Position, minute: Int) -> Bool {
+  match previous {
+    some(sweep) => can_sail(boat, grid, center_of(sweep.cell), to, minute - sweep.end_minute)
+    none => can_sail(boat, grid, boat.home, to, minute)
+  }
+}
+
+pub type Voyage {
+  pub readonly boat: Boat,
+  pub readonly grid: Grid,
+  pub readonly sweeps: List<Sweep> = [],
+  pub readonly home_minute: Int = 0,
+}
+  claim fits(@boat, @grid, @sweeps, @home_minute)
+
+pub fn Voyage.new(take boat: Boat, grid: Grid) -> Voyage { Voyage { boat, grid } }
+
+// When the boat is free to go on.
+pub fn Voyage.free_minute(self) -> Int { @sweeps.last()?.end_minute else 0 }
+
+// Adds a sweep at the end. Returns false if the boat couldn't then get home in time.
+pub fn Voyage.add(edit self, cell: Cell, equipment: Size) -> Bool {
+  require equipment < @boat.equipment.size
+
+  from = if @sweeps.last() is some(last) { center_of(last.cell) } else { @boat.home }
+  start_minute = @free_minute() + @boat.travel_minutes(@grid, from, center_of(cell))
+  end_minute = start_minute + @boat.equipment[equipment].minutes_per_cell
+  home_minute = end_minute + @boat.travel_minutes(@grid, center_of(cell), @boat.home)
+  if home_minute > @boat.minutes { return false }
+
+  @sweeps.push(Sweep { cell, equipment, start_minute, end_minute })
+  @home_minute = home_minute
+  true
+}
