@@ -1,0 +1,165 @@
+// Proposes sweeps for one voyage.
+//
+// The boat keeps taking the sweep with the best chance per minute, counting the travel to it. By
+// itself that would linger over poor cells near home, so it's also tried from the best cell in each
+// district of the grid. The plan is a good one, but may not be the best.
+import ./boat { Boat, Position, center_of, percent_detected }
+import ./grid { Cell, Grid }
+import ./search_map { SearchMap }
+import ./voyage { Sweep, Voyage, fits }
+
+const districts_per_side = 4
+
+// About a second's worth. A long voyage gets fewer tries, but its start also matters less.
+const comparison_budget = 500_000_000
+
+// The boat goes home early once every sweep's chance is this small a part of the best that it had.
+const negligible = 1e-6
+
+// `chance` is the probability that one of these sweeps finds the glider.
+pub data Plan { boat: Boat, sweeps: List<Sweep>, home_minute: Int, chance: F64 }
+
+pub fn plan(map: SearchMap, boat: Boat) -> Plan {
+  claim result.boat == boat and fits(boat, map.grid, result.sweeps, result.home_minute)
+
+  prospects = Prospects(map, boat)
+  quickest =
+    boat.equipment.map(item => item.minutes_per_cell).min() else panic("a boat has equipment")
+  comparisons_per_try = 1 + prospects.choices.size * (boat.minutes / quickest)
+  tries = max(1, comparison_budget / comparisons_per_try)
+
+  var best = sail(prospects, boat, none)
+  for start in prospects.best_of_each_district().first_items(tries) {
+    other = sail(prospects, boat, start)
+    if other.chance > best.chance { best = other }
+  }
+
+  best
+}
+
+fn sail(take prospects: Prospects, boat: Boat, start: Choice?) -> Plan {
+  claim result.boat == boat and fits(boat, old prospects.grid, result.sweeps, result.home_minute)
+
+  var voyage = Voyage(boat, prospects.grid)
+  var next = start else prospects.best_after(none, boat.minutes)
+  while next is some(choice) {
+    if not voyage.add(choice.cell, choice.equipment) { panic("a choice leaves time to get home") }
+    prospects.assume_empty(choice)
+    next = prospects.best_after(choice.cell, boat.minutes - voyage.free_minute())
+  }
+
+  Plan { boat, sweeps: voyage.sweeps, home_minute: voyage.home_minute, chance: prospects.covered }
+}
+
+// A sweep that the boat could make, and its chance of finding the glider if none has so far.
+data Choice { cell: Cell, equipment: Size, minutes: Int, minutes_home: Int, chance: F64 }
+
+// What's left to search, part of the way through a voyage.
+type Prospects {
+  grid: Grid,
+  unsearched: List<List<F64>>,  // probabilities, by cell and scenario
+  detection: List<List<F64>>,  // probabilities, by equipment and scenario
+  leg_minutes: List<Int>,  // by how many rows and columns a leg crosses, in the order of the cells
+  choices: List<Choice> = [],  // those within the boat's range, in the order of the cells
+  least_chance: F64 = 0.0,
+  covered: F64 = 0.0,
+}
+
+fn Prospects.new(map: SearchMap, boat: Boat) -> Prospects {
+  claim result.grid == map.grid
+
+  (grid, total) = (map.grid, F64(map.total()))
+  cells = List.filled_by(grid.cell_count(), at => grid.cell_at(at))
+  corner = Position { column: 0, row: 0 }
+  var prospects = Prospects {
+    grid,
+    unsearched: List.filled_by(
+      cells.size,
+      at => map.layers.map(layer => F64(layer.cells[at]) / total),
+    ),
+    detection: boat.equipment.map(item => {
+      map.layers.map(layer => F64(percent_detected(item.detects, layer.scenario)) / 100.0)
+    }),
+    leg_minutes: cells.map(cell => boat.travel_minutes(grid, corner, center_of(cell))),
+  }
+
+  for cell in cells {
+    minutes_home = boat.travel_minutes(grid, center_of(cell), boat.home)
+    for equipment, item in boat.equipment {
+      (minutes, chance) = (item.minutes_per_cell, prospects.chance_of(cell, equipment))
+      if chance > 0.0 and minutes + 2 * minutes_home <= boat.minutes {
+        prospects.choices.push(Choice { cell, equipment, minutes, minutes_home, chance })
+        prospects.least_chance = max(prospects.least_chance, chance * negligible)
+      }
+    }
+  }
+
+  prospects
+}
+
+fn Prospects.chance_of(self, cell: Cell, equipment: Size) -> F64 {
+  var chance = 0.0
+  for scenario, probability in @unsearched[@grid.index_of(cell)] {
+    chance += probability * @detection[equipment][scenario]
+  }
+
+  chance
+}
+
+// The next sweep only happens if this one finds nothing.
+fn Prospects.assume_empty(edit self, swept: Choice) {
+  @covered += swept.chance
+  index = @grid.index_of(swept.cell)
+  for scenario, detected in @detection[swept.equipment] {
+    @unsearched[index][scenario] *= 1.0 - detected
+  }
+
+  first = @choices.partition_point(choice => @grid.index_of(choice.cell) < index)
+  for at in first..@choices.size {
+    if @choices[at].cell != swept.cell { break }
+    @choices[at].chance = @chance_of(swept.cell, @choices[at].equipment)
+  }
+}
+
+// The best chance per minute among the sweeps that leave time to get home. `previous` is none if
+// the boat is still at home.
+fn Prospects.best_after(self, previous: Cell?, minutes_left: Int) -> Choice? {
+  var best: Choice? = none, best_rate = 0.0
+  for choice in @choices {
+    // Most choices would lose even with no travel.
+    if choice.chance <= best_rate * F64(choice.minutes) or choice.chance <= @least_chance {
+      continue
+    }
+
+    minutes = @minutes_to(choice, previous) + choice.minutes
+    if choice.chance > best_rate * F64(minutes) and minutes + choice.minutes_home <= minutes_left {
+      best = choice
+      best_rate = choice.chance / F64(minutes)
+    }
+  }
+
+  best
+}
+
+fn Prospects.minutes_to(self, choice: Choice, previous: Cell?) -> Int {
+  from = previous else return choice.minutes_home
+  (columns, rows) = ((choice.cell.column - from.column).abs(), (choice.cell.row - from.row).abs())
+  @leg_minutes[rows * @grid.columns + columns]
+}
+
+// Each district's best sweep with each piece of equipment, if travel were free, from the best to
+// the worst.
+fn Prospects.best_of_each_district(self) -> List<Choice> {
+  var best = Map<((Int, Int), Size), Choice>()
+  for choice in @choices.sorted_by(choice => -choice.chance / F64(choice.minutes)) {
+    if choice.chance <= @least_chance { continue }
+    district = (
+      choice.cell.column * districts_per_side / @grid.columns,
+      choice.cell.row * districts_per_side / @grid.rows,
+    )
+    key = (district, choice.equipment)
+    if not best.has(key) { best[key] = choice }
+  }
+
+  best.values()
+}

@@ -1,0 +1,96 @@
+import ./samples { boat_with, lookout, map_with, sonar }
+import ./search_map { Mass }
+
+const nowhere: List<Mass> = List.filled(12, 0)
+
+fn only_at(index: Int, mass: Mass) -> List<Mass> {
+  List.filled_by(12, at => if at == index { mass } else { 0 })
+}
+
+test "each cell is swept with equipment that can detect what may be there" {
+  proposed = plan(map_with(only_at(1, 50), only_at(2, 50)), boat_with(200, [sonar, lookout]))
+  used = Set.of(proposed.sweeps.map(sweep => (sweep.cell.column, sweep.equipment)))
+  expect used.size == 2 and used.has((1, 1)) and used.has((2, 0))
+}
+
+test "a second sweep of a cell only counts what the first would miss" {
+  proposed = plan(map_with(nowhere, only_at(1, 100)), boat_with(80))
+  expect proposed.sweeps.size == 2 and proposed.home_minute == 80
+  expect proposed.chance == 0.75 + 0.25 * 0.75
+}
+
+test "the boat stays home if it can reach nothing that it could detect" {
+  (map, minutes) = each(
+    (map_with(nowhere, only_at(1, 100)), 49),
+    (map_with(nowhere, only_at(0, 100)), 0),
+    (map_with(only_at(1, 100), nowhere), 600),
+  )
+  proposed = plan(map, boat_with(minutes))
+  expect proposed.sweeps.is_empty() and proposed.home_minute == 0 and proposed.chance == 0.0
+}
+
+test "the boat comes home early once a cell is swept out" {
+  // Each sweep leaves a quarter, so the eleventh would have under a millionth of the first's
+  // chance.
+  expect plan(map_with(nowhere, only_at(1, 100)), boat_with(6000)).sweeps.size == 10
+}
+
+test "a long trip to rich cells beats lingering near home" {
+  grid = Grid { columns: 40, rows: 1, cell_meters: 1800 }
+  sunk: List<Mass> = List.filled_by(40, at => if at < 20 { 1 } else { 6 })
+  proposed = plan(map_with(List.filled(40, 0), sunk, grid), boat_with(720))
+
+  // That's 195 minutes out, seven sweeps of 30 with six legs of 10, and 253 minutes back.
+  expect proposed.sweeps.map(sweep => sweep.cell.column) == [20, 21, 22, 23, 24, 25, 26]
+  expect proposed.home_minute == 718
+}
+
+type Few = Int where 0 <= it <= 9
+type Nearby = Int where -3 <= it <= 6
+type Minutes = Int where 0 <= it <= 400
+
+// At 6 knots, on the small grid.
+fn sailing_minutes(from: Position, to: Position) -> F64 {
+  cells = F64((to.column - from.column).pow(2) + (to.row - from.row).pow(2)).sqrt()
+  cells * 1800.0 / (6.0 * 1852.0) * 60.0
+}
+
+test "a plan can be sailed, has the chance that it says, and beats any single sweep" (
+  floating: [Few; 12],
+  sunk: [Few; 12],
+  column: Nearby,
+  row: Nearby,
+  minutes: Minutes,
+) {
+  var map = map_with(floating.map(mass => Mass(mass)), sunk.map(mass => Mass(mass)))
+  map.layers[0].off_grid = 1
+  home = Position { column, row }
+  proposed = plan(map, Boat { ..boat_with(minutes, [lookout, sonar]), home })
+
+  // Here the equipment at each position detects just the scenario at that position.
+  (sweep_minutes, detected) = ([10.0, 30.0], [0.5, 0.75])
+  var clock = 0.0, position = home
+  for sweep in proposed.sweeps {
+    clock += sailing_minutes(position, center_of(sweep.cell)) + sweep_minutes[sweep.equipment]
+    position = center_of(sweep.cell)
+  }
+
+  expect clock + sailing_minutes(position, home) <= F64(minutes)
+
+  var chance = 0.0
+  for kind, layer in map.layers {
+    for at, mass in layer.cells {
+      (cell, prior) = (Cell { column: at % 4, row: at / 4 }, F64(mass) / F64(map.total()))
+      passes = proposed.sweeps.count(sweep => sweep.cell == cell and sweep.equipment == kind)
+      expect passes == 0 or mass > 0
+      chance += prior * (1.0 - (1.0 - detected[kind]).powi(passes))
+
+      round_trip = 2.0 * (sailing_minutes(home, center_of(cell)) + 0.01).ceil()
+      if round_trip + sweep_minutes[kind] <= F64(minutes) {
+        expect proposed.chance >= prior * detected[kind]
+      }
+    }
+  }
+
+  expect (proposed.chance - chance).abs() < 1e-12
+}
