@@ -4,6 +4,7 @@ import server/http { SignedIn }
 import server/private_rows { Private, Reader }
 import ./opinion { Opinion }
 import ./pooling
+import ./round { Round }
 import ./search { Search }
 import ./search_map { SearchMap }
 import ./state { Role, State }
@@ -66,4 +67,8 @@ pub fn Teammate.pool_opinions(self, state: State) -> SearchMap {
 pub fn Teammate.map(self, state: State) -> SearchMap {
   state.maps.get(@team.owner)?.read(@team)
     else fail error.conflict("there's no map until opinions are closed", code: "sealed")
+}
+
+pub fn Teammate.round(self, state: State, number: Int) -> Round {
+  error.found(state.rounds.get((@team.owner, number))?.read(@team))
 }

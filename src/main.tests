@@ -149,7 +149,17 @@ test "not even the lead can tell what a pilot thinks, short of closing" with sce
 
 const one_cell_east = `[{"minutes": 60, "flows": {"surface": {"east_mm_s": 500, "north_mm_s": 0}}}]`
 
-fn conditions(currents: Str) -> Text { `{"currents": ` + currents + `}` }
+// It has just the time to sweep the next cell twice.
+const sonar_boat = `
+  {
+    "home": {"column": 0, "row": 0}, "knots": 6, "minutes": 80,
+    "equipment": [{"name": "sonar", "minutes_per_cell": 30, "detects": {"bottom": 75}}]
+  }
+  `
+
+fn conditions(currents: Str) -> Text {
+  `{"currents": ` + currents + `, "boat": ` + sonar_boat + `}`
+}
 
 fn close(lead: TestClient, path: Str, currents: Str = "[]") -> Reply {
   lead.post("{path}/close", conditions(currents))
@@ -166,7 +176,7 @@ test "closing reveals the pooled map, and fixes the opinions" with scenarios {
     expect close(bo, path).status() == 403
 
     for _ in 0..2 {
-      expect close(ann.with_header("idempotency-key", "k"), path).status() == 204
+      expect close(ann.with_header("idempotency-key", "k"), path).status() == 201
     }
 
     expect close(ann, path).status() == 409
@@ -241,17 +251,54 @@ test "currents that don't suit the search leave it open" with scenarios {
   })
 }
 
-// One team, for the two tests below. They find every route by themselves.
+test "closing proposes sweeps that fit the boat's minutes" with scenarios {
+  with_server(() => {
+    (ann, bo, path) = divided_team()
+    expect bo.get(path).int_at("round") == 0 and bo.get("{path}/rounds/1").status() == 404
+    misspelled = ann.post("{path}/close", conditions("[]").replace("bottom", "botom"))
+    expect misspelled.text_at("field") == "boat.equipment[0].detects"
+
+    round = close(ann, path)
+    expect round.json_at("sweeps.1")
+      == `{"number":2,"cell":{"column":1,"row":0},"equipment":"sonar","start_minute":40,"end_minute":70}`
+    expect round.int_at("home_minute") == 80 and round.json_at("chance") == "0.46875"
+    expect bo.get(path).int_at("round") == 1 and bo.get("{path}/rounds/1").body == round.body
+  })
+}
+
+test "two requests for the next round drift the map once" with scenarios {
+  with_server(() => {
+    (ann, bo, path) = divided_team()
+    (next, body) = ("{path}/rounds/1/next", conditions(one_cell_east))
+    expect ann.post(next, body).text_at("error") == "wrong_round"
+    expect close(ann, path, one_cell_east).status() == 201
+    expect bo.post(next, body).status() == 403
+
+    statuses = simulate(only: [], () => tasks.map_index(2, _ => ann.post(next, body).status()))
+    expect statuses.sorted() == [201, 409]
+    expect bo.get("{path}/map").json_at("rows.0") == "[0,0.5,0.5,0]"
+    expect bo.get("{path}/rounds/2").int_at("drift_minutes") == 60
+  })
+}
+
+// One team, for the two tests below, which find every route by themselves. They know a leak by the
+// team's name, so that's put in a scenario's.
 fn set_up_team(name: Str) -> Customer {
   (lead, pilot, spare) = (sign_up(name), sign_up("{name}pilot"), sign_up("{name}spare"))
-  path = open_search(lead, ["{name}pilot"])
-  spare_seat = add_pilot(lead, path, "{name}spare")
-  expect lead.put("{path}/opinion", sure_of("surface", 0, 0)).status() == 204
-  expect pilot.put("{path}/opinion", sure_of("bottom", 3, 2)).status() == 204
+  sunk = "{name} sank"
+  paths = List.filled_by(2, _ => {
+    path = "/searches/{lead.post("/searches", small_search.replace("bottom", sunk)).text_at("id")}"
+    _ = add_pilot(lead, path, "{name}pilot")
+    expect lead.put("{path}/opinion", sure_of(sunk, 1, 0)).status() == 204
+    expect pilot.put("{path}/opinion", sure_of("surface", 0, 0)).status() == 204
+    path
+  })
 
-  closed = open_search(lead, ["{name}pilot"])
-  expect pilot.put("{closed}/opinion", sure_of("bottom", 1, 1)).status() == 204
-  _ = close(lead, closed)
+  (closed, body) = (paths[0], conditions(one_cell_east).replace("bottom", sunk))
+  spare_seat = add_pilot(lead, closed, "{name}spare")
+  expect lead.post("{closed}/close", body).status() == 201
+  expect lead.post("{closed}/rounds/1/next", body).status() == 201
+  expect lead.get("{closed}/rounds/1").status() == 200
 
   Customer { people: [lead, pilot], leavers: [(spare, lead.new_request("DELETE", spare_seat, ""))] }
 }

@@ -21,10 +21,16 @@ pub fn add_routes(edit router: http.Router<Text>) {
 }
 
 data NewSearch is Json { name: Name, grid: Grid, scenarios: Scenarios }
-data SearchView is Json { id: Text, name: Name, grid: Grid, scenarios: Scenarios }
+data SearchView is Json { id: Text, name: Name, grid: Grid, scenarios: Scenarios, round: Int }
 
-fn view(id: Str, search: Search) -> SearchView {
-  SearchView { id, name: search.name, grid: search.grid, scenarios: search.scenarios }
+fn view(state: State, id: Str, search: Search) -> SearchView {
+  SearchView {
+    id,
+    name: search.name,
+    grid: search.grid,
+    scenarios: search.scenarios,
+    round: state.current_round(id),
+  }
 }
 
 fn open(caller: SignedIn<Text>, request: Request, new: NewSearch) -> Response {
@@ -33,7 +39,7 @@ fn open(caller: SignedIn<Text>, request: Request, new: NewSearch) -> Response {
     id = tx.new_id()
     state.searches.insert(id, Private(id, search))
     state.seats.insert((id, tx.user_id), :lead)
-    Created(view(id, search)).respond()
+    Created(view(state, id, search)).respond()
   })
 }
 
@@ -45,7 +51,7 @@ fn list(caller: SignedIn<Text>, request: Request, wanted: Wanted) -> SearchPage 
   database.read(request, state => {
     seats = state.seats.all_with_key(it => it.member, caller.id)
     page = seats.page(wanted.from, wanted.limit, ((id, _), _) => {
-      view(id, access.teammate(state, caller, id).search(state))
+      view(state, id, access.teammate(state, caller, id).search(state))
     })
 
     SearchPage { searches: page.items, next: page.next }
@@ -53,7 +59,7 @@ fn list(caller: SignedIn<Text>, request: Request, wanted: Wanted) -> SearchPage 
 }
 
 fn show(caller: SignedIn<Text>, request: Request, id: Str) -> SearchView {
-  database.read(request, state => view(id, access.teammate(state, caller, id).search(state)))
+  database.read(request, state => view(state, id, access.teammate(state, caller, id).search(state)))
 }
 
 fn delete(caller: SignedIn<Text>, request: Request, id: Str) -> Response {

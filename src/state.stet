@@ -1,12 +1,15 @@
 // The stored data, and the rules that every change to it has to pass.
+import error
 import server/private_rows { Private }
 import server/saved_state { Tx }
 import server/store
 import ./opinion { Opinion }
+import ./round { Round }
 import ./search { Search }
 import ./search_map { SearchMap }
 
 const max_searches_led = 50
+const max_rounds = 200
 const max_team_size = 50
 const max_opinions = 100  // More than a team has, since an opinion stays when its pilot goes.
 
@@ -40,6 +43,8 @@ pub type State {
     store.Table(),
   // A search has a map from the moment that its opinions are closed.
   pub maps: store.Table<Text, Private<SearchMap>> = store.Table(),
+  // By search and number.
+  pub rounds: store.Table<(Text, Int), Private<Round>> = store.Table(),
 }
 
 pub State is store.Tables
@@ -50,13 +55,24 @@ fn State.is_lead(self, id: Str, member: Str) -> Bool { @seats.get((id, member)) 
 
 pub fn State.is_closed(self, id: Str) -> Bool { @maps.has(id) }
 
+// This is 0 until opinions are closed.
+pub fn State.current_round(self, id: Str) -> Int { @rounds.count_under(id) }
+
+// Fails with 409 unless the search is at this round. Pass 0 for one that's still taking opinions.
+pub fn State.check_round_is(self, id: Str, number: Int) {
+  if number == @current_round(id) { return }
+  if number == 0 { fail error.conflict("opinions are closed", code: "closed") }
+  fail error.conflict("that isn't the current round", code: "wrong_round")
+}
+
 pub fn State.remove_search(edit self, id: Str) {
   // A new table won't compile until it's listed here.
-  State { searches: _, seats: _, opinions: _, maps: _ } = self
+  State { searches: _, seats: _, opinions: _, maps: _, rounds: _ } = self
   @searches.remove(id)
   @maps.remove(id)
   _ = @seats.remove_range(:under(id))
   _ = @opinions.remove_range(:under(id))
+  _ = @rounds.remove_range(:under(id))
 }
 
 // Deletes what a removed member leaves behind. The library calls it as that member.
@@ -72,7 +88,7 @@ pub State is saved_state.Stored {
 
   fn rules(before: State, after: State, edit tx: Tx) {
     // A new table won't compile until it's listed here.
-    State { searches: _, seats: _, opinions: _, maps: _ } = after
+    State { searches: _, seats: _, opinions: _, maps: _, rounds: _ } = after
     guard_teams(before, after, edit tx)
     guard_opinions(before, after, edit tx)
     guard_maps(before, after, edit tx)
@@ -121,6 +137,16 @@ fn guard_maps(before: State, after: State, edit tx: Tx) {
   })
 
   tx.guard_rule("the lead closes a search for good, and only its team changes the map", by_team)
+
+  rounds_by_team = after.rounds.all_changes(
+    before.rounds,
+    ((id, number), was, now) => match (was, now) {
+      (none, _) => before.is_lead(id, tx.user_id) and number == before.current_round(id) + 1
+      (_, none) => not after.searches.has(id)
+      else => before.seats.has((id, tx.user_id)) and number == before.current_round(id)
+    },
+  )
+  tx.guard_rule("the lead opens rounds in order, and past rounds never change", rounds_by_team)
 }
 
 fn guard_quotas(before: State, after: State, edit tx: Tx) {
@@ -146,5 +172,11 @@ fn guard_quotas(before: State, after: State, edit tx: Tx) {
       ((id, _), _, _) => after.opinions.count_under(id) <= max_opinions,
     ),
     message: "This search has too many opinions.",
+  )
+
+  tx.guard_rule(
+    "a search has a limited number of rounds",
+    after.rounds.all_changes(before.rounds, ((_, number), _, _) => number <= max_rounds),
+    message: "This search has too many rounds.",
   )
 }

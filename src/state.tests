@@ -2,6 +2,8 @@
 // rule were weakened.
 import ./grid { Area, CellMeters, Grid }
 import ./opinion { Belief, Mark, Weight }
+import ./planner { Plan }
+import ./samples { boat_with }
 import ./search { Scenario }
 
 fn open_search(edit state: State, id: Str, lead: Str, name: Str = "Unit 412") {
@@ -105,4 +107,30 @@ test "the lead closes a search for good, and only its team changes the map" {
   expect not closed().allows("cy", state => put_map(edit state, 200))
   expect not closed().allows("ann", state => state.maps.remove("s"))
   expect closed().allows("ann", state => state.remove_search("s"))
+}
+
+fn put_round(edit state: State, number: Int, drift_minutes: Int = 0) {
+  plan = Plan { boat: boat_with(0), sweeps: [], home_minute: 0, chance: 0.0 }
+  state.rounds.put(("s", number), Private("s", Round { drift_minutes, plan }))
+}
+
+fn at_round(current: Int) -> State {
+  var state = closed()
+  for number in 1..=current { put_round(edit state, number) }
+  state
+}
+
+test "the lead opens rounds in order, and past rounds never change" {
+  expect at_round(2).allows("ann", state => put_round(edit state, 3))
+  expect not at_round(2).allows("ann", state => put_round(edit state, 4))
+  expect not at_round(2).allows("bo", state => put_round(edit state, 3))
+  expect at_round(2).allows("bo", state => put_round(edit state, 2, 60))
+  expect not at_round(2).allows("cy", state => put_round(edit state, 2, 60))
+  expect not at_round(2).allows("ann", state => put_round(edit state, 1, 60))
+  expect not at_round(2).allows("ann", state => state.rounds.remove(("s", 2)))
+}
+
+test "a search has at most 200 rounds" {
+  expect at_round(199).allows("ann", state => put_round(edit state, 200))
+  expect not at_round(200).allows("ann", state => put_round(edit state, 201))
 }
