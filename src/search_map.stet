@@ -21,4 +21,6 @@ pub fn Layer.total(self) -> Int {
 pub data SearchMap { grid: Grid, layers: List<Layer> }
   where every layer in layers { layer.cells.size == grid.cell_count() }
 
+pub spec fn total_of(map: SearchMap) -> Int { map.layers.sum(layer => mass_of(layer)) }
+
 pub fn SearchMap.total(self) -> Int { @layers.sum(layer => layer.total()) }

@@ -1,0 +1,53 @@
+import sim
+import ./samples { all_of, any_area, just, map_with, small_grid, sonar }
+
+const even: List<Mass> = List.filled(12, 1_000_000_000_000)
+
+test "sonar shifts the odds from the bottom to the surface" {
+  map = after_empty_sweep(map_with(even, even), all_of(small_grid), sonar.detects)
+  expect map.layers[0].total() * 5 == map.total() * 4
+}
+
+test "a sweep that can detect nothing changes no odds" {
+  map = after_empty_sweep(map_with(even, even), just(0, 0), Map.of_pairs([("bottom", 0)]))
+  expect map.layers.all(layer => layer.cells.all(mass => mass * 24 == map.total()))
+}
+
+test "a thousand sweeps of everything leave the odds as they were" {
+  var map = map_with(even, even.map(mass => 3 * mass))
+  both: Detection = Map.of_pairs([("surface", 97), ("bottom", 97)])
+  for _ in 0..1000 { map = after_empty_sweep(map, all_of(small_grid), both) }
+  expect (F64(map.layers[0].total()) / F64(map.total()) - 0.25).abs() < 1e-9
+}
+
+type SweepCount = Int where 0 <= it <= 4
+
+test "sweeps follow Bayes' rule" (count: SweepCount) {
+  var map = map_with(even, even)
+  map.layers[0].off_grid = even[0]
+
+  // Everything starts out equally likely, so each cell's odds are the chance that it was missed.
+  var missed = List.filled(2, List.filled(12, 1.0))
+  for _ in 0..count {
+    area = any_area()
+    percents: List<Percent> = [Sim.below(100), Sim.below(100)]
+    map = after_empty_sweep(map, area, Map.of_pairs([
+      ("surface", percents[0]),
+      ("bottom", percents[1]),
+    ]))
+    for scenario, percent in percents {
+      for row in area.south..=area.north {
+        for column in area.west..=area.east {
+          missed[scenario][row * 4 + column] *= 1.0 - F64(percent) / 100.0
+        }
+      }
+    }
+  }
+
+  all_missed = missed[0].sum() + missed[1].sum() + 1.0
+  for scenario, layer in map.layers {
+    for at, mass in layer.cells {
+      expect (F64(mass) / F64(map.total()) - missed[scenario][at] / all_missed).abs() < 1e-10
+    }
+  }
+}
