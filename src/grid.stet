@@ -37,6 +37,10 @@ pub data Area { west: Coordinate, east: Coordinate, south: Coordinate, north: Co
 
 pub Area is Json
 
+pub fn Cell.area(self) -> Area {
+  Area { west: @column, east: @column, south: @row, north: @row }
+}
+
 pub fn Grid.covers(self, area: Area) -> Bool { area.east < @columns and area.north < @rows }
 
 pub fn Area.cell_count(self) -> Int { (@east - @west + 1) * (@north - @south + 1) }

@@ -13,6 +13,7 @@ import ./access
 import ./accounts
 import ./map_routes
 import ./opinion_routes
+import ./report_routes
 import ./round_routes
 import ./search_routes
 import ./state { database }
@@ -29,6 +30,7 @@ fn add_routes(edit router: http.Router<Text>) {
   search_routes.add_routes(edit router)
   opinion_routes.add_routes(edit router)
   round_routes.add_routes(edit router)
+  report_routes.add_routes(edit router)
   map_routes.add_routes(edit router)
   router.health("/healthz", () => true)
 }

@@ -260,7 +260,7 @@ test "closing proposes sweeps that fit the boat's minutes" with scenarios {
 
     round = close(ann, path)
     expect round.json_at("sweeps.1")
-      == `{"number":2,"cell":{"column":1,"row":0},"equipment":"sonar","start_minute":40,"end_minute":70}`
+      == `{"number":2,"cell":{"column":1,"row":0},"equipment":"sonar","start_minute":40,"end_minute":70,"is_reported":false}`
     expect round.int_at("home_minute") == 80 and round.json_at("chance") == "0.46875"
     expect bo.get(path).int_at("round") == 1 and bo.get("{path}/rounds/1").body == round.body
   })
@@ -281,6 +281,116 @@ test "two requests for the next round drift the map once" with scenarios {
   })
 }
 
+fn report(client: TestClient, path: Str, body: Str) -> Reply {
+  client.post("{path}/rounds/1/empty-sweeps", body)
+}
+
+const flight = `
+  {"other": [{
+    "name": "flight", "area": {"west": 0, "east": 3, "south": 0, "north": 2}, "detects": {"surface": 75}
+  }]}
+  `
+
+fn surface_to_bottom_odds(client: TestClient, path: Str) -> Text {
+  map = json.parse(client.get("{path}/map").body)
+  surface = map.at("scenarios").item(0).at("probability").float()
+  bottom = map.at("scenarios").item(1).at("probability").float()
+  (surface / bottom).to_fixed(3)
+}
+
+test "each empty sweep counts against just what it could have detected" with scenarios {
+  with_server(() => {
+    (ann, bo, path) = divided_team()
+    _ = close(ann, path, one_cell_east)  // Both scenarios are now in the cell that gets swept.
+    expect report(bo, path, `{"proposed": [1]}`).status() == 204
+    expect surface_to_bottom_odds(ann, path) == "4.000"
+    expect report(bo, path, flight).status() == 204
+    expect surface_to_bottom_odds(ann, path) == "1.000"
+
+    round = ann.get("{path}/rounds/1")
+    expect round.json_at("sweeps.0.is_reported") == "true"
+    expect round.json_at("sweeps.1.is_reported") == "false"
+    expect round.text_at("other_sweeps.0.name") == "flight"
+  })
+}
+
+test "the next round looks somewhere else" with scenarios {
+  with_server(() => {
+    (ann, _, path) = divided_team()
+    expect ann.put("{path}/opinion", sure_of("bottom", 0, 1)).status() == 204
+    expect close(ann, path).json_at("sweeps.0.cell") == `{"column":1,"row":0}`
+    expect report(ann, path, `{"proposed": [1, 2]}`).status() == 204
+    next = ann.post("{path}/rounds/1/next", conditions("[]"))
+    expect next.json_at("sweeps.0.cell") == `{"column":0,"row":1}`
+    expect report(ann, path, flight).text_at("error") == "wrong_round"
+  })
+}
+
+test "a report with a repeated or impossible sweep changes nothing" with scenarios {
+  with_server(() => {
+    (ann, bo, path) = divided_team()
+    expect report(bo, path, flight).text_at("error") == "wrong_round"
+    _ = close(ann, path)
+    expect report(ann, path, flight).status() == 204
+
+    for repeat in [flight, `{"proposed": [2, 1, 1]}`] {
+      expect report(bo, path, repeat).text_at("error") == "already_reported"
+    }
+
+    for bad in [`{}`, `{"proposed": [1, 3]}`, `{"proposed": [0]}`] {
+      expect report(bo, path, bad).status() == 400
+    }
+
+    expect report(bo, path, flight.replace("surface", "sky")).status() == 400
+    expect report(bo, path, flight.replace(`"east": 3`, `"east": 4`)).status() == 400
+    expect surface_to_bottom_odds(ann, path) == "0.250"
+  })
+}
+
+test "sweeps that two pilots report at the same time each count once" with scenarios {
+  with_server(() => {
+    (ann, bo, path) = divided_team()
+    _ = close(ann, path)
+    reports = [(ann, `{"proposed": [1]}`), (bo, `{"proposed": [1]}`), (bo, `{"proposed": [2]}`)]
+    statuses = simulate(only: [], () => {
+      tasks.map_index(3, i => report(reports[i].0, path, reports[i].1).status())
+    })
+
+    expect statuses.sorted() == [204, 204, 409]
+    expect surface_to_bottom_odds(ann, path) == "16.000"
+  })
+}
+
+test "a report that races with the next round is either counted or refused" with scenarios {
+  with_server(() => {
+    (ann, bo, path) = divided_team()
+    _ = close(ann, path)
+    replies = simulate(only: [], () => tasks.map_index(2, i => {
+      if i == 0 {
+        ann.post("{path}/rounds/1/next", conditions("[]"))
+      } else {
+        report(bo, path, flight)
+      }
+    }))
+
+    expected = if replies[1].status() == 204 { "0.250" } else { "1.000" }
+    expect surface_to_bottom_odds(ann, path) == expected
+  })
+}
+
+test "whatever fails, what was acknowledged is kept, and a retry doesn't count twice"
+    with scenarios {
+  with_server(() => {
+    (ann, bo, path) = divided_team()
+    (closed, reported) = simulate(() => (close(ann, path, one_cell_east), report(bo, path, flight)))
+
+    (closed_again, reported_again) = (close(ann, path, one_cell_east), report(bo, path, flight))
+    if closed.end is :status(201) { expect closed_again.text_at("error") == "closed" }
+    if reported.end is :status(204) { expect reported_again.text_at("error") == "already_reported" }
+    expect ann.get("{path}/map").json_at("scenarios.0.rows.0") == "[0,0.2,0,0]"
+  })
+}
+
 // One team, for the two tests below, which find every route by themselves. They know a leak by the
 // team's name, so that's put in a scenario's.
 fn set_up_team(name: Str) -> Customer {
@@ -297,6 +407,8 @@ fn set_up_team(name: Str) -> Customer {
   (closed, body) = (paths[0], conditions(one_cell_east).replace("bottom", sunk))
   spare_seat = add_pilot(lead, closed, "{name}spare")
   expect lead.post("{closed}/close", body).status() == 201
+  expect report(lead, closed, `{"proposed": [1]}`).status() == 204
+  expect report(pilot, closed, flight).status() == 204
   expect lead.post("{closed}/rounds/1/next", body).status() == 201
   expect lead.get("{closed}/rounds/1").status() == 200
 
@@ -311,5 +423,6 @@ test "each route keeps teams apart" with scenarios {
 }
 
 test "no sequence of requests breaks a rule" (seed: request_search.Seed) with scenarios {
+  set_time_limit(5m)
   request_search.run(with_server, seed, set_up_team)
 }

@@ -8,7 +8,7 @@ import ./access
 import ./boat { Boat }
 import ./currents { Period }
 import ./grid { Cell }
-import ./round { Round, open_round }
+import ./round { OtherSweep, Round, RoundNumber, open_round }
 import ./search_map { SearchMap }
 import ./state { database, State }
 
@@ -25,8 +25,6 @@ data Conditions is Json { currents: List<Period>, boat: Boat }
 fn close(caller: SignedIn<Text>, request: Request, id: Str, conditions: Conditions) -> Response {
   open_after(0, caller, request, id, conditions)
 }
-
-type RoundNumber = Int where 1 <= it
 
 // The path names the round that's ending, so a request that's sent twice can't drift the map twice.
 fn open_next(
@@ -90,7 +88,14 @@ fn changed_meanwhile() -> error.Error {
   error.conflict("the search changed meanwhile, so try again", code: "changed")
 }
 
-data SweepView { number: Int, cell: Cell, equipment: Text, start_minute: Int, end_minute: Int }
+data SweepView {
+  number: Int,
+  cell: Cell,
+  equipment: Text,
+  start_minute: Int,
+  end_minute: Int,
+  is_reported: Bool,
+}
 
 data RoundView is Json {
   number: Int,
@@ -99,6 +104,7 @@ data RoundView is Json {
   sweeps: List<SweepView>,
   home_minute: Int,
   chance: F64,
+  other_sweeps: List<OtherSweep>,
 }
 
 fn show(caller: SignedIn<Text>, request: Request, id: Str, number: RoundNumber) -> RoundView {
@@ -109,7 +115,7 @@ fn show(caller: SignedIn<Text>, request: Request, id: Str, number: RoundNumber) 
 }
 
 fn view(number: Int, round: Round) -> RoundView {
-  plan = round.plan
+  (plan, reported) = (round.plan, Set.of(round.reported))
   var sweeps = List<SweepView>()
   for at, sweep in plan.sweeps {
     sweeps.push(SweepView {
@@ -118,6 +124,7 @@ fn view(number: Int, round: Round) -> RoundView {
       equipment: plan.boat.equipment[sweep.equipment].name,
       start_minute: sweep.start_minute,
       end_minute: sweep.end_minute,
+      is_reported: reported.has(at + 1),
     })
   }
 
@@ -128,5 +135,6 @@ fn view(number: Int, round: Round) -> RoundView {
     sweeps,
     home_minute: plan.home_minute,
     chance: plan.chance,
+    other_sweeps: round.other_sweeps,
   }
 }
