@@ -3,7 +3,7 @@ import json { Json }
 import ./grid { Area, Grid }
 import ./search { Name, Search, check_input }
 
-// Following every cell through this many steps in all takes about a second.
+// Following every cell through this many steps in all takes a few seconds.
 const max_cell_steps = 200_000_000
 
 pub type Speed = Int where -10_000 <= it <= 10_000  // in millimeters a second

@@ -10,7 +10,7 @@ import ./voyage { Sweep, Voyage, fits }
 
 const districts_per_side = 4
 
-// About a second's worth. A long voyage gets fewer tries, but its start also matters less.
+// A few seconds' worth. A long voyage gets fewer tries, but its start also matters less.
 const comparison_budget = 500_000_000
 
 // The boat goes home early once every sweep's chance is this small a part of the best that it had.

@@ -12,7 +12,7 @@ import ./state { database }
 const max_report_size = 200
 
 pub fn add_routes(edit router: http.Router<Text>) {
-  router.with(http.Options { max_body: 256 << 10 }, group => {
+  router.with(http.Options { max_body: 256 << 10, cpu: 5s }, group => {
     group.write("POST /searches/:id/rounds/:number/empty-sweeps", report_empty)
   })
 }

@@ -1,13 +1,56 @@
-// Tries the built server on real sockets and files.
+// Runs the built server on real sockets and files, with the largest grid, opinion, voyage and
+// report that it allows, and nearly the most drifting.
 import exec
 import json { Json }
 import settings
 import unix
 import web
 
-data Login is Json { name: Text, password: Text }
 data Joined is Json { token: Text }
 data Opened is Json { id: Text }
+data Sweep is Json { number: Int }
+data Round is Json { sweeps: List<Sweep>, home_minute: Int }
+data Odds is Json { probability: F64 }
+data SearchMap is Json { scenarios: List<Odds> }
+
+const week = 10_080
+const whole_grid = `{"west": 0, "east": 99, "south": 0, "north": 99}`
+
+// Returns `count` copies of some JSON with commas between, each with its own number in place of #.
+fn copies(count: Int, template: Str) -> Text {
+  List.filled_by(count, i => template.replace("#", "{i}")).join(",")
+}
+
+fn largest_search() -> Text {
+  `{"name": "Unit 412", "grid": {"columns": 100, "rows": 100, "cell_meters": 1000}, "scenarios": [$]}`.replace(
+    "$",
+    copies(8, `{"name": "case #", "drifts": true}`),
+  )
+}
+
+fn largest_opinion() -> Text {
+  marks = copies(100, `{"area": $, "weight": 1000}`.replace("$", whole_grid))
+  belief = `{"scenario": "case #", "weight": 1000, "marks": [$]}`.replace("$", marks)
+  `{"beliefs": [$]}`.replace("$", copies(8, belief))
+}
+
+fn largest_conditions() -> Text {
+  patches = copies(2_800, `{"area": $, "east_mm_s": 1, "north_mm_s": 3}`.replace("$", whole_grid))
+  flow = `"case #": {"east_mm_s": 10000, "north_mm_s": 0, "patches": [$]}`.replace("$", patches)
+  period = `{"minutes": 2083, "flows": {$}}`.replace("$", copies(8, flow))
+  boat =
+    `{"home": {"column": 0, "row": 0}, "knots": 100, "minutes": 10080, "equipment": [$]}`.replace(
+      "$",
+      copies(8, `{"name": "sensor #", "minutes_per_cell": 1, "detects": {"case #": 50}}`),
+    )
+  `{"currents": [` + period + `], "boat": ` + boat + `}`
+}
+
+fn largest_report() -> Text {
+  detects = copies(7, `"case #": 99`)
+  sweep = `{"name": "flight #", "area": ` + whole_grid + `, "detects": {` + detects + `}}`
+  `{"other": [$]}`.replace("$", copies(200, sweep))
+}
 
 // Starts the server, and waits until it says that it's ready.
 fn start() -> exec.Child {
@@ -18,20 +61,30 @@ fn start() -> exec.Child {
   server
 }
 
+fn send(api: web.Client, method: Str, path: Url, body: Str) {
+  _ = api.request(path, web.Request { method, body: :bytes("application/json", body) })
+}
+
 fn main() {
   url = settings.url("URL") else panic("URL isn't set")
-  var api = web.Client { site: web.site(url) }, server = start()
-  login = Login { name: "ann", password: "a long password" }
-  token = api.post_json<Joined>("/join", json.encode(login)).token
+  var api = web.Client { site: web.site(url), timeout: 2m }, server = start()
+  token = api.post_json<Joined>("/join", `{"name": "ann", "password": "a long password"}`).token
   api.auth = web.bearer_from_secret(copy token, url)
 
-  // The session is really on the disk.
+  id = api.post_json<Opened>("/searches", largest_search()).id
+  send(api, "PUT", "/searches/{id}/opinion", largest_opinion())
+  round = api.post_json<Round>("/searches/{id}/close", largest_conditions())
+  if round.home_minute > week or round.sweeps.size < week / 2 { panic("the week is badly used") }
+  send(api, "POST", "/searches/{id}/rounds/1/empty-sweeps", largest_report())
+
+  // The report is really on the disk. Of the seven scenarios that the flights could detect, all
+  // that's left is the 0.4995% of each that drifted off the grid.
   _ = exec.stop(server, :kill, 0s)
   server = start()
-  _ = api.post_json<Opened>(
-    "/searches",
-    `{"name": "Unit 412", "grid": {"columns": 4, "rows": 3, "cell_meters": 1000}, "scenarios": [{"name": "bottom", "drifts": false}]}`,
-  )
+  map = api.get_json<SearchMap>("/searches/{id}/map")
+  if (map.scenarios[7].probability - 1.0 / (1.0 + 7.0 * 0.004_994_514)).abs() > 1e-6 {
+    panic("the report is lost")
+  }
 
   // On Windows, :term is a kill.
   stopped = exec.stop(server, :term, 10s)
