@@ -28,8 +28,9 @@ pub SeatIndexes is store.Indexes<(Text, Text), Role> {
 pub data OpinionIndexes { author: store.Index<Text> }
 
 pub OpinionIndexes is store.Indexes<(Text, Text), Private<Opinion>> {
-  fn add_keys(edit self, _key: (Text, Text), opinion: Private<Opinion>) {
-    @author.add(opinion.owner)
+  fn add_keys(edit self, key: (Text, Text), _opinion: Private<Opinion>) {
+    (_, author) = key
+    @author.add(author)
   }
 }
 
@@ -88,9 +89,25 @@ pub State is saved_state.Stored {
 
   fn rules(before: State, after: State, edit tx: Tx) {
     // A new table won't compile until it's listed here.
-    State { searches: _, seats: _, opinions: _, maps: _, rounds: _ } = after
+    State { searches: _, seats: _, opinions, maps: _, rounds: _ } = after
+
+    by_author = opinions.all_changes(before.opinions, ((id, author), _, now) => match now {
+      some(opinion) => author == tx.user_id and opinion.owner == author
+      none => author == tx.user_id or not after.searches.has(id)
+    })
+
+    kept_by_author =
+      tx.keeps_rule("only its author changes an opinion, while its search exists", by_author)
+    proved require kept_by_author
+
+    in_time = opinions.all_changes(before.opinions, ((id, _), _, now) => {
+      now is none or not before.is_closed(id)
+    })
+
+    kept_in_time = tx.keeps_rule("no opinion is added or revised after closing", in_time)
+    proved require kept_in_time
+
     guard_teams(before, after, edit tx)
-    guard_opinions(before, after, edit tx)
     guard_maps(before, after, edit tx)
     guard_quotas(before, after, edit tx)
   }
@@ -112,21 +129,6 @@ fn guard_teams(before: State, after: State, edit tx: Tx) {
   })
 
   tx.guard_rule("only the lead chooses the team, though a pilot may leave it", chosen_by_lead)
-}
-
-fn guard_opinions(before: State, after: State, edit tx: Tx) {
-  by_author = after.opinions.all_changes(before.opinions, ((id, author), _, now) => match now {
-    some(opinion) => author == tx.user_id and opinion.owner == author
-    none => author == tx.user_id or not after.searches.has(id)
-  })
-
-  tx.guard_rule("only its author changes an opinion, while its search exists", by_author)
-
-  in_time = after.opinions.all_changes(before.opinions, ((id, _), _, now) => {
-    now is none or not before.is_closed(id)
-  })
-
-  tx.guard_rule("no opinion is added or revised after closing", in_time)
 }
 
 fn guard_maps(before: State, after: State, edit tx: Tx) {
