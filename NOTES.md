@@ -1,8 +1,10 @@
 # Notes
 
 ## Open questions
-- Are opinions opened to the team after closing? Here they aren't: only the pooled map is shown. In a team of two, each can still work out the other's opinion from that map.
+- Are opinions opened to the team after closing? Here they aren't: only the pooled map is shown. That map still gives an opinion away if there were only one or two.
+- Should closing wait for everyone? Here the lead may close once there's one opinion, so that an absent pilot can't hold up the boat. The team can see whose are missing.
 - Does every pilot count the same? Here they do, the lead included.
+- Can a mistaken report or a wrong current be taken back? Here it can't.
 
 ## Rules that must always hold
 1. Nobody else can read my opinion, and nobody sees the map until opinions are closed.
@@ -12,3 +14,21 @@
 5. Currents move only the drifting scenarios, and never make a scenario more or less likely.
 6. An empty sweep lowers the odds only for scenarios that its equipment could have detected, and it counts once.
 7. Proposed sweeps, including travel out and back, always fit within the boat's available minutes.
+
+## Other rules
+- A search's grid and scenarios are fixed when it's opened. It stays until its lead deletes it, and anyone outside its team gets 404.
+- An opinion still counts if its pilot leaves the team or is removed, so the lead can't silence anyone.
+- Deleting an account deletes its opinions and the searches that it led. Other teams' maps that are already pooled don't change.
+- Equipment detects at most 99 percent, so no sweep rules a cell out. Odds are kept to about one part in 10^13 or better, and a sweep rounds what's left of them up.
+- Where patches of current overlap, the later one wins. Beyond the grid, the flow's own speed applies.
+- What's off the grid when a round opens stays off it. It keeps its odds, and can't be swept.
+- The map doesn't drift during a round, so keep rounds short in a fast current.
+- The boat sails straight between the centers of cells, and knows nothing of land. Each leg is rounded up to a whole minute.
+- A plan may sweep a cell more than once. It's empty if nothing detectable is in reach, and ends early once every sweep has under a millionth of the best one's chance.
+- A report is taken whole or not at all, and only for the current round. Repeating a sweep's number or name in a round gets 409 `already_reported`. A late sweep can be reported as an `other` one in the current round.
+- If an opinion or a report arrives while a round is being planned, the planning gets 409 `changed`, and can be sent again.
+- A grid has up to 100 by 100 cells of up to 100 km, and a search up to 8 scenarios, 50 team members, 100 opinions and 200 rounds. A member leads up to 50 searches. A name has up to 100 bytes.
+- An opinion has up to 100 marks for each scenario.
+- A boat has up to a week of minutes, 0.1 to 100 knots and 8 pieces of equipment, and its home is within 10,000 columns and rows of the grid's southwest corner.
+- A current runs at up to 10 m/s east or north, for up to a year a period. A round's request has up to 2 MiB. Flows that have patches may together cross about 10,000 cells a round on the largest grid, and more on a smaller one. To drift further, open a round with a boat of 0 minutes.
+- A report has up to 200 sweeps, and a round up to 500 `other` ones.

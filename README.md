@@ -1,3 +1,125 @@
 # Where the Glider Went
 
-An HTTP service that pools pilots' sealed opinions about a lost underwater glider into a search map.
+An HTTP service for a team that has lost an underwater glider. Each pilot seals an opinion about what happened and where. At closing, the service pools those into a map, moves the drifting scenarios with the currents, and proposes sweeps for the boat. Every empty sweep updates the map for the next round.
+
+## Run it
+
+    stet build
+    tmp/main
+
+It listens on 127.0.0.1:8080 and saves its data in data/. Set `HOST`, `PORT` or `DATA` to change those.
+
+## A search, start to finish
+
+Ann and Bo sign up. Ann opens a search, which makes her its lead, and adds Bo. The team lays the grid over its own chart, with column 0 and row 0 at the southwest corner.
+
+```sh
+API=127.0.0.1:8080
+field() { sed "s/.*\"$1\":\"\([^\"]*\)\".*/\1/"; }
+ANN="Authorization: Bearer $(curl -s $API/join --json '{"name": "ann", "password": "a long password"}' | field token)"
+BO="Authorization: Bearer $(curl -s $API/join --json '{"name": "bo", "password": "another password"}' | field token)"
+
+SEARCH=$API/searches/$(curl -s $API/searches -H "$ANN" --json '{
+  "name": "Unit 412",
+  "grid": {"columns": 20, "rows": 12, "cell_meters": 1000},
+  "scenarios": [{"name": "surface", "drifts": true}, {"name": "bottom", "drifts": false}]
+}' | field id)
+curl $SEARCH/pilots -H "$ANN" --json '{"name": "bo"}'
+```
+
+Each weights the scenarios, and marks where they could have begun. Weights run from 1 to 1,000, and only their proportions matter. An area includes its edges, and a mark's weight is spread evenly over it. Leave out a scenario that you think impossible.
+
+```sh
+curl -X PUT $SEARCH/opinion -H "$ANN" --json '{"beliefs": [
+  {"scenario": "surface", "weight": 3, "marks": [{"area": {"west": 5, "east": 9, "south": 4, "north": 7}}]},
+  {"scenario": "bottom", "weight": 1, "marks": [{"area": {"west": 4, "east": 10, "south": 3, "north": 8}}]}
+]}'
+curl -X PUT $SEARCH/opinion -H "$BO" --json '{"beliefs": [
+  {"scenario": "bottom", "weight": 1, "marks": [
+    {"area": {"west": 7, "east": 8, "south": 5, "north": 6}, "weight": 4},
+    {"area": {"west": 2, "east": 2, "south": 9, "north": 9}, "weight": 1}
+  ]}
+]}'
+```
+
+Ann closes the opinions, with the currents since the glider went quiet and the boat that she has. The reply is round 1: numbered sweeps of one cell each, their start and end minutes, the minute that the boat gets home, and the chance that they find the glider.
+
+```sh
+CONDITIONS='{
+  "currents": [{"minutes": 720, "flows": {"surface": {
+    "east_mm_s": 110, "north_mm_s": 40,
+    "patches": [{"area": {"west": 12, "east": 19, "south": 0, "north": 11}, "east_mm_s": 20, "north_mm_s": -60}]
+  }}}],
+  "boat": {
+    "home": {"column": -5, "row": 0}, "knots": 9.5, "minutes": 480,
+    "equipment": [
+      {"name": "sonar", "minutes_per_cell": 25, "detects": {"bottom": 80}},
+      {"name": "lookout", "minutes_per_cell": 8, "detects": {"surface": 60}}
+    ]
+  }
+}'
+curl $SEARCH/close -H "$ANN" --json "$CONDITIONS"
+```
+
+- `currents` lists periods in order, and may be empty. Each has a flow for every drifting scenario, in millimeters a second. Optional `patches` override it in their areas.
+- `detects` is the percent chance, for each scenario, that one sweep notices a glider that's in the cell. A scenario that isn't listed can't be detected.
+- `home` is where the boat starts and ends, and may be off the grid.
+
+Anyone on the team reports the sweeps that found nothing: proposed ones by number, and any others by a name of their own. The map changes at once. Ann then opens the next round, with the currents since the last.
+
+```sh
+curl $SEARCH/rounds/1/empty-sweeps -H "$BO" --json '{
+  "proposed": [1, 2, 3],
+  "other": [{"name": "coast guard flight", "area": {"west": 8, "east": 14, "south": 3, "north": 9}, "detects": {"surface": 40}}]
+}'
+curl $SEARCH/map -H "$BO"
+curl $SEARCH/rounds/1/next -H "$ANN" --json "$CONDITIONS"
+```
+
+The map has the ten `likeliest` cells, and every cell's probability as `rows[row][column]`. Each of its `scenarios` has its own `rows`, its whole `probability`, and the part of that which has drifted `off_grid`.
+
+## Routes
+
+| Route | Who | What it does |
+|-|-|-|
+| `POST /join`, `POST /login` | anyone | Returns a token |
+| `POST /logout`, `DELETE /me` | a member | Ends the session, or deletes the account |
+| `POST /searches` | a member | Opens a search |
+| `GET /searches` | a member | Lists theirs. Pass a page's `next` as `?from=` |
+| `GET /searches/:id` | the team | Shows it, with its current `round`, which is 0 until closing |
+| `DELETE /searches/:id` | the lead | Deletes it |
+| `GET /searches/:id/pilots` | the team | Lists the team, and who has given an opinion |
+| `POST /searches/:id/pilots` | the lead | Adds a member by name |
+| `DELETE /searches/:id/pilots/:pilot` | the lead, or that pilot | Removes one by id |
+| `PUT`, `GET /searches/:id/opinion` | the team | Seals, revises or reads the caller's own opinion |
+| `POST /searches/:id/close` | the lead | Pools the opinions, and opens round 1 |
+| `GET /searches/:id/map` | the team | Shows the current map |
+| `GET /searches/:id/rounds/:number` | the team | Shows a round's sweeps, and which were reported |
+| `POST /searches/:id/rounds/:number/empty-sweeps` | the team | Reports sweeps that found nothing |
+| `POST /searches/:id/rounds/:number/next` | the lead | Ends that round, and opens the next |
+| `GET /healthz` | anyone | Says that the server is up |
+
+A refusal has an `error` code, a `message` and, for bad input, the `field`. NOTES.md has the limits and the finer rules.
+
+## What's proved
+
+These are proved of the functions that do the work. Passing them the right rows and writing their answers as JSON is only tested.
+
+- Pooling gives a scenario some odds in a cell exactly when a pilot marked that cell for it.
+- Currents don't move a scenario that doesn't drift, and don't change any scenario's total odds.
+- An empty sweep never lowers the odds of a scenario that its equipment couldn't detect, or of a cell that wasn't swept. It never takes a cell's odds to zero.
+- The boat can sail to each proposed sweep in turn at its stated speed, make it, and be home within its minutes.
+
+It's also proved that no route adds or revises an opinion after closing, or changes someone else's except by deleting the whole search.
+
+## What's checked as it runs
+
+Every saved change is checked against the quotas, and against these rules: only the lead chooses the team, closes the opinions or opens a round; closing is final; only the team changes the map; and past rounds never change.
+
+## What's only tested
+
+- Opinions stay secret, and teams can't see each other's searches. The compiler does check that just three functions can unlock a private row.
+- The pool is the plain average of the pilots' own probabilities, so that each has an equal say.
+- Drift goes the right way, and the right distance.
+- An empty sweep lowers the odds by as much as Bayes' rule says, and counts once, even with races, retries and crashes.
+- A plan is useful, and has the chance that it states. It's a greedy one, and may not be the best.

@@ -1,4 +1,8 @@
 // Where the Glider Went: pools pilots' sealed opinions about a lost glider into a search map.
+//
+// pooling.stet makes the map, drift.stet and empty_sweep.stet update it, and planner.stet proposes
+// sweeps, which voyage.stet keeps within the boat's minutes. All of those are pure. state.stet has
+// the stored data, access.stet says who may see it, and the modules named *_routes are the API.
 
 import cores
 import settings
@@ -54,7 +58,7 @@ fn main() {
   http_config.validate(host)
   with saved_state.Store = database.open() {
     // Up to four cores serve requests. They share what's provided above, and each has its own
-    // copy of anything that's created inside this call (`stet doc SERVICE.cores`).
+    // copy of anything that's created inside this call.
     cores.each(config.core_count(port), _ => {
       http.serve(
         host,
