@@ -142,6 +142,8 @@ test "not even the lead can tell what a pilot thinks, short of closing" with sce
         () => bo.put("{path}/opinion", sure_of("surface", 0, 0)),
         () => bo.put("{path}/opinion", sure_of("bottom", 3, 2)),
       )
+
+      for outsider in [ann, cy, anonymous()] { _ = report(outsider, path, flight) }
     },
     except: ["POST /searches/:id/close"],
   )
@@ -337,6 +339,8 @@ test "a report with a repeated or impossible sweep changes nothing" with scenari
       expect report(bo, path, repeat).text_at("error") == "already_reported"
     }
 
+    too_long = json.object().put("proposed", List.filled(201, 1)).finish()
+    expect report(bo, path, too_long).status() == 400
     for bad in [`{}`, `{"proposed": [1, 3]}`, `{"proposed": [0]}`] {
       expect report(bo, path, bad).status() == 400
     }
