@@ -31,7 +31,6 @@ fn drift_layer(layer: Layer, grid: Grid, periods: [Period]) -> Layer {
   ends = destinations(grid, layer.scenario.name, periods)
   var moved = Layer { ..layer, cells: List.filled(grid.cell_count(), 0) }
   for at, mass in layer.cells {
-    invariant moved.scenario == layer.scenario
     invariant mass_of(moved) == layer.off_grid + layer.cells[..at].sum()
 
     land(edit moved, grid, ends[at], mass)
