@@ -1,4 +1,5 @@
 import ./currents { Patch, Speed }
+import ./grid { Area, Coordinate }
 import ./samples { all_of, just, map_with, small_grid }
 
 fn period(
@@ -58,4 +59,47 @@ test "the center of mass moves with the water" (east: Gentle, north: Gentle, is_
 
   // Two halves are each rounded from west to east, and just one from south to north.
   expect (columns - (1000 + 2 * east)).abs() <= 1 and rows == 1000 + 2 * north
+}
+
+const wide_grid = Grid { columns: 20, rows: 12, cell_meters: 1000 }
+
+// A patch over some of the wide grid's columns, from its south edge to its north.
+fn band(west: Coordinate, east: Coordinate, east_mm_s: Speed, north_mm_s: Speed) -> Patch {
+  Patch { area: Area { west, east, south: 0, north: 11 }, east_mm_s, north_mm_s }
+}
+
+// Where 1,000 of mass ends up from one of the wide grid's cells, as (column, row, mass).
+fn landings(column: Coordinate, row: Coordinate, periods: [Period]) -> List<(Int, Int, Int)> {
+  var start: List<Mass> = List.filled(wide_grid.cell_count(), 0)
+  start[wide_grid.index_of(Cell { column, row })] = 1000
+
+  var found = List<(Int, Int, Int)>()
+  for at, mass in drift(map_with(start, start, wide_grid), periods).layers[0].cells {
+    cell = wide_grid.cell_at(at)
+    if mass > 0 { found.push((cell.column, cell.row, mass)) }
+  }
+
+  found
+}
+
+test "slow water holds the glider for as long as it takes to cross" {
+  expect landings(2, 5, [period(480, 500, 0, [band(5, 5, 50, 0)])]) == [(7, 5, 600), (8, 5, 400)]
+  expect landings(8, 5, [period(480, -500, 0, [band(5, 5, -50, 0)])]) == [(2, 5, 400), (3, 5, 600)]
+  expect landings(2, 1, [period(480, 500, 0, [band(5, 5, 50, 300)])]) == [(7, 7, 600), (8, 7, 400)]
+}
+
+test "eight periods of an hour lead where one of eight hours does" {
+  hours = List.filled(8, period(60, 500, 0, [band(5, 5, 50, 0)]))
+  expect landings(2, 5, hours) == [(7, 5, 600), (8, 5, 400)]
+}
+
+test "in water that all runs east, a longer drift ends further east" {
+  slow = [band(5, 5, 50, 0)]
+  expect landings(2, 5, [period(360, 1000, 0, slow)]) == [(5, 5, 545), (6, 5, 455)]
+  expect landings(2, 5, [period(450, 1000, 0, slow)]) == [(10, 5, 1000)]
+}
+
+test "the glider slides along an edge where two currents meet" {
+  expect landings(2, 1, [period(480, 500, 100, [band(5, 19, -500, 100)])])
+    == [(4, 3, 60), (5, 3, 60), (4, 4, 440), (5, 4, 440)]
 }
