@@ -1,6 +1,8 @@
+import sim
 import ./currents { Patch, Speed }
+import ./exact_drift
 import ./grid { Area, Coordinate }
-import ./samples { all_of, just, map_with, small_grid }
+import ./samples { all_of, any_area, just, map_with, small_grid }
 
 fn period(
   minutes: PeriodMinutes,
@@ -102,4 +104,74 @@ test "in water that all runs east, a longer drift ends further east" {
 test "the glider slides along an edge where two currents meet" {
   expect landings(2, 1, [period(480, 500, 100, [band(5, 19, -500, 100)])])
     == [(4, 3, 60), (5, 3, 60), (4, 4, 440), (5, 4, 440)]
+}
+
+// Round speeds often lead exactly to edges and corners, and mixed scales magnify any error.
+fn any_pace() -> Speed {
+  if Sim.below(2) == 0 { return sim.one_of([50, 100, 300, 500]) }
+  1 + Sim.below(sim.one_of([1000, 30, 10_000]))
+}
+
+fn any_speed() -> Speed { any_pace() * sim.one_of([1, -1, 1, -1, 0]) }
+
+// Four patches that go around the corner northeast of the small grid's cell (1, 1).
+fn any_whirl() -> List<Patch> {
+  spin = sim.one_of([1, -1])
+  [(2, 2, -1, 1), (1, 2, -1, -1), (1, 1, 1, -1), (2, 1, 1, 1)].map(
+    ((column, row, east, north)) => Patch {
+      area: just(column, row),
+      east_mm_s: spin * east * (400 + Sim.below(200)),
+      north_mm_s: spin * north * (400 + Sim.below(200)),
+    }
+  )
+}
+
+fn any_period() -> Period {
+  (east, north) = (any_speed(), any_speed())
+  var patches = List<Patch>()
+  for _ in 0..Sim.below(5) {
+    (east_mm_s, north_mm_s) = match Sim.below(4) {
+      0 => (east.sign() * any_pace(), north.sign() * any_pace())
+      1 => (any_speed(), north)
+      2 => (east, any_speed())
+      else => (any_speed(), any_speed())
+    }
+
+    patches.push(Patch { area: any_area(), east_mm_s, north_mm_s })
+  }
+
+  if Sim.below(4) == 3 { patches += any_whirl() }
+  period(1 + Sim.below(sim.one_of([100, 1000])), east, north, patches)
+}
+
+fn any_periods() -> List<Period> { List.filled_by(1 + Sim.below(3), _ => any_period()) }
+
+// The promise is a hundredth of a cell. These drifts are short, so they have to do much better.
+fn Point.is_near(self, other: Point) -> Bool {
+  (@east - other.east).hypot(@north - other.north) < 1e-6
+}
+
+test "drift ends where the currents lead, wherever they settle the path" (_seed: sim.Seed) {
+  periods = any_periods()
+  for at, end in destinations(small_grid, "surface", periods) {
+    (east, north) =
+      exact_drift.destination(small_grid, small_grid.cell_at(at), periods) else continue
+    expect end.is_near(Point { east, north })
+  }
+}
+
+test "cutting periods into shorter ones changes no path, settled or not" (_seed: sim.Seed) {
+  periods = any_periods()
+  var pieces = List<Period>()
+  for whole in periods {
+    var left: Int = whole.minutes
+    while left > 0 {
+      minutes = left - Sim.below(left)
+      pieces.push(Period { ..whole, minutes })
+      left -= minutes
+    }
+  }
+
+  ends = destinations(small_grid, "surface", periods)
+  for at, end in destinations(small_grid, "surface", pieces) { expect end.is_near(ends[at]) }
 }
