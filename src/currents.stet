@@ -17,8 +17,13 @@ pub data Flow is Json { east_mm_s: Speed, north_mm_s: Speed, patches: List<Patch
 // Each drifting scenario has its own flow, since the surface moves differently from deep water.
 pub data Period is Json { minutes: PeriodMinutes, flows: Map<Name, Flow> }
 
-// How many steps keep anything from moving over half a cell at a time, and so skipping a patch.
-pub fn Flow.step_count(self, minutes: PeriodMinutes, grid: Grid) -> Int {
+pub fn Period.flow_of(self, scenario: Str) -> read Flow {
+  @flows.get(scenario) else panic("each period has a flow for each drifting scenario")
+}
+
+// Measures the work of following a flow, in steps of half a cell at its fastest speed. A path can
+// only meet a few edges in each, apart from the laps that whirl.stet adds up.
+fn Flow.step_count(self, minutes: PeriodMinutes, grid: Grid) -> Int {
   patch_speeds = @patches.map(patch => max(patch.east_mm_s.abs(), patch.north_mm_s.abs()))
   fastest_patch = patch_speeds.max() else return 1
   fastest = max(fastest_patch, max(@east_mm_s.abs(), @north_mm_s.abs()))

@@ -2,9 +2,12 @@
 //
 // Each cell's mass travels as one parcel through all of the periods, and is only then put back on
 // the grid. Doing that after each step would smear the map, even where a tide comes straight back.
-import ./currents { Flow, Period, PeriodMinutes }
+import ./axis { one_mm, ticks_per_second }
+import ./currents { Period }
 import ./grid { Cell, Grid }
 import ./search_map { Layer, Mass, SearchMap, mass_of }
+import ./track { Place, follow }
+import ./water { Water }
 
 // A position or a move, in cells. Whole numbers are the centers of cells.
 data Point { east: F64, north: F64 }
@@ -41,42 +44,52 @@ fn drift_layer(layer: Layer, grid: Grid, periods: [Period]) -> Layer {
 
 // Returns where the center of each cell ends up.
 fn destinations(grid: Grid, scenario: Str, periods: [Period]) -> List<Point> {
+  if periods.all(period => period.flow_of(scenario).patches.is_empty()) {
+    carry_evenly(grid, scenario, periods)
+  } else {
+    carry_through_patches(grid, scenario, periods)
+  }
+}
+
+// With no edges to meet, floats are precise enough, and several times as fast.
+fn carry_evenly(grid: Grid, scenario: Str, periods: [Period]) -> List<Point> {
   var points = List.filled_by(grid.cell_count(), at => {
     cell = grid.cell_at(at)
     Point { east: F64(cell.column), north: F64(cell.row) }
   })
 
   for period in periods {
-    flow =
-      period.flows.get(scenario) else panic("each period has a flow for each drifting scenario")
-    carry(edit points, grid, flow, period.minutes)
+    flow = period.flow_of(scenario)
+    scale = F64(period.minutes * 60) / F64(grid.cell_meters * 1000)
+    move = Point { east: F64(flow.east_mm_s) * scale, north: F64(flow.north_mm_s) * scale }
+    for edit point in points {
+      point.east += move.east
+      point.north += move.north
+    }
   }
 
   points
 }
 
-fn carry(edit points: List<Point>, grid: Grid, flow: Flow, minutes: PeriodMinutes) {
-  steps = flow.step_count(minutes, grid)
-  scale = F64(minutes * 60) / F64(steps) / F64(grid.cell_meters * 1000)
-  elsewhere = Point { east: F64(flow.east_mm_s) * scale, north: F64(flow.north_mm_s) * scale }
+fn carry_through_patches(grid: Grid, scenario: Str, periods: [Period]) -> List<Point> {
+  side = grid.cell_meters * 1000 * one_mm
+  var places = List.filled_by(grid.cell_count(), at => {
+    cell = grid.cell_at(at)
+    Place { east: cell.column * side + side / 2, north: cell.row * side + side / 2 }
+  })
 
-  var moves = List.filled(grid.cell_count(), elsewhere)
-  for patch in flow.patches {
-    move = Point { east: F64(patch.east_mm_s) * scale, north: F64(patch.north_mm_s) * scale }
-    for row in patch.area.south..=patch.area.north {
-      for column in patch.area.west..=patch.area.east {
-        moves[grid.index_of(Cell { column, row })] = move
-      }
-    }
+  // Periods with the same flow are joined, so that how they were cut can't even change the
+  // rounding.
+  for run in periods.chunks_by(period => period.flow_of(scenario)) {
+    water = Water(run[0].flow_of(scenario), side)
+    ticks = run.sum(period => period.minutes) * 60 * ticks_per_second
+    for edit place in places { place = follow(water, place, ticks) }
   }
 
-  for _ in 0..steps {
-    for edit point in points {
-      move = if index_under(point, grid) is some(at) { moves[at] } else { elsewhere }
-      point.east += move.east
-      point.north += move.north
-    }
-  }
+  places.map(place => Point {
+    east: F64(place.east) / F64(side) - 0.5,
+    north: F64(place.north) / F64(side) - 0.5,
+  })
 }
 
 // Returns none if the point is off the grid.

@@ -1,5 +1,5 @@
 import sim
-import ./currents { Patch, Speed }
+import ./currents { Flow, Patch, PeriodMinutes, Speed }
 import ./exact_drift
 import ./grid { Area, Coordinate }
 import ./samples { all_of, any_area, just, map_with, small_grid }
@@ -106,6 +106,44 @@ test "the glider slides along an edge where two currents meet" {
     == [(4, 3, 60), (5, 3, 60), (4, 4, 440), (5, 4, 440)]
 }
 
+test "slack water stops the glider at its edge, but not a path that only touches its corner" {
+  slack = [Patch { area: just(4, 1), east_mm_s: 0, north_mm_s: 0 }]
+  expect landings(2, 1, [period(500, 69, 0, slack)]) == [(3, 1, 500), (4, 1, 500)]
+
+  // The band changes no speed, but the time to reach it has to be rounded.
+  expect landings(2, 1, [period(500, 69, 23, [band(3, 3, 69, 23)] + slack)])
+    == landings(2, 1, [period(500, 69, 23)])
+}
+
+test "currents that spiral into a corner hold the glider there" {
+  inward = [
+    Patch { area: just(3, 3), east_mm_s: -500, north_mm_s: each(400, 499) },
+    Patch { area: just(2, 3), east_mm_s: -500, north_mm_s: -500 },
+    Patch { area: just(2, 2), east_mm_s: 500, north_mm_s: -500 },
+    Patch { area: just(3, 2), east_mm_s: 500, north_mm_s: 500 },
+  ]
+
+  expect landings(3, 3, [period(527_040, 0, 0, inward)])
+    == [(2, 2, 250), (3, 2, 250), (2, 3, 250), (3, 3, 250)]
+}
+
+test "a lap that just touches another corner can leave by it" {
+  clockwise = [
+    Patch { area: just(1, 1), east_mm_s: -100, north_mm_s: 100 },
+    Patch { area: just(1, 2), east_mm_s: 850, north_mm_s: 100 },
+    Patch { area: just(2, 2), east_mm_s: 100, north_mm_s: -100 },
+    Patch { area: just(2, 1), east_mm_s: -100, north_mm_s: -850 },
+  ]
+
+  expect drifted([period(627, 50, -300, clockwise)]).off_grid == 1000
+}
+
+test "an error that each tide would magnify tenfold doesn't build up" {
+  // It takes 10,000 seconds to leave the band, and then goes 1,300 meters.
+  tide = [period(210, 500, 0, [band(5, 5, 50, 0)]), period(60, -500, 0)]
+  expect landings(5, 5, List.filled_by(200, at => tide[at % 2])) == [(5, 5, 1000)]
+}
+
 // Round speeds often lead exactly to edges and corners, and mixed scales magnify any error.
 fn any_pace() -> Speed {
   if Sim.below(2) == 0 { return sim.one_of([50, 100, 300, 500]) }
@@ -117,11 +155,17 @@ fn any_speed() -> Speed { any_pace() * sim.one_of([1, -1, 1, -1, 0]) }
 // Four patches that go around the corner northeast of the small grid's cell (1, 1).
 fn any_whirl() -> List<Patch> {
   spin = sim.one_of([1, -1])
+  paces: List<Int> = match Sim.below(3) {
+    0 => List.filled_by(8, _ => 400 + Sim.below(200))
+    1 => [any_pace(), any_pace()]
+    else => [any_pace()]
+  }
+
   [(2, 2, -1, 1), (1, 2, -1, -1), (1, 1, 1, -1), (2, 1, 1, 1)].map(
     ((column, row, east, north)) => Patch {
       area: just(column, row),
-      east_mm_s: spin * east * (400 + Sim.below(200)),
-      north_mm_s: spin * north * (400 + Sim.below(200)),
+      east_mm_s: spin * east * sim.one_of(paces),
+      north_mm_s: spin * north * sim.one_of(paces),
     }
   )
 }
@@ -160,14 +204,23 @@ test "drift ends where the currents lead, wherever they settle the path" (_seed:
   }
 }
 
+// Adds a patch that changes nothing, which keeps a period from being joined to its neighbors.
+fn reworded(original: Period) -> Period {
+  flow = original.flow_of("surface")
+  idle = Patch { area: any_area(), east_mm_s: flow.east_mm_s, north_mm_s: flow.north_mm_s }
+  period(original.minutes, flow.east_mm_s, flow.north_mm_s, [idle] + flow.patches)
+}
+
 test "cutting periods into shorter ones changes no path, settled or not" (_seed: sim.Seed) {
+  is_reworded = each(false, true)
   periods = any_periods()
   var pieces = List<Period>()
   for whole in periods {
     var left: Int = whole.minutes
     while left > 0 {
       minutes = left - Sim.below(left)
-      pieces.push(Period { ..whole, minutes })
+      piece = Period { ..whole, minutes }
+      pieces.push(if is_reworded { reworded(piece) } else { piece })
       left -= minutes
     }
   }

@@ -5,16 +5,21 @@ import ./currents { Flow, Patch, Speed }
 pub data Velocity { east: UnitsPerTick, north: UnitsPerTick }
 
 // It has a velocity for each pair of its axes' bands.
-pub type Water { pub readonly east: Axis, pub readonly north: Axis, velocities: List<Velocity> }
+pub type Water {
+  pub readonly cell: Units,  // the length of a cell's side
+  pub readonly east: Axis,
+  pub readonly north: Axis,
+  velocities: List<Velocity>,
+}
 
-// The axes start at the grid's southwest corner, and `cell` is the length of a cell's side.
+// The axes start at the grid's southwest corner.
 pub fn Water.new(flow: Flow, cell: Units) -> Water {
   east = axis_of(flow.patches.flat_map(patch => [patch.area.west, patch.area.east + 1]), cell)
   north = axis_of(flow.patches.flat_map(patch => [patch.area.south, patch.area.north + 1]), cell)
   elsewhere = velocity_of(flow.east_mm_s, flow.north_mm_s)
   velocities = List.filled(east.band_count() * north.band_count(), elsewhere)
-  var water = Water { east, north, velocities }
-  for patch in flow.patches { water.lay(patch, cell) }
+  var water = Water { cell, east, north, velocities }
+  for patch in flow.patches { water.lay(patch) }
   water.settle_edges()
   water.settle_corners()
   water
@@ -34,10 +39,10 @@ fn velocity_of(east_mm_s: Speed, north_mm_s: Speed) -> Velocity {
   Velocity { east: east_mm_s * one_mm_s, north: north_mm_s * one_mm_s }
 }
 
-fn Water.lay(edit self, patch: Patch, cell: Units) {
+fn Water.lay(edit self, patch: Patch) {
   (area, velocity) = (patch.area, velocity_of(patch.east_mm_s, patch.north_mm_s))
-  (west, east) = (@east.locate(area.west * cell), @east.locate((area.east + 1) * cell))
-  (south, north) = (@north.locate(area.south * cell), @north.locate((area.north + 1) * cell))
+  (west, east) = (@east.locate(area.west * @cell), @east.locate((area.east + 1) * @cell))
+  (south, north) = (@north.locate(area.south * @cell), @north.locate((area.north + 1) * @cell))
   for y in south.band + 1..north.band by 2 {
     for x in west.band + 1..east.band by 2 { @set(x, y, velocity) }
   }
