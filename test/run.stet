@@ -1,5 +1,5 @@
 // Runs the built server on real sockets and files, with the largest grid, opinion, voyage and
-// report that it allows, and nearly the most drifting.
+// report that it allows, and nearly the most drifting, both straight and in circles.
 import exec
 import json { Json }
 import settings
@@ -34,8 +34,24 @@ fn largest_opinion() -> Text {
   `{"beliefs": [$]}`.replace("$", copies(8, belief))
 }
 
-fn largest_conditions() -> Text {
-  patches = copies(2_800, `{"area": $, "east_mm_s": 1, "north_mm_s": 3}`.replace("$", whole_grid))
+fn most_patches() -> Text {
+  copies(2_800, `{"area": $, "east_mm_s": 1, "north_mm_s": 3}`.replace("$", whole_grid))
+}
+
+// The whole grid goes around at top speed. The hidden patches put an edge between every two cells.
+fn longest_paths() -> Text {
+  hidden =
+    `{"area": {"west": #, "east": #, "south": #, "north": #}, "east_mm_s": 0, "north_mm_s": 0}`
+  eddy = `
+    {"area": {"west": 50, "east": 99, "south": 50, "north": 99}, "east_mm_s": -10000, "north_mm_s": 10000},
+    {"area": {"west": 0, "east": 49, "south": 50, "north": 99}, "east_mm_s": -10000, "north_mm_s": -10000},
+    {"area": {"west": 0, "east": 49, "south": 0, "north": 49}, "east_mm_s": 10000, "north_mm_s": -10000},
+    {"area": {"west": 50, "east": 99, "south": 0, "north": 49}, "east_mm_s": 10000, "north_mm_s": 10000}
+    `
+  "{copies(100, hidden)},{eddy}"
+}
+
+fn largest_conditions(patches: Str) -> Text {
   flow = `"case #": {"east_mm_s": 10000, "north_mm_s": 0, "patches": [$]}`.replace("$", patches)
   period = `{"minutes": 2083, "flows": {$}}`.replace("$", copies(8, flow))
   boat =
@@ -73,7 +89,7 @@ fn main() {
 
   id = api.post_json<Opened>("/searches", largest_search()).id
   send(api, "PUT", "/searches/{id}/opinion", largest_opinion())
-  round = api.post_json<Round>("/searches/{id}/close", largest_conditions())
+  round = api.post_json<Round>("/searches/{id}/close", largest_conditions(most_patches()))
   if round.home_minute > week or round.sweeps.size < week / 2 { panic("the week is badly used") }
   send(api, "POST", "/searches/{id}/rounds/1/empty-sweeps", largest_report())
 
@@ -84,6 +100,11 @@ fn main() {
   map = api.get_json<SearchMap>("/searches/{id}/map")
   if (map.scenarios[7].probability - 1.0 / (1.0 + 7.0 * 0.004_994_514)).abs() > 1e-6 {
     panic("the report is lost")
+  }
+
+  send(api, "POST", "/searches/{id}/rounds/1/next", largest_conditions(longest_paths()))
+  if api.get_json<SearchMap>("/searches/{id}/map") != map {
+    panic("an eddy changed the scenarios' odds")
   }
 
   // On Windows, :term is a kill.
