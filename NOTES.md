@@ -1,6 +1,7 @@
 # Notes
 
 ## Open questions
+- Should currents be refused if they magnify rounding beyond rule 8? Positions are kept to about a billionth of a millimeter, and changing flows can magnify any error without limit. Two eddies that took turns every six hours were followed within the rule for 50 days, but not for 100. Here such currents are still answered.
 - Are opinions opened to the team after closing? Here they aren't: only the pooled map is shown. That map still gives an opinion away if there were only one or two.
 - Should closing wait for everyone? Here the lead may close once there's one opinion, so that an absent pilot can't hold up the boat. The team can see whose are missing.
 - Does every pilot count the same? Here they do, the lead included.
@@ -14,6 +15,8 @@
 5. Currents move only the drifting scenarios, and never make a scenario more or less likely.
 6. An empty sweep lowers the odds only for scenarios that its equipment could have detected, and it counts once.
 7. Proposed sweeps, including travel out and back, always fit within the boat's available minutes.
+8. Wherever the supplied currents settle the path, drift ends within a hundredth of a cell of where they lead.
+9. Within one request, cutting a period into shorter ones with the same flows gives the same map, to that precision.
 
 ## Other rules
 - A search's grid and scenarios are fixed when it's opened. It stays until its lead deletes it, and anyone outside its team gets 404.
@@ -21,6 +24,7 @@
 - Deleting an account deletes its opinions and the searches that it led. Other teams' maps that are already pooled don't change.
 - Equipment detects at most 99 percent, so no sweep rules a cell out. Odds are kept to about one part in 10^13 or better, and a sweep rounds what's left of them up.
 - Where patches of current overlap, the later one wins. Beyond the grid, the flow's own speed applies.
+- A path that comes within a billionth of a millimeter of a patch's corner, or ends that close to an edge, may count as on it.
 - What's off the grid when a round opens stays off it. It keeps its odds, and can't be swept.
 - The map doesn't drift during a round, so keep rounds short in a fast current.
 - The boat sails straight between the centers of cells, and knows nothing of land. Each leg is rounded up to a whole minute.

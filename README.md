@@ -78,6 +78,15 @@ curl $SEARCH/rounds/1/next -H "$ANN" --json "$CONDITIONS"
 
 The map has the ten `likeliest` cells, and every cell's probability as `rows[row][column]`. Each of its `scenarios` has its own `rows`, its whole `probability`, and the part of that which has drifted `off_grid`.
 
+## How the map drifts
+
+Each cell's center moves at the speed of the water that it's in, and changes speed where it crosses a patch's edge. A patch over column 5 reaches from 4.5 to 5.5. After the request's last period, the cell's odds are shared among the cells that it overlaps.
+
+**Exactly on an edge or a corner, the glider takes the fastest way that's open, and stays put if there's none.** A tie goes to the way that runs more to the east, and then to the north.
+
+- On an edge, it can go with the water on either side, unless that water pushes toward the edge. If both sides do, it slides along the edge at the average of their velocities along it.
+- From a corner, it can go into water that carries it clear of the corner, or along an edge that does. So currents that spiral into a corner hold it there.
+
 ## Routes
 
 | Route | Who | What it does |
@@ -120,6 +129,7 @@ Every saved change is checked against the quotas, and against these rules: only 
 
 - Opinions stay secret, and teams can't see each other's searches. The compiler does check that just three functions can unlock a private row.
 - The pool is the plain average of the pilots' own probabilities, so that each has an equal say.
-- Drift goes the right way, and the right distance.
+- Drift ends within a hundredth of a cell of where the currents lead. It's compared with an exact model on drawn currents, and NOTES.md says where its precision runs out.
+- Drift follows the rule for edges and corners, and cutting a period into shorter ones doesn't change the map.
 - An empty sweep lowers the odds by as much as Bayes' rule says, and counts once, even with races, retries and crashes.
 - A plan is useful, and has the chance that it states. It's a greedy one, and may not be the best.
