@@ -2,16 +2,12 @@
 
 ## Open questions
 - Should currents be refused if they magnify rounding beyond rule 8? Positions are kept to about a billionth of a millimeter, and changing flows can magnify any error without limit. Two eddies that took turns every six hours were followed within the rule for 50 days, but not for 100. Here such currents are still answered.
-- Are opinions opened to the team after closing? Here they aren't: only the pooled map is shown. That map still gives an opinion away if there were only one or two.
-- Should closing wait for everyone? Here the lead may close once there's one opinion, so that an absent pilot can't hold up the boat. The team can see whose are missing.
-- Does every pilot count the same? Here they do, the lead included.
-- Can a mistaken report or a wrong current be taken back? Here it can't.
 
 ## Rules that must always hold
-1. Nobody else can read my opinion, and nobody sees the map until opinions are closed.
+1. Nobody else can read my opinion, even after closing, and nobody sees the map until opinions are closed.
 2. Only I can change my opinion, and nobody can add or revise one after closing.
 3. A cell that any pilot considered possible is never erased by pooling alone.
-4. Every pilot has an equal say, however large the numbers that they write.
+4. Every pilot has an equal say, the lead included, however large the numbers that they write.
 5. Currents move only the drifting scenarios, and never make a scenario more or less likely.
 6. An empty sweep lowers the odds only for scenarios that its equipment could have detected, and it counts once.
 7. Proposed sweeps, including travel out and back, always fit within the boat's available minutes.
@@ -20,6 +16,8 @@
 
 ## Other rules
 - A search's grid and scenarios are fixed when it's opened. It stays until its lead deletes it, and anyone outside its team gets 404.
+- The lead may close once there's one opinion, without waiting for the rest.
+- A report or a current can't be taken back.
 - An opinion still counts if its pilot leaves the team or is removed, so the lead can't silence anyone.
 - Deleting an account deletes its opinions and the searches that it led. Other teams' maps that are already pooled don't change.
 - Equipment detects at most 99 percent, so no sweep rules a cell out. Odds are kept to about one part in 10^13 or better, and a sweep rounds what's left of them up.

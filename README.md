@@ -42,6 +42,8 @@ curl -X PUT $SEARCH/opinion -H "$BO" --json '{"beliefs": [
 ]}'
 ```
 
+Opinions stay sealed after closing. **But if there are only one or two, the pooled map gives them away:** one opinion is the whole map, and either of two pilots can subtract their own.
+
 Ann closes the opinions, with the currents since the glider went quiet and the boat that she has. The reply is round 1: numbered sweeps of one cell each, their start and end minutes, the minute that the boat gets home, and the chance that they find the glider.
 
 ```sh
