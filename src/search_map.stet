@@ -23,4 +23,8 @@ pub data SearchMap { grid: Grid, layers: List<Layer> }
 
 pub spec fn total_of(map: SearchMap) -> Int { map.layers.sum(layer => mass_of(layer)) }
 
-pub fn SearchMap.total(self) -> Int { @layers.sum(layer => layer.total()) }
+pub fn SearchMap.total(self) -> Int {
+  claim result == total_of(self)
+
+  @layers.sum(layer => layer.total())
+}
