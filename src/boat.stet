@@ -14,8 +14,16 @@ pub fn percent_detected(detects: Detection, scenario: Scenario) -> Percent {
   detects.get(scenario.name) else 0
 }
 
+pub spec fn names_only_scenarios(detects: Detection, search: Search) -> Bool {
+  every name, _ in detects {
+    any scenario in search.scenarios { scenario.name == name }
+  }
+}
+
 // A misspelled scenario would pass for one that can't be detected, so it fails with 400.
 pub fn check_detection(detects: Detection, search: Search, field: Str) {
+  claim succeeds == names_only_scenarios(detects, search)
+
   is_known = detects.all((name, _) => search.has_scenario(name))
   check_input(is_known, field, "names a scenario that isn't in this search")
 }

@@ -56,3 +56,7 @@ pub spec fn lies_in(cell: Cell, area: Area) -> Bool {
     or cell.row < area.south
     or cell.row > area.north)
 }
+
+pub spec fn is_within(area: Area, grid: Grid) -> Bool {
+  area.east + 1 <= grid.columns and area.north + 1 <= grid.rows
+}

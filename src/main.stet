@@ -15,9 +15,11 @@ import server/private_rows
 import server/saved_state
 import ./access
 import ./accounts
+import ./empty_sweep
 import ./map_routes
 import ./opinion_routes
 import ./report_routes
+import ./round
 import ./round_routes
 import ./search_routes
 import ./state { database }
@@ -28,6 +30,9 @@ claim never uses private_rows.read_as except [
   access.Teammate.own_opinion,
   access.Teammate.pool_opinions,
 ]
+
+// A sweep only reaches a map as part of a report, which its round records.
+claim never uses empty_sweep.after_empty_sweep except [round.Round.record]
 
 fn add_routes(edit router: http.Router<Text>) {
   accounts.add_routes(edit router)

@@ -1,11 +1,11 @@
 // One trip of the boat. Rounds are numbered from 1, and the first opens when opinions close.
 import error
 import json { Json }
-import ./boat { Boat, Detection, check_detection }
+import ./boat { Boat, Detection, check_detection, names_only_scenarios }
 import ./currents { Period }
 import ./drift
 import ./empty_sweep { after_empty_sweep, follows_bayes }
-import ./grid { Area }
+import ./grid { Area, is_within }
 import ./planner { Plan }
 import ./search { Name, Search, check_input }
 import ./search_map { SearchMap }
@@ -13,15 +13,28 @@ import ./voyage { fits }
 
 const max_other_sweeps = 500
 
+// Other writers wait while a report updates the map, so a longer one has to be sent in parts.
+const max_report_size = 200
+
 pub type RoundNumber = Int where 1 <= it
 
 // A sweep that wasn't proposed, such as an aircraft's, or one made in worse weather than planned.
 pub data OtherSweep is Json { name: Name, area: Area, detects: Detection }
 
-pub fn OtherSweep.check_against(self, search: Search) {
+spec fn suits(sweep: OtherSweep, search: Search) -> Bool {
+  is_within(sweep.area, search.grid) and names_only_scenarios(sweep.detects, search)
+}
+
+fn OtherSweep.check_against(self, search: Search) {
+  claim succeeds == suits(self, search)
+
   check_input(search.grid.covers(@area), "other", "has an area that runs off the grid")
   check_detection(@detects, search, "other")
 }
+
+// Sweeps that found nothing. `proposed` has the numbers of those that were made as the round
+// proposed them.
+pub data Report is Json { proposed: List<Int> = [], other: List<OtherSweep> = [] }
 
 pub data Round {
   drift_minutes: Int,  // how long the currents ran before this round
@@ -49,10 +62,109 @@ spec fn counts_proposed(before: SearchMap, plan: Plan, number: Int, after: Searc
   follows_bayes(before, swept, equipment.detects, after)
 }
 
+// Whether the map took in each of these sweeps once, in order, and nothing else.
+spec fn counts_each(
+  before: SearchMap,
+  plan: Plan,
+  proposed: [Int],
+  other: [OtherSweep],
+  after: SearchMap,
+) -> Bool {
+  decreases proposed.size + other.size
+
+  if other.last() is some(sweep) {
+    any earlier: SearchMap {
+      counts_each(before, plan, proposed, other[..other.size - 1], earlier)
+        and follows_bayes(earlier, sweep.area, sweep.detects, after)
+    }
+  } else if proposed.last() is some(number) {
+    any earlier: SearchMap {
+      counts_each(before, plan, proposed[..proposed.size - 1], [], earlier)
+        and counts_proposed(earlier, plan, number, after)
+    }
+  } else {
+    after == before
+  }
+}
+
+// Whether the map took in a report's sweeps, and the round now lists them.
+pub spec fn is_recorded(
+  report: Report,
+  old_map: SearchMap,
+  old_round: Round,
+  map: SearchMap,
+  round: Round,
+) -> Bool {
+  counts_each(old_map, old_round.plan, report.proposed, report.other, map)
+    and round.reported == old_round.reported + report.proposed
+    and identical(round.other_sweeps, old_round.other_sweeps + report.other)
+    and identical(round.plan, old_round.plan)
+    and round.drift_minutes == old_round.drift_minutes
+}
+
+// Whether a report is within the limits, and each of its sweeps is possible and new.
+pub spec fn is_acceptable(report: Report, search: Search, round: Round) -> Bool {
+  1 <= report.proposed.size + report.other.size <= 200
+    and (every at, number in report.proposed {
+      is_new_in(round.plan, number, round.reported + report.proposed[..at])
+    })
+    and every at, sweep in report.other {
+      suits(sweep, search) and may_join(sweep, round.other_sweeps + report.other[..at])
+    }
+}
+
+spec fn is_new_in(plan: Plan, number: Int, reported: [Int]) -> Bool {
+  1 <= number <= plan.sweeps.size and not reported.has(number)
+}
+
+spec fn may_join(sweep: OtherSweep, listed: [OtherSweep]) -> Bool {
+  listed.size < 500 and every earlier in listed { earlier.name != sweep.name }
+}
+
+// Once a sweep is recorded, any report that repeats its number or its name is refused.
+pub proof fn no_sweep_counts_twice(report: Report, search: Search, round: Round) {
+  require is_acceptable(report, search, round)
+  claim every number in report.proposed { not round.reported.has(number) }
+  claim every sweep in report.other {
+    every earlier in round.other_sweeps { earlier.name != sweep.name }
+  }
+}
+
+// If it fails, part of the report may have been recorded, so don't save the round or the map.
+pub fn Round.record(edit self, edit map: SearchMap, search: Search, report: Report) {
+  claim succeeds == is_acceptable(report, search, old self)
+  claim if succeeds { is_recorded(report, old map, old self, map, self) }
+
+  size = report.proposed.size + report.other.size
+  error.check(1 <= size <= max_report_size, "a report has 1 to {max_report_size} sweeps")
+
+  for at, number in report.proposed {
+    invariant @reported == old @reported + report.proposed[..at]
+    invariant identical(self, Round { ..old self, reported: @reported })
+    invariant counts_each(old map, @plan, report.proposed[..at], [], map)
+    invariant every i in 0..at {
+      is_new_in(@plan, report.proposed[i], old @reported + report.proposed[..i])
+    }
+
+    @record_proposed(edit map, number)
+  }
+
+  for at, sweep in report.other {
+    invariant identical(@other_sweeps, old @other_sweeps + report.other[..at])
+    invariant counts_each(old map, @plan, report.proposed, report.other[..at], map)
+    invariant every i in 0..at {
+      suits(report.other[i], search)
+        and may_join(report.other[i], old @other_sweeps + report.other[..i])
+    }
+
+    sweep.check_against(search)
+    @record_other(edit map, sweep)
+  }
+}
+
 // Records that one of the plan's sweeps found nothing.
-pub fn Round.record_proposed(edit self, edit map: SearchMap, number: Int) {
-  // Each of the plan's sweeps is taken the first time, and never again.
-  claim succeeds == (1 <= number <= (old @plan).sweeps.size and not (old @reported).has(number))
+fn Round.record_proposed(edit self, edit map: SearchMap, number: Int) {
+  claim succeeds == is_new_in(old @plan, number, old @reported)
   claim @reported == if succeeds { old @reported + [number] } else { old @reported }
   claim identical(self, Round { ..old self, reported: @reported })
   claim if succeeds { counts_proposed(old map, @plan, number, map) } else { map == old map }
@@ -66,11 +178,8 @@ pub fn Round.record_proposed(edit self, edit map: SearchMap, number: Int) {
 }
 
 // Records that some other sweep found nothing. Its name tells it from the round's other sweeps.
-pub fn Round.record_other(edit self, edit map: SearchMap, sweep: OtherSweep) {
-  // While there's room, each name is taken the first time, and never again.
-  claim succeeds
-    == ((old @other_sweeps).size < 500
-      and every earlier in old @other_sweeps { earlier.name != sweep.name })
+fn Round.record_other(edit self, edit map: SearchMap, sweep: OtherSweep) {
+  claim succeeds == may_join(sweep, old @other_sweeps)
   claim identical(
     @other_sweeps,
     if succeeds { old @other_sweeps + [sweep] } else { old @other_sweeps },
