@@ -3,8 +3,8 @@ import server/http { Request, Response, SignedIn }
 import server/private_rows { Private }
 import server/verbs { Verbs }
 import ./access
-import ./round { Report, RoundNumber }
-import ./state { database }
+import ./round { Report, RoundNumber, is_acceptable, is_recorded }
+import ./state { database, State }
 
 pub fn add_routes(edit router: http.Router<Text>) {
   router.with(http.Options { max_body: 256 << 10, cpu: 5s }, group => {
@@ -20,12 +20,41 @@ fn report_empty(
   report: Report,
 ) -> Response {
   database.write(request, caller, (state, _) => {
-    reporter = access.teammate(state, caller, id)
-    state.check_round_is(id, number)
-    var map = reporter.map(state), round = reporter.round(state, number)
-    round.record(edit map, reporter.search(state), report)
-    state.maps.put(id, Private(id, map))
-    state.rounds.put((id, number), Private(id, round))
+    save_report(edit state, caller, id, number, report)
     http.empty(204)
   })
+}
+
+pub fn save_report(
+  edit state: State,
+  caller: SignedIn<Text>,
+  id: Str,
+  number: RoundNumber,
+  report: Report,
+) {
+  claim succeeds
+    == ((old state).seats.has((id, caller.id))
+      and number == (old state).current_round(id)
+      and (old state).map_of(id) is not none
+      and (old state).search_of(id) is some(search)
+      and (old state).round_of(id, number) is some(round)
+      and is_acceptable(report, search, round))
+
+  claim if succeeds {
+    (old state).map_of(id) is some(old_map)
+      and (old state).round_of(id, number) is some(old_round)
+      and state.map_of(id) is some(map)
+      and state.round_of(id, number) is some(round)
+      and is_recorded(report, old_map, old_round, map, round)
+  }
+
+  claim state.maps.differs_only_at(old state.maps, id)
+  claim state.rounds.differs_only_at(old state.rounds, (id, number))
+
+  reporter = access.teammate(state, caller, id)
+  state.check_round_is(id, number)
+  var map = reporter.map(state), round = reporter.round(state, number)
+  round.record(edit map, reporter.search(state), report)
+  state.maps.put(id, Private(id, map))
+  state.rounds.put((id, number), Private(id, round))
 }

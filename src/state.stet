@@ -1,6 +1,6 @@
 // The stored data, and the rules that every change to it has to pass.
 import error
-import server/private_rows { Private }
+import server/private_rows { Private, read_as }
 import server/saved_state { Tx }
 import server/store
 import ./opinion { Opinion }
@@ -51,6 +51,15 @@ pub type State {
 pub State is store.Tables
 
 pub const database = saved_state.Database<State>.new()
+
+// Claims may look inside any row, since they never run.
+pub spec fn State.search_of(self, id: Str) -> Search? { @searches.row(id)?.read(read_as(id)) }
+
+pub spec fn State.map_of(self, id: Str) -> SearchMap? { @maps.row(id)?.read(read_as(id)) }
+
+pub spec fn State.round_of(self, id: Str, number: Int) -> Round? {
+  @rounds.row((id, number))?.read(read_as(id))
+}
 
 fn State.is_lead(self, id: Str, member: Str) -> Bool { @seats.get((id, member)) is some(:lead) }
 
