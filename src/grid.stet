@@ -60,3 +60,7 @@ pub spec fn lies_in(cell: Cell, area: Area) -> Bool {
 pub spec fn is_within(area: Area, grid: Grid) -> Bool {
   area.east + 1 <= grid.columns and area.north + 1 <= grid.rows
 }
+
+pub spec fn cells_of(grid: Grid) -> List<Cell> {
+  range_list(0, grid.cell_count()).map(at => grid.cell_at(at))
+}

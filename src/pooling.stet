@@ -1,6 +1,8 @@
 // Pools opinions into a map by adding them up. Multiplying them would let one pilot veto a cell.
-import ./grid { Area, Cell, Grid, lies_in }
-import ./opinion { Belief, Opinion, Weight }
+part proofs/equal_say
+
+import ./grid { Area, Cell, Grid, cells_of, is_within, lies_in }
+import ./opinion { Belief, Mark, Opinion, Weight, is_about }
 import ./search { Scenario, Search }
 import ./search_map { Layer, Mass, SearchMap }
 
@@ -8,12 +10,83 @@ import ./search_map { Layer, Mass, SearchMap }
 const say = 10_000_000_000_000
 
 spec fn considers_possible(opinion: Opinion, scenario: Scenario, cell: Cell) -> Bool {
-  any belief in opinion.beliefs {
-    belief.scenario == scenario.name and any mark in belief.marks { lies_in(cell, mark.area) }
+  any belief in opinion.beliefs { marks_cell(belief, scenario, cell) }
+}
+
+spec fn marks_cell(belief: Belief, scenario: Scenario, cell: Cell) -> Bool {
+  belief.scenario == scenario.name and any mark in belief.marks { lies_in(cell, mark.area) }
+}
+
+// `parts` out of `all_parts` of a whole, rounded up.
+spec fn portion(whole: Int, parts: Int, all_parts: Int) -> Int {
+  if all_parts < 1 { 0 } else { (whole * parts + all_parts - 1) / all_parts }
+}
+
+spec fn size_of(area: Area) -> Int { (area.east + 1 - area.west) * (area.north + 1 - area.south) }
+
+// A pilot's say is divided among their beliefs by weight, then among each one's marks by weight,
+// and then evenly among each mark's cells.
+spec fn belief_mass(opinion: Opinion, belief: Belief) -> Int {
+  portion(say, belief.weight, opinion.beliefs.sum(other => other.weight))
+}
+
+spec fn mark_mass(whole: Int, belief: Belief, mark: Mark) -> Int {
+  portion(whole, mark.weight, belief.marks.sum(other => other.weight))
+}
+
+spec fn mark_gives(whole: Int, belief: Belief, mark: Mark, cell: Cell) -> Int {
+  if lies_in(cell, mark.area) {
+    portion(mark_mass(whole, belief, mark), 1, size_of(mark.area))
+  } else {
+    0
   }
 }
 
+spec fn belief_gives(whole: Int, belief: Belief, cell: Cell) -> Int {
+  belief.marks.sum(mark => mark_gives(whole, belief, mark, cell))
+}
+
+spec fn opinion_gives(opinion: Opinion, scenario: Scenario, cell: Cell) -> Int {
+  opinion.beliefs.sum(belief => {
+    if belief.scenario == scenario.name {
+      belief_gives(belief_mass(opinion, belief), belief, cell)
+    } else {
+      0
+    }
+  })
+}
+
+// Whether the map holds what each of these opinions gives it, and nothing else.
+pub spec fn is_pool_of(map: SearchMap, search: Search, opinions: [Opinion]) -> Bool {
+  map.grid == search.grid
+    and map.layers.map(layer => layer.scenario) == search.scenarios
+    and every layer in map.layers {
+      layer.off_grid == 0 and every at, mass in layer.cells {
+        mass
+          == opinions.sum(opinion => opinion_gives(opinion, layer.scenario, map.grid.cell_at(at)))
+      }
+    }
+}
+
+// All that one opinion gives the map.
+spec fn say_of(opinion: Opinion, search: Search) -> Int {
+  search.scenarios.sum(
+    scenario => cells_of(search.grid).sum(cell => opinion_gives(opinion, scenario, cell))
+  )
+}
+
+// Whatever two pilots write, neither has over a millionth more of a say than the other.
+pub proof fn pilots_have_an_equal_say(search: Search, mine: Opinion, theirs: Opinion) {
+  require is_about(mine, search), is_about(theirs, search)
+  claim say_of(mine, search) > 0
+  claim 1_000_000 * say_of(theirs, search) <= 1_000_001 * say_of(mine, search)
+
+  say_is_shared_out(mine, search)
+  say_is_shared_out(theirs, search)
+}
+
 pub fn pool(search: Search, opinions: [Opinion]) -> SearchMap {
+  claim is_pool_of(result, search, opinions)
   claim result.grid == search.grid
   claim result.layers.map(layer => layer.scenario) == search.scenarios
 
@@ -37,7 +110,25 @@ fn pool_layer(grid: Grid, scenario: Scenario, opinions: [Opinion]) -> Layer {
       == any opinion in opinions { considers_possible(opinion, scenario, grid.cell_at(at)) }
   }
 
-  stakes = opinions.flat_map(opinion => stakes_on(scenario, opinion))
+  claim result.off_grid == 0
+  claim every at, mass in result.cells {
+    mass == opinions.sum(opinion => opinion_gives(opinion, scenario, grid.cell_at(at)))
+  }
+
+  var stakes = List<Stake>()
+  for at, opinion in opinions {
+    invariant every cell: Cell {
+      staked_on(cell, stakes)
+        == opinions[..at].sum(earlier => opinion_gives(earlier, scenario, cell))
+    }
+
+    invariant every cell: Cell {
+      is_staked(cell, stakes) == any i in 0..at { considers_possible(opinions[i], scenario, cell) }
+    }
+
+    stakes += stakes_on(scenario, opinion)
+  }
+
   Layer {
     scenario,
     cells: List.filled_by(grid.cell_count(), at => mass_in(grid.cell_at(at), stakes)),
@@ -53,7 +144,12 @@ spec fn is_staked(cell: Cell, stakes: [Stake]) -> Bool {
   any stake in stakes { lies_in(cell, stake.area) }
 }
 
+spec fn staked_on(cell: Cell, stakes: [Stake]) -> Int {
+  stakes.sum(stake => if lies_in(cell, stake.area) { stake.per_cell } else { 0 })
+}
+
 fn mass_in(cell: Cell, stakes: [Stake]) -> Mass {
+  claim result == staked_on(cell, stakes)
   claim (result > 0) == is_staked(cell, stakes)
 
   stakes.sum(stake => if stake.area.has(cell) { stake.per_cell } else { 0 })
@@ -61,16 +157,40 @@ fn mass_in(cell: Cell, stakes: [Stake]) -> Mass {
 
 fn stakes_on(scenario: Scenario, opinion: Opinion) -> List<Stake> {
   claim every cell: Cell {
+    staked_on(cell, result) == opinion_gives(opinion, scenario, cell)
+  }
+
+  claim every cell: Cell {
     is_staked(cell, result) == considers_possible(opinion, scenario, cell)
   }
 
   all_weights = opinion.beliefs.sum(belief => belief.weight)
-  opinion.beliefs
-    .filter(belief => belief.scenario == scenario.name)
-    .flat_map(belief => spread(share_of(say, belief.weight, all_weights), belief))
+  var stakes = List<Stake>()
+  for at, belief in opinion.beliefs {
+    invariant every cell: Cell {
+      staked_on(cell, stakes) == opinion.beliefs[..at].sum(earlier => {
+        if earlier.scenario == scenario.name {
+          belief_gives(belief_mass(opinion, earlier), earlier, cell)
+        } else {
+          0
+        }
+      })
+    }
+
+    invariant every cell: Cell {
+      is_staked(cell, stakes) == any i in 0..at { marks_cell(opinion.beliefs[i], scenario, cell) }
+    }
+
+    if belief.scenario == scenario.name {
+      stakes += spread(share_of(say, belief.weight, all_weights), belief)
+    }
+  }
+
+  stakes
 }
 
 fn spread(share: Share, belief: Belief) -> List<Stake> {
+  claim every cell: Cell { staked_on(cell, result) == belief_gives(share, belief, cell) }
   claim every cell: Cell {
     is_staked(cell, result) == any mark in belief.marks { lies_in(cell, mark.area) }
   }
@@ -84,6 +204,7 @@ fn spread(share: Share, belief: Belief) -> List<Stake> {
 
 fn share_of(whole: Share, weight: Weight, all_weights: Int) -> Share {
   require weight <= all_weights
+  claim result == portion(whole, weight, all_weights)
 
   (whole * weight).ceil_div(all_weights)
 }
