@@ -52,6 +52,19 @@ pub fn Teammate.own_opinion(self, state: State) -> Opinion? {
 
 // The only place where other pilots' opinions are unsealed. Nothing but their pool comes out.
 pub fn Teammate.pool_opinions(self, state: State) -> SearchMap {
+  claim succeeds == (state.opinions_on(@team.owner).size > 0)
+  claim if succeeds {
+    state.search_of(@team.owner) is some(search)
+      and pooling.is_pool_of(result, search, state.opinions_on(@team.owner))
+  }
+
+  // Nobody is left out, even if they're no longer on the team.
+  claim every author: Text {
+    if state.opinion_of(@team.owner, author) is some(opinion) {
+      state.opinions_on(@team.owner).has(opinion)
+    }
+  }
+
   sealed = state.opinions.all().under(@team.owner).values()
   if sealed.is_empty() {
     fail error.conflict("nobody has given an opinion", code: "no_opinions")

@@ -43,8 +43,26 @@ pub data Round {
   other_sweeps: List<OtherSweep> = [],
 }
 
+// Whether `map` is where the currents took `start`, and `round` is a new one that's planned on it.
+pub spec fn is_opened_from(
+  start: SearchMap,
+  periods: [Period],
+  boat: Boat,
+  map: SearchMap,
+  round: Round,
+) -> Bool {
+  map == drift.drift(start, periods)
+    and identical(round.plan, planner.plan(map, boat))
+    and round.plan.boat == boat
+    and fits(boat, start.grid, round.plan.sweeps, round.plan.home_minute)
+    and round.drift_minutes == periods.sum(period => period.minutes)
+    and round.reported.size == 0
+    and round.other_sweeps.size == 0
+}
+
 // Moves the map on, and proposes sweeps for where the glider may be by now.
 pub fn open_round(map: SearchMap, periods: [Period], boat: Boat) -> (SearchMap, Round) {
+  claim is_opened_from(map, periods, boat, result.0, result.1)
   claim fits(boat, map.grid, result.1.plan.sweeps, result.1.plan.home_minute)
 
   moved = drift.drift(map, periods)

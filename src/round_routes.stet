@@ -8,7 +8,8 @@ import ./access
 import ./boat { Boat }
 import ./currents { Period }
 import ./grid { Cell }
-import ./round { OtherSweep, Round, RoundNumber, open_round }
+import ./pooling { is_pool_of }
+import ./round { OtherSweep, Round, RoundNumber, is_opened_from, open_round }
 import ./search_map { SearchMap }
 import ./state { database, State }
 
@@ -49,15 +50,13 @@ fn open_after(
   snapshot = database.state()
   prepared = request.compute(() => prepare(snapshot.value, previous, caller, id, conditions))
   database.write(request, caller, (state, _) => {
-    _ = access.lead(state, caller, id)
-    state.check_round_is(id, previous)
-    (map, round) = prepared else fail changed_meanwhile()
-    if not have_same_evidence(state, snapshot.value, id) { fail changed_meanwhile() }
-
-    state.maps.put(id, Private(id, map))
-    state.rounds.insert((id, previous + 1), Private(id, round))
-    Created(view(previous + 1, round)).respond()
+    Created(save_round(edit state, snapshot.value, previous, caller, id, prepared)).respond()
   })
+}
+
+spec fn is_starting_map(start: SearchMap, state: State, id: Str) -> Bool {
+  if state.maps.has(id) { return state.map_of(id) == start }
+  state.search_of(id) is some(search) and is_pool_of(start, search, state.opinions_on(id))
 }
 
 // Returns none if `previous` isn't the current round. That's left for the write to refuse, since a
@@ -69,6 +68,17 @@ fn prepare(
   id: Str,
   conditions: Conditions,
 ) -> (SearchMap, Round)? {
+  claim if succeeds { (result is none) == (state.current_round(id) != previous) }
+
+  // The first round starts from the pool of all the sealed opinions, and each later one from the
+  // saved map, with its sweeps.
+  claim if succeeds and result is some((map, round)) {
+    any start: SearchMap {
+      is_starting_map(start, state, id)
+        and is_opened_from(start, conditions.currents, conditions.boat, map, round)
+    }
+  }
+
   lead = access.lead(state, caller, id)
   if state.current_round(id) != previous { return none }
 
@@ -77,6 +87,44 @@ fn prepare(
   conditions.boat.check_against(search)
   map = if state.is_closed(id) { lead.map(state) } else { lead.pool_opinions(state) }
   open_round(map, conditions.currents, conditions.boat)
+}
+
+fn save_round(
+  edit state: State,
+  snapshot: State,
+  previous: Int,
+  caller: SignedIn<Text>,
+  id: Str,
+  prepared: (SearchMap, Round)?,
+) -> RoundView {
+  claim if succeeds {
+    prepared is some((map, round))
+      and state.map_of(id) == map
+      and identical(state.round_of(id, previous + 1), some(round))
+  }
+
+  // If nothing has changed, the lead isn't refused.
+  claim if identical(old state, snapshot)
+      and snapshot.seats.row((id, caller.id)) == :lead
+      and snapshot.current_round(id) == previous
+      and prepared is not none {
+    succeeds
+  }
+
+  // No opinion or report that arrived during the planning is lost.
+  claim if succeeds {
+    (old state).opinions_on(id) == snapshot.opinions_on(id)
+      and (old state).map_of(id) == snapshot.map_of(id)
+  }
+
+  _ = access.lead(state, caller, id)
+  state.check_round_is(id, previous)
+  (map, round) = prepared else fail changed_meanwhile()
+  if not have_same_evidence(state, snapshot, id) { fail changed_meanwhile() }
+
+  state.maps.put(id, Private(id, map))
+  state.rounds.insert((id, previous + 1), Private(id, round))
+  view(previous + 1, round)
 }
 
 fn have_same_evidence(a: State, b: State, id: Str) -> Bool {

@@ -55,6 +55,14 @@ pub const database = saved_state.Database<State>.new()
 // Claims may look inside any row, since they never run.
 pub spec fn State.search_of(self, id: Str) -> Search? { @searches.row(id)?.read(read_as(id)) }
 
+pub spec fn State.opinions_on(self, id: Str) -> List<Opinion> {
+  @opinions.all().under(id).values().filter_map(row => row.read(read_as(row.owner)))
+}
+
+pub spec fn State.opinion_of(self, id: Str, author: Str) -> Opinion? {
+  @opinions.row((id, author))?.read(read_as(author))
+}
+
 pub spec fn State.map_of(self, id: Str) -> SearchMap? { @maps.row(id)?.read(read_as(id)) }
 
 pub spec fn State.round_of(self, id: Str, number: Int) -> Round? {
