@@ -21,6 +21,9 @@ pub fn drift(map: SearchMap, periods: [Period]) -> SearchMap {
 
   claim every at, layer in map.layers { layer.scenario.drifts or result.layers[at] == layer }
 
+  // What's off the grid stays off it.
+  claim every at, layer in map.layers { result.layers[at].off_grid >= layer.off_grid }
+
   layers = map.layers.map(layer => drift_layer(layer, map.grid, periods))
   SearchMap { grid: map.grid, layers }
 }
@@ -28,6 +31,7 @@ pub fn drift(map: SearchMap, periods: [Period]) -> SearchMap {
 fn drift_layer(layer: Layer, grid: Grid, periods: [Period]) -> Layer {
   claim result.scenario == layer.scenario and mass_of(result) == mass_of(layer)
   claim layer.scenario.drifts or result == layer
+  claim result.off_grid >= layer.off_grid
 
   if not layer.scenario.drifts { return layer }
 
@@ -35,6 +39,7 @@ fn drift_layer(layer: Layer, grid: Grid, periods: [Period]) -> Layer {
   var moved = Layer { ..layer, cells: List.filled(grid.cell_count(), 0) }
   for at, mass in layer.cells {
     invariant mass_of(moved) == layer.off_grid + layer.cells[..at].sum()
+    invariant moved.off_grid >= layer.off_grid
 
     land(edit moved, grid, ends[at], mass)
   }

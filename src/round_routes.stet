@@ -163,6 +163,18 @@ fn show(caller: SignedIn<Text>, request: Request, id: Str, number: RoundNumber) 
 }
 
 fn view(number: Int, round: Round) -> RoundView {
+  // The team is shown the voyage that fits, under the numbers that a report uses.
+  claim result.boat == round.plan.boat and result.home_minute == round.plan.home_minute
+  claim result.sweeps.size == round.plan.sweeps.size
+  claim every at, sweep in round.plan.sweeps {
+    shown = result.sweeps[at]
+    shown.number == at + 1
+      and shown.cell == sweep.cell
+      and round.plan.boat.equipment.get(sweep.equipment)?.name == shown.equipment
+      and (shown.start_minute, shown.end_minute) == (sweep.start_minute, sweep.end_minute)
+      and shown.is_reported == round.reported.has(shown.number)
+  }
+
   (plan, reported) = (round.plan, Set.of(round.reported))
   var sweeps = List<SweepView>()
   for at, sweep in plan.sweeps {
