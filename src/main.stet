@@ -22,6 +22,7 @@ import ./report_routes
 import ./round
 import ./round_routes
 import ./search_routes
+import ./secrecy
 import ./state { database }
 
 // Only these functions can unlock a Private row.
@@ -30,6 +31,10 @@ claim never uses private_rows.read_as except [
   access.Teammate.own_opinion,
   access.Teammate.pool_opinions,
 ]
+
+// An opinion only comes out in its author's own GET, or in the pool at closing.
+claim never uses access.Teammate.own_opinion except [opinion_routes.show]
+claim never uses access.Teammate.pool_opinions except [round_routes.prepare]
 
 // A sweep only reaches a map as part of a report, which its round records.
 claim never uses empty_sweep.after_empty_sweep except [round.Round.record]

@@ -5,7 +5,7 @@ import server/verbs { Verbs }
 import ./access
 import ./grid { Cell, Grid }
 import ./search_map { Mass, SearchMap }
-import ./state { database }
+import ./state { database, State }
 
 const likeliest_count = 10
 
@@ -14,14 +14,21 @@ pub fn add_routes(edit router: http.Router<Text>) { router.read("GET /searches/:
 data LikelyCell { cell: Cell, probability: F64 }
 data ScenarioView { name: Text, probability: F64, off_grid: F64, rows: List<List<F64>> }
 
-data MapView is Json {
+pub data MapView is Json {
   likeliest: List<LikelyCell>,
   rows: List<List<F64>>,
   scenarios: List<ScenarioView>,
 }
 
 fn show(caller: SignedIn<Text>, request: Request, id: Str) -> MapView {
-  database.read(request, state => view(access.teammate(state, caller, id).map(state)))
+  database.read(request, state => map_for(state, caller, id))
+}
+
+pub fn map_for(state: State, caller: SignedIn<Text>, id: Str) -> MapView {
+  // Only the team sees the map, and only once opinions are closed.
+  claim succeeds == (state.seats.has((id, caller.id)) and state.map_of(id) is not none)
+
+  view(access.teammate(state, caller, id).map(state))
 }
 
 fn view(map: SearchMap) -> MapView {

@@ -5,7 +5,7 @@ import server/private_rows { Private }
 import server/verbs { Verbs }
 import ./access
 import ./opinion { Opinion }
-import ./state { database }
+import ./state { database, State }
 
 pub fn add_routes(edit router: http.Router<Text>) {
   router.read("GET /searches/:id/opinion", show)
@@ -16,10 +16,15 @@ pub fn add_routes(edit router: http.Router<Text>) {
 }
 
 fn show(caller: SignedIn<Text>, request: Request, id: Str) -> Opinion {
-  database.read(
-    request,
-    state => error.found(access.teammate(state, caller, id).own_opinion(state)),
-  )
+  database.read(request, state => opinion_for(state, caller, id))
+}
+
+pub fn opinion_for(state: State, caller: SignedIn<Text>, id: Str) -> Opinion {
+  claim succeeds
+    == (state.seats.has((id, caller.id)) and state.opinion_of(id, caller.id) is not none)
+  claim if succeeds { state.opinion_of(id, caller.id) == result }
+
+  error.found(access.teammate(state, caller, id).own_opinion(state))
 }
 
 fn seal(caller: SignedIn<Text>, request: Request, id: Str, opinion: Opinion) -> Response {

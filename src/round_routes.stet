@@ -145,7 +145,7 @@ data SweepView {
   is_reported: Bool,
 }
 
-data RoundView is Json {
+pub data RoundView is Json {
   number: Int,
   drift_minutes: Int,
   boat: Boat,
@@ -156,10 +156,11 @@ data RoundView is Json {
 }
 
 fn show(caller: SignedIn<Text>, request: Request, id: Str, number: RoundNumber) -> RoundView {
-  database.read(
-    request,
-    state => view(number, access.teammate(state, caller, id).round(state, number)),
-  )
+  database.read(request, state => round_for(state, caller, id, number))
+}
+
+pub fn round_for(state: State, caller: SignedIn<Text>, id: Str, number: RoundNumber) -> RoundView {
+  view(number, access.teammate(state, caller, id).round(state, number))
 }
 
 fn view(number: Int, round: Round) -> RoundView {

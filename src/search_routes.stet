@@ -2,7 +2,7 @@
 import error
 import json { Json }
 import server/http { Created, Reply, Request, Response, SignedIn }
-import server/members { Member }
+import server/members { Member, Members }
 import server/private_rows { Private }
 import server/verbs { Verbs }
 import ./access
@@ -21,7 +21,7 @@ pub fn add_routes(edit router: http.Router<Text>) {
 }
 
 data NewSearch is Json { name: Name, grid: Grid, scenarios: Scenarios }
-data SearchView is Json { id: Text, name: Name, grid: Grid, scenarios: Scenarios, round: Int }
+pub data SearchView is Json { id: Text, name: Name, grid: Grid, scenarios: Scenarios, round: Int }
 
 fn view(state: State, id: Str, search: Search) -> SearchView {
   SearchView {
@@ -44,22 +44,25 @@ fn open(caller: SignedIn<Text>, request: Request, new: NewSearch) -> Response {
 }
 
 type PageSize = Int where 1 <= it <= 200
-data Wanted is http.Query { from: Text = "", limit: PageSize = 50 }
-data SearchPage is Json { searches: List<SearchView>, next: Text? }
+pub data Wanted is http.Query { from: Text = "", limit: PageSize = 50 }
+pub data SearchPage is Json { searches: List<SearchView>, next: Text? }
 
 fn list(caller: SignedIn<Text>, request: Request, wanted: Wanted) -> SearchPage {
-  database.read(request, state => {
-    seats = state.seats.all_with_key(it => it.member, caller.id)
-    page = seats.page(wanted.from, wanted.limit, ((id, _), _) => {
-      view(state, id, access.teammate(state, caller, id).search(state))
-    })
+  database.read(request, state => searches_for(state, caller, wanted))
+}
 
-    SearchPage { searches: page.items, next: page.next }
-  })
+pub fn searches_for(state: State, caller: SignedIn<Text>, wanted: Wanted) -> SearchPage {
+  seats = state.seats.all_with_key(it => it.member, caller.id)
+  page = seats.page(wanted.from, wanted.limit, ((id, _), _) => search_for(state, caller, id))
+  SearchPage { searches: page.items, next: page.next }
 }
 
 fn show(caller: SignedIn<Text>, request: Request, id: Str) -> SearchView {
-  database.read(request, state => view(state, id, access.teammate(state, caller, id).search(state)))
+  database.read(request, state => search_for(state, caller, id))
+}
+
+pub fn search_for(state: State, caller: SignedIn<Text>, id: Str) -> SearchView {
+  view(state, id, access.teammate(state, caller, id).search(state))
 }
 
 fn delete(caller: SignedIn<Text>, request: Request, id: Str) -> Response {
@@ -72,7 +75,7 @@ fn delete(caller: SignedIn<Text>, request: Request, id: Str) -> Response {
 
 data NewPilot is Json { name: Text }
 data PilotView is Json { id: Text, name: Text, role: Role, has_opinion: Bool }
-data TeamView is Json { pilots: List<PilotView> }
+pub data TeamView is Json { pilots: List<PilotView> }
 
 fn pilot_view(state: State, id: Str, member: Member, role: Role) -> PilotView {
   has_opinion = state.opinions.has((id, member.id))
@@ -81,15 +84,18 @@ fn pilot_view(state: State, id: Str, member: Member, role: Role) -> PilotView {
 
 fn list_pilots(caller: SignedIn<Text>, request: Request, id: Str) -> TeamView {
   members = database.members()
-  database.read(request, state => {
-    _ = access.teammate(state, caller, id)
-    pilots = state.seats.all().under(id).to_list().filter_map((((_, pilot), role)) => {
-      member = try members.get(pilot)  // A deleted account keeps its seat for a moment.
-      pilot_view(state, id, member, role)
-    })
+  database.read(request, state => team_for(state, members.value, caller, id))
+}
 
-    TeamView { pilots: pilots.sorted_by(pilot => pilot.name[..]) }
+pub fn team_for(state: State, accounts: Members, caller: SignedIn<Text>, id: Str) -> TeamView {
+  _ = access.teammate(state, caller, id)
+  seated = state.seats.all().under(id).to_list().filter_map((((_, pilot), role)) => {
+    member = try accounts.get(pilot)  // A deleted account keeps its seat for a moment.
+    (member, role)
   })
+
+  pilots = seated.map(((member, role)) => pilot_view(state, id, member, role))
+  TeamView { pilots: pilots.sorted_by(pilot => pilot.name[..]) }
 }
 
 fn add_pilot(caller: SignedIn<Text>, request: Request, id: Str, new: NewPilot) -> Response {

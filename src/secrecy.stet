@@ -1,0 +1,110 @@
+// Proves that no reply depends on what another pilot's opinion says. Nothing calls this code.
+import error
+import server/http { SignedIn }
+import server/members { Members }
+import server/private_rows { Private }
+import ./map_routes
+import ./opinion { Opinion }
+import ./opinion_routes
+import ./round { RoundNumber }
+import ./round_routes
+import ./search_routes { Wanted }
+import ./state { State }
+
+// Something else that one pilot might have written.
+pub data Swap { search: Text, author: Text, opinion: Opinion }
+
+// The team may know who has given an opinion, so this only replaces one.
+fn swapped(state: State, swap: Swap) -> State {
+  var other = copy state
+  key = (swap.search, swap.author)
+  if other.opinions.has(key) { other.opinions.put(key, Private(swap.author, swap.opinion)) }
+  other
+}
+
+type Outcome<T> = replied(T) | refused(error.Error)
+
+fn outcome<T>(answer: fn() -> T fails error.Error) -> Outcome<T> {
+  :replied(answer() catch refusal { return :refused(refusal) })
+}
+
+// Whether the swap makes no difference to an answer, or to a refusal.
+fn is_hidden_from<T>(
+  state: State,
+  swap: Swap,
+  answer: fn(State) -> T fails error.Error,
+) -> ProofOnly<Bool> fails nothing {
+  other = swapped(state, swap)
+  here = outcome(() => answer(state))
+  there = outcome(() => answer(other))
+  proof_only(identical(here, there))
+}
+
+pub fn hidden_from_searches(
+  state: State,
+  swap: Swap,
+  caller: SignedIn<Text>,
+  wanted: Wanted,
+) -> ProofOnly<Bool> {
+  claim result
+
+  is_hidden_from(state, swap, world => search_routes.searches_for(world, caller, wanted))
+}
+
+pub fn hidden_from_search(
+  state: State,
+  swap: Swap,
+  caller: SignedIn<Text>,
+  id: Str,
+) -> ProofOnly<Bool> {
+  claim result
+
+  is_hidden_from(state, swap, world => search_routes.search_for(world, caller, id))
+}
+
+pub fn hidden_from_team(
+  state: State,
+  swap: Swap,
+  caller: SignedIn<Text>,
+  id: Str,
+  accounts: Members,
+) -> ProofOnly<Bool> {
+  claim result
+
+  is_hidden_from(state, swap, world => search_routes.team_for(world, accounts, caller, id))
+}
+
+pub fn hidden_from_own_opinion(
+  state: State,
+  swap: Swap,
+  caller: SignedIn<Text>,
+  id: Str,
+) -> ProofOnly<Bool> {
+  claim result
+
+  if caller.id == swap.author { return proof_only(true) }
+  is_hidden_from(state, swap, world => opinion_routes.opinion_for(world, caller, id))
+}
+
+pub fn hidden_from_map(
+  state: State,
+  swap: Swap,
+  caller: SignedIn<Text>,
+  id: Str,
+) -> ProofOnly<Bool> {
+  claim result
+
+  is_hidden_from(state, swap, world => map_routes.map_for(world, caller, id))
+}
+
+pub fn hidden_from_round(
+  state: State,
+  swap: Swap,
+  caller: SignedIn<Text>,
+  id: Str,
+  number: RoundNumber,
+) -> ProofOnly<Bool> {
+  claim result
+
+  is_hidden_from(state, swap, world => round_routes.round_for(world, caller, id, number))
+}
