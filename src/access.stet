@@ -50,13 +50,11 @@ pub fn Teammate.own_opinion(self, state: State) -> Opinion? {
   state.opinions.get((@team.owner, @member))?.read(private_rows.read_as(@member))
 }
 
-// The only place where other pilots' opinions are unsealed. Nothing but their pool comes out.
-pub fn Teammate.pool_opinions(self, state: State) -> SearchMap {
-  claim succeeds == (state.opinions_on(@team.owner).size > 0)
-  claim if succeeds {
-    state.search_of(@team.owner) is some(search)
-      and pooling.is_pool_of(result, search, state.opinions_on(@team.owner))
-  }
+// The only place where other pilots' opinions are unsealed. Nothing but their pool comes out,
+// not even a refusal.
+pub fn Teammate.pool_opinions(self, state: State) -> SearchMap fails nothing {
+  claim state.search_of(@team.owner) is some(search)
+    and pooling.is_pool_of(result, search, state.opinions_on(@team.owner))
 
   // Nobody is left out, even if they're no longer on the team.
   claim every author: Text {
@@ -66,10 +64,6 @@ pub fn Teammate.pool_opinions(self, state: State) -> SearchMap {
   }
 
   sealed = state.opinions.all().under(@team.owner).values()
-  if sealed.is_empty() {
-    fail error.conflict("nobody has given an opinion", code: "no_opinions")
-  }
-
   opinions: List<Opinion> = sealed.map(row => {
     row.read(private_rows.read_as(row.owner)) else panic("a row's owner can read it")
   })

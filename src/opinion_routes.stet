@@ -4,7 +4,7 @@ import server/http { Request, Response, SignedIn }
 import server/private_rows { Private }
 import server/verbs { Verbs }
 import ./access
-import ./opinion { Opinion }
+import ./opinion { Opinion, is_about }
 import ./state { database, State }
 
 pub fn add_routes(edit router: http.Router<Text>) {
@@ -29,10 +29,33 @@ pub fn opinion_for(state: State, caller: SignedIn<Text>, id: Str) -> Opinion {
 
 fn seal(caller: SignedIn<Text>, request: Request, id: Str, opinion: Opinion) -> Response {
   database.write(request, caller, (state, tx) => {
-    search = access.teammate(state, caller, id).search(state)
-    if state.is_closed(id) { fail error.conflict("opinions are closed", code: "closed") }
-    opinion.check_against(search)
-    state.opinions.put((id, tx.user_id), Private(tx.user_id, opinion))
+    save_opinion(edit state, caller, tx.user_id, id, opinion)
     http.empty(204)
   })
+}
+
+// `author` is the change's user. That's the caller, but the proof of `State.rules` can't know it.
+pub fn save_opinion(
+  edit state: State,
+  caller: SignedIn<Text>,
+  author: Str,
+  id: Str,
+  opinion: Opinion,
+) {
+  // Until closing, a teammate's opinion is taken whenever it's about this search.
+  claim succeeds
+    == ((old state).seats.has((id, caller.id))
+      and not (old state).maps.has(id)
+      and (old state).search_of(id) is some(search)
+      and is_about(opinion, search))
+
+  // It goes in its author's row, and nowhere else.
+  claim if succeeds { state.opinion_of(id, author) == opinion }
+  claim state.opinions.differs_only_at(old state.opinions, (id, author))
+  claim identical(state, State { ..old state, opinions: state.opinions })
+
+  search = access.teammate(state, caller, id).search(state)
+  if state.is_closed(id) { fail error.conflict("opinions are closed", code: "closed") }
+  opinion.check_against(search)
+  state.opinions.put((id, author), Private(author, opinion))
 }

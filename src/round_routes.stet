@@ -10,6 +10,7 @@ import ./currents { Period }
 import ./grid { Cell }
 import ./pooling { is_pool_of }
 import ./round { OtherSweep, Round, RoundNumber, is_opened_from, open_round }
+import ./search { Search }
 import ./search_map { SearchMap }
 import ./state { database, State }
 
@@ -21,7 +22,12 @@ pub fn add_routes(edit router: http.Router<Text>) {
   })
 }
 
-data Conditions is Json { currents: List<Period>, boat: Boat }
+pub data Conditions is Json { currents: List<Period>, boat: Boat }
+
+fn Conditions.check_against(self, search: Search) {
+  currents.check_against(@currents, search)
+  @boat.check_against(search)
+}
 
 fn close(caller: SignedIn<Text>, request: Request, id: Str, conditions: Conditions) -> Response {
   open_after(0, caller, request, id, conditions)
@@ -61,7 +67,7 @@ spec fn is_starting_map(start: SearchMap, state: State, id: Str) -> Bool {
 
 // Returns none if `previous` isn't the current round. That's left for the write to refuse, since a
 // retry with the same idempotency key has to reach it to get its first reply.
-fn prepare(
+pub fn prepare(
   state: State,
   previous: Int,
   caller: SignedIn<Text>,
@@ -82,11 +88,18 @@ fn prepare(
   lead = access.lead(state, caller, id)
   if state.current_round(id) != previous { return none }
 
-  search = lead.search(state)
-  currents.check_against(conditions.currents, search)
-  conditions.boat.check_against(search)
-  map = if state.is_closed(id) { lead.map(state) } else { lead.pool_opinions(state) }
-  open_round(map, conditions.currents, conditions.boat)
+  conditions.check_against(lead.search(state))
+  open_round(starting_map(state, lead, id), conditions.currents, conditions.boat)
+}
+
+fn starting_map(state: State, lead: access.Teammate, id: Str) -> SearchMap {
+  if state.is_closed(id) { return lead.map(state) }
+  if state.opinions.count_under(id) == 0 { fail no_opinions() }
+  lead.pool_opinions(state)
+}
+
+fn no_opinions() -> error.Error {
+  error.conflict("nobody has given an opinion", code: "no_opinions")
 }
 
 fn save_round(

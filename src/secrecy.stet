@@ -6,8 +6,9 @@ import server/private_rows { Private }
 import ./map_routes
 import ./opinion { Opinion }
 import ./opinion_routes
-import ./round { RoundNumber }
-import ./round_routes
+import ./report_routes
+import ./round { Report, RoundNumber }
+import ./round_routes { Conditions }
 import ./search_routes { Wanted }
 import ./state { State }
 
@@ -107,4 +108,75 @@ pub fn hidden_from_round(
   claim result
 
   is_hidden_from(state, swap, world => round_routes.round_for(world, caller, id, number))
+}
+
+pub fn hidden_from_sealing(
+  state: State,
+  swap: Swap,
+  caller: SignedIn<Text>,
+  id: Str,
+  opinion: Opinion,
+) -> ProofOnly<Bool> {
+  claim result
+
+  is_hidden_from(state, swap, world => {
+    var after = copy world
+
+    // allow(lost-edit): it's a dry run, of which only the refusal matters.
+    opinion_routes.save_opinion(edit after, caller, caller.id, id, opinion)
+  })
+}
+
+// Nor does the swap change the map or the round that a report saves.
+pub fn hidden_from_report(
+  state: State,
+  swap: Swap,
+  caller: SignedIn<Text>,
+  id: Str,
+  number: RoundNumber,
+  report: Report,
+) -> ProofOnly<Bool> {
+  claim result
+
+  is_hidden_from(state, swap, world => {
+    var after = copy world
+    report_routes.save_report(edit after, caller, id, number, report)
+    (after.maps, after.rounds)
+  })
+}
+
+// Once a search is closed, its rounds are planned from the map alone.
+pub fn hidden_from_later_rounds(
+  state: State,
+  swap: Swap,
+  caller: SignedIn<Text>,
+  id: Str,
+  previous: Int,
+  conditions: Conditions,
+) -> ProofOnly<Bool> {
+  claim result
+
+  if not state.maps.has(id) { return proof_only(true) }
+  is_hidden_from(
+    state,
+    swap,
+    world => round_routes.prepare(world, previous, caller, id, conditions),
+  )
+}
+
+// The lead can't probe the opinions with conditions that are refused, and leave the search open.
+pub fn hidden_from_refused_closing(
+  state: State,
+  swap: Swap,
+  caller: SignedIn<Text>,
+  id: Str,
+  conditions: Conditions,
+) -> ProofOnly<Bool> {
+  claim result
+
+  is_hidden_from(
+    state,
+    swap,
+    world => round_routes.prepare(world, 0, caller, id, conditions) is none,
+  )
 }
