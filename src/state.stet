@@ -106,7 +106,7 @@ pub State is saved_state.Stored {
 
   fn rules(before: State, after: State, edit tx: Tx) {
     // A new table won't compile until it's listed here.
-    State { searches: _, seats: _, opinions, maps: _, rounds: _ } = after
+    State { searches, seats: _, opinions, maps, rounds } = after
 
     by_author = opinions.all_changes(before.opinions, ((id, author), _, now) => match now {
       some(opinion) => author == tx.user_id and opinion.owner == author
@@ -124,21 +124,39 @@ pub State is saved_state.Stored {
     kept_in_time = tx.keeps_rule("no opinion is added or revised after closing", in_time)
     proved require kept_in_time
 
-    guard_teams(before, after, edit tx)
-    guard_maps(before, after, edit tx)
+    // Opinions and maps only make sense on the grid and scenarios that they were made for.
+    is_fixed = searches.all_changes(before.searches, (_, was, now) => was is none or now is none)
+    kept_fixed = tx.keeps_rule("a search is never edited", is_fixed)
+    proved require kept_fixed
+
+    stays_closed =
+      maps.all_changes(before.maps, (id, _, now) => now is not none or not searches.has(id))
+    kept_closed = tx.keeps_rule("closing is final", stays_closed)
+    proved require kept_closed
+
+    in_order = rounds.all_changes(before.rounds, ((id, number), was, now) => match (was, now) {
+      (none, _) => number == before.current_round(id) + 1 and after.is_closed(id)
+      (_, none) => not searches.has(id)
+      else => number == before.current_round(id)
+    })
+
+    kept_in_order =
+      tx.keeps_rule("rounds open in order from closing, and past ones never change", in_order)
+    proved require kept_in_order
+
+    guard_roles(before, after, edit tx)
     guard_quotas(before, after, edit tx)
   }
 }
 
-fn guard_teams(before: State, after: State, edit tx: Tx) {
-  // Opinions and maps only make sense on the grid and scenarios that they were made for.
-  by_lead = after.searches.all_changes(before.searches, (id, was, now) => match (was, now) {
-    (none, _) => after.is_lead(id, tx.user_id)
-    (_, none) => before.is_lead(id, tx.user_id)
-    else => false
+// These aren't proved, since a proof can't know that a change's user is the caller whose role a
+// route checked.
+fn guard_roles(before: State, after: State, edit tx: Tx) {
+  by_lead = after.searches.all_changes(before.searches, (id, was, _) => {
+    if was is none { after.is_lead(id, tx.user_id) } else { before.is_lead(id, tx.user_id) }
   })
 
-  tx.guard_rule("a search is opened or deleted by its lead, and never edited", by_lead)
+  tx.guard_rule("a search is opened or deleted by its lead", by_lead)
 
   chosen_by_lead = after.seats.all_changes(before.seats, ((id, member), _, now) => {
     is_leaving = member == tx.user_id and now is none
@@ -146,26 +164,18 @@ fn guard_teams(before: State, after: State, edit tx: Tx) {
   })
 
   tx.guard_rule("only the lead chooses the team, though a pilot may leave it", chosen_by_lead)
-}
 
-fn guard_maps(before: State, after: State, edit tx: Tx) {
-  by_team = after.maps.all_changes(before.maps, (id, was, now) => match (was, now) {
-    (none, _) => before.is_lead(id, tx.user_id)
-    (_, none) => not after.searches.has(id)
-    else => before.seats.has((id, tx.user_id))
+  by_team = after.maps.all_changes(before.maps, (id, was, _) => {
+    if was is none { before.is_lead(id, tx.user_id) } else { before.seats.has((id, tx.user_id)) }
   })
 
-  tx.guard_rule("the lead closes a search for good, and only its team changes the map", by_team)
+  tx.guard_rule("the lead closes a search, and only its team changes the map", by_team)
 
-  rounds_by_team = after.rounds.all_changes(
-    before.rounds,
-    ((id, number), was, now) => match (was, now) {
-      (none, _) => before.is_lead(id, tx.user_id) and number == before.current_round(id) + 1
-      (_, none) => not after.searches.has(id)
-      else => before.seats.has((id, tx.user_id)) and number == before.current_round(id)
-    },
-  )
-  tx.guard_rule("the lead opens rounds in order, and past rounds never change", rounds_by_team)
+  rounds_by_team = after.rounds.all_changes(before.rounds, ((id, _), was, _) => {
+    if was is none { before.is_lead(id, tx.user_id) } else { before.seats.has((id, tx.user_id)) }
+  })
+
+  tx.guard_rule("the lead opens a round, and only its team changes it", rounds_by_team)
 }
 
 fn guard_quotas(before: State, after: State, edit tx: Tx) {

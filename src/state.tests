@@ -121,6 +121,7 @@ fn at_round(current: Int) -> State {
 }
 
 test "the lead opens rounds in order, and past rounds never change" {
+  expect not collecting().allows("ann", state => put_round(edit state, 1))
   expect at_round(2).allows("ann", state => put_round(edit state, 3))
   expect not at_round(2).allows("ann", state => put_round(edit state, 4))
   expect not at_round(2).allows("bo", state => put_round(edit state, 3))
