@@ -1,12 +1,19 @@
 // These tests run the real server on a simulated network, disk and clock.
 import json
+import sim
 import tasks
 import server/access_test { Customer }
 import server/request_search
-import server/scenarios { Reply, TestClient, anonymous, as_user, day, wait }
+import server/scenarios { Reply, TestClient, anonymous, as_user, day, kill, start, wait }
 import server/two_worlds
+import ./boat { Detection, Equipment }
+import ./currents { Flow, Period }
 import ./grid { Area, Coordinate }
 import ./opinion { Belief, Mark, Opinion }
+import ./plain_search { PlainMap, scenario_names }
+import ./round { OtherSweep, Report }
+import ./round_routes { Conditions }
+import ./samples { any_area, any_belief, boat_with, just }
 
 fn with_server(scene: fn()) { scenarios.run(main, scene) }
 
@@ -392,6 +399,159 @@ test "whatever fails, what was acknowledged is kept, and a retry doesn't count t
     if closed.end is :status(201) { expect closed_again.text_at("error") == "closed" }
     if reported.end is :status(204) { expect reported_again.text_at("error") == "already_reported" }
     expect ann.get("{path}/map").json_at("scenarios.0.rows.0") == "[0,0.2,0,0]"
+  })
+}
+
+fn with_deep_drift(search: Str) -> Text {
+  search.replace(`{"name": "bottom"`, `{"name": "deep", "drifts": true}, {"name": "bottom"`)
+}
+
+fn some_scenarios() -> List<Text> {
+  certain = sim.one_of(scenario_names)
+  scenario_names.filter(name => name == certain or Sim.below(2) == 1)
+}
+
+fn any_detection() -> Detection {
+  Map.of(some_scenarios(), name => (name, 99 - Sim.below(100)))
+}
+
+// A search on the server, and what it should hold.
+data Mirrored {
+  path: Text,
+  model: PlainMap,
+  number: Int = 0,
+  equipment: List<Equipment> = [],
+  reported: Set<Text> = Set(),
+}
+
+// Each pilot may revise their opinion, and the lead may have none.
+fn mirrored_search(team: [TestClient]) -> Mirrored {
+  path = "/searches/{team[0].post("/searches", with_deep_drift(small_search)).text_at("id")}"
+  for name in ["bo", "cy"] { _ = add_pilot(team[0], path, name) }
+
+  var opinions = Map<Int, Opinion>()
+  for _ in 0..=Sim.below(5) {
+    pilot = Sim.below(3)
+    opinion = Opinion { beliefs: some_scenarios().map(name => any_belief(name)) }
+    expect team[pilot].put("{path}/opinion", json.encode(opinion)).status() == 204
+    opinions[pilot] = opinion
+  }
+
+  Mirrored { path, model: PlainMap(opinions.values()) }
+}
+
+fn Mirrored.open_round(edit self, lead: TestClient) {
+  var hour = Period { minutes: 60, flows: Map() }
+  for name in ["deep", "surface"] {
+    (east, north) = (sim.one_of([0, 1, -1]), sim.one_of([0, 1, -1]))
+    hour.flows[name] = Flow { east_mm_s: 500 * east, north_mm_s: 500 * north }
+    @model.carry(name, east, north)
+  }
+
+  @equipment = ["sonar", "radio"].map(name => Equipment {
+    name,
+    minutes_per_cell: 20,
+    detects: any_detection(),
+  })
+
+  route = if @number == 0 { "{@path}/close" } else { "{@path}/rounds/{@number}/next" }
+  body = json.encode(Conditions { currents: [hour], boat: boat_with(200, @equipment) })
+  expect lead.post(route, body).status() == 201
+  @number += 1
+  @reported = Set()
+}
+
+// The report may repeat a sweep, or name one that the plan lacks, and then none of it counts.
+fn Mirrored.report(edit self, pilot: TestClient) {
+  report = Report {
+    proposed: List.filled_by(1 + Sim.below(2), _ => 1 + Sim.below(6)),
+    other: List.filled_by(Sim.below(3), _ => {
+      OtherSweep { name: "flight {Sim.below(6)}", area: any_area(), detects: any_detection() }
+    }),
+  }
+
+  shown = pilot.get("{@path}/rounds/{@number}")
+  status = pilot.post("{@path}/rounds/{@number}/empty-sweeps", json.encode(report)).status()
+  var after = copy self
+  expect status == after.take_report(report, shown)
+  if status == 204 { self = after }
+}
+
+// Returns the status that the report should get. It goes by the sweeps that the pilot was shown.
+fn Mirrored.take_report(edit self, report: Report, shown: Reply) -> Int {
+  for number in report.proposed {
+    if number > shown.int_at("sweeps.size") { return 400 }
+    if not @reported.add("sweep {number}") { return 409 }
+    sweep = "sweeps.{number - 1}"
+    cell = just(shown.int_at("{sweep}.cell.column"), shown.int_at("{sweep}.cell.row"))
+    for item in @equipment {
+      if item.name == shown.text_at("{sweep}.equipment") { @model.sweep(cell, item.detects) }
+    }
+  }
+
+  for sweep in report.other {
+    if not @reported.add(sweep.name) { return 409 }
+    @model.sweep(sweep.area, sweep.detects)
+  }
+
+  204
+}
+
+fn is_about(shown: json.Node, probability: F64) -> Bool {
+  shown.float().is_near(probability, 1e-9) and (shown.float() > 0.0) == (probability > 0.0)
+}
+
+fn Mirrored.expect_same_map(self, pilot: TestClient) {
+  map = json.parse(pilot.get("{@path}/map").body)
+  var combined = List.filled(12, 0.0)
+  for i, name in scenario_names {
+    layer = map.at("scenarios").item(i)
+    cells = List.filled_by(12, at => @model.in_cell(name, at % 4, at / 4))
+    expect layer.at("name").text() == name
+    expect is_about(layer.at("off_grid"), @model.off_grid(name))
+    expect is_about(layer.at("probability"), cells.sum() + @model.off_grid(name))
+    for at, probability in cells {
+      expect is_about(layer.at("rows").item(at / 4).item(at % 4), probability)
+      combined[at] += probability
+    }
+  }
+
+  for at, probability in combined {
+    expect is_about(map.at("rows").item(at / 4).item(at % 4), probability)
+  }
+
+  ranked = combined.filter(probability => probability > 0.0).sorted_by(probability => -probability)
+  expect map.at("likeliest").items().count() == min(ranked.size, 10)
+  for rank, probability in ranked.first_items(10) {
+    likely = map.at("likeliest").item(rank)
+    at = likely.at("cell").at("row").int() * 4 + likely.at("cell").at("column").int()
+    expect is_about(likely.at("probability"), probability)
+    expect is_about(likely.at("probability"), combined[at])
+  }
+}
+
+test "two searches each agree with a plain model, from opinions to their last sweeps" (
+  _seed: sim.Seed,
+) with scenarios {
+  set_time_limit(2m)
+  with_server(() => {
+    team = [sign_up("ann"), sign_up("bo"), sign_up("cy")]
+    var searches = [mirrored_search(team), mirrored_search(team)]
+    for _ in 0..12 {
+      edit search = searches[Sim.below(2)]
+      if search.number == 0 or Sim.below(4) == 3 {
+        search.open_round(team[0])
+      } else {
+        search.report(team[Sim.below(3)])
+      }
+
+      if Sim.below(12) == 11 {
+        kill()
+        start([])
+      }
+
+      search.expect_same_map(team[Sim.below(3)])
+    }
   })
 }
 

@@ -1,6 +1,6 @@
 import sim
 import ./opinion { Mark }
-import ./samples { all_of, any_area, just, search_on, small_grid }
+import ./samples { all_of, any_area, any_belief, just, search_on, small_grid }
 
 fn belief_in(scenario: Str, weight: Weight, area: Area) -> Belief {
   Belief { scenario, weight, marks: [Mark { area, weight }] }
@@ -21,12 +21,6 @@ test "the faintest hunch survives 99 pilots who disagree" {
   doubter = Opinion { beliefs: [sure, Belief { scenario: "bottom", weight: 1, marks }] }
   map = pool(search_on(grid), List.filled(99, Opinion { beliefs: [sure] }) + [doubter])
   expect map.layers[1].cells.all(mass => mass > 0)
-}
-
-fn any_belief(scenario: Str) -> Belief {
-  marks =
-    List.filled_by(1 + Sim.below(4), _ => Mark { area: any_area(), weight: 1 + Sim.below(1000) })
-  Belief { scenario, weight: 1 + Sim.below(1000), marks }
 }
 
 // One pilot's own probability for a scenario and a cell, worked out plainly.

@@ -2,6 +2,7 @@
 import sim
 import ./boat { Boat, BoatMinutes, Equipment, Position }
 import ./grid { Area, Coordinate, Grid }
+import ./opinion { Belief, Mark }
 import ./search { Scenario, Search }
 import ./search_map { Layer, Mass, SearchMap }
 
@@ -34,6 +35,12 @@ pub fn all_of(grid: Grid) -> Area {
 pub fn any_area() -> Area {
   (west, south) = (Sim.below(4), Sim.below(3))
   Area { west, east: west + Sim.below(4 - west), south, north: south + Sim.below(3 - south) }
+}
+
+pub fn any_belief(scenario: Str) -> Belief {
+  marks =
+    List.filled_by(1 + Sim.below(4), _ => Mark { area: any_area(), weight: 1 + Sim.below(1000) })
+  Belief { scenario, weight: 1 + Sim.below(1000), marks }
 }
 
 pub const sonar = Equipment {
