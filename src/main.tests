@@ -210,6 +210,61 @@ test "the lead can't drop an opinion by removing its pilot" with scenarios {
   })
 }
 
+test "a removed pilot can no longer revise an opinion, or see the map" with scenarios {
+  with_server(() => {
+    (ann, bo) = (sign_up("ann"), sign_up("bo"))
+    path = open_search(ann)
+    seat = add_pilot(ann, path, "bo")
+    expect bo.put("{path}/opinion", sure_of("bottom", 3, 2)).status() == 204
+    expect ann.delete(seat).status() == 204
+    expect bo.put("{path}/opinion", sure_of("bottom", 0, 0)).status() == 404
+    expect close(ann, path).status() == 201
+    expect bo.get("{path}/map").status() == 404 and report(bo, path, flight).status() == 404
+  })
+}
+
+test "a deleted account's opinion is left out of a pool, but not taken out of one" with scenarios {
+  with_server(() => {
+    (ann, bo) = (sign_up("ann"), sign_up("bo"))
+    (early, late) = (open_search(ann, ["bo"]), open_search(ann, ["bo"]))
+    for path in [early, late] {
+      expect ann.put("{path}/opinion", sure_of("surface", 0, 0)).status() == 204
+      expect bo.put("{path}/opinion", sure_of("bottom", 1, 0)).status() == 204
+    }
+
+    expect close(ann, early).status() == 201
+    expect bo.delete("/me").status() == 204
+    wait(1m)
+    expect ann.post("{early}/rounds/1/next", conditions("[]")).status() == 201
+    expect close(ann, late).status() == 201
+    expect ann.get("{early}/map").json_at("rows.0") == "[0.5,0.5,0,0]"
+    expect ann.get("{late}/map").json_at("rows.0") == "[1,0,0,0]"
+  })
+}
+
+test "even after closing, the lead can't tell which pilot said what" with scenarios {
+  two_worlds.run(with_server, worlds => {
+    (ann, bo, cy) = (sign_up("ann"), sign_up("bo"), sign_up("cy"))
+    path = open_search(ann, ["bo", "cy"])
+    _ = worlds.secretly_either(
+      owner: bo,
+      outsiders: [ann, anonymous()],
+      () => disagree(bo, cy, path),
+      () => disagree(cy, bo, path),
+    )
+
+    expect close(ann, path, one_cell_east).status() == 201
+    expect report(ann, path, flight).status() == 204
+    expect ann.post("{path}/rounds/1/next", conditions("[]")).status() == 201
+    expect ann.get("{path}/rounds/2").status() == 200
+  })
+}
+
+fn disagree(hopeful: TestClient, gloomy: TestClient, path: Str) -> Reply {
+  expect hopeful.put("{path}/opinion", sure_of("surface", 0, 0)).status() == 204
+  gloomy.put("{path}/opinion", sure_of("bottom", 1, 0))
+}
+
 test "an opinion that races with closing is either pooled or refused" with scenarios {
   with_server(() => {
     (ann, bo) = (sign_up("ann"), sign_up("bo"))
