@@ -615,19 +615,26 @@ test "two searches each agree with a plain model, from opinions to their last sw
 fn set_up_team(name: Str) -> Customer {
   (lead, pilot, spare) = (sign_up(name), sign_up("{name}pilot"), sign_up("{name}spare"))
   sunk = "{name} sank"
+  search = with_deep_drift(small_search).replace("bottom", sunk)
   paths = List.filled_by(2, _ => {
-    path = "/searches/{lead.post("/searches", small_search.replace("bottom", sunk)).text_at("id")}"
+    path = "/searches/{lead.post("/searches", search).text_at("id")}"
     _ = add_pilot(lead, path, "{name}pilot")
     expect lead.put("{path}/opinion", sure_of(sunk, 1, 0)).status() == 204
     expect pilot.put("{path}/opinion", sure_of("surface", 0, 0)).status() == 204
     path
   })
 
-  (closed, body) = (paths[0], conditions(one_cell_east).replace("bottom", sunk))
+  // Each list and map has two items, so that a route is caught if it only checks the first.
+  two_flows =
+    one_cell_east.replace(`"surface"`, `"deep": {"east_mm_s": 0, "north_mm_s": 0}, "surface"`)
+  body = conditions(two_flows).replace(`"bottom"`, `"deep": 10, "bottom"`).replace("bottom", sunk)
+  wide_flight = flight.replace(`"surface"`, `"deep": 10, "surface"`)
+
+  closed = paths[0]
   spare_seat = add_pilot(lead, closed, "{name}spare")
   expect lead.post("{closed}/close", body).status() == 201
-  expect report(lead, closed, `{"proposed": [1]}`).status() == 204
-  expect report(pilot, closed, flight).status() == 204
+  expect report(lead, closed, `{"proposed": [1, 2]}`).status() == 204
+  expect report(pilot, closed, wide_flight).status() == 204
   expect lead.post("{closed}/rounds/1/next", body).status() == 201
   expect lead.get("{closed}/rounds/1").status() == 200
 
