@@ -52,6 +52,12 @@ pub data Boat is Json {
 }
 
 pub fn Boat.check_against(self, search: Search) {
+  // A round shows equipment by name, so no two pieces may share one.
+  claim succeeds == every i, item in @equipment {
+    names_only_scenarios(item.detects, search)
+      and every earlier in @equipment[..i] { earlier.name != item.name }
+  }
+
   for i, item in @equipment {
     is_first = @equipment[..i].all(earlier => earlier.name != item.name)
     check_input(is_first, "boat.equipment[{i}].name", "is listed twice")

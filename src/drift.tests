@@ -3,6 +3,7 @@ import ./currents { Flow, Patch, PeriodMinutes, Speed }
 import ./exact_drift
 import ./grid { Area, Coordinate }
 import ./samples { all_of, any_area, just, map_with, small_grid }
+import ./search { Scenario }
 
 fn period(
   minutes: PeriodMinutes,
@@ -46,6 +47,28 @@ test "a fast current can't jump over slack water, and the later patch wins" {
   slack = Patch { area: just(2, 1), east_mm_s: 0, north_mm_s: 0 }
   expect drifted([period(600, 0, 0, [jet, slack])]).cells[6] >= 500
   expect drifted([period(600, 0, 0, [slack, jet])]).cells[6] == 0
+}
+
+test "each drifting scenario goes with its own flow" {
+  is_patched = each(false, true)
+  northward = Patch { area: all_of(small_grid), east_mm_s: 0, north_mm_s: 500 }
+  deep_flows = if is_patched {
+    [
+      Flow { east_mm_s: 0, north_mm_s: 0, patches: [northward] },
+      Flow { east_mm_s: -500, north_mm_s: 0 },
+    ]
+  } else {
+    [Flow { east_mm_s: 0, north_mm_s: 500 }, Flow { east_mm_s: -500, north_mm_s: 0 }]
+  }
+
+  // The deep flow changes between the periods, though the surface's doesn't.
+  var periods = List.filled(2, period(60, 500, 0))
+  for at, flow in deep_flows { periods[at].flows["deep"] = flow }
+
+  floating = drifted([])
+  deep = Layer { ..floating, scenario: Scenario { name: "deep", drifts: true } }
+  moved = drift(SearchMap { grid: small_grid, layers: [floating, deep] }, periods)
+  expect moved.layers[0].cells[7] == 1000 and moved.layers[1].cells[8] == 1000
 }
 
 type Gentle = Int where -500 <= it <= 500
