@@ -20,6 +20,19 @@ test "a thousand sweeps of everything leave the odds as they were" {
   expect (F64(map.layers[0].total()) / F64(map.total()) - 0.25).abs() < 1e-9
 }
 
+test "a cell that's swept down to a billionth recovers when the other is swept as hard" {
+  (percent, passes) = each((99, 5), (80, 13), (37, 45))
+  two_cells: List<Mass> = List.filled_by(12, at => if at < 2 { 10_000_000_000_000 } else { 0 })
+  var map = map_with(List.filled(12, 0), two_cells)
+  for column in 0..2 {
+    for _ in 0..passes {
+      map = after_empty_sweep(map, just(column, 0), Map.of_pairs([("bottom", percent)]))
+    }
+  }
+
+  expect (F64(map.layers[1].cells[0]) / F64(map.total())).is_near(0.5, 1e-5)
+}
+
 type SweepCount = Int where 0 <= it <= 4
 
 test "sweeps follow Bayes' rule" (count: SweepCount) {
