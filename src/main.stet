@@ -3,6 +3,7 @@
 // pooling.stet makes the map, drift.stet and empty_sweep.stet update it, and planner.stet proposes
 // sweeps, which voyage.stet keeps within the boat's minutes. All of those are pure. state.stet has
 // the stored data, access.stet says who may see it, and the modules named *_routes are the API.
+// secrecy.stet proves that their replies give no opinion away.
 
 import cores
 import settings
@@ -35,9 +36,11 @@ claim never uses private_rows.read_as except [
 // An opinion only comes out in its author's own GET, or in the pool at closing.
 claim never uses access.Teammate.own_opinion except [opinion_routes.show]
 claim never uses access.Teammate.pool_opinions except [round_routes.prepare]
+claim never uses round_routes.prepare except [round_routes.open_after]
 
 // A sweep only reaches a map as part of a report, which its round records.
 claim never uses empty_sweep.after_empty_sweep except [round.Round.record]
+claim never uses round.Round.record except [report_routes.save_report]
 
 fn add_routes(edit router: http.Router<Text>) {
   accounts.add_routes(edit router)

@@ -1,4 +1,7 @@
-// Proves that no reply depends on what another pilot's opinion says. Nothing calls this code.
+// Proves that replies don't depend on what another pilot's opinion says, except through the pool
+// that closing saves. Each proof answers a request twice, with one opinion swapped in between.
+//
+// Nothing calls this code. Add a proof for each new route that shows stored data.
 import error
 import server/http { SignedIn }
 import server/members { Members }
