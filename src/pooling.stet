@@ -81,8 +81,8 @@ pub proof fn pilots_have_an_equal_say(search: Search, mine: Opinion, theirs: Opi
   claim say_of(mine, search) > 0
   claim 1_000_000 * say_of(theirs, search) <= 1_000_001 * say_of(mine, search)
 
-  say_is_shared_out(mine, search)
-  say_is_shared_out(theirs, search)
+  say_is_shared_out(mine, search)    // Mine is at least `say`.
+  say_is_shared_out(theirs, search)  // Theirs is under a millionth more than `say`.
 }
 
 pub fn pool(search: Search, opinions: [Opinion]) -> SearchMap {
@@ -167,16 +167,6 @@ fn stakes_on(scenario: Scenario, opinion: Opinion) -> List<Stake> {
   all_weights = opinion.beliefs.sum(belief => belief.weight)
   var stakes = List<Stake>()
   for at, belief in opinion.beliefs {
-    invariant every cell: Cell {
-      staked_on(cell, stakes) == opinion.beliefs[..at].sum(earlier => {
-        if earlier.scenario == scenario.name {
-          belief_gives(belief_mass(opinion, earlier), earlier, cell)
-        } else {
-          0
-        }
-      })
-    }
-
     invariant every cell: Cell {
       is_staked(cell, stakes) == any i in 0..at { marks_cell(opinion.beliefs[i], scenario, cell) }
     }

@@ -158,7 +158,6 @@ pub fn Round.record(edit self, edit map: SearchMap, search: Search, report: Repo
 
   for at, number in report.proposed {
     invariant @reported == old @reported + report.proposed[..at]
-    invariant identical(self, Round { ..old self, reported: @reported })
     invariant counts_each(old map, @plan, report.proposed[..at], [], map)
     invariant every i in 0..at {
       is_new_in(@plan, report.proposed[i], old @reported + report.proposed[..i])

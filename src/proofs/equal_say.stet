@@ -44,7 +44,6 @@ proof fn some_portions<T: Exact>(whole: Int, items: [T], weight: fn(T) -> Int, a
 
   if items.last() is some(last) {
     some_portions(whole, items[..items.size - 1], weight, all_parts)
-    portion_rounds_up(whole, weight(last), all_parts)
   }
 }
 
@@ -110,11 +109,6 @@ proof fn sums_stay_close<T: Exact>(items: [T], high: fn(T) -> Int, low: fn(T) ->
   claim 0 <= items.sum(high) - items.sum(low) <= gap * items.size
 }
 
-proof fn sum_over_name(scenarios: [Scenario], name: Str, amount: Int) {
-  claim scenarios.sum(scenario => if name == scenario.name { amount } else { 0 })
-    == amount * scenarios.count(scenario => scenario.name == name)
-}
-
 spec fn total_for(scenario: Scenario, opinion: Opinion, belief: Belief, grid: Grid) -> Int {
   if belief.scenario == scenario.name {
     belief_total(belief_mass(opinion, belief), belief, grid)
@@ -153,18 +147,6 @@ proof fn say_adds_up_by_belief(opinion: Opinion, search: Search) {
       == opinion.beliefs.sum(belief => total_for(scenario, opinion, belief, grid))
   } by {
     layer_adds_up_by_belief(opinion, scenario, grid)
-  }
-
-  prove every belief in opinion.beliefs {
-    belief_total(belief_mass(opinion, belief), belief, grid)
-      == search.scenarios.sum(scenario => total_for(scenario, opinion, belief, grid))
-  } by {
-    prove search.scenarios.count(scenario => scenario.name == belief.scenario) == 1
-    sum_over_name(
-      search.scenarios,
-      belief.scenario,
-      belief_total(belief_mass(opinion, belief), belief, grid),
-    )
   }
 
   sum_by_rows_or_columns(
