@@ -2,6 +2,7 @@
 
 ## Open questions
 - Should currents be refused if they magnify rounding beyond rule 8? Positions are kept to about a billionth of a millimeter, and changing flows can magnify any error without limit. Two eddies that took turns every six hours were followed within the rule for 50 days, but not for 100. Here such currents are still answered.
+- Should odds be kept more finely than one part in 10^15? A cell that's swept down that far stops losing odds, so it comes back too high if the rest of the map is then swept as hard. Of two equally likely cells, sweeping one 8 times at 99 percent and then the other as often leaves them at 91 and 9 percent, and not 50 each. With 5 sweeps each, or 15 at 80 percent, they stay even. Finer odds would change the saved maps, so here they're still rounded up.
 
 ## Rules that must always hold
 1. Nobody else can read my opinion, even after closing, and nobody sees the map until opinions are closed.

@@ -114,24 +114,49 @@ A refusal has an `error` code, a `message` and, for bad input, the `field`. NOTE
 
 ## What's proved
 
-These are proved of the functions that do the work. Passing them the right rows and writing their answers as JSON is only tested.
+The proofs take the store and the server library at their word, and say nothing of a request that panics or of how long one takes. Unless a line says "no route", it's proved of the functions that a route calls. Signing in, passing them the real caller and the current data, and reading and writing JSON are only tested.
 
+**Sealed opinions**
+
+- Until closing, a teammate's opinion is taken exactly when it fits the search's scenarios and grid, apart from the quota. It's saved in its author's row, and nowhere else.
+- No route adds or revises an opinion after closing, or changes someone else's except by deleting the whole search.
+- What another pilot's opinion says makes no difference to any GET, to sealing an opinion, to a report, to the planning of a later round, or to whether and how the planning of round 1 is refused. The one way that it comes out is in the pool that closing saves. The team does see who has given one.
+- Only the team sees the map, and only once there is one, which is from closing.
+
+**Pooling**
+
+- Closing pools every opinion that's stored for the search, once each, even if its pilot has left the team.
+- Each cell's odds are the sum of what each opinion gives it, by its weights.
+- Whatever numbers they write, no pilot's opinion adds over a millionth more to the map than another's.
 - Pooling gives a scenario some odds in a cell exactly when a pilot marked that cell for it.
-- Currents don't move a scenario that doesn't drift, and don't change any scenario's total odds.
-- An empty sweep never lowers the odds of a scenario that its equipment couldn't detect, or of a cell that wasn't swept. It never takes a cell's odds to zero.
-- The boat can sail to each proposed sweep in turn at its stated speed, make it, and be home within its minutes.
 
-It's also proved that no route adds or revises an opinion after closing, or changes someone else's except by deleting the whole search.
+**Rounds**
+
+- A round's map is the pool, or the last saved map, after the request's drift, and its sweeps are planned on that map. It isn't saved if an opinion or the map changed during the planning.
+- Currents don't move a scenario that doesn't drift, don't change any scenario's total odds, and don't bring back what's off the grid. Where they take the rest is only tested.
+- The boat can sail to each proposed sweep in turn at its stated speed, make it, and be home within its minutes. The team is shown those same sweeps. That any are proposed is only tested.
+- No route edits a search's grid or scenarios, reopens it, opens a round out of order or changes a past one.
+
+**Empty sweeps**
+
+- A sweep multiplies each swept cell's odds by the chance that it missed the glider there, as Bayes' rule says. That's rounded up to a whole unit, and a sweep leaves a map of at least 5 x 10^14 units. NOTES.md says how the rounding can add up.
+- It never lowers the odds of a scenario that its equipment couldn't detect, of a cell that wasn't swept, or of what's off the grid. It never takes a cell's odds to zero.
+- A cell where it could have found the glider loses odds against any where it couldn't, unless the cell is down to under 100 units.
+- A teammate's report on the current round is taken exactly when it's within the limits, and each of its sweeps is possible and new. A number or a name that the round already lists is refused.
+- The saved map takes in each of a report's sweeps once, with that sweep's own cell and equipment, and the saved round lists them. No other map or round changes.
+
+The compiler also checks, for routes that are added later too, that an opinion is only unsealed for its author's GET or to open a round, and that a sweep is only applied by a report.
 
 ## What's checked as it runs
 
-Every saved change is checked against the quotas, and against these rules: only the lead chooses the team, closes the opinions or opens a round; closing is final; only the team changes the map; and past rounds never change.
+Every saved change is checked against the quotas, and against these rules: only the lead deletes a search, chooses its team, closes the opinions or opens a round; and only the team changes the map or a round.
 
 ## What's only tested
 
-- Opinions stay secret, and teams can't see each other's searches. The compiler does check that just three functions can unlock a private row.
-- The pool is the plain average of the pilots' own probabilities, so that each has an equal say.
-- Drift ends within a hundredth of a cell of where the currents lead. It's compared with an exact model on drawn currents, and NOTES.md says where its precision runs out.
+- Teams can't see each other's searches.
+- The routes that change accounts, searches and teams give no opinion away, and nor does the step that saves a round. After closing, the lead can't tell which pilot gave which opinion.
+- Whole searches, from opinions through several rounds and restarts, show the same probabilities as a plain model. That includes valid conditions being accepted.
+- A refused report saves nothing, and a sweep counts once even with races, retries and crashes.
+- Drift ends within a hundredth of a cell of where each scenario's own currents lead. It's compared with an exact model on drawn currents, and NOTES.md says where its precision runs out.
 - Drift follows the rule for edges and corners, and cutting a period into shorter ones doesn't change the map.
-- An empty sweep lowers the odds by as much as Bayes' rule says, and counts once, even with races, retries and crashes.
 - A plan is useful, and has the chance that it states. It's a greedy one, and may not be the best.
