@@ -265,7 +265,8 @@ fn disagree(hopeful: TestClient, gloomy: TestClient, path: Str) -> Reply {
   gloomy.put("{path}/opinion", sure_of("bottom", 1, 0))
 }
 
-test "an opinion that races with closing is either pooled or refused" with scenarios {
+test "an opinion that races with closing is pooled or refused, and can't hold it up"
+    with scenarios {
   with_server(() => {
     (ann, bo) = (sign_up("ann"), sign_up("bo"))
     path = open_search(ann, ["bo"])
@@ -274,7 +275,7 @@ test "an opinion that races with closing is either pooled or refused" with scena
       if i == 0 { close(ann, path) } else { bo.put("{path}/opinion", sure_of("bottom", 3, 2)) }
     }))
 
-    if replies[0].status() == 409 { _ = close(ann, path) }
+    expect replies[0].status() == 201
     expected = if replies[1].status() == 204 { "0.5" } else { "0" }
     expect ann.get("{path}/map").json_at("rows.2.3") == expected
   })
@@ -287,6 +288,17 @@ fn divided_team() -> (TestClient, TestClient, Text) {
   expect ann.put("{path}/opinion", sure_of("surface", 0, 0)).status() == 204
   expect bo.put("{path}/opinion", sure_of("bottom", 1, 0)).status() == 204
   (ann, bo, path)
+}
+
+// How long a round takes to plan shows where the odds are. A used key is only noticed after that.
+test "the lead can't time a plan on the opinions, and then revise their own" with scenarios {
+  with_server(() => {
+    (ann, _, path) = divided_team()
+    prying = ann.with_header("idempotency-key", "used")
+    _ = open_search(prying)
+    expect close(prying, path).text_at("error") == "key_reused"
+    expect ann.put("{path}/opinion", sure_of("bottom", 3, 2)).status() == 409
+  })
 }
 
 test "closing moves the drifting scenario, and not the other" with scenarios {
