@@ -53,6 +53,8 @@ pub fn Teammate.own_opinion(self, state: State) -> Opinion? {
 // The only place where other pilots' opinions are unsealed. Nothing but their pool comes out,
 // not even a refusal.
 pub fn Teammate.pool_opinions(self, state: State) -> SearchMap fails nothing {
+  // While opinions can still change, even the time that some work on them takes would say too much.
+  proved require state.is_closed(@team.owner)
   claim state.search_of(@team.owner) is some(search)
     and pooling.is_pool_of(result, search, state.opinions_on(@team.owner))
 
