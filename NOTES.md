@@ -29,7 +29,8 @@
 - The boat sails straight between the centers of cells, and knows nothing of land. Each leg is rounded up to a whole minute.
 - A plan may sweep a cell more than once. It's empty if nothing detectable is in reach, and ends early once every sweep has under a millionth of the best one's chance.
 - A report is taken whole or not at all, and only for the current round. Repeating a sweep's number or name in a round gets 409 `already_reported`. A late sweep can be reported as an `other` one in the current round.
-- If an opinion or a report arrives while a round is being planned, the planning gets 409 `changed`, and can be sent again.
+- A valid request to close shuts the opinions at once, before round 1 is planned. If it then fails, as on a restart or with a used idempotency key, they stay shut, and there's no map until the lead sends it again.
+- If a report arrives while a round is being planned, or an account with an opinion is deleted, the planning gets 409 `changed`, and can be sent again.
 - A grid has up to 100 by 100 cells of up to 100 km, and a search up to 8 scenarios, 50 team members, 100 opinions and 200 rounds. A member leads up to 50 searches. A name has up to 100 bytes.
 - An opinion has up to 100 marks for each scenario.
 - A boat has up to a week of minutes, 0.1 to 100 knots and 8 pieces of equipment, and its home is within 10,000 columns and rows of the grid's southwest corner.

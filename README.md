@@ -97,13 +97,13 @@ Each cell's center moves at the speed of the water that it's in, and changes spe
 | `POST /logout`, `DELETE /me` | a member | Ends the session, or deletes the account |
 | `POST /searches` | a member | Opens a search |
 | `GET /searches` | a member | Lists theirs. Pass a page's `next` as `?from=` |
-| `GET /searches/:id` | the team | Shows it, with its current `round`, which is 0 until closing |
+| `GET /searches/:id` | the team | Shows it, with its current `round`, which is 0 until closing has opened the first |
 | `DELETE /searches/:id` | the lead | Deletes it |
 | `GET /searches/:id/pilots` | the team | Lists the team, and who has given an opinion |
 | `POST /searches/:id/pilots` | the lead | Adds a member by name |
 | `DELETE /searches/:id/pilots/:pilot` | the lead, or that pilot | Removes one by id |
 | `PUT`, `GET /searches/:id/opinion` | the team | Seals, revises or reads the caller's own opinion |
-| `POST /searches/:id/close` | the lead | Pools the opinions, and opens round 1 |
+| `POST /searches/:id/close` | the lead | Closes and pools the opinions, and opens round 1 |
 | `GET /searches/:id/map` | the team | Shows the current map |
 | `GET /searches/:id/rounds/:number` | the team | Shows a round's sweeps, and which were reported |
 | `POST /searches/:id/rounds/:number/empty-sweeps` | the team | Reports sweeps that found nothing |
@@ -120,7 +120,8 @@ The proofs take the store and the server library at their word, and say nothing 
 
 - Until closing, a teammate's opinion is taken exactly when it fits the search's scenarios and grid, apart from the quota. It's saved in its author's row, and nowhere else.
 - No route adds or revises an opinion after closing, or changes someone else's except by deleting the whole search.
-- What another pilot's opinion says makes no difference to any GET, to sealing an opinion, to a report, to the planning of a later round, or to whether and how the planning of round 1 is refused. The one way that it comes out is in the pool that closing saves. The team does see who has given one.
+- What another pilot's opinion says makes no difference to any GET, to sealing an opinion, to a report, to the planning of a later round, or to whether and how closing or the planning of round 1 is refused. The one way that it comes out is in the pool that closing saves. The team does see who has given one.
+- No route pools the opinions, or plans on them, until they're closed.
 - Only the team sees the map, and only once there is one, which is from closing.
 
 **Pooling**

@@ -12,6 +12,8 @@ import ./state { Role, State }
 // A signed-in member who is on one search's team.
 pub check Teammate { team: Reader, member: Text, role: Role }
 
+pub spec fn Teammate.search_id(self) -> Text { @team.owner }
+
 // Anyone who isn't on the team gets 404, as if the search didn't exist.
 pub fn teammate(state: State, caller: SignedIn<Text>, id: Str) -> Teammate {
   claim succeeds == state.seats.has((id, caller.id))
@@ -75,7 +77,7 @@ pub fn Teammate.pool_opinions(self, state: State) -> SearchMap fails nothing {
 
 pub fn Teammate.map(self, state: State) -> SearchMap {
   state.maps.get(@team.owner)?.read(@team)
-    else fail error.conflict("there's no map until opinions are closed", code: "sealed")
+    else fail error.conflict("there's no map until closing opens round 1", code: "sealed")
 }
 
 pub fn Teammate.round(self, state: State, number: Int) -> Round {

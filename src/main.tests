@@ -301,6 +301,29 @@ test "the lead can't time a plan on the opinions, and then revise their own" wit
   })
 }
 
+test "a closing that stopped short of round 1 is finished by sending it again" with scenarios {
+  with_server(() => {
+    (ann, bo, path) = divided_team()
+    prying = ann.with_header("idempotency-key", "used")
+    _ = open_search(prying)
+    expect close(prying, path, one_cell_east).status() == 409
+    kill()
+    start([])
+
+    expect bo.put("{path}/opinion", sure_of("bottom", 3, 2)).text_at("error") == "closed"
+    expect bo.get("{path}/map").text_at("error") == "sealed" and bo.get(path).int_at("round") == 0
+    expect report(bo, path, flight).text_at("error") == "wrong_round"
+    expect close(bo, path).status() == 403
+
+    statuses = simulate(only: [], () => {
+      tasks.map_index(2, _ => close(ann, path, one_cell_east).status())
+    })
+
+    expect statuses.sorted() == [201, 409]
+    expect bo.get("{path}/map").json_at("rows.0") == "[0,1,0,0]"
+  })
+}
+
 test "closing moves the drifting scenario, and not the other" with scenarios {
   with_server(() => {
     (ann, _, path) = divided_team()
@@ -324,6 +347,7 @@ test "currents that don't suit the search leave it open" with scenarios {
     expect close(ann, path, off_grid).text_at("field") == "currents[0].flows"
     expect close(ann, path, century).text_at("field") == "currents"
     expect ann.get("{path}/map").text_at("error") == "sealed"
+    expect ann.put("{path}/opinion", sure_of("bottom", 3, 2)).status() == 204
   })
 }
 

@@ -45,6 +45,7 @@ pub fn save_opinion(
   // Until closing, a teammate's opinion is taken whenever it's about this search.
   claim succeeds
     == ((old state).seats.has((id, caller.id))
+      and not (old state).closing.has(id)
       and not (old state).maps.has(id)
       and (old state).search_of(id) is some(search)
       and is_about(opinion, search))

@@ -29,8 +29,26 @@ fn Conditions.check_against(self, search: Search) {
   @boat.check_against(search)
 }
 
+// The opinions are closed in a change of their own, before they're pooled. That's the opposite of
+// the order that `request.compute` asks for, so the request may fail with the search closed and no
+// round open. Sending it again then finishes the job.
 fn close(caller: SignedIn<Text>, request: Request, id: Str, conditions: Conditions) -> Response {
+  database.change(caller, (state, _) => close_opinions(edit state, caller, id, conditions))
   open_after(0, caller, request, id, conditions)
+}
+
+// It does nothing if they're closed already, so that a retry gets through.
+pub fn close_opinions(edit state: State, caller: SignedIn<Text>, id: Str, conditions: Conditions) {
+  claim if succeeds { state.is_closed(id) }
+  claim state.closing.differs_only_at(old state.closing, id)
+  claim identical(state, State { ..old state, closing: state.closing })
+
+  lead = access.lead(state, caller, id)
+  if state.is_closed(id) { return }
+
+  conditions.check_against(lead.search(state))
+  if state.opinions.count_under(id) == 0 { fail no_opinions() }
+  state.closing.insert(id, ())
 }
 
 // The path names the round that's ending, so a request that's sent twice can't drift the map twice.
@@ -65,8 +83,9 @@ spec fn is_starting_map(start: SearchMap, state: State, id: Str) -> Bool {
   state.search_of(id) is some(search) and is_pool_of(start, search, state.opinions_on(id))
 }
 
-// Returns none if `previous` isn't the current round. That's left for the write to refuse, since a
-// retry with the same idempotency key has to reach it to get its first reply.
+// Returns none unless opinions are closed and `previous` is the current round. That's left for the
+// write to refuse, since a retry with the same idempotency key has to reach it to get its first
+// reply.
 pub fn prepare(
   state: State,
   previous: Int,
@@ -74,7 +93,9 @@ pub fn prepare(
   id: Str,
   conditions: Conditions,
 ) -> (SearchMap, Round)? {
-  claim if succeeds { (result is none) == (state.current_round(id) != previous) }
+  claim if succeeds {
+    (result is not none) == (state.is_closed(id) and state.current_round(id) == previous)
+  }
 
   // The first round starts from the pool of all the sealed opinions, and each later one from the
   // saved map, with its sweeps.
@@ -86,14 +107,18 @@ pub fn prepare(
   }
 
   lead = access.lead(state, caller, id)
-  if state.current_round(id) != previous { return none }
+  if not state.is_closed(id) or state.current_round(id) != previous { return none }
 
   conditions.check_against(lead.search(state))
   open_round(starting_map(state, lead, id), conditions.currents, conditions.boat)
 }
 
 fn starting_map(state: State, lead: access.Teammate, id: Str) -> SearchMap {
-  if state.is_closed(id) { return lead.map(state) }
+  proved require state.is_closed(lead.search_id())
+
+  if state.maps.has(id) { return lead.map(state) }
+
+  // The last author may have deleted their account since closing.
   if state.opinions.count_under(id) == 0 { fail no_opinions() }
   lead.pool_opinions(state)
 }
@@ -124,7 +149,7 @@ fn save_round(
     succeeds
   }
 
-  // No opinion or report that arrived during the planning is lost.
+  // No report that arrived during the planning is lost, and no deleted opinion is pooled.
   claim if succeeds {
     (old state).opinions_on(id) == snapshot.opinions_on(id)
       and (old state).map_of(id) == snapshot.map_of(id)
@@ -135,6 +160,7 @@ fn save_round(
   (map, round) = prepared else fail changed_meanwhile()
   if not have_same_evidence(state, snapshot, id) { fail changed_meanwhile() }
 
+  state.closing.remove(id)
   state.maps.put(id, Private(id, map))
   state.rounds.insert((id, previous + 1), Private(id, round))
   view(previous + 1, round)

@@ -148,8 +148,8 @@ pub fn hidden_from_report(
   })
 }
 
-// Once a search is closed, its rounds are planned from the map alone.
-pub fn hidden_from_later_rounds(
+// Only the first round is planned from the opinions, and only once they're closed.
+pub fn hidden_from_other_planning(
   state: State,
   swap: Swap,
   caller: SignedIn<Text>,
@@ -159,7 +159,7 @@ pub fn hidden_from_later_rounds(
 ) -> ProofOnly<Bool> {
   claim result
 
-  if not state.maps.has(id) { return proof_only(true) }
+  if state.closing.has(id) and not state.maps.has(id) { return proof_only(true) }
   is_hidden_from(
     state,
     swap,
@@ -168,7 +168,26 @@ pub fn hidden_from_later_rounds(
 }
 
 // The lead can't probe the opinions with conditions that are refused, and leave the search open.
-pub fn hidden_from_refused_closing(
+pub fn hidden_from_closing(
+  state: State,
+  swap: Swap,
+  caller: SignedIn<Text>,
+  id: Str,
+  conditions: Conditions,
+) -> ProofOnly<Bool> {
+  claim result
+
+  is_hidden_from(state, swap, world => {
+    var after = copy world
+
+    // allow(lost-edit): it's a dry run.
+    round_routes.close_opinions(edit after, caller, id, conditions)
+    after.is_closed(id)
+  })
+}
+
+// Nor does a refusal to plan the first round give anything away.
+pub fn hidden_from_refused_planning(
   state: State,
   swap: Swap,
   caller: SignedIn<Text>,

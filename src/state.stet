@@ -42,7 +42,9 @@ pub type State {
   // By search and author. These rows belong to their authors, and not to the team.
   pub opinions: store.Table<(Text, Text), Private<Opinion>, store.InMemory, OpinionIndexes> =
     store.Table(),
-  // A search has a map from the moment that its opinions are closed.
+  // The searches whose opinions are closed, but whose first round isn't saved yet.
+  pub closing: store.Table<Text, ()> = store.Table(),
+  // A search has a map from its first round on.
   pub maps: store.Table<Text, Private<SearchMap>> = store.Table(),
   // By search and number.
   pub rounds: store.Table<(Text, Int), Private<Round>> = store.Table(),
@@ -71,12 +73,12 @@ pub spec fn State.round_of(self, id: Str, number: Int) -> Round? {
 
 fn State.is_lead(self, id: Str, member: Str) -> Bool { @seats.get((id, member)) is some(:lead) }
 
-pub fn State.is_closed(self, id: Str) -> Bool { @maps.has(id) }
+pub fn State.is_closed(self, id: Str) -> Bool { @closing.has(id) or @maps.has(id) }
 
-// This is 0 until opinions are closed.
+// This is 0 until closing has opened the first round.
 pub fn State.current_round(self, id: Str) -> Int { @rounds.count_under(id) }
 
-// Fails with 409 unless the search is at this round. Pass 0 for one that's still taking opinions.
+// Fails with 409 unless the search is at this round. Pass 0 for one that has had no round yet.
 pub fn State.check_round_is(self, id: Str, number: Int) {
   if number == @current_round(id) { return }
   if number == 0 { fail error.conflict("opinions are closed", code: "closed") }
@@ -85,8 +87,9 @@ pub fn State.check_round_is(self, id: Str, number: Int) {
 
 pub fn State.remove_search(edit self, id: Str) {
   // A new table won't compile until it's listed here.
-  State { searches: _, seats: _, opinions: _, maps: _, rounds: _ } = self
+  State { searches: _, seats: _, opinions: _, closing: _, maps: _, rounds: _ } = self
   @searches.remove(id)
+  @closing.remove(id)
   @maps.remove(id)
   _ = @seats.remove_range(:under(id))
   _ = @opinions.remove_range(:under(id))
@@ -106,7 +109,7 @@ pub State is saved_state.Stored {
 
   fn rules(before: State, after: State, edit tx: Tx) {
     // A new table won't compile until it's listed here.
-    State { searches, seats: _, opinions, maps, rounds } = after
+    State { searches, seats: _, opinions, closing, maps, rounds } = after
 
     by_author = opinions.all_changes(before.opinions, ((id, author), _, now) => match now {
       some(opinion) => author == tx.user_id and opinion.owner == author
@@ -130,12 +133,14 @@ pub State is saved_state.Stored {
     proved require kept_fixed
 
     stays_closed =
+      closing.all_changes(before.closing, (id, _, _) => after.is_closed(id) or not searches.has(id))
+    keeps_map =
       maps.all_changes(before.maps, (id, _, now) => now is not none or not searches.has(id))
-    kept_closed = tx.keeps_rule("closing is final", stays_closed)
+    kept_closed = tx.keeps_rule("closing is final", stays_closed and keeps_map)
     proved require kept_closed
 
     in_order = rounds.all_changes(before.rounds, ((id, number), was, now) => match (was, now) {
-      (none, _) => number == before.current_round(id) + 1 and after.is_closed(id)
+      (none, _) => number == before.current_round(id) + 1 and maps.has(id)
       (_, none) => not searches.has(id)
       else => number == before.current_round(id)
     })
@@ -165,11 +170,15 @@ fn guard_roles(before: State, after: State, edit tx: Tx) {
 
   tx.guard_rule("only the lead chooses the team, though a pilot may leave it", chosen_by_lead)
 
+  closed_by_lead =
+    after.closing.all_changes(before.closing, (id, _, _) => before.is_lead(id, tx.user_id))
+  tx.guard_rule("only the lead closes the opinions", closed_by_lead)
+
   by_team = after.maps.all_changes(before.maps, (id, was, _) => {
     if was is none { before.is_lead(id, tx.user_id) } else { before.seats.has((id, tx.user_id)) }
   })
 
-  tx.guard_rule("the lead closes a search, and only its team changes the map", by_team)
+  tx.guard_rule("the lead makes the map, and only its team changes it", by_team)
 
   rounds_by_team = after.rounds.all_changes(before.rounds, ((id, _), was, _) => {
     if was is none { before.is_lead(id, tx.user_id) } else { before.seats.has((id, tx.user_id)) }

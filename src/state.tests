@@ -95,9 +95,27 @@ fn closed() -> State {
   state
 }
 
+fn awaiting_map() -> State {
+  var state = collecting()
+  state.closing.put("s", ())
+  state
+}
+
 test "no opinion is added or revised after closing" {
-  expect not closed().allows("ann", state => seal(edit state, "ann"))
-  expect not closed().allows("bo", state => seal(edit state, "bo", 2))
+  before = each(awaiting_map(), closed())
+  expect not before.allows("ann", state => seal(edit state, "ann"))
+  expect not before.allows("bo", state => seal(edit state, "bo", 2))
+}
+
+test "only the lead closes the opinions, and they stay closed until there's a map" {
+  expect collecting().allows("ann", state => state.closing.put("s", ()))
+  expect not collecting().allows("bo", state => state.closing.put("s", ()))
+  expect not awaiting_map().allows("ann", state => state.closing.remove("s"))
+  expect awaiting_map().allows("ann", state => state.remove_search("s"))
+  expect awaiting_map().allows("ann", state => {
+    state.closing.remove("s")
+    put_map(edit state)
+  })
 }
 
 test "the lead closes a search for good, and only its team changes the map" {
@@ -122,6 +140,7 @@ fn at_round(current: Int) -> State {
 
 test "the lead opens rounds in order, and past rounds never change" {
   expect not collecting().allows("ann", state => put_round(edit state, 1))
+  expect not awaiting_map().allows("ann", state => put_round(edit state, 1))
   expect at_round(2).allows("ann", state => put_round(edit state, 3))
   expect not at_round(2).allows("ann", state => put_round(edit state, 4))
   expect not at_round(2).allows("bo", state => put_round(edit state, 3))
