@@ -35,6 +35,14 @@ test "a tide that comes back leaves no smear, even from beyond the edge" {
   expect drifted([period(370, 777, -333), period(370, -777, 333)]).cells[5] == 1000
 }
 
+test "however far a current goes, one that undoes it leads back to the start" {
+  grid = Grid { ..small_grid, cell_meters: 1 }
+  out = List.filled(7_000, period(527_040, 9999, 0))
+  back = List.filled(14_000, period(263_520, -9999, 0))
+  start: List<Mass> = [0, 0, 0, 0, 0, 1000, 0, 0, 0, 0, 0, 0]
+  expect drift(map_with(start, start, grid), out + back).layers[0].cells == start
+}
+
 test "what crosses an edge is counted as off the grid" {
   half_out = drifted([period(90, -500, 0)])
   expect half_out.cells[4] == 500 and half_out.off_grid == 500
