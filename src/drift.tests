@@ -221,7 +221,8 @@ fn any_period() -> Period {
 
 fn any_periods() -> List<Period> { List.filled_by(1 + Sim.below(3), _ => any_period()) }
 
-// The promise is a hundredth of a cell. These drifts are short, so they have to do much better.
+// The promise is a hundredth of a cell. These drifts magnify little, so they have to do much
+// better.
 fn Point.is_near(self, other: Point) -> Bool {
   (@east - other.east).hypot(@north - other.north) < 1e-6
 }
@@ -258,4 +259,29 @@ test "cutting periods into shorter ones changes no path, settled or not" (_seed:
 
   ends = destinations(small_grid, "surface", periods)
   for at, end in destinations(small_grid, "surface", pieces) { expect end.is_near(ends[at]) }
+}
+
+// Water that's the same everywhere moves everything alike, so the order of its periods is free.
+test "currents that cancel out change no path, at any scale" (_seed: sim.Seed) {
+  is_reworded = each(false, true)
+  grid = Grid { ..small_grid, cell_meters: sim.one_of([1, 7, 1800, 100_000]) }
+  out = List.filled_by(1 + Sim.below(300), _ => {
+    period(527_040 - Sim.below(527_040), 10_000 - Sim.below(10_000), Sim.below(10_000) - 10_000)
+  })
+
+  back = out.map(earlier => {
+    flow = earlier.flow_of("surface")
+    period(earlier.minutes, -flow.east_mm_s, -flow.north_mm_s)
+  })
+
+  (east, north) = (any_speed(), any_speed())
+  periods = out + [period(1, east, north)] + back
+  worded = if is_reworded { periods.map(original => reworded(original)) } else { periods }
+  cell_mm = F64(grid.cell_meters * 1000)
+  for at, end in destinations(grid, "surface", worded) {
+    expect end.is_near(Point {
+      east: F64(at % 4) + F64(60 * east) / cell_mm,
+      north: F64(at / 4) + F64(60 * north) / cell_mm,
+    })
+  }
 }
