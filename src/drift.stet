@@ -56,24 +56,18 @@ fn destinations(grid: Grid, scenario: Str, periods: [Period]) -> List<Point> {
   }
 }
 
-// With no edges to meet, floats are precise enough, and several times as fast.
+// With no edges to meet, every cell makes the same move, which adds up exactly in millimeters.
 fn carry_evenly(grid: Grid, scenario: Str, periods: [Period]) -> List<Point> {
-  var points = List.filled_by(grid.cell_count(), at => {
+  east_mm = periods.sum(period => period.flow_of(scenario).east_mm_s * period.minutes * 60)
+  north_mm = periods.sum(period => period.flow_of(scenario).north_mm_s * period.minutes * 60)
+  cell_mm = F64(grid.cell_meters * 1000)
+  List.filled_by(grid.cell_count(), at => {
     cell = grid.cell_at(at)
-    Point { east: F64(cell.column), north: F64(cell.row) }
-  })
-
-  for period in periods {
-    flow = period.flow_of(scenario)
-    scale = F64(period.minutes * 60) / F64(grid.cell_meters * 1000)
-    move = Point { east: F64(flow.east_mm_s) * scale, north: F64(flow.north_mm_s) * scale }
-    for edit point in points {
-      point.east += move.east
-      point.north += move.north
+    Point {
+      east: F64(cell.column) + F64(east_mm) / cell_mm,
+      north: F64(cell.row) + F64(north_mm) / cell_mm,
     }
-  }
-
-  points
+  })
 }
 
 fn carry_through_patches(grid: Grid, scenario: Str, periods: [Period]) -> List<Point> {
