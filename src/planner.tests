@@ -71,8 +71,9 @@ test "a plan can be sailed, has the chance that it says, and beats any single sw
   (sweep_minutes, detected) = ([10.0, 30.0], [0.5, 0.75])
   var clock = 0.0, position = home
   for sweep in proposed.sweeps {
-    clock += sailing_minutes(position, center_of(sweep.cell)) + sweep_minutes[sweep.equipment]
-    position = center_of(sweep.cell)
+    swept = Position { column: sweep.cell.column, row: sweep.cell.row }
+    clock += sailing_minutes(position, swept) + sweep_minutes[sweep.equipment]
+    position = swept
   }
 
   expect clock + sailing_minutes(position, home) <= F64(minutes)

@@ -15,16 +15,21 @@ pub spec fn fits(boat: Boat, grid: Grid, sweeps: [Sweep], home_minute: Int) -> B
 }
 
 spec fn can_follow(boat: Boat, grid: Grid, previous: Sweep?, sweep: Sweep) -> Bool {
-  can_reach(boat, grid, previous, center_of(sweep.cell), sweep.start_minute)
+  can_reach(boat, grid, previous, place_of(sweep), sweep.start_minute)
     and boat.equipment.get(sweep.equipment) is some(item)
     and sweep.end_minute - sweep.start_minute == item.minutes_per_cell
 }
 
 spec fn can_reach(boat: Boat, grid: Grid, previous: Sweep?, to: Position, minute: Int) -> Bool {
   match previous {
-    some(sweep) => can_sail(boat, grid, center_of(sweep.cell), to, minute - sweep.end_minute)
+    some(sweep) => can_sail(boat, grid, place_of(sweep), to, minute - sweep.end_minute)
     none => can_sail(boat, grid, boat.home, to, minute)
   }
+}
+
+// Where claims take a sweep to be. It's kept apart from `center_of`, so that it checks that.
+spec fn place_of(sweep: Sweep) -> Position {
+  Position { column: sweep.cell.column, row: sweep.cell.row }
 }
 
 pub type Voyage {
