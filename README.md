@@ -67,7 +67,7 @@ curl $SEARCH/close -H "$ANN" --json "$CONDITIONS"
 - `detects` is the percent chance, for each scenario, that one sweep notices a glider that's in the cell. A scenario that isn't listed can't be detected.
 - `home` is where the boat starts and ends, and may be off the grid.
 
-Anyone on the team reports the sweeps that found nothing: proposed ones by number, and any others by a name of their own. The map changes at once. Ann then opens the next round, with the currents since the last.
+Anyone on the team reports the sweeps that found nothing: proposed ones by number, and any others by a name of their own. The map changes at once. Once they're all in, Ann opens the next round, with the currents since the last.
 
 ```sh
 curl $SEARCH/rounds/1/empty-sweeps -H "$BO" --json '{
@@ -120,7 +120,7 @@ The proofs take the store and the server library at their word, and say nothing 
 
 - Until closing, a teammate's opinion is taken exactly when it fits the search's scenarios and grid, apart from the quota. It's saved in its author's row, and nowhere else.
 - No route adds or revises an opinion after closing, or changes someone else's except by deleting the whole search.
-- What another pilot's opinion says makes no difference to any GET, to sealing an opinion, to a report, to the planning of a later round, or to whether and how closing or the planning of round 1 is refused. The one way that it comes out is in the pool that closing saves. The team does see who has given one.
+- What another pilot's opinion says makes no difference to any GET, to sealing an opinion, to a report, to the planning of a later round, or to whether and how closing or the planning of round 1 is refused. The one way that it comes out is in the pool that closing saves. The team does see which of its current members have given one.
 - No route pools the opinions, or plans on them, until they're closed.
 - Only the team sees the map, and only once there is one, which is from closing.
 
@@ -157,6 +157,7 @@ Every saved change is checked against the quotas, and against these rules: only 
 - Teams can't see each other's searches.
 - The routes that change accounts, searches and teams give no opinion away, and nor does the step that saves a round. After closing, the lead can't tell which pilot gave which opinion.
 - Whole searches, from opinions through several rounds and restarts, show the same probabilities as a plain model. That includes valid conditions being accepted.
+- Conditions that don't suit the search leave it open. A closing that stops short of round 1 is finished by sending it again, and a pilot's revision can't hold it up.
 - A refused report saves nothing, and a sweep counts once even with races, retries and crashes.
 - Drift ends within a hundredth of a cell of where each scenario's own currents lead. It's compared with an exact model on drawn currents, and NOTES.md says where its precision runs out.
 - Drift follows the rule for edges and corners, and cutting a period into shorter ones doesn't change the map.
