@@ -99,7 +99,7 @@ Each cell's center moves at the speed of the water that it's in, and changes spe
 | `GET /searches` | a member | Lists theirs. Pass a page's `next` as `?from=` |
 | `GET /searches/:id` | the team | Shows it, with its current `round`, which is 0 until closing has opened the first |
 | `DELETE /searches/:id` | the lead | Deletes it |
-| `GET /searches/:id/pilots` | the team | Lists the team, and who has given an opinion |
+| `GET /searches/:id/pilots` | the team | Lists the team, and who has given an opinion. Anyone who has gone, but whose opinion counts, has the `role` "former" |
 | `POST /searches/:id/pilots` | the lead | Adds a member by name |
 | `DELETE /searches/:id/pilots/:pilot` | the lead, or that pilot | Removes one by id |
 | `PUT`, `GET /searches/:id/opinion` | the team | Seals, revises or reads the caller's own opinion |

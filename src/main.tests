@@ -493,6 +493,80 @@ test "whatever fails, what was acknowledged is kept, and a retry doesn't count t
   })
 }
 
+const wide_search = `
+  {
+    "name": "Unit 412",
+    "grid": {"columns": 20, "rows": 12, "cell_meters": 1000},
+    "scenarios": [{"name": "surface", "drifts": true}, {"name": "bottom", "drifts": false}]
+  }
+  `
+
+fn open_wide_search(lead: TestClient) -> Text {
+  "/searches/{lead.post("/searches", wide_search).text_at("id")}"
+}
+
+// Each pilot's name and role, with a star if they have an opinion.
+fn roster(client: TestClient, path: Str) -> Text {
+  team = client.get("{path}/pilots")
+  List
+    .filled_by(team.int_at("pilots.size"), at => {
+      star = if team.json_at("pilots.{at}.has_opinion") == "true" { "*" } else { "" }
+      "{team.text_at("pilots.{at}.name")} {team.text_at("pilots.{at}.role")}{star}"
+    })
+    .join(", ")
+}
+
+// Each cell that has odds, from the southwest, and then the surface's odds of being off the grid.
+fn odds(client: TestClient, path: Str) -> Text {
+  map = json.parse(client.get("{path}/map").body)
+  var parts = List<Text>()
+  for row in 0..12 {
+    for column in 0..20 {
+      probability = map.at("rows").item(row).item(column).float()
+      if probability > 0.0 { parts.push("{probability.to_fixed(4)} at ({column}, {row})") }
+    }
+  }
+
+  off_grid = map.at("scenarios").item(0).at("off_grid").float()
+  if off_grid > 0.0 { parts.push("{off_grid.to_fixed(4)} off") }
+  parts.join(", ")
+}
+
+data ThinnedTeam { path: Text, ann: TestClient, bo: TestClient, cy: TestClient, di: TestClient }
+
+// Only Ann and Bo are left. Cy, Di and Ed agreed with Ann, and Fay gave no opinion.
+fn thinned_team() -> ThinnedTeam {
+  (fay, ed, di) = (sign_up("fay"), sign_up("ed"), sign_up("di"))
+  (cy, bo, ann) = (sign_up("cy"), sign_up("bo"), sign_up("ann"))
+  path = open_wide_search(ann)
+  seats = Map.of(["bo", "cy", "di", "ed", "fay"], name => (Text(name), add_pilot(ann, path, name)))
+  expect bo.put("{path}/opinion", sure_of("bottom", 8, 8)).status() == 204
+  for pilot in [ann, cy, di, ed] {
+    expect pilot.put("{path}/opinion", sure_of("bottom", 1, 1)).status() == 204
+  }
+
+  for name in ["cy", "di", "fay"] { expect ann.delete(seats[name]).status() == 204 }
+  expect ed.delete(seats["ed"]).status() == 204 and fay.get(path).status() == 404
+  ThinnedTeam { path, ann, bo, cy, di }
+}
+
+test "a former pilot is listed while their opinion counts, but has no access" with scenarios {
+  with_server(() => {
+    ThinnedTeam { path, ann, bo, cy, di: _ } = thinned_team()
+    expect roster(bo, path) == "ann lead*, bo pilot*, cy former*, di former*, ed former*"
+    expect cy.get(path).status() == 404 and cy.get("{path}/pilots").status() == 404
+    expect cy.get("/searches").int_at("searches.size") == 0
+    cys_id = bo.get("{path}/pilots").text_at("pilots.2.id")
+    expect ann.delete("{path}/pilots/{cys_id}").status() == 404
+
+    expect ann.post("{path}/pilots", `{"name":"cy"}`).text_at("role") == "pilot"
+    expect ann.post("{path}/pilots", `{"name":"fay"}`).status() == 201
+    expect close(ann, path).status() == 201
+    expect roster(cy, path) == "ann lead*, bo pilot*, cy pilot*, di former*, ed former*, fay pilot"
+    expect odds(bo, path) == "0.8000 at (1, 1), 0.2000 at (8, 8)"
+  })
+}
+
 fn with_deep_drift(search: Str) -> Text {
   search.replace(`{"name": "bottom"`, `{"name": "deep", "drifts": true}, {"name": "bottom"`)
 }

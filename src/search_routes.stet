@@ -8,7 +8,7 @@ import server/verbs { Verbs }
 import ./access
 import ./grid { Grid }
 import ./search { Name, Scenarios, Search }
-import ./state { database, Role, State }
+import ./state { database, State }
 
 pub fn add_routes(edit router: http.Router<Text>) {
   router.write("POST /searches", open)
@@ -74,10 +74,20 @@ fn delete(caller: SignedIn<Text>, request: Request, id: Str) -> Response {
 }
 
 data NewPilot is Json { name: Text }
-data PilotView is Json { id: Text, name: Text, role: Role, has_opinion: Bool }
+
+// A former pilot has no seat, and so no access, but their opinion still counts.
+type ListedRole = lead | pilot | former
+
+data PilotView is Json { id: Text, name: Text, role: ListedRole, has_opinion: Bool }
 pub data TeamView is Json { pilots: List<PilotView> }
 
-fn pilot_view(state: State, id: Str, member: Member, role: Role) -> PilotView {
+fn pilot_view(state: State, id: Str, member: Member) -> PilotView {
+  role: ListedRole = match state.seats.get((id, member.id)) {
+    some(:lead) => :lead
+    some(:pilot) => :pilot
+    none => :former
+  }
+
   has_opinion = state.opinions.has((id, member.id))
   PilotView { id: member.id, name: member.name, role, has_opinion }
 }
@@ -89,12 +99,12 @@ fn list_pilots(caller: SignedIn<Text>, request: Request, id: Str) -> TeamView {
 
 pub fn team_for(state: State, accounts: Members, caller: SignedIn<Text>, id: Str) -> TeamView {
   _ = access.teammate(state, caller, id)
-  seated = state.seats.all().under(id).to_list().filter_map((((_, pilot), role)) => {
-    member = try accounts.get(pilot)  // A deleted account keeps its seat for a moment.
-    (member, role)
-  })
+  seated = state.seats.keys_in(:under(id))
+  former = state.opinions.keys_in(:under(id)).filter(key => not state.seats.has(key))
 
-  pilots = seated.map(((member, role)) => pilot_view(state, id, member, role))
+  // A deleted account keeps its seat for a moment.
+  listed = (seated + former).filter_map(((_, pilot)) => accounts.get(pilot))
+  pilots = listed.map(member => pilot_view(state, id, member))
   TeamView { pilots: pilots.sorted_by(pilot => pilot.name[..]) }
 }
 
@@ -107,7 +117,7 @@ fn add_pilot(caller: SignedIn<Text>, request: Request, id: Str, new: NewPilot) -
     }
 
     state.seats.insert((id, member.id), :pilot)
-    Created(pilot_view(state, id, member, :pilot)).respond()
+    Created(pilot_view(state, id, member)).respond()
   })
 }
 

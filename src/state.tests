@@ -64,6 +64,14 @@ test "a member leads at most 50 searches, and a team has at most 50 seats" {
   })
 }
 
+test "a former pilot takes none of the seats" {
+  var state = collecting()
+  state.seats.remove(("s", "bo"))
+  expect state.allows("ann", after => {
+    for i in 1..50 { after.seats.put(("s", "pilot {i}"), :pilot) }
+  })
+}
+
 test "only its author changes an opinion" {
   expect collecting().allows("bo", state => seal(edit state, "bo", 2))
   expect not collecting().allows("ann", state => seal(edit state, "bo", 2))
