@@ -42,6 +42,8 @@ curl -X PUT $SEARCH/opinion -H "$BO" --json '{"beliefs": [
 ]}'
 ```
 
+The search's `opinion_count` is how many opinions are sealed, and from round 1 on, how many were pooled. It's null if they were pooled by a release that didn't count them. An opinion counts even if its author leaves or is removed, and they stay in the list of pilots for as long as they have an account.
+
 Opinions stay sealed after closing. **But if there are only one or two, the pooled map gives them away:** one opinion is the whole map, and either of two pilots can subtract their own.
 
 Ann closes the opinions, with the currents since the glider went quiet and the boat that she has. The reply is round 1: numbered sweeps of one cell each, their start and end minutes, the minute that the boat gets home, and the chance that they find the glider.
@@ -97,7 +99,7 @@ Each cell's center moves at the speed of the water that it's in, and changes spe
 | `POST /logout`, `DELETE /me` | a member | Ends the session, or deletes the account |
 | `POST /searches` | a member | Opens a search |
 | `GET /searches` | a member | Lists theirs. Pass a page's `next` as `?from=` |
-| `GET /searches/:id` | the team | Shows it, with its current `round`, which is 0 until closing has opened the first |
+| `GET /searches/:id` | the team | Shows it, with its current `round`, which is 0 until closing has opened the first, and its `opinion_count` |
 | `DELETE /searches/:id` | the lead | Deletes it |
 | `GET /searches/:id/pilots` | the team | Lists the team, and who has given an opinion. Anyone who has gone, but whose opinion counts, has the `role` "former" |
 | `POST /searches/:id/pilots` | the lead | Adds a member by name |

@@ -567,6 +567,34 @@ test "a former pilot is listed while their opinion counts, but has no access" wi
   })
 }
 
+test "a search counts its sealed opinions, whoever is still on the team" with scenarios {
+  with_server(() => {
+    ThinnedTeam { path, ann, bo, cy: _, di: _ } = thinned_team()
+    expect ann.post("/searches", wide_search).int_at("opinion_count") == 0
+    expect bo.put("{path}/opinion", sure_of("bottom", 9, 9)).status() == 204
+    expect bo.get(path).int_at("opinion_count") == 5
+    page = bo.get("/searches")
+    expect page.int_at("searches.0.opinion_count") == 5 and not page.contains(`"next"`)
+  })
+}
+
+test "the count of pooled opinions outlasts an author's account" with scenarios {
+  with_server(() => {
+    ThinnedTeam { path, ann, bo, cy: _, di } = thinned_team()
+    expect close(ann, path).status() == 201
+    expect di.delete("/me").status() == 204
+    wait(1m)
+    kill()
+    start([])
+    expect roster(bo, path) == "ann lead*, bo pilot*, cy former*, ed former*"
+    expect bo.get(path).int_at("opinion_count") == 5
+
+    expect ann.post("{path}/rounds/1/next", conditions("[]")).status() == 201
+    expect bo.get(path).int_at("opinion_count") == 5
+    expect odds(bo, path) == "0.8000 at (1, 1), 0.2000 at (8, 8)"
+  })
+}
+
 fn with_deep_drift(search: Str) -> Text {
   search.replace(`{"name": "bottom"`, `{"name": "deep", "drifts": true}, {"name": "bottom"`)
 }

@@ -141,6 +141,11 @@ fn save_round(
       and identical(state.round_of(id, previous + 1), some(round))
   }
 
+  // The first round records how many opinions it was planned from.
+  claim if succeeds and not snapshot.maps.has(id) {
+    state.opinion_count(id) == snapshot.opinions_on(id).size
+  }
+
   // If nothing has changed, the lead isn't refused.
   claim if identical(old state, snapshot)
       and snapshot.seats.row((id, caller.id)) == :lead
@@ -160,6 +165,7 @@ fn save_round(
   (map, round) = prepared else fail changed_meanwhile()
   if not have_same_evidence(state, snapshot, id) { fail changed_meanwhile() }
 
+  if not state.maps.has(id) { state.pooled.put(id, state.opinions.count_under(id)) }
   state.closing.remove(id)
   state.maps.put(id, Private(id, map))
   state.rounds.insert((id, previous + 1), Private(id, round))

@@ -21,7 +21,17 @@ pub fn add_routes(edit router: http.Router<Text>) {
 }
 
 data NewSearch is Json { name: Name, grid: Grid, scenarios: Scenarios }
-pub data SearchView is Json { id: Text, name: Name, grid: Grid, scenarios: Scenarios, round: Int }
+
+pub data SearchView {
+  id: Text,
+  name: Name,
+  grid: Grid,
+  scenarios: Scenarios,
+  round: Int,
+  opinion_count: Int?,
+}
+
+pub SearchView is Json { writes_null = true }
 
 fn view(state: State, id: Str, search: Search) -> SearchView {
   SearchView {
@@ -30,6 +40,7 @@ fn view(state: State, id: Str, search: Search) -> SearchView {
     grid: search.grid,
     scenarios: search.scenarios,
     round: state.current_round(id),
+    opinion_count: state.opinion_count(id),
   }
 }
 

@@ -44,6 +44,8 @@ pub type State {
     store.Table(),
   // The searches whose opinions are closed, but whose first round isn't saved yet.
   pub closing: store.Table<Text, ()> = store.Table(),
+  // How many opinions went into each first round. Searches that an older release pooled have none.
+  pub pooled: store.Table<Text, Int> = store.Table(),
   // A search has a map from its first round on.
   pub maps: store.Table<Text, Private<SearchMap>> = store.Table(),
   // By search and number.
@@ -75,6 +77,11 @@ fn State.is_lead(self, id: Str, member: Str) -> Bool { @seats.get((id, member)) 
 
 pub fn State.is_closed(self, id: Str) -> Bool { @closing.has(id) or @maps.has(id) }
 
+// How many opinions count, or none if they were pooled by a release that didn't record that.
+pub fn State.opinion_count(self, id: Str) -> Int? {
+  if @maps.has(id) { @pooled.get(id) } else { @opinions.count_under(id) }
+}
+
 // This is 0 until closing has opened the first round.
 pub fn State.current_round(self, id: Str) -> Int { @rounds.count_under(id) }
 
@@ -87,9 +94,10 @@ pub fn State.check_round_is(self, id: Str, number: Int) {
 
 pub fn State.remove_search(edit self, id: Str) {
   // A new table won't compile until it's listed here.
-  State { searches: _, seats: _, opinions: _, closing: _, maps: _, rounds: _ } = self
+  State { searches: _, seats: _, opinions: _, closing: _, pooled: _, maps: _, rounds: _ } = self
   @searches.remove(id)
   @closing.remove(id)
+  @pooled.remove(id)
   @maps.remove(id)
   _ = @seats.remove_range(:under(id))
   _ = @opinions.remove_range(:under(id))
@@ -109,7 +117,7 @@ pub State is saved_state.Stored {
 
   fn rules(before: State, after: State, edit tx: Tx) {
     // A new table won't compile until it's listed here.
-    State { searches, seats: _, opinions, closing, maps, rounds } = after
+    State { searches, seats: _, opinions, closing, pooled, maps, rounds } = after
 
     by_author = opinions.all_changes(before.opinions, ((id, author), _, now) => match now {
       some(opinion) => author == tx.user_id and opinion.owner == author
@@ -138,6 +146,18 @@ pub State is saved_state.Stored {
       maps.all_changes(before.maps, (id, _, now) => now is not none or not searches.has(id))
     kept_closed = tx.keeps_rule("closing is final", stays_closed and keeps_map)
     proved require kept_closed
+
+    is_counted = maps.all_changes(before.maps, (id, was, _) => {
+      was is not none or pooled.get(id) == before.opinions.count_under(id)
+    })
+
+    count_stays = pooled.all_changes(before.pooled, (id, _, now) => {
+      if now is none { not searches.has(id) } else { maps.has(id) and not before.maps.has(id) }
+    })
+
+    kept_count =
+      tx.keeps_rule("opinions are counted once, as they're pooled", is_counted and count_stays)
+    proved require kept_count
 
     in_order = rounds.all_changes(before.rounds, ((id, number), was, now) => match (was, now) {
       (none, _) => number == before.current_round(id) + 1 and maps.has(id)

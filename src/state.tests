@@ -94,6 +94,7 @@ test "an opinion is deleted with its author's account, or with its search" {
 
 fn put_map(edit state: State, cell_meters: CellMeters = 100) {
   map = SearchMap { grid: Grid { columns: 1, rows: 1, cell_meters }, layers: [] }
+  if not state.maps.has("s") { state.pooled.put("s", 1) }
   state.maps.put("s", Private("s", map))
 }
 
@@ -133,6 +134,18 @@ test "the lead closes a search for good, and only its team changes the map" {
   expect not closed().allows("cy", state => put_map(edit state, 200))
   expect not closed().allows("ann", state => state.maps.remove("s"))
   expect closed().allows("ann", state => state.remove_search("s"))
+}
+
+test "opinions are counted as they're pooled, and the count never changes" {
+  count: Int? = each(none, some(0), some(1), some(2))
+  expect (count == 1) == awaiting_map().allows("ann", state => {
+    put_map(edit state)
+    if count is some(number) { state.pooled.put("s", number) } else { state.pooled.remove("s") }
+  })
+
+  expect not awaiting_map().allows("ann", state => state.pooled.put("s", 1))
+  expect not closed().allows("ann", state => state.pooled.put("s", 2))
+  expect not closed().allows("ann", state => state.pooled.remove("s"))
 }
 
 fn put_round(edit state: State, number: Int, drift_minutes: Int = 0) {
