@@ -34,5 +34,13 @@ fn log_out(caller: SignedIn<Text>, request: Request) -> Response {
 // Ten minutes after logging in, a member has to send their password to do this.
 fn leave(caller: SignedIn<Text>, request: Request) -> Response {
   password = account.password_if_sent(request)
-  members.delete_account(request, caller, password, database, password_grace: 600s)
+  members.confirm_caller(request, caller, password, database, grace: 600s)
+
+  // Their other rows can wait for `on_removed`, but an opinion could be pooled in the meantime.
+  database.write(request, caller, (state, tx) => {
+    tx.allow_when_full()
+    state.remove_opinions_by(tx.user_id)
+    members.remove_account(edit tx, tx.user_id, members.as_self(), database)
+    http.empty(204)
+  })
 }

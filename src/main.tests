@@ -4,7 +4,9 @@ import sim
 import tasks
 import server/access_test { Customer }
 import server/request_search
-import server/scenarios { Reply, TestClient, anonymous, as_user, day, kill, start, wait }
+import server/scenarios {
+  Reply, TestClient, anonymous, as_user, day, kill, set_disk_fault, start, wait,
+}
 import server/two_worlds
 import ./boat { Detection, Equipment }
 import ./currents { Flow, Period }
@@ -592,6 +594,36 @@ test "the count of pooled opinions outlasts an author's account" with scenarios 
     expect ann.post("{path}/rounds/1/next", conditions("[]")).status() == 201
     expect bo.get(path).int_at("opinion_count") == 5
     expect odds(bo, path) == "0.8000 at (1, 1), 0.2000 at (8, 8)"
+  })
+}
+
+test "an opinion stops counting the moment that its author's account is deleted" with scenarios {
+  with_server(() => {
+    ThinnedTeam { path, ann, bo, cy: _, di } = thinned_team()
+    set_disk_fault(:slow(1s))  // This keeps any clean-up in the background from finishing first.
+    expect di.delete("/me").status() == 204
+    expect bo.get(path).int_at("opinion_count") == 4
+    expect close(ann, path).status() == 201
+    expect bo.get(path).int_at("opinion_count") == 4
+    expect odds(bo, path) == "0.7500 at (1, 1), 0.2500 at (8, 8)"
+  })
+}
+
+test "an account that's deleted during closing is in both the pool and its count, or in neither"
+    with scenarios {
+  with_server(() => {
+    (ann, bo, path) = divided_team()
+    replies = simulate(only: [], () => {
+      tasks.map_index(2, i => if i == 0 { close(ann, path) } else { bo.delete("/me") })
+    })
+
+    expect replies[1].status() == 204
+    if replies[0].status() != 201 {
+      expect replies[0].text_at("error") == "changed" and close(ann, path).status() == 201
+    }
+
+    shown = (ann.get(path).int_at("opinion_count"), ann.get("{path}/map").json_at("rows.0"))
+    expect shown == (2, "[0.5,0.5,0,0]") or shown == (1, "[1,0,0,0]")
   })
 }
 

@@ -104,9 +104,13 @@ pub fn State.remove_search(edit self, id: Str) {
   _ = @rounds.remove_range(:under(id))
 }
 
+pub fn State.remove_opinions_by(edit self, author: Str) {
+  for key in @opinions.all_with_key(it => it.author, author).keys() { @opinions.remove(key) }
+}
+
 // Deletes what a removed member leaves behind. The library calls it as that member.
 pub fn State.remove_member(edit self, edit tx: Tx, _member_id: Str) {
-  for key in @opinions.all_with_key(it => it.author, tx.user_id).keys() { @opinions.remove(key) }
+  @remove_opinions_by(tx.user_id)
   for (id, member) in @seats.all_with_key(it => it.member, tx.user_id).keys() {
     if @is_lead(id, member) { @remove_search(id) } else { @seats.remove((id, member)) }
   }
