@@ -9,6 +9,8 @@ An HTTP service for a team that has lost an underwater glider. Each pilot seals 
 
 It listens on 127.0.0.1:8080 and saves its data in data/. Set `HOST`, `PORT` or `DATA` to change those.
 
+**Set `JOIN_CODE` before others can reach the server.** Without it anyone can sign up, and members are trusted, so one could fill its memory. A code is 16 to 100 ASCII letters, digits or hyphens, and the server won't start with any other. `POST /join` then needs it in a `Join-Code` header, or gets 403 `bad_code`. Logging in needs no code.
+
 ## A search, start to finish
 
 Ann and Bo sign up. Ann opens a search, which makes her its lead, and adds Bo. The team lays the grid over its own chart, with column 0 and row 0 at the southwest corner.
@@ -95,7 +97,8 @@ Each cell's center moves at the speed of the water that it's in, and changes spe
 
 | Route | Who | What it does |
 |-|-|-|
-| `POST /join`, `POST /login` | anyone | Returns a token |
+| `POST /join` | anyone with the join code, if one is set | Makes an account, and returns a token |
+| `POST /login` | anyone | Returns a token |
 | `POST /logout`, `DELETE /me` | a member | Ends the session, or deletes the account |
 | `POST /searches` | a member | Opens a search |
 | `GET /searches` | a member | Lists theirs. Pass a page's `next` as `?from=` |

@@ -1,8 +1,10 @@
 // Signing up, logging in and leaving.
+import settings
 import server/account
 import server/http { Anyone, NoLimit, Request, Response, SignedIn }
 import server/members
 import server/verbs { Verbs }
+import ./join_code { JoinCode }
 import ./state { database, State }
 
 pub fn add_routes(edit router: http.Router<Text>) {
@@ -19,7 +21,11 @@ pub fn add_routes(edit router: http.Router<Text>) {
 }
 
 // server/members limits these two itself.
-fn join(_: Anyone<NoLimit>, request: Request) -> Response {
+pub fn join(_: Anyone<NoLimit>, request: Request) -> Response {
+  claim before members.sign_up_by_name(admitted, _) { JoinCode.check(request: admitted) returned _ }
+
+  // This comes first, so that a stranger can't tell which names are taken.
+  settings.Given<JoinCode>.get().check(request)
   members.sign_up_by_name(request, database)
 }
 

@@ -8,6 +8,7 @@
 import cores
 import settings
 import system
+import server/account
 import server/auth
 import server/config
 import server/http
@@ -17,6 +18,7 @@ import server/saved_state
 import ./access
 import ./accounts
 import ./empty_sweep
+import ./join_code
 import ./map_routes
 import ./opinion_routes
 import ./report_routes
@@ -42,6 +44,9 @@ claim never uses round_routes.prepare except [round_routes.open_after]
 claim never uses empty_sweep.after_empty_sweep except [round.Round.record]
 claim never uses round.Round.record except [report_routes.save_report]
 
+// Every kind of sign-up with a password goes through this function of the library.
+claim never uses account.sign_up_with_rules except [accounts.join]
+
 fn add_routes(edit router: http.Router<Text>) {
   accounts.add_routes(edit router)
   search_routes.add_routes(edit router)
@@ -56,11 +61,13 @@ fn sign_in(request: http.SignInRequest) -> auth.SignIn<Text> {
   members.identify_caller(request, database.members())
 }
 
-// HOSTS lists the names that the server answers to, and DATA is the folder for its data.
+// HOSTS lists the names that the server answers to, DATA is the folder for its data, and JOIN_CODE
+// is what a sign-up has to send.
 fn main() {
   system.private_file_modes()  // so that this machine's other users can't read what it saves
   host = settings.host("HOST") else "127.0.0.1"
   port = settings.port("PORT") else 8080
+  code = join_code.from_settings()
 
   http_config = http.Config {
     max_body: 65_536,
@@ -69,7 +76,7 @@ fn main() {
 
   // Check the settings first, since opening the data may upgrade it, and that can't be undone.
   http_config.validate(host)
-  with saved_state.Store = database.open() {
+  with saved_state.Store = database.open(), settings.Given = settings.give(code) {
     // Up to four cores serve requests. They share what's provided above, and each has its own
     // copy of anything that's created inside this call.
     cores.each(config.core_count(port), _ => {
