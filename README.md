@@ -71,7 +71,7 @@ curl $SEARCH/close -H "$ANN" --json "$CONDITIONS"
 - `detects` is the percent chance, for each scenario, that one sweep notices a glider that's in the cell. A scenario that isn't listed can't be detected.
 - `home` is where the boat starts and ends, and may be off the grid.
 
-Anyone on the team reports the sweeps that found nothing: proposed ones by number, and any others by a name of their own. The map changes at once. Once they're all in, Ann opens the next round, with the currents since the last.
+Anyone on the team reports the sweeps that found nothing: proposed ones by number, and any others by a name of their own. The map changes at once. Ann then opens the next round, with the currents since the last. **Get every report in before that,** since a sweep can't be reported for a past round.
 
 ```sh
 curl $SEARCH/rounds/1/empty-sweeps -H "$BO" --json '{
@@ -87,6 +87,8 @@ The map has the ten `likeliest` cells, and every cell's probability as `rows[row
 ## How the map drifts
 
 Each cell's center moves at the speed of the water that it's in, and changes speed where it crosses a patch's edge. A patch over column 5 reaches from 4.5 to 5.5. After the request's last period, the cell's odds are shared among the cells that it overlaps.
+
+**Odds are followed for 50 columns and 50 rows beyond each edge of the grid,** corners included, as if its cells went on. Out there they move at the flow's own speed and can't be swept, but a later current can bring them back. Whatever share is farther out when a round opens stays off for good, and so does what a release without this rule left off the grid. `off_grid` counts both kinds.
 
 **Exactly on an edge or a corner, the glider takes the fastest way that's open, and stays put if there's none.** A tie goes to the way that runs more to the east, and then to the north.
 

@@ -3,11 +3,15 @@
 // Each cell's mass travels as one parcel through all of the periods, and is only then put back on
 // the grid. Doing that after each step would smear the map, even where a tide comes straight back.
 import ./axis { one_mm, ticks_per_second }
+import ./boat { Position, center_of }
 import ./currents { Period }
 import ./grid { Cell, Grid }
-import ./search_map { Layer, Mass, SearchMap, mass_of }
+import ./search_map { Layer, Mass, Parcel, SearchMap, mass_of }
 import ./track { Place, follow }
 import ./water { Water }
+
+// Odds are followed for this many columns and rows beyond each edge of the grid.
+const margin = 50
 
 // A position or a move, in cells. Whole numbers are the centers of cells.
 data Point { east: F64, north: F64 }
@@ -21,8 +25,8 @@ pub fn drift(map: SearchMap, periods: [Period]) -> SearchMap {
 
   claim every at, layer in map.layers { layer.scenario.drifts or result.layers[at] == layer }
 
-  // What's off the grid stays off it.
-  claim every at, layer in map.layers { result.layers[at].off_grid >= layer.off_grid }
+  // What was too far out to follow never comes back.
+  claim every at, layer in map.layers { result.layers[at].lost >= layer.lost }
 
   layers = map.layers.map(layer => drift_layer(layer, map.grid, periods))
   SearchMap { grid: map.grid, layers }
@@ -31,49 +35,56 @@ pub fn drift(map: SearchMap, periods: [Period]) -> SearchMap {
 fn drift_layer(layer: Layer, grid: Grid, periods: [Period]) -> Layer {
   claim result.scenario == layer.scenario and mass_of(result) == mass_of(layer)
   claim layer.scenario.drifts or result == layer
-  claim result.off_grid >= layer.off_grid
+  claim result.lost >= layer.lost
 
   if not layer.scenario.drifts { return layer }
 
-  ends = destinations(grid, layer.scenario.name, periods)
-  var moved = Layer { ..layer, cells: List.filled(grid.cell_count(), 0) }
-  for at, mass in layer.cells {
-    invariant mass_of(moved) == layer.off_grid + layer.cells[..at].sum()
-    invariant moved.off_grid >= layer.off_grid
+  on_grid = List.filled_by(layer.cells.size, at => {
+    Parcel { center: center_of(grid.cell_at(at)), mass: layer.cells[at] }
+  })
 
-    land(edit moved, grid, ends[at], mass)
+  parcels = on_grid + layer.nearby
+  ends = destinations(grid, layer.scenario.name, periods, parcels.map(parcel => parcel.center))
+  var landed = Landed { cells: List.filled(grid.cell_count(), 0), lost: layer.lost }
+  for at, parcel in parcels {
+    invariant total_in(landed) == layer.lost + parcels[..at].sum(earlier => earlier.mass)
+    invariant landed.lost >= layer.lost
+
+    land(edit landed, grid, ends[at], parcel.mass)
   }
 
-  moved
+  nearby = landed.nearby.map((center, mass) => Parcel { center, mass })
+  Layer { scenario: layer.scenario, cells: landed.cells, lost: landed.lost, nearby }
 }
 
-// Returns where the center of each cell ends up.
-fn destinations(grid: Grid, scenario: Str, periods: [Period]) -> List<Point> {
+// Returns where the center of each of these cells ends up.
+fn destinations(grid: Grid, scenario: Str, periods: [Period], starts: [Position]) -> List<Point> {
   if periods.all(period => period.flow_of(scenario).patches.is_empty()) {
-    carry_evenly(grid, scenario, periods)
+    carry_evenly(grid, scenario, periods, starts)
   } else {
-    carry_through_patches(grid, scenario, periods)
+    carry_through_patches(grid, scenario, periods, starts)
   }
 }
 
 // With no edges to meet, every cell makes the same move, which adds up exactly in millimeters.
-fn carry_evenly(grid: Grid, scenario: Str, periods: [Period]) -> List<Point> {
+fn carry_evenly(grid: Grid, scenario: Str, periods: [Period], starts: [Position]) -> List<Point> {
   east_mm = periods.sum(period => period.flow_of(scenario).east_mm_s * period.minutes * 60)
   north_mm = periods.sum(period => period.flow_of(scenario).north_mm_s * period.minutes * 60)
   cell_mm = F64(grid.cell_meters * 1000)
-  List.filled_by(grid.cell_count(), at => {
-    cell = grid.cell_at(at)
-    Point {
-      east: F64(cell.column) + F64(east_mm) / cell_mm,
-      north: F64(cell.row) + F64(north_mm) / cell_mm,
-    }
+  starts.map(cell => Point {
+    east: F64(cell.column) + F64(east_mm) / cell_mm,
+    north: F64(cell.row) + F64(north_mm) / cell_mm,
   })
 }
 
-fn carry_through_patches(grid: Grid, scenario: Str, periods: [Period]) -> List<Point> {
+fn carry_through_patches(
+  grid: Grid,
+  scenario: Str,
+  periods: [Period],
+  starts: [Position],
+) -> List<Point> {
   side = grid.cell_meters * 1000 * one_mm
-  var places = List.filled_by(grid.cell_count(), at => {
-    cell = grid.cell_at(at)
+  var places = starts.map(cell => {
     Place { east: cell.column * side + side / 2, north: cell.row * side + side / 2 }
   })
 
@@ -91,30 +102,28 @@ fn carry_through_patches(grid: Grid, scenario: Str, periods: [Period]) -> List<P
   })
 }
 
-// Returns none if the point is off the grid.
-fn index_under(point: Point, grid: Grid) -> Int? {
-  (from_west, from_south) = (point.east + 0.5, point.north + 0.5)
-  if not (0.0 <= from_west < F64(grid.columns) and 0.0 <= from_south < F64(grid.rows)) {
-    return none
-  }
-
-  grid.index_of(Cell { column: whole_part(from_west), row: whole_part(from_south) })
-}
-
 fn whole_part(small: F64) -> Int { small.to_int() else panic("a small number fits in an Int") }
 
+// The parts of a layer, while its parcels are being shared out.
+data Landed { cells: List<Mass>, lost: Mass, nearby: Map<Position, Mass> = Map() }
+
+spec fn total_in(landed: Landed) -> Int {
+  landed.cells.sum() + landed.nearby.values().sum() + landed.lost
+}
+
 // Shares a cell-sized parcel among the four cells that it overlaps.
-fn land(edit layer: Layer, grid: Grid, center: Point, mass: Mass) {
-  claim layer.scenario == old layer.scenario and mass_of(layer) == mass_of(old layer) + mass
+fn land(edit landed: Landed, grid: Grid, center: Point, mass: Mass) {
+  claim total_in(landed) == total_in(old landed) + mass
 
   (west, south) = (center.east.floor(), center.north.floor())
   (southern, northern) = split(mass, center.north - south)
   (southwest, southeast) = split(southern, center.east - west)
   (northwest, northeast) = split(northern, center.east - west)
-  deposit(edit layer, grid, Point { east: west, north: south }, southwest)
-  deposit(edit layer, grid, Point { east: west + 1.0, north: south }, southeast)
-  deposit(edit layer, grid, Point { east: west, north: south + 1.0 }, northwest)
-  deposit(edit layer, grid, Point { east: west + 1.0, north: south + 1.0 }, northeast)
+  (column, row) = (whole_part(west), whole_part(south))
+  deposit(edit landed, grid, column, row, southwest)
+  deposit(edit landed, grid, column + 1, row, southeast)
+  deposit(edit landed, grid, column, row + 1, northwest)
+  deposit(edit landed, grid, column + 1, row + 1, northeast)
 }
 
 // Returns the rest of a mass, and a fraction of it. Rounding the fraction to millionths keeps the
@@ -127,12 +136,26 @@ fn split(mass: Mass, fraction: F64) -> (Mass, Mass) {
   (mass - part, part)
 }
 
-fn deposit(edit layer: Layer, grid: Grid, point: Point, mass: Mass) {
-  claim layer.scenario == old layer.scenario and mass_of(layer) == mass_of(old layer) + mass
+// How many cells lie between a column or a row and the grid's own, counting itself.
+spec fn cells_beyond(line: Int, count: Int) -> Int { max(0, max(-line, line - (count - 1))) }
 
-  if index_under(point, grid) is some(at) {
-    layer.cells[at] += mass
-  } else {
-    layer.off_grid += mass
+fn deposit(edit landed: Landed, grid: Grid, column: Int, row: Int, mass: Mass) {
+  claim total_in(landed) == total_in(old landed) + mass
+
+  // Odds are given up exactly when they land over 50 columns or rows from the grid.
+  claim landed.lost - old landed.lost
+    == if max(cells_beyond(column, grid.columns), cells_beyond(row, grid.rows)) > 50 {
+      mass
+    } else {
+      0
+    }
+
+  if 0 <= column < grid.columns and 0 <= row < grid.rows {
+    landed.cells[grid.index_of(Cell { column, row })] += mass
+  } else if not (-margin <= column < grid.columns + margin
+      and -margin <= row < grid.rows + margin) {
+    landed.lost += mass
+  } else if mass > 0 {
+    landed.nearby.get_or_insert(Position { column, row }, 0) += mass
   }
 }

@@ -45,9 +45,32 @@ test "however far a current goes, one that undoes it leads back to the start" {
 
 test "what crosses an edge is counted as off the grid" {
   half_out = drifted([period(90, -500, 0)])
-  expect half_out.cells[4] == 500 and half_out.off_grid == 500
+  expect half_out.cells[4] == 500 and half_out.off_grid() == 500
   (east, north) = each((10_000, 0), (-10_000, 0), (0, 10_000), (0, -10_000))
-  expect drifted([period(527_040, east, north)]).off_grid == 1000
+  expect drifted([period(527_040, east, north)]).off_grid() == 1000
+}
+
+test "odds come back from 50 cells beyond any edge or corner, and no farther" {
+  // Each list has the moves that end in the last cells that are followed, and those just past them.
+  (columns, rows) = (each(-51, 0, 52, -52, 53), each(-51, 0, 51, -52, 52))
+  is_followed = -51 <= columns <= 52 and -51 <= rows <= 51
+
+  // In 200 minutes, each 150 mm/s crosses one cell.
+  away = drifted([period(200, 150 * columns, 150 * rows)])
+  map = SearchMap { grid: small_grid, layers: [away] }
+  back = drift(map, [period(200, -150 * columns, -150 * rows)]).layers[0]
+  expect (back.cells[5], back.off_grid()) == if is_followed { (1000, 0) } else { (0, 1000) }
+}
+
+test "only the cells outside the grid that have odds are kept, once each" {
+  map = drift(map_with(List.filled(12, 1000), List.filled(12, 0)), [period(30, -500, 0)])
+  outside = List.filled_by(3, row => Parcel { center: Position { column: -1, row }, mass: 500 })
+  expect map.layers[0].nearby == outside
+
+  // Column -1 keeps half of its own, and gets half of column 0's.
+  further = drift(map, [period(30, -500, 0)]).layers[0].nearby
+  expect further.size == 6
+  expect further.all(parcel => parcel.mass == if parcel.center.column == -1 { 750 } else { 250 })
 }
 
 test "a fast current can't jump over slack water, and the later patch wins" {
@@ -166,7 +189,7 @@ test "a lap that just touches another corner can leave by it" {
     Patch { area: just(2, 1), east_mm_s: -100, north_mm_s: -850 },
   ]
 
-  expect drifted([period(627, 50, -300, clockwise)]).off_grid == 1000
+  expect drifted([period(627, 50, -300, clockwise)]).off_grid() == 1000
 }
 
 test "an error that each tide would magnify tenfold doesn't build up" {
@@ -227,11 +250,20 @@ fn Point.is_near(self, other: Point) -> Bool {
   (@east - other.east).hypot(@north - other.north) < 1e-6
 }
 
+// The small grid's cells, and then some that may be outside it.
+fn any_starts() -> List<Position> {
+  around = List.filled_by(4, _ => {
+    reach = sim.one_of([2, 50])
+    Position { column: Sim.below(4 + 2 * reach) - reach, row: Sim.below(3 + 2 * reach) - reach }
+  })
+
+  List.filled_by(12, at => Position { column: at % 4, row: at / 4 }) + around
+}
+
 test "drift ends where the currents lead, wherever they settle the path" (_seed: sim.Seed) {
-  periods = any_periods()
-  for at, end in destinations(small_grid, "surface", periods) {
-    (east, north) =
-      exact_drift.destination(small_grid, small_grid.cell_at(at), periods) else continue
+  (periods, starts) = (any_periods(), any_starts())
+  for at, end in destinations(small_grid, "surface", periods, starts) {
+    (east, north) = exact_drift.destination(small_grid, starts[at], periods) else continue
     expect end.is_near(Point { east, north })
   }
 }
@@ -257,8 +289,11 @@ test "cutting periods into shorter ones changes no path, settled or not" (_seed:
     }
   }
 
-  ends = destinations(small_grid, "surface", periods)
-  for at, end in destinations(small_grid, "surface", pieces) { expect end.is_near(ends[at]) }
+  starts = any_starts()
+  ends = destinations(small_grid, "surface", periods, starts)
+  for at, end in destinations(small_grid, "surface", pieces, starts) {
+    expect end.is_near(ends[at])
+  }
 }
 
 // Water that's the same everywhere moves everything alike, so the order of its periods is free.
@@ -278,10 +313,11 @@ test "currents that cancel out change no path, at any scale" (_seed: sim.Seed) {
   periods = out + [period(1, east, north)] + back
   worded = if is_reworded { periods.map(original => reworded(original)) } else { periods }
   cell_mm = F64(grid.cell_meters * 1000)
-  for at, end in destinations(grid, "surface", worded) {
+  starts = any_starts()
+  for at, end in destinations(grid, "surface", worded, starts) {
     expect end.is_near(Point {
-      east: F64(at % 4) + F64(60 * east) / cell_mm,
-      north: F64(at / 4) + F64(60 * north) / cell_mm,
+      east: F64(starts[at].column) + F64(60 * east) / cell_mm,
+      north: F64(starts[at].row) + F64(60 * north) / cell_mm,
     })
   }
 }

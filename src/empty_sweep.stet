@@ -1,7 +1,7 @@
 // Updates the map by Bayes' rule, after a sweep that found nothing.
 import ./boat { Detection, Percent, percent_detected }
 import ./grid { Area, Cell, Grid, lies_in }
-import ./search_map { Layer, Mass, SearchMap, mass_of, total_of }
+import ./search_map { Layer, Mass, Parcel, SearchMap, mass_of, off_grid_of, total_of }
 
 // A map is scaled back up toward this, so that many sweeps don't wear away its precision.
 const full_mass = 1_000_000_000_000_000
@@ -50,11 +50,19 @@ spec fn follows_bayes_at_scale(
     and after.layers.size == before.layers.size
     and every i, layer in before.layers {
       after.layers[i].scenario == layer.scenario
-        and after.layers[i].off_grid == factor * layer.off_grid
+        and is_scaled_off_grid(layer, after.layers[i], factor)
         and every at, mass in layer.cells {
           missed = miss_percent(area, detects, layer, before.grid.cell_at(at))
           after.layers[i].cells[at] == factor * percent_rounded_up(mass, missed)
         }
+    }
+}
+
+spec fn is_scaled_off_grid(before: Layer, after: Layer, factor: Int) -> Bool {
+  after.lost == factor * before.lost
+    and after.nearby.size == before.nearby.size
+    and every at, parcel in before.nearby {
+      after.nearby[at].center == parcel.center and after.nearby[at].mass == factor * parcel.mass
     }
 }
 
@@ -79,7 +87,7 @@ pub fn after_empty_sweep(map: SearchMap, area: Area, detects: Detection) -> Sear
 
   // Nor does what's off the grid, even if it could have been detected.
   claim every i, layer in map.layers {
-    is_no_less_likely(result.layers[i].off_grid, result, layer.off_grid, map)
+    is_no_less_likely(off_grid_of(result.layers[i]), result, off_grid_of(layer), map)
   }
 
   // The next sweep rounds a cell up by less than 1, so this keeps that a tiny part of the map.
@@ -174,7 +182,7 @@ fn discount(map: SearchMap, area: Area, detects: Detection) -> SearchMap {
 fn discount_layer(layer: Layer, grid: Grid, area: Area, detected: Percent) -> Layer {
   require layer.cells.size == grid.cell_count()
   claim result.scenario == layer.scenario and result.cells.size == layer.cells.size
-  claim result.off_grid == layer.off_grid
+  claim result.lost == layer.lost and result.nearby == layer.nearby
   claim if detected == 0 { result == layer }
   claim every at, mass in layer.cells {
     if lies_in(grid.cell_at(at), area) {
@@ -221,12 +229,14 @@ fn scale(map: SearchMap, factor: Mass) -> SearchMap {
 fn scale_layer(layer: Layer, factor: Mass) -> Layer {
   claim result.scenario == layer.scenario and result.cells.size == layer.cells.size
   claim every at, mass in layer.cells { result.cells[at] == factor * mass }
-  claim result.off_grid == factor * layer.off_grid
+  claim is_scaled_off_grid(layer, result, factor)
+  claim off_grid_of(result) == factor * off_grid_of(layer)
   claim mass_of(result) == factor * mass_of(layer)
 
   Layer {
     ..layer,
     cells: layer.cells.map(mass => factor * mass),
-    off_grid: factor * layer.off_grid,
+    lost: factor * layer.lost,
+    nearby: layer.nearby.map(parcel => Parcel { ..parcel, mass: factor * parcel.mass }),
   }
 }

@@ -1,8 +1,9 @@
 // A slow model of where the currents lead, in exact fractions. It goes a cell at a time, and shares
 // no code with the drift that it checks.
 import big { Integer }
+import ./boat { Position }
 import ./currents { Flow, Period }
-import ./grid { Cell, Grid }
+import ./grid { Grid }
 
 // A path that spirals into a corner has no last leg.
 const max_legs = 120
@@ -41,7 +42,7 @@ fn Fraction.float(self) -> F64 { @top.divide_to_float(@bottom) else panic("it's 
 
 // Returns the column and row where a cell's center ends up on the surface. Returns none if the
 // currents may not settle that, or if the path has too many legs.
-pub fn destination(grid: Grid, start: Cell, periods: [Period]) -> (F64, F64)? {
+pub fn destination(grid: Grid, start: Position, periods: [Period]) -> (F64, F64)? {
   // This is east and north of the grid's southwest corner, in cells.
   var point = [fraction(2 * start.column + 1, 2), fraction(2 * start.row + 1, 2)], legs = 0
   cell_mm = grid.cell_meters * 1000

@@ -9,8 +9,8 @@ import server/scenarios {
   count_writes_containing, day, kill, run_command, set_disk_fault, start, wait,
 }
 import server/two_worlds
-import ./boat { Detection, Equipment }
-import ./currents { Flow, Period }
+import ./boat { Boat, Detection, Equipment }
+import ./currents { Flow, Patch, Period, PeriodMinutes, Speed }
 import ./grid { Area, Coordinate }
 import ./opinion { Belief, Mark, Opinion }
 import ./plain_search { PlainMap, scenario_names }
@@ -680,6 +680,86 @@ test "an account that's deleted during closing is in both the pool and its count
   })
 }
 
+const lookout_boat = `
+  {
+    "home": {"column": 10, "row": 5}, "knots": 10, "minutes": 120,
+    "equipment": [{"name": "lookout", "minutes_per_cell": 10, "detects": {"surface": 60}}]
+  }
+  `
+
+// A search on the wide grid, whose one opinion is that the glider floated from a cell of row 5.
+data Adrift { lead: TestClient, path: Text }
+
+fn adrift_from(column: Coordinate) -> Adrift {
+  lead = sign_up("ann")
+  path = open_wide_search(lead)
+  expect lead.put("{path}/opinion", sure_of("surface", column, 5)).status() == 204
+  Adrift { lead, path }
+}
+
+fn eastward(east_mm_s: Speed) -> Flow { Flow { east_mm_s, north_mm_s: 0 } }
+
+// Opens the next round after one period of this flow, and returns the odds.
+fn Adrift.after(self, minutes: PeriodMinutes, flow: Flow) -> Text {
+  number = @lead.get(@path).int_at("round")
+  route = if number == 0 { "{@path}/close" } else { "{@path}/rounds/{number}/next" }
+  period = Period { minutes, flows: Map.of_pairs([("surface", flow)]) }
+  body = json.encode(Conditions { currents: [period], boat: json.decode<Boat>(lookout_boat) })
+  expect @lead.post(route, body).status() == 201
+  odds(@lead, @path)
+}
+
+test "a tide brings back odds that were off the grid when a round opened" with scenarios {
+  with_server(() => {
+    search = adrift_from(18)
+    expect search.after(200, eastward(500)) == "1.0000 off"
+    expect search.after(200, eastward(-500)) == "1.0000 at (18, 5)"
+  })
+}
+
+test "odds outside the grid escape a sweep, and come back after a restart" with scenarios {
+  with_server(() => {
+    search = adrift_from(18)
+    expect search.after(50, eastward(500)) == "0.5000 at (19, 5), 0.5000 off"
+    area = Area { west: 0, east: 19, south: 0, north: 11 }
+    sweep = OtherSweep { name: "flight", area, detects: Map.of_pairs([("surface", 80)]) }
+    expect report(search.lead, search.path, json.encode(Report { other: [sweep] })).status() == 204
+    expect odds(search.lead, search.path) == "0.1667 at (19, 5), 0.8333 off"
+
+    kill()
+    start([])
+    expect search.after(100, eastward(-500)) == "0.1667 at (16, 5), 0.8333 at (17, 5)"
+  })
+}
+
+test "the share that's over 50 columns out stays off for good" with scenarios {
+  with_server(() => {
+    search = adrift_from(19)
+    expect search.after(840, eastward(1000)) == "1.0000 off"
+    expect search.after(1000, eastward(-1000)) == "0.6000 at (9, 5), 0.4000 off"
+  })
+}
+
+test "odds drift on outside the grid, meet its patches, and are swept once they're back"
+    with scenarios {
+  with_server(() => {
+    search = adrift_from(0)
+    expect search.after(100, eastward(-500)) == "1.0000 off"
+    expect search.after(100, Flow { east_mm_s: 0, north_mm_s: 500 }) == "1.0000 off"
+    expect search.lead.get("{search.path}/rounds/2").int_at("sweeps.size") == 0
+
+    area = Area { west: 0, east: 0, south: 0, north: 11 }
+    slowed = Flow { ..eastward(500), patches: [Patch { area, east_mm_s: 50, north_mm_s: 0 }] }
+    expect search.after(200, slowed) == "0.8500 at (0, 8), 0.1500 off"
+
+    round = search.lead.get("{search.path}/rounds/3")
+    expect round.int_at("sweeps.size") > 0
+    for at in 0..round.int_at("sweeps.size") {
+      expect round.json_at("sweeps.{at}.cell") == `{"column":0,"row":8}`
+    }
+  })
+}
+
 fn with_deep_drift(search: Str) -> Text {
   search.replace(`{"name": "bottom"`, `{"name": "deep", "drifts": true}, {"name": "bottom"`)
 }
@@ -719,10 +799,12 @@ fn mirrored_search(team: [TestClient]) -> Mirrored {
 }
 
 fn Mirrored.open_round(edit self, lead: TestClient) {
-  var hour = Period { minutes: 60, flows: Map() }
+  var tide = Period { minutes: 600, flows: Map() }
   for name in ["deep", "surface"] {
-    (east, north) = (sim.one_of([0, 1, -1]), sim.one_of([0, 1, -1]))
-    hour.flows[name] = Flow { east_mm_s: 500 * east, north_mm_s: 500 * north }
+    // A far move leaves only some of the grid's cells close enough to be followed.
+    moves: List<Int> = if Sim.below(6) == 5 { [0, 52, -52] } else { [0, 1, -1] }
+    (east, north) = (sim.one_of(moves), sim.one_of(moves))
+    tide.flows[name] = Flow { east_mm_s: 50 * east, north_mm_s: 50 * north }
     @model.carry(name, east, north)
   }
 
@@ -733,7 +815,7 @@ fn Mirrored.open_round(edit self, lead: TestClient) {
   })
 
   route = if @number == 0 { "{@path}/close" } else { "{@path}/rounds/{@number}/next" }
-  body = json.encode(Conditions { currents: [hour], boat: boat_with(200, @equipment) })
+  body = json.encode(Conditions { currents: [tide], boat: boat_with(200, @equipment) })
   expect lead.post(route, body).status() == 201
   @number += 1
   @reported = Set()

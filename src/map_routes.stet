@@ -47,7 +47,7 @@ fn view(map: SearchMap) -> MapView {
     scenarios: map.layers.map(layer => ScenarioView {
       name: layer.scenario.name,
       probability: probability(layer.total(), total),
-      off_grid: probability(layer.off_grid, total),
+      off_grid: probability(layer.off_grid(), total),
       rows: rows_of(layer.cells, map.grid, total),
     }),
   }

@@ -7,7 +7,7 @@ import ./opinion { Opinion }
 // The first two drift.
 pub const scenario_names: List<Text> = ["surface", "deep", "bottom"]
 
-// Each key is a scenario, a column and a row.
+// Each key is a scenario, a column and a row, which may be up to 50 beyond the grid's.
 pub type PlainMap { cells: Map<(Text, Int, Int), F64> = Map(), gone: Map<Text, F64> = Map() }
 
 pub fn PlainMap.new(opinions: [Opinion]) -> PlainMap {
@@ -43,7 +43,7 @@ pub fn PlainMap.carry(edit self, drifting: Str, east: Int, north: Int) {
   for (scenario, column, row), odds in @cells {
     if scenario != drifting {
       moved[(scenario, column, row)] = odds
-    } else if 0 <= column + east < 4 and 0 <= row + north < 3 {
+    } else if -50 <= column + east <= 53 and -50 <= row + north <= 52 {
       moved[(scenario, column + east, row + north)] = odds
     } else {
       @gone.get_or_insert(scenario, 0.0) += odds
@@ -67,4 +67,11 @@ pub fn PlainMap.in_cell(self, scenario: Str, column: Int, row: Int) -> F64 {
   (@cells.get((scenario, column, row)) else 0.0) / @total()
 }
 
-pub fn PlainMap.off_grid(self, scenario: Str) -> F64 { (@gone.get(scenario) else 0.0) / @total() }
+pub fn PlainMap.off_grid(self, scenario: Str) -> F64 {
+  var sum = @gone.get(scenario) else 0.0
+  for (name, column, row), odds in @cells {
+    if name == scenario and not (0 <= column < 4 and 0 <= row < 3) { sum += odds }
+  }
+
+  sum / @total()
+}

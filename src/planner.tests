@@ -63,7 +63,7 @@ test "a plan can be sailed, has the chance that it says, and beats any single sw
   minutes: Minutes,
 ) {
   var map = map_with(floating.map(mass => Mass(mass)), sunk.map(mass => Mass(mass)))
-  map.layers[0].off_grid = 1
+  map.layers[0].lost = 1
   home = Position { column, row }
   proposed = plan(map, Boat { ..boat_with(minutes, [lookout, sonar]), home })
 

@@ -61,7 +61,7 @@ pub spec fn is_pool_of(map: SearchMap, search: Search, opinions: [Opinion]) -> B
   map.grid == search.grid
     and map.layers.map(layer => layer.scenario) == search.scenarios
     and every layer in map.layers {
-      layer.off_grid == 0 and every at, mass in layer.cells {
+      layer.lost == 0 and layer.nearby.size == 0 and every at, mass in layer.cells {
         mass
           == opinions.sum(opinion => opinion_gives(opinion, layer.scenario, map.grid.cell_at(at)))
       }
@@ -110,7 +110,7 @@ fn pool_layer(grid: Grid, scenario: Scenario, opinions: [Opinion]) -> Layer {
       == any opinion in opinions { considers_possible(opinion, scenario, grid.cell_at(at)) }
   }
 
-  claim result.off_grid == 0
+  claim result.lost == 0 and result.nearby.size == 0
   claim every at, mass in result.cells {
     mass == opinions.sum(opinion => opinion_gives(opinion, scenario, grid.cell_at(at)))
   }

@@ -2,20 +2,42 @@
 //
 // Odds are kept as whole numbers, called masses, and a cell's probability is its mass over the
 // map's total. Unlike a float, a mass that's always rounded up can't underflow to zero.
+import bytes { Bytes }
+import ./boat { Position }
 import ./grid { Grid }
 import ./search { Scenario }
 
 pub type Mass = Int where 0 <= it
 
-// One scenario's part of the map. `off_grid` is what currents have carried over the edge.
-pub data Layer { scenario: Scenario, cells: List<Mass>, off_grid: Mass = 0 }
+// The odds in one cell, which may be outside the grid.
+pub data Parcel { center: Position, mass: Mass }
 
-pub spec fn mass_of(layer: Layer) -> Int { layer.cells.sum() + layer.off_grid }
+// One scenario's part of the map.
+pub data Layer {
+  scenario: Scenario,
+  cells: List<Mass>,
+  lost: Mass = 0,             // what's off the grid for good
+  nearby: List<Parcel> = [],  // the cells outside the grid that have odds, which may drift back
+}
+
+pub Layer is Bytes { lost as "off_grid" }
+
+pub spec fn off_grid_of(layer: Layer) -> Int {
+  layer.nearby.sum(parcel => parcel.mass) + layer.lost
+}
+
+pub fn Layer.off_grid(self) -> Int {
+  claim result == off_grid_of(self)
+
+  @nearby.sum(parcel => parcel.mass) + @lost
+}
+
+pub spec fn mass_of(layer: Layer) -> Int { layer.cells.sum() + off_grid_of(layer) }
 
 pub fn Layer.total(self) -> Int {
   claim result == mass_of(self)
 
-  @cells.sum() + @off_grid
+  @cells.sum() + @off_grid()
 }
 
 pub data SearchMap { grid: Grid, layers: List<Layer> }
