@@ -2,6 +2,7 @@
 import json { Json }
 import ./grid { Area, Grid }
 import ./search { Name, Search, check_input }
+import ./search_map { Layer }
 
 // Following every cell through this many steps in all takes a few seconds.
 const max_cell_steps = 200_000_000
@@ -30,23 +31,25 @@ fn Flow.step_count(self, minutes: PeriodMinutes, grid: Grid) -> Int {
   max(1, (fastest * minutes * 60).ceil_div(grid.cell_meters * 500))
 }
 
-// Fails with 400 unless the currents suit the search. It doesn't look at the map, so a refusal at
-// closing gives away nothing about the sealed opinions.
-pub fn check_against(periods: [Period], search: Search) {
+// Fails with 400 unless the currents suit the search, and the layers of its saved map. There are
+// none at closing, so a refusal then gives away nothing about the sealed opinions.
+pub fn check_against(periods: [Period], search: Search, layers: [Layer] = []) {
   drifting = search.scenarios.filter(scenario => scenario.drifts)
-  var steps = 0
+  var cell_steps = 0
   for i, period in periods {
     field = "currents[{i}].flows"
     is_complete = period.flows.size == drifting.size
       and drifting.all(scenario => period.flows.has(scenario.name))
     check_input(is_complete, field, "must name each drifting scenario, and no other")
 
-    for _, flow in period.flows {
+    for name, flow in period.flows {
       is_on_grid = flow.patches.all(patch => search.grid.covers(patch.area))
       check_input(is_on_grid, field, "has a patch that runs off the grid")
 
-      steps += flow.step_count(period.minutes, search.grid)
-      is_affordable = steps * search.grid.cell_count() <= max_cell_steps
+      nearby = layers.sum(layer => if layer.scenario.name == name { layer.nearby.size } else { 0 })
+      cells = search.grid.cell_count() + nearby
+      cell_steps += flow.step_count(period.minutes, search.grid) * cells
+      is_affordable = cell_steps <= max_cell_steps
       check_input(is_affordable, "currents", "run too long for one round, so send them in several")
     }
   }

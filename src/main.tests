@@ -760,6 +760,28 @@ test "odds drift on outside the grid, meet its patches, and are swept once they'
   })
 }
 
+test "currents that closing accepts may be too long once there are odds outside to follow"
+    with scenarios {
+  with_server(() => {
+    // This is 833,328 steps, and each of the 240 cells may take 833,333.
+    slack = Patch { area: just(0, 0), east_mm_s: 0, north_mm_s: 0 }
+    longest = Period {
+      minutes: 347_220,
+      flows: Map.of_pairs([("surface", Flow { ..eastward(10_000), patches: [slack] })]),
+    }
+
+    body = conditions(json.encode([longest, longest]))
+    near = adrift_from(19)
+    far = open_wide_search(near.lead)
+    expect near.lead.put("{far}/opinion", sure_of("surface", 19, 5)).status() == 204
+    expect near.lead.post("{far}/close", body).status() == 201
+    expect near.lead.post("{far}/rounds/1/next", body).status() == 201
+
+    expect near.after(100, eastward(500)) == "1.0000 off"
+    expect near.lead.post("{near.path}/rounds/1/next", body).text_at("field") == "currents"
+  })
+}
+
 fn with_deep_drift(search: Str) -> Text {
   search.replace(`{"name": "bottom"`, `{"name": "deep", "drifts": true}, {"name": "bottom"`)
 }

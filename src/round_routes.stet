@@ -11,7 +11,7 @@ import ./grid { Cell }
 import ./pooling { is_pool_of }
 import ./round { OtherSweep, Round, RoundNumber, is_opened_from, open_round }
 import ./search { Search }
-import ./search_map { SearchMap }
+import ./search_map { Layer, SearchMap }
 import ./state { database, State }
 
 pub fn add_routes(edit router: http.Router<Text>) {
@@ -24,8 +24,8 @@ pub fn add_routes(edit router: http.Router<Text>) {
 
 pub data Conditions is Json { currents: List<Period>, boat: Boat }
 
-fn Conditions.check_against(self, search: Search) {
-  currents.check_against(@currents, search)
+fn Conditions.check_against(self, search: Search, layers: [Layer]) {
+  currents.check_against(@currents, search, layers)
   @boat.check_against(search)
 }
 
@@ -46,7 +46,7 @@ pub fn close_opinions(edit state: State, caller: SignedIn<Text>, id: Str, condit
   lead = access.lead(state, caller, id)
   if state.is_closed(id) { return }
 
-  conditions.check_against(lead.search(state))
+  conditions.check_against(lead.search(state), [])
   if state.opinions.count_under(id) == 0 { fail no_opinions() }
   state.closing.insert(id, ())
 }
@@ -109,7 +109,8 @@ pub fn prepare(
   lead = access.lead(state, caller, id)
   if not state.is_closed(id) or state.current_round(id) != previous { return none }
 
-  conditions.check_against(lead.search(state))
+  saved: List<Layer> = if state.maps.has(id) { lead.map(state).layers } else { [] }
+  conditions.check_against(lead.search(state), saved)
   open_round(starting_map(state, lead, id), conditions.currents, conditions.boat)
 }
 
