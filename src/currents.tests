@@ -55,7 +55,7 @@ test "each cell outside the grid that has odds adds to the work of its own scena
     Parcel { center: Position { column: -1 - at % 50, row: at / 50 }, mass: 1 }
   })
 
-  layers = [Layer { scenario, cells: List.filled(10_000, 0), lost: 1, nearby }]
+  layers = [Layer { scenario, cells: List.filled(10_000, 0), lost: 1, nearby: Frozen.of(nearby) }]
   expect check_against([period(most_minutes, flow)], search_on(grid), layers) succeeds
   expect check_against(
     [period(most_minutes + 1, flow)],

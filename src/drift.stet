@@ -43,7 +43,7 @@ fn drift_layer(layer: Layer, grid: Grid, periods: [Period]) -> Layer {
     Parcel { center: center_of(grid.cell_at(at)), mass: layer.cells[at] }
   })
 
-  parcels = on_grid + layer.nearby
+  parcels = on_grid + layer.nearby.value
   ends = destinations(grid, layer.scenario.name, periods, parcels.map(parcel => parcel.center))
   var landed = Landed { cells: List.filled(grid.cell_count(), 0), lost: layer.lost }
   for at, parcel in parcels {
@@ -53,7 +53,7 @@ fn drift_layer(layer: Layer, grid: Grid, periods: [Period]) -> Layer {
     land(edit landed, grid, ends[at], parcel.mass)
   }
 
-  nearby = landed.nearby.map((center, mass) => Parcel { center, mass })
+  nearby = Frozen.of(landed.nearby.map((center, mass) => Parcel { center, mass }))
   Layer { scenario: layer.scenario, cells: landed.cells, lost: landed.lost, nearby }
 }
 

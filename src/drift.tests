@@ -65,10 +65,10 @@ test "odds come back from 50 cells beyond any edge or corner, and no farther" {
 test "only the cells outside the grid that have odds are kept, once each" {
   map = drift(map_with(List.filled(12, 1000), List.filled(12, 0)), [period(30, -500, 0)])
   outside = List.filled_by(3, row => Parcel { center: Position { column: -1, row }, mass: 500 })
-  expect map.layers[0].nearby == outside
+  expect map.layers[0].nearby.value == outside
 
   // Column -1 keeps half of its own, and gets half of column 0's.
-  further = drift(map, [period(30, -500, 0)]).layers[0].nearby
+  further = drift(map, [period(30, -500, 0)]).layers[0].nearby.value
   expect further.size == 6
   expect further.all(parcel => parcel.mass == if parcel.center.column == -1 { 750 } else { 250 })
 }

@@ -61,7 +61,7 @@ spec fn follows_bayes_at_scale(
 spec fn is_scaled_off_grid(before: Layer, after: Layer, factor: Int) -> Bool {
   after.lost == factor * before.lost
     and after.nearby.size == before.nearby.size
-    and every at, parcel in before.nearby {
+    and every at, parcel in before.nearby.value {
       after.nearby[at].center == parcel.center and after.nearby[at].mass == factor * parcel.mass
     }
 }
@@ -233,10 +233,12 @@ fn scale_layer(layer: Layer, factor: Mass) -> Layer {
   claim off_grid_of(result) == factor * off_grid_of(layer)
   claim mass_of(result) == factor * mass_of(layer)
 
+  if factor == 1 { return layer }
+
   Layer {
     ..layer,
     cells: layer.cells.map(mass => factor * mass),
     lost: factor * layer.lost,
-    nearby: layer.nearby.map(parcel => Parcel { ..parcel, mass: factor * parcel.mass }),
+    nearby: Frozen.of(layer.nearby.map(parcel => Parcel { ..parcel, mass: factor * parcel.mass })),
   }
 }

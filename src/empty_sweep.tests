@@ -39,7 +39,8 @@ type SweepCount = Int where 0 <= it <= 4
 test "sweeps follow Bayes' rule" (count: SweepCount) {
   var map = map_with(even, even)
   map.layers[0].lost = even[0]
-  map.layers[0].nearby = [Parcel { center: Position { column: -1, row: 0 }, mass: even[0] }]
+  map.layers[0].nearby =
+    Frozen.of([Parcel { center: Position { column: -1, row: 0 }, mass: even[0] }])
 
   // Everything starts out equally likely, so each cell's odds are the chance that it was missed.
   var missed = List.filled(2, List.filled(12, 1.0))
@@ -60,7 +61,7 @@ test "sweeps follow Bayes' rule" (count: SweepCount) {
   }
 
   all_missed = missed[0].sum() + missed[1].sum() + 2.0
-  for mass in [map.layers[0].lost, map.layers[0].nearby[0].mass] {
+  for mass in [map.layers[0].lost, map.layers[0].nearby.value[0].mass] {
     expect (F64(mass) / F64(map.total()) - 1.0 / all_missed).abs() < 1e-10
   }
 

@@ -16,8 +16,10 @@ pub data Parcel { center: Position, mass: Mass }
 pub data Layer {
   scenario: Scenario,
   cells: List<Mass>,
-  lost: Mass = 0,             // what's off the grid for good
-  nearby: List<Parcel> = [],  // the cells outside the grid that have odds, which may drift back
+  lost: Mass = 0,  // what's off the grid for good
+  // The cells outside the grid that have odds, which may drift back. There can be three times as
+  // many as on it, so they're shared, or each sweep of a report would copy them.
+  nearby: Frozen<List<Parcel>> = Frozen.of([]),
 }
 
 pub Layer is Bytes { lost as "off_grid" }
