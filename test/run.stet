@@ -1,5 +1,6 @@
 // Runs the built server on real sockets and files, with the largest grid, opinion, voyage and
-// report that it allows, and nearly the most drifting, both straight and in circles.
+// report that it allows, and nearly the most drifting, both straight and in circles. Then it does
+// the same with odds in every cell that's followed outside the grid.
 import exec
 import json { Json }
 import settings
@@ -10,8 +11,10 @@ data Joined is Json { token: Text }
 data Opened is Json { id: Text }
 data Sweep is Json { number: Int }
 data Round is Json { sweeps: List<Sweep>, home_minute: Int }
-data Odds is Json { probability: F64 }
+data Odds is Json { probability: F64, off_grid: F64 }
 data SearchMap is Json { scenarios: List<Odds> }
+
+fn SearchMap.probabilities(self) -> List<F64> { @scenarios.map(odds => odds.probability) }
 
 const week = 10_080
 const whole_grid = `{"west": 0, "east": 99, "south": 0, "north": 99}`
@@ -51,15 +54,35 @@ fn longest_paths() -> Text {
   "{copies(100, hidden)},{eddy}"
 }
 
-fn largest_conditions(patches: Str) -> Text {
-  flow = `"case #": {"east_mm_s": 10000, "north_mm_s": 0, "patches": [$]}`.replace("$", patches)
-  period = `{"minutes": 2083, "flows": {$}}`.replace("$", copies(8, flow))
+fn period(minutes: Int, east: Int, north: Int, patches: Str = "") -> Text {
+  flow = `"case #": {` + "{speeds(east, north)}, \"patches\": [{patches}]" + `}`
+  `{"minutes": ` + "{minutes}" + `, "flows": {` + copies(8, flow) + `}}`
+}
+
+fn speeds(east: Int, north: Int) -> Text { "\"east_mm_s\": {east}, \"north_mm_s\": {north}" }
+
+// Spreads an even map over 200 by 200 cells of 600 meters, with the grid in their middle. Odds that
+// leave the grid for water that's twice as fast end up twice as far apart.
+fn spreading() -> List<Text> {
+  slow_east = `{"area": ` + whole_grid + `, ` + speeds(5_000, 0) + `}`
+  slow_north = `{"area": ` + whole_grid + `, ` + speeds(0, 5_000) + `}`
+  [
+    period(200, 10_000, 0, slow_east),
+    period(100, -10_000, 0),  // This puts the west half on the grid.
+    period(200, 0, 10_000, slow_north),
+    period(200, -5_000, -10_000),  // And this the east half.
+    period(200, 0, 10_000, slow_north),
+    period(250, 2_000, -6_000),
+  ]
+}
+
+fn largest_conditions(periods: [Text]) -> Text {
   boat =
     `{"home": {"column": 0, "row": 0}, "knots": 100, "minutes": 10080, "equipment": [$]}`.replace(
       "$",
       copies(8, `{"name": "sensor #", "minutes_per_cell": 1, "detects": {"case #": 50}}`),
     )
-  `{"currents": [` + period + `], "boat": ` + boat + `}`
+  `{"currents": [` + periods.join(",") + `], "boat": ` + boat + `}`
 }
 
 fn largest_report() -> Text {
@@ -81,6 +104,22 @@ fn send(api: web.Client, method: Str, path: Url, body: Str) {
   _ = api.request(path, web.Request { method, body: :bytes("application/json", body) })
 }
 
+fn fill_the_margin(api: web.Client) {
+  search = largest_search().replace(`"cell_meters": 1000`, `"cell_meters": 600`)
+  id = api.post_json<Opened>("/searches", search).id
+  send(api, "PUT", "/searches/{id}/opinion", largest_opinion())
+  send(api, "POST", "/searches/{id}/close", largest_conditions(spreading()))
+  send(api, "POST", "/searches/{id}/rounds/1/empty-sweeps", largest_report())
+
+  // With four times the cells to follow, this is as long as the eddy may run.
+  circling = largest_conditions([period(312, 10_000, 0, longest_paths())])
+  before = api.get_json<SearchMap>("/searches/{id}/map").scenarios[7]
+  send(api, "POST", "/searches/{id}/rounds/1/next", circling)
+  after = api.get_json<SearchMap>("/searches/{id}/map").scenarios[7]
+  if (before.off_grid / before.probability - 0.75).abs() > 1e-6 { panic("the odds didn't spread") }
+  if after.probability != before.probability { panic("an eddy changed the scenarios' odds") }
+}
+
 fn main() {
   url = settings.url("URL") else panic("URL isn't set")
   var api = web.Client { site: web.site(url), timeout: 2m }, server = start()
@@ -89,7 +128,8 @@ fn main() {
 
   id = api.post_json<Opened>("/searches", largest_search()).id
   send(api, "PUT", "/searches/{id}/opinion", largest_opinion())
-  round = api.post_json<Round>("/searches/{id}/close", largest_conditions(most_patches()))
+  patched = largest_conditions([period(2083, 10_000, 0, most_patches())])
+  round = api.post_json<Round>("/searches/{id}/close", patched)
   if round.home_minute > week or round.sweeps.size < week / 2 { panic("the week is badly used") }
   send(api, "POST", "/searches/{id}/rounds/1/empty-sweeps", largest_report())
 
@@ -102,10 +142,14 @@ fn main() {
     panic("the report is lost")
   }
 
-  send(api, "POST", "/searches/{id}/rounds/1/next", largest_conditions(longest_paths()))
-  if api.get_json<SearchMap>("/searches/{id}/map") != map {
+  // It's a little shorter than closing's, since 201 cells outside the grid now have odds.
+  circling = largest_conditions([period(2041, 10_000, 0, longest_paths())])
+  send(api, "POST", "/searches/{id}/rounds/1/next", circling)
+  if api.get_json<SearchMap>("/searches/{id}/map").probabilities() != map.probabilities() {
     panic("an eddy changed the scenarios' odds")
   }
+
+  fill_the_margin(api)
 
   // On Windows, :term is a kill.
   stopped = exec.stop(server, :term, 10s)
