@@ -1,0 +1,57 @@
+// Runs the built server on old_data/, which was saved before opinions were counted or odds were
+// followed outside the grid. There Ann marked (18, 5) for the surface, and closed with 200 minutes
+// at 500 mm/s east, which left it all five cells off the grid.
+import exec
+import io
+import json { Json }
+import settings
+import web
+
+const old_files = embed "old_data/"
+
+data LoggedIn is Json { token: Text }
+data Search is Json { id: Text, round: Int, opinion_count: Int?? }
+data Page is Json { searches: List<Search> }
+data Odds is Json { off_grid: F64 }
+data SearchMap is Json { scenarios: List<Odds> }
+
+const ebb = `
+  {
+    "currents": [{"minutes": 200, "flows": {"surface": {"east_mm_s": -500, "north_mm_s": 0}}}],
+    "boat": {
+      "home": {"column": 10, "row": 5}, "knots": 10, "minutes": 120,
+      "equipment": [{"name": "lookout", "minutes_per_cell": 10, "detects": {"surface": 60}}]
+    }
+  }
+  `
+
+// Returns the id of Ann's search, once it has checked that.
+fn check_round(api: web.Client, round: Int) -> Text {
+  search = api.get_json<Page>("/searches").searches[0]
+  if search.round != round { panic("the search is at the wrong round") }
+  if search.opinion_count is not some(none) { panic("the count isn't null") }
+  map = api.get_json<SearchMap>("/searches/{search.id}/map")
+  if map.scenarios[0].off_grid != 1.0 { panic("the odds aren't all off the grid") }
+  search.id
+}
+
+fn main() {
+  io.make_folders("data")
+  for (name, contents) in old_files { io.save("data/{name}", contents) }
+
+  program = settings.program("PROGRAM") else panic("PROGRAM isn't set")
+  options = exec.Start { output: :pipe, error: :inherit, overrides: exec.any_environment() }
+  :started(server) = exec.start(program, options) else panic("the server didn't start")
+  if Exec.stream(server, :output)?.next() is none { panic("the server didn't start") }
+
+  url = settings.url("URL") else panic("URL isn't set")
+  var api = web.Client { site: web.site(url) }
+  token = api.post_json<LoggedIn>("/login", `{"name": "ann", "password": "ann password"}`).token
+  api.auth = web.bearer_from_secret(copy token, url)
+
+  id = check_round(api, 1)
+  next = web.Request { method: "POST", body: :bytes("application/json", ebb) }
+  _ = api.request("/searches/{id}/rounds/1/next", next)
+  _ = check_round(api, 2)
+  _ = exec.stop(server, :term, 10s)
+}
