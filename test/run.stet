@@ -108,7 +108,8 @@ fn fill_the_margin(api: web.Client) {
   search = largest_search().replace(`"cell_meters": 1000`, `"cell_meters": 600`)
   id = api.post_json<Opened>("/searches", search).id
   send(api, "PUT", "/searches/{id}/opinion", largest_opinion())
-  send(api, "POST", "/searches/{id}/close", largest_conditions(spreading()))
+  boat_stays_home = largest_conditions(spreading()).replace(`"minutes": 10080`, `"minutes": 0`)
+  send(api, "POST", "/searches/{id}/close", boat_stays_home)
   send(api, "POST", "/searches/{id}/rounds/1/empty-sweeps", largest_report())
 
   // With four times the cells to follow, this is as long as the eddy may run.
