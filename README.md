@@ -127,12 +127,14 @@ The proofs take the store and the server library at their word, and say nothing 
 
 - Until closing, a teammate's opinion is taken exactly when it fits the search's scenarios and grid, apart from the quota. It's saved in its author's row, and nowhere else.
 - No route adds or revises an opinion after closing, or changes someone else's except by deleting the whole search.
-- What another pilot's opinion says makes no difference to any GET, to sealing an opinion, to a report, to the planning of a later round, or to whether and how closing or the planning of round 1 is refused. The one way that it comes out is in the pool that closing saves. The team does see which of its current members have given one.
+- What another pilot's opinion says makes no difference to any GET, to sealing an opinion, to a report, to the planning of a later round, or to whether and how closing or the planning of round 1 is refused. The one way that it comes out is in the pool that closing saves. The team does see who has given one, and how many there are.
 - No route pools the opinions, or plans on them, until they're closed.
 - Only the team sees the map, and only once there is one, which is from closing.
 
 **Pooling**
 
+- Everyone on the team sees the author of every stored opinion in the list of pilots, unless that account is gone. The roles and the order in that list are only tested.
+- A search's `opinion_count` is how many opinions are stored until round 1 opens, and then the count that was saved with that round. No route opens round 1 without saving how many were stored, or changes that afterward.
 - Closing pools every opinion that's stored for the search, once each, even if its pilot has left the team.
 - Each cell's odds are the sum of what each opinion gives it, by its weights.
 - Whatever numbers they write, no pilot's opinion adds over a millionth more to the map than another's.
@@ -141,7 +143,7 @@ The proofs take the store and the server library at their word, and say nothing 
 **Rounds**
 
 - A round's map is the pool, or the last saved map, after the request's drift, and its sweeps are planned on that map. It isn't saved if an opinion or the map changed during the planning.
-- Currents don't move a scenario that doesn't drift, don't change any scenario's total odds, and don't bring back what's off the grid. Where they take the rest is only tested.
+- Currents don't move a scenario that doesn't drift, don't change any scenario's total odds, and don't bring back what was too far out to follow. The step that puts each share of odds in its cell gives it up exactly when that cell is over 50 columns or rows from the grid. Where the currents take odds, and that those outside the grid go on drifting, is only tested.
 - The boat can sail to each proposed sweep in turn at its stated speed, make it, and be home within its minutes. The team is shown those same sweeps. That any are proposed is only tested.
 - No route edits a search's grid or scenarios, reopens it, opens a round out of order or changes a past one.
 
@@ -153,6 +155,10 @@ The proofs take the store and the server library at their word, and say nothing 
 - A teammate's report on the current round is taken exactly when it's within the limits, and each of its sweeps is possible and new. A number or a name that the round already lists is refused.
 - The saved map takes in each of a report's sweeps once, with that sweep's own cell and equipment, and the saved round lists them. No other map or round changes.
 
+**Signing up**
+
+- `POST /join` only makes an account after the request has passed the check of its join code, and no other route signs anyone up with a password. The check itself is only tested.
+
 The compiler also checks, for routes that are added later too, that an opinion is only unsealed for its author's GET or to open a round, and that a sweep is only applied by a report.
 
 ## What's checked as it runs
@@ -162,10 +168,13 @@ Every saved change is checked against the quotas, and against these rules: only 
 ## What's only tested
 
 - Teams can't see each other's searches.
+- With a join code set, a missing or wrong one is refused, and the code isn't saved, logged or shown. A malformed one stops the server before it touches its data.
+- A former pilot has no access and takes no seat. A deleted account's opinions stop counting at once, unless they're already pooled.
+- Data from before opinions were counted or odds were followed outside the grid still opens.
 - The routes that change accounts, searches and teams give no opinion away, and nor does the step that saves a round. After closing, the lead can't tell which pilot gave which opinion.
 - Whole searches, from opinions through several rounds and restarts, show the same probabilities as a plain model. That includes valid conditions being accepted.
 - Conditions that don't suit the search leave it open. A closing that stops short of round 1 is finished by sending it again, and a pilot's revision can't hold it up.
 - A refused report saves nothing, and a sweep counts once even with races, retries and crashes.
-- Drift ends within a hundredth of a cell of where each scenario's own currents lead. It's compared with an exact model on drawn currents, and NOTES.md says where its precision runs out.
+- Drift ends within a hundredth of a cell of where each scenario's own currents lead, from the grid or from within 50 cells of it. It's compared with an exact model on drawn currents, and NOTES.md says where its precision runs out.
 - Drift follows the rule for edges and corners, and cutting a period into shorter ones doesn't change the map.
 - A plan is useful, and has the chance that it states. It's a greedy one, and may not be the best.

@@ -64,8 +64,8 @@ fn list(caller: SignedIn<Text>, request: Request, wanted: Wanted) -> SearchPage 
 
 pub fn searches_for(state: State, caller: SignedIn<Text>, wanted: Wanted) -> SearchPage {
   seats = state.seats.all_with_key(it => it.member, caller.id)
-  page = seats.page(wanted.from, wanted.limit, ((id, _), _) => search_for(state, caller, id))
-  SearchPage { searches: page.items, next: page.next }
+  page = seats.page(wanted.from, wanted.limit, ((id, _), _) => Text(id))
+  SearchPage { searches: page.items.map(id => search_for(state, caller, id)), next: page.next }
 }
 
 fn show(caller: SignedIn<Text>, request: Request, id: Str) -> SearchView {
@@ -73,6 +73,13 @@ fn show(caller: SignedIn<Text>, request: Request, id: Str) -> SearchView {
 }
 
 pub fn search_for(state: State, caller: SignedIn<Text>, id: Str) -> SearchView {
+  claim succeeds == state.seats.has((id, caller.id))
+  claim if succeeds and not state.maps.has(id) {
+    result.opinion_count == state.opinions.count_in(:under(id))
+  }
+
+  claim if succeeds and state.maps.has(id) { result.opinion_count == state.pooled.row(id) }
+
   view(state, id, access.teammate(state, caller, id).search(state))
 }
 
@@ -108,15 +115,45 @@ fn list_pilots(caller: SignedIn<Text>, request: Request, id: Str) -> TeamView {
   database.read(request, state => team_for(state, members.value, caller, id))
 }
 
+// The keys of the team's seats, and of its former pilots' opinions.
+fn listed_keys(state: State, id: Str) -> List<(Text, Text)> {
+  claim every author: Text {
+    if state.opinions.has((id, author)) { result.has((id, author)) }
+  }
+
+  // The proof in secrecy.stet sees only the claims here, so it needs the whole list.
+  claim result
+    == state.seats.keys_in(:under(id))
+      + state.opinions.keys_in(:under(id)).filter(key => not state.seats.has(key))
+
+  former = state.opinions.keys_in(:under(id)).filter(key => not state.seats.has(key))
+  state.seats.keys_in(:under(id)) + former
+}
+
 pub fn team_for(state: State, accounts: Members, caller: SignedIn<Text>, id: Str) -> TeamView {
   _ = access.teammate(state, caller, id)
-  seated = state.seats.keys_in(:under(id))
-  former = state.opinions.keys_in(:under(id)).filter(key => not state.seats.has(key))
 
   // A deleted account keeps its seat for a moment.
-  listed = (seated + former).filter_map(((_, pilot)) => accounts.get(pilot))
+  listed = listed_keys(state, id).filter_map(((_, pilot)) => accounts.get(pilot))
   pilots = listed.map(member => pilot_view(state, id, member))
   TeamView { pilots: pilots.sorted_by(pilot => pilot.name[..]) }
+}
+
+// Everyone on the team can see the author of each opinion, unless that account is gone.
+pub proof fn no_author_is_hidden(
+  state: State,
+  accounts: Members,
+  caller: SignedIn<Text>,
+  id: Str,
+  author: Str,
+) {
+  require state.seats.has((id, caller.id)), state.opinions.has((id, author))
+  claim if accounts.get(author) is some(member) {
+    team_for(state, accounts, caller, id) returns team
+      and any pilot in team.pilots { pilot.id == member.id and pilot.name == member.name }
+  }
+
+  if listed_keys(state, id) returns keys { prove keys.has((id, author)) }
 }
 
 fn add_pilot(caller: SignedIn<Text>, request: Request, id: Str, new: NewPilot) -> Response {

@@ -75,6 +75,13 @@ pub fn hidden_from_team(
 ) -> ProofOnly<Bool> {
   claim result
 
+  // The list of pilots walks the opinions' keys, which a swap leaves as they were.
+  other = swapped(state, swap)
+  (here, there) = (state.opinions.keys_in(:under(id)), other.opinions.keys_in(:under(id)))
+  prove every key in here { other.opinions.has(key) and there.has(key) }
+  prove every key in there { state.opinions.has(key) and here.has(key) }
+  proof same_members_sorted(here, there, (a, b) => a < b)
+
   is_hidden_from(state, swap, world => search_routes.team_for(world, accounts, caller, id))
 }
 
