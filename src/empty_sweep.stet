@@ -105,11 +105,12 @@ pub fn after_empty_sweep(map: SearchMap, area: Area, detects: Detection) -> Sear
   prove every layer in map.layers {
     is_no_less_likely(factor * mass_of(layer), scaled, mass_of(layer), map)
   } by {
+    // The sweep only took from the total, so what it spared is now a larger part of it.
     spared_odds_rise(mass_of(layer), factor, total_of(map), total_of(missed))
   }
 
   prove every mass: Mass { is_no_less_likely(factor * mass, scaled, mass, map) } by {
-    spared_odds_rise(mass, factor, total_of(map), total_of(missed))
+    spared_odds_rise(mass, factor, total_of(map), total_of(missed))  // The same goes for any mass.
   }
 
   scaled
