@@ -9,12 +9,15 @@ None.
 3. A cell that any pilot considered possible is never erased by pooling alone.
 4. Every pilot has an equal say, the lead included, however large the numbers that they write.
 5. Currents move only the drifting scenarios, and never make a scenario more or less likely. Odds within 50 cells of the grid go on drifting with them.
-6. An empty sweep lowers the odds only for scenarios that its equipment could have detected, and it counts once.
-7. Proposed sweeps, including travel out and back, always fit within the boat's available minutes.
+6. An empty sweep lowers only odds that its equipment could have detected, and that the round's forecast puts in the swept water at the sweep's minute. It counts once.
+7. Proposed sweeps, including travel out and back and any waiting, always fit within the boat's available minutes.
 8. Wherever the supplied currents settle the path, drift ends within a hundredth of a cell of where they lead.
 9. Within one request, cutting a period into shorter ones with the same flows gives the same map, to that precision.
 10. The team can always see how many opinions count, and every author who still has an account.
 11. When a join code is set, nobody gets an account without it.
+12. A forecast never moves the saved map, so no minute of drift is counted twice.
+13. What the sealed opinions say makes no difference to whether closing is refused.
+14. Once a round is open, neither its map at any minute nor the report of a single sweep is refused as too much work.
 
 ## Other rules
 - With `JOIN_CODE` set, a sign-up without that exact `Join-Code` header gets 403 `bad_code`, whether or not its name is taken. The code is never saved, logged or shown, and logging in doesn't need it.
@@ -31,8 +34,9 @@ None.
 - Where patches of current overlap, the later one wins. Beyond the grid, the flow's own speed applies.
 - A path that comes within a billionth of a millimeter of a patch's corner, or ends that close to an edge, may count as on it.
 - Currents that magnify rounding are still answered, though they can take drift beyond rule 8. Two eddies that took turns every six hours were followed within it for 50 days, but not for 100. A tide that's timed to magnify an error a hundredfold broke it in three days.
-- Odds are followed for 50 columns and 50 rows beyond each edge of the grid, corners included. Whatever share is farther out when a round opens stays off for good, and so does what was off the grid before such odds were followed. Both kinds count as `off_grid`, and neither can be swept.
-- The map doesn't drift during a round, so keep rounds short in a fast current.
+- Odds are followed for 50 columns and 50 rows beyond each edge of the grid, corners included. Whatever share is farther out when a round opens stays off for good, and so does what was off the grid before such odds were followed. Both kinds count as `off_grid`. Those that are followed can be swept while a forecast has them on the grid.
+- A forecast runs from the round's opening, for at least the boat's minutes and at most a week. Without one, the odds stay put during the round.
+- A proposed sweep counts halfway from its start to its end, rounded down. Any other counts at its own `minute`, which it has to give if the round has a forecast.
 - The boat sails straight between the centers of cells, and knows nothing of land. Each leg is rounded up to a whole minute.
 - A plan may sweep a cell more than once. It's empty if nothing detectable is in reach, and ends early once every sweep has under a millionth of the best one's chance.
 - A report is taken whole or not at all, and only for the current round, so get reports in before opening the next. Repeating a sweep's number or name in a round gets 409 `already_reported`.
