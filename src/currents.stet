@@ -5,7 +5,7 @@ import ./search { Name, Search, check_input }
 import ./search_map { Layer }
 
 // Following every cell through this many steps in all takes a few seconds.
-const max_cell_steps = 200_000_000
+pub const max_cell_steps = 200_000_000
 
 pub type Speed = Int where -10_000 <= it <= 10_000  // in millimeters a second
 pub type PeriodMinutes = Int where 1 <= it <= 366 * 24 * 60
@@ -24,30 +24,37 @@ pub fn Period.flow_of(self, scenario: Str) -> read Flow {
 
 // Measures the work of following a flow, in steps of half a cell at its fastest speed. A path can
 // only meet a few edges in each, apart from the laps that whirl.stet adds up.
-fn Flow.step_count(self, minutes: PeriodMinutes, grid: Grid) -> Int {
+pub fn Flow.step_count(self, minutes: PeriodMinutes, grid: Grid) -> Int {
   patch_speeds = @patches.map(patch => max(patch.east_mm_s.abs(), patch.north_mm_s.abs()))
   fastest_patch = patch_speeds.max() else return 1
   fastest = max(fastest_patch, max(@east_mm_s.abs(), @north_mm_s.abs()))
   max(1, (fastest * minutes * 60).ceil_div(grid.cell_meters * 500))
 }
 
+// How many of a scenario's cells there are to follow, on the grid and outside it.
+pub fn cells_followed(grid: Grid, layers: [Layer], scenario: Str) -> Int {
+  nearby = layers.sum(layer => if layer.scenario.name == scenario { layer.nearby.size } else { 0 })
+  grid.cell_count() + nearby
+}
+
+// Fails with a 400 that names the field, unless its flows suit the search.
+pub fn Period.check_against(self, search: Search, field: Str) {
+  drifting = search.scenarios.filter(scenario => scenario.drifts)
+  is_complete = @flows.size == drifting.size and drifting.all(scenario => @flows.has(scenario.name))
+  check_input(is_complete, field, "must name each drifting scenario, and no other")
+
+  is_on_grid = @flows.all((_, flow) => flow.patches.all(patch => search.grid.covers(patch.area)))
+  check_input(is_on_grid, field, "has a patch that runs off the grid")
+}
+
 // Fails with 400 unless the currents suit the search, and the layers of its saved map. There are
 // none at closing, so a refusal then gives away nothing about the sealed opinions.
 pub fn check_against(periods: [Period], search: Search, layers: [Layer] = []) {
-  drifting = search.scenarios.filter(scenario => scenario.drifts)
   var cell_steps = 0
   for i, period in periods {
-    field = "currents[{i}].flows"
-    is_complete = period.flows.size == drifting.size
-      and drifting.all(scenario => period.flows.has(scenario.name))
-    check_input(is_complete, field, "must name each drifting scenario, and no other")
-
+    period.check_against(search, "currents[{i}].flows")
     for name, flow in period.flows {
-      is_on_grid = flow.patches.all(patch => search.grid.covers(patch.area))
-      check_input(is_on_grid, field, "has a patch that runs off the grid")
-
-      nearby = layers.sum(layer => if layer.scenario.name == name { layer.nearby.size } else { 0 })
-      cells = search.grid.cell_count() + nearby
+      cells = cells_followed(search.grid, layers, name)
       cell_steps += flow.step_count(period.minutes, search.grid) * cells
       is_affordable = cell_steps <= max_cell_steps
       check_input(is_affordable, "currents", "run too long for one round, so send them in several")

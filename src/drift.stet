@@ -11,7 +11,7 @@ import ./track { Place, follow }
 import ./water { Water }
 
 // Odds are followed for this many columns and rows beyond each edge of the grid.
-const margin = 50
+pub const margin = 50
 
 // A position or a move, in cells. Whole numbers are the centers of cells.
 data Point { east: F64, north: F64 }

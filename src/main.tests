@@ -9,14 +9,14 @@ import server/scenarios {
   count_writes_containing, day, kill, run_command, set_disk_fault, start, wait,
 }
 import server/two_worlds
-import ./boat { Boat, Detection, Equipment }
+import ./boat { Boat, BoatMinutes, Detection, Equipment, Offset, Position }
 import ./currents { Flow, Patch, Period, PeriodMinutes, Speed }
 import ./grid { Area, Coordinate }
 import ./opinion { Belief, Mark, Opinion }
 import ./plain_search { PlainMap, scenario_names }
 import ./round { OtherSweep, Report }
 import ./round_routes { Conditions }
-import ./samples { any_area, any_belief, boat_with, just }
+import ./samples { any_area, any_belief, boat_with, flowing, just }
 
 fn with_server(scene: fn()) { scenarios.run(main, scene) }
 
@@ -779,6 +779,89 @@ test "currents that closing accepts may be too long once there are odds outside 
 
     expect near.after(100, eastward(500)) == "1.0000 off"
     expect near.lead.post("{near.path}/rounds/1/next", body).text_at("field") == "currents"
+  })
+}
+
+// A search on the wide grid, whose one opinion is that the glider floated from a cell of row 5 or
+// sank there, with equal odds.
+fn afloat_or_sunk(column: Coordinate) -> Adrift {
+  search = adrift_from(column)
+  expect search.revise(column).status() == 204
+  search
+}
+
+fn Adrift.revise(self, column: Coordinate) -> Reply {
+  marks: List<Mark> = [Mark { area: just(column, 5) }]
+  beliefs = ["surface", "bottom"].map(scenario => Belief { scenario, weight: 1, marks })
+  @lead.put("{@path}/opinion", json.encode(Opinion { beliefs: copy beliefs }))
+}
+
+fn lookout_from(column: Offset, row: Offset, minutes: BoatMinutes) -> Boat {
+  detects: Detection = Map.of_pairs([("surface", 60)])
+  equipment = Equipment { name: "lookout", minutes_per_cell: 12, detects }
+  Boat { home: Position { column, row }, knots: 10, minutes, equipment: [equipment] }
+}
+
+// The boat has just the time to sweep (8, 5), as the odds from (5, 5) pass through it.
+fn just_in_time() -> Conditions {
+  Conditions { currents: [], forecast: [flowing(200, 500)], boat: lookout_from(8, -24, 200) }
+}
+
+fn Adrift.close(self, conditions: Conditions) -> Reply {
+  @lead.post("{@path}/close", json.encode(conditions))
+}
+
+test "a round shows its forecast's length, and the forecast doesn't move the map" with scenarios {
+  with_server(() => {
+    search = afloat_or_sunk(5)
+    round = search.close(just_in_time())
+    expect round.int_at("forecast_minutes") == 200 and round.int_at("drift_minutes") == 0
+    expect odds(search.lead, search.path) == "1.0000 at (5, 5)"
+
+    kill()
+    start([])
+    expect search.lead.get("{search.path}/rounds/1").body == round.body
+  })
+}
+
+test "a forecast may be left out or empty" with scenarios {
+  with_server(() => {
+    search = afloat_or_sunk(5)
+    empty = json.encode(Conditions { ..just_in_time(), forecast: [] })
+    left_out = empty.replace(`"forecast":[],`, "")
+    expect left_out != empty
+    for (route, body) in [("close", left_out), ("rounds/1/next", empty)] {
+      round = search.lead.post("{search.path}/{route}", body)
+      expect round.int_at("forecast_minutes") == 0 and round.int_at("sweeps.size") == 0
+    }
+  })
+}
+
+test "a bad forecast leaves the search as it was" with scenarios {
+  with_server(() => {
+    search = afloat_or_sunk(5)
+    off_grid = Patch { area: just(20, 0), east_mm_s: 0, north_mm_s: 0 }
+    bad = [
+      (flowing(199, 500), "forecast"),
+      (flowing(10_081, 500), "forecast"),
+      (Period { minutes: 200, flows: Map() }, "forecast[0].flows"),
+      (flowing(200, 500, 0, [off_grid]), "forecast[0].flows"),
+    ]
+
+    for (period, field) in bad {
+      refusal = search.close(Conditions { ..just_in_time(), forecast: [period] })
+      expect refusal.status() == 400 and refusal.text_at("field") == field
+      expect search.revise(5).status() == 204
+    }
+
+    week = Conditions { ..just_in_time(), forecast: [flowing(10_080, 500)] }
+    expect search.close(week).int_at("forecast_minutes") == 10_080
+    for (period, field) in bad {
+      body = json.encode(Conditions { ..week, currents: week.forecast, forecast: [period] })
+      expect search.lead.post("{search.path}/rounds/1/next", body).text_at("field") == field
+    }
+
+    expect odds(search.lead, search.path) == "1.0000 at (5, 5)"
   })
 }
 

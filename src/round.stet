@@ -5,6 +5,7 @@ import ./boat { Boat, Detection, check_detection, names_only_scenarios }
 import ./currents { Period }
 import ./drift
 import ./empty_sweep { after_empty_sweep, follows_bayes }
+import ./forecast { Forecast }
 import ./grid { Area, is_within }
 import ./planner { Plan }
 import ./search { Name, Search, check_input }
@@ -41,12 +42,14 @@ pub data Round {
   plan: Plan,
   reported: List<Int> = [],  // the plan's sweeps that came up empty, numbered from 1
   other_sweeps: List<OtherSweep> = [],
+  forecast: Forecast = Forecast {},
 }
 
 // Whether `map` is where the currents took `start`, and `round` is a new one that's planned on it.
 pub spec fn is_opened_from(
   start: SearchMap,
   periods: [Period],
+  forecast: Forecast,
   boat: Boat,
   map: SearchMap,
   round: Round,
@@ -56,18 +59,24 @@ pub spec fn is_opened_from(
     and round.plan.boat == boat
     and fits(boat, start.grid, round.plan.sweeps, round.plan.home_minute)
     and round.drift_minutes == periods.sum(period => period.minutes)
+    and identical(round.forecast, forecast)
     and round.reported.size == 0
     and round.other_sweeps.size == 0
 }
 
 // Moves the map on, and proposes sweeps for where the glider may be by now.
-pub fn open_round(map: SearchMap, periods: [Period], boat: Boat) -> (SearchMap, Round) {
-  claim is_opened_from(map, periods, boat, result.0, result.1)
+pub fn open_round(
+  map: SearchMap,
+  periods: [Period],
+  forecast: Forecast,
+  boat: Boat,
+) -> (SearchMap, Round) {
+  claim is_opened_from(map, periods, forecast, boat, result.0, result.1)
   claim fits(boat, map.grid, result.1.plan.sweeps, result.1.plan.home_minute)
 
   moved = drift.drift(map, periods)
   plan = planner.plan(moved, boat)
-  (moved, Round { drift_minutes: periods.sum(period => period.minutes), plan })
+  (moved, Round { drift_minutes: periods.sum(period => period.minutes), plan, forecast })
 }
 
 // Whether the map took in one sweep of just the cell, and with just the equipment, that the plan
@@ -117,6 +126,7 @@ pub spec fn is_recorded(
     and round.reported == old_round.reported + report.proposed
     and identical(round.other_sweeps, old_round.other_sweeps + report.other)
     and identical(round.plan, old_round.plan)
+    and identical(round.forecast, old_round.forecast)
     and round.drift_minutes == old_round.drift_minutes
 }
 

@@ -7,6 +7,7 @@ import server/verbs { Verbs }
 import ./access
 import ./boat { Boat }
 import ./currents { Period }
+import ./forecast { Forecast }
 import ./grid { Cell }
 import ./pooling { is_pool_of }
 import ./round { OtherSweep, Round, RoundNumber, is_opened_from, open_round }
@@ -22,11 +23,14 @@ pub fn add_routes(edit router: http.Router<Text>) {
   })
 }
 
-pub data Conditions is Json { currents: List<Period>, boat: Boat }
+pub data Conditions is Json { currents: List<Period>, forecast: List<Period> = [], boat: Boat }
+
+fn Conditions.as_forecast(self) -> Forecast { Forecast { periods: Frozen.of(@forecast) } }
 
 fn Conditions.check_against(self, search: Search, layers: [Layer]) {
   currents.check_against(@currents, search, layers)
   @boat.check_against(search)
+  @as_forecast().check_against(search, layers, @currents, @boat)
 }
 
 // The opinions are closed in a change of their own, before they're pooled. That's the opposite of
@@ -102,7 +106,14 @@ pub fn prepare(
   claim if succeeds and result is some((map, round)) {
     any start: SearchMap {
       is_starting_map(start, state, id)
-        and is_opened_from(start, conditions.currents, conditions.boat, map, round)
+        and is_opened_from(
+          start,
+          conditions.currents,
+          conditions.as_forecast(),
+          conditions.boat,
+          map,
+          round,
+        )
     }
   }
 
@@ -111,7 +122,12 @@ pub fn prepare(
 
   saved: List<Layer> = if state.maps.has(id) { lead.map(state).layers } else { [] }
   conditions.check_against(lead.search(state), saved)
-  open_round(starting_map(state, lead, id), conditions.currents, conditions.boat)
+  open_round(
+    starting_map(state, lead, id),
+    conditions.currents,
+    conditions.as_forecast(),
+    conditions.boat,
+  )
 }
 
 fn starting_map(state: State, lead: access.Teammate, id: Str) -> SearchMap {
@@ -194,6 +210,7 @@ data SweepView {
 pub data RoundView is Json {
   number: Int,
   drift_minutes: Int,
+  forecast_minutes: Int,
   boat: Boat,
   sweeps: List<SweepView>,
   home_minute: Int,
@@ -238,6 +255,7 @@ fn view(number: Int, round: Round) -> RoundView {
   RoundView {
     number,
     drift_minutes: round.drift_minutes,
+    forecast_minutes: round.forecast.minutes(),
     boat: plan.boat,
     sweeps,
     home_minute: plan.home_minute,

@@ -1,6 +1,8 @@
 // Values that several modules' tests use.
 import sim
 import ./boat { Boat, BoatMinutes, Equipment, Position }
+import ./currents { Flow, Patch, Period, PeriodMinutes, Speed }
+import ./forecast { Forecast }
 import ./grid { Area, Coordinate, Grid }
 import ./opinion { Belief, Mark }
 import ./search { Scenario, Search }
@@ -59,3 +61,15 @@ pub const lookout = Equipment {
 pub fn boat_with(minutes: BoatMinutes, equipment: [Equipment] = [sonar]) -> Boat {
   Boat { home: Position { column: 0, row: 0 }, knots: 6, minutes, equipment }
 }
+
+// A period in which only the surface drifts.
+pub fn flowing(
+  minutes: PeriodMinutes,
+  east_mm_s: Speed,
+  north_mm_s: Speed = 0,
+  patches: [Patch] = [],
+) -> Period {
+  Period { minutes, flows: Map.of_pairs([("surface", Flow { east_mm_s, north_mm_s, patches })]) }
+}
+
+pub fn forecast_of(periods: [Period]) -> Forecast { Forecast { periods: Frozen.of(copy periods) } }

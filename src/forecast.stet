@@ -1,0 +1,45 @@
+// The currents that are expected during a round, from its opening, which is the boat's minute 0.
+import ./boat { Boat }
+import ./currents { Period }
+import ./drift { margin }
+import ./search { Search, check_input }
+import ./search_map { Layer }
+
+const max_minutes = 7 * 24 * 60
+
+// A round that has no forecast has one with no periods.
+pub data Forecast { periods: Frozen<List<Period>> = Frozen.of([]) }
+
+pub fn Forecast.is_given(self) -> Bool { @periods.size > 0 }
+
+pub fn Forecast.minutes(self) -> Int { @periods.sum(period => period.minutes) }
+
+// Fails with 400 unless it suits the search and the boat. `layers` are those of the saved map, and
+// `earlier` are the currents that will move it first. The work is counted for all the cells that
+// those could give odds, so a refusal gives away nothing about the sealed opinions.
+pub fn Forecast.check_against(
+  self,
+  search: Search,
+  layers: [Layer],
+  earlier: [Period],
+  boat: Boat,
+) {
+  if not @is_given() { return }
+
+  is_right_length = boat.minutes <= @minutes() <= max_minutes
+  check_input(is_right_length, "forecast", "must last from the boat's minutes to a week")
+
+  spread = if earlier.is_empty() { 1 } else { 4 }  // Drift shares a cell's odds among four.
+  most_cells = (search.grid.columns + 2 * margin) * (search.grid.rows + 2 * margin)
+  var cell_steps = 0
+  for i, period in @periods.value {
+    period.check_against(search, "forecast[{i}].flows")
+    for name, flow in period.flows {
+      cells = min(spread * currents.cells_followed(search.grid, layers, name), most_cells)
+      cell_steps += flow.step_count(period.minutes, search.grid) * cells
+    }
+  }
+
+  is_affordable = cell_steps <= currents.max_cell_steps
+  check_input(is_affordable, "forecast", "is too much work to follow, so plan a shorter round")
+}
