@@ -3,7 +3,7 @@ import ./boat { Boat }
 import ./currents { Period }
 import ./drift { margin }
 import ./search { Search, check_input }
-import ./search_map { Layer }
+import ./search_map { Layer, SearchMap }
 
 const max_minutes = 7 * 24 * 60
 
@@ -13,6 +13,25 @@ pub data Forecast { periods: Frozen<List<Period>> = Frozen.of([]) }
 pub fn Forecast.is_given(self) -> Bool { @periods.size > 0 }
 
 pub fn Forecast.minutes(self) -> Int { @periods.sum(period => period.minutes) }
+
+// Whether a minute is one of those from its start to its end.
+pub fn Forecast.reaches(self, minute: Int) -> Bool { 0 <= minute <= @minutes() }
+
+// Where a map of minute 0 will have drifted to.
+pub fn Forecast.map_at(self, map: SearchMap, minute: Int) -> SearchMap {
+  drift.drift(map, @first_minutes(minute))
+}
+
+fn Forecast.first_minutes(self, minutes: Int) -> List<Period> {
+  var periods = List<Period>(), left = minutes
+  for period in @periods.value {
+    if left <= 0 { break }
+    periods.push(Period { ..period, minutes: min(period.minutes, left) })
+    left -= period.minutes
+  }
+
+  periods
+}
 
 // Fails with 400 unless it suits the search and the boat. `layers` are those of the saved map, and
 // `earlier` are the currents that will move it first. The work is counted for all the cells that

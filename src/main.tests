@@ -574,15 +574,18 @@ fn roster(client: TestClient, path: Str) -> Text {
 // Each cell that has odds, from the southwest, and then the surface's odds of being off the grid.
 fn odds(client: TestClient, path: Str) -> Text {
   map = json.parse(client.get("{path}/map").body)
+  listed(map.at("rows"), map.at("scenarios").item(0).at("off_grid").float())
+}
+
+fn listed(rows: json.Node, off_grid: F64) -> Text {
   var parts = List<Text>()
   for row in 0..12 {
     for column in 0..20 {
-      probability = map.at("rows").item(row).item(column).float()
+      probability = rows.item(row).item(column).float()
       if probability > 0.0 { parts.push("{probability.to_fixed(4)} at ({column}, {row})") }
     }
   }
 
-  off_grid = map.at("scenarios").item(0).at("off_grid").float()
   if off_grid > 0.0 { parts.push("{off_grid.to_fixed(4)} off") }
   parts.join(", ")
 }
@@ -862,6 +865,51 @@ test "a bad forecast leaves the search as it was" with scenarios {
     }
 
     expect odds(search.lead, search.path) == "1.0000 at (5, 5)"
+  })
+}
+
+// Each cell where a scenario has odds at that minute, and then its odds of being off the grid.
+fn Adrift.odds_at(self, minute: Int, scenario: Str = "surface") -> Text {
+  map = json.parse(@lead.get("{@path}/map?minute={minute}").body)
+  layer = map.at("scenarios").item(if scenario == "surface" { 0 } else { 1 })
+  listed(layer.at("rows"), layer.at("off_grid").float())
+}
+
+// It goes east, slowly over column 6, and then west. The first part may be cut into several.
+fn out_and_back(first_minutes: [PeriodMinutes]) -> Conditions {
+  area = Area { west: 6, east: 6, south: 0, north: 11 }
+  slow = Patch { area, east_mm_s: 100, north_mm_s: 0 }
+  forecast = first_minutes.map(minutes => flowing(minutes, 500, 0, [slow])) + [flowing(100, -500)]
+  Conditions { currents: [], forecast, boat: lookout_from(0, 0, 0) }
+}
+
+test "the map at a minute follows the forecast's patches and periods" with scenarios {
+  first_minutes: List<PeriodMinutes> = each([100], [30, 70])
+  with_server(() => {
+    search = afloat_or_sunk(5)
+    expect search.close(out_and_back(first_minutes)).status() == 201
+    expect search.odds_at(100) == "0.5000 at (6, 5)"
+    expect search.odds_at(150) == "0.2500 at (4, 5), 0.2500 at (5, 5)"
+    expect search.odds_at(200) == "0.5000 at (3, 5)"
+    expect search.odds_at(200, "bottom") == "0.5000 at (5, 5)"
+    expect search.odds_at(0) == "0.5000 at (5, 5)"
+  })
+}
+
+test "the map at a minute is for the team, after closing, and within the forecast" with scenarios {
+  with_server(() => {
+    (search, stranger) = (afloat_or_sunk(5), sign_up("bo"))
+    map = "{search.path}/map"
+    sealed = search.lead.get("{map}?minute=50")
+    expect sealed.status() == 409 and sealed.text_at("error") == "sealed"
+    expect stranger.get("{map}?minute=50").status() == 404
+
+    expect search.close(just_in_time()).status() == 201
+    for minute in ["50", "201"] { expect stranger.get("{map}?minute={minute}").status() == 404 }
+    for minute in ["-1", "1.5", "201", "", "soon"] {
+      refusal = search.lead.get("{map}?minute={minute}")
+      expect refusal.status() == 400 and refusal.text_at("field") == "minute"
+    }
   })
 }
 

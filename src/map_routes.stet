@@ -4,12 +4,17 @@ import server/http { Request, SignedIn }
 import server/verbs { Verbs }
 import ./access
 import ./grid { Cell, Grid }
+import ./search { check_input }
 import ./search_map { Mass, SearchMap }
 import ./state { database, State }
 
 const likeliest_count = 10
 
-pub fn add_routes(edit router: http.Router<Text>) { router.read("GET /searches/:id/map", show) }
+pub fn add_routes(edit router: http.Router<Text>) {
+  router.with(http.Options { time_limit: 2m }, group => group.read("GET /searches/:id/map", show))
+}
+
+data When is http.Query { minute: Int = 0 }
 
 data LikelyCell { cell: Cell, probability: F64 }
 data ScenarioView { name: Text, probability: F64, off_grid: F64, rows: List<List<F64>> }
@@ -20,15 +25,31 @@ pub data MapView is Json {
   scenarios: List<ScenarioView>,
 }
 
-fn show(caller: SignedIn<Text>, request: Request, id: Str) -> MapView {
-  database.read(request, state => map_for(state, caller, id))
+fn show(caller: SignedIn<Text>, request: Request, id: Str, when: When) -> MapView {
+  database.read(request, state => map_for(state, caller, id, when.minute))
 }
 
-pub fn map_for(state: State, caller: SignedIn<Text>, id: Str) -> MapView {
+pub fn map_for(state: State, caller: SignedIn<Text>, id: Str, minute: Int) -> MapView {
   // Only the team sees the map, and only once opinions are closed.
-  claim succeeds == (state.seats.has((id, caller.id)) and state.map_of(id) is not none)
+  claim if succeeds {
+    state.seats.has((id, caller.id)) and state.map_of(id) is not none
+  }
 
-  view(access.teammate(state, caller, id).map(state))
+  // They see it at every minute of the current round's forecast, and at no other.
+  claim if state.seats.has((id, caller.id)) and state.map_of(id) is not none {
+    succeeds
+      == (minute == 0
+        or (state.round_of(id, state.current_round(id)) is some(round)
+          and 0 <= minute <= round.forecast.periods.sum(period => period.minutes)))
+  }
+
+  viewer = access.teammate(state, caller, id)
+  map = viewer.map(state)
+  if minute == 0 { return view(map) }
+
+  forecast = viewer.round(state, state.current_round(id)).forecast
+  check_input(forecast.reaches(minute), "minute", "must be from 0 to the round's forecast_minutes")
+  view(forecast.map_at(map, minute))
 }
 
 fn view(map: SearchMap) -> MapView {

@@ -102,10 +102,11 @@ pub fn hidden_from_map(
   swap: Swap,
   caller: SignedIn<Text>,
   id: Str,
+  minute: Int,
 ) -> ProofOnly<Bool> {
   claim result
 
-  is_hidden_from(state, swap, world => map_routes.map_for(world, caller, id))
+  is_hidden_from(state, swap, world => map_routes.map_for(world, caller, id, minute))
 }
 
 pub fn hidden_from_round(
