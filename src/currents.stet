@@ -22,13 +22,17 @@ pub fn Period.flow_of(self, scenario: Str) -> read Flow {
   @flows.get(scenario) else panic("each period has a flow for each drifting scenario")
 }
 
+// Its top speed along either axis, in any of its water.
+pub fn Flow.fastest(self) -> Int {
+  in_patches = @patches.map(patch => max(patch.east_mm_s.abs(), patch.north_mm_s.abs())).max()
+  max(in_patches else 0, max(@east_mm_s.abs(), @north_mm_s.abs()))
+}
+
 // Measures the work of following a flow, in steps of half a cell at its fastest speed. A path can
 // only meet a few edges in each, apart from the laps that whirl.stet adds up.
 pub fn Flow.step_count(self, minutes: PeriodMinutes, grid: Grid) -> Int {
-  patch_speeds = @patches.map(patch => max(patch.east_mm_s.abs(), patch.north_mm_s.abs()))
-  fastest_patch = patch_speeds.max() else return 1
-  fastest = max(fastest_patch, max(@east_mm_s.abs(), @north_mm_s.abs()))
-  max(1, (fastest * minutes * 60).ceil_div(grid.cell_meters * 500))
+  if @patches.is_empty() { return 1 }
+  max(1, (@fastest() * minutes * 60).ceil_div(grid.cell_meters * 500))
 }
 
 // How many of a scenario's cells there are to follow, on the grid and outside it.

@@ -2,8 +2,8 @@
 //
 // Each cell's mass travels as one parcel through all of the periods, and is only then put back on
 // the grid. Doing that after each step would smear the map, even where a tide comes straight back.
-import ./axis { one_mm, ticks_per_second }
-import ./boat { Position, center_of }
+import ./axis { Units, one_mm, ticks_per_second }
+import ./boat { Position }
 import ./currents { Period }
 import ./grid { Cell, Grid }
 import ./search_map { Layer, Mass, Parcel, SearchMap, mass_of }
@@ -14,7 +14,7 @@ import ./water { Water }
 pub const margin = 50
 
 // A position or a move, in cells. Whole numbers are the centers of cells.
-data Point { east: F64, north: F64 }
+pub data Point { east: F64, north: F64 }
 
 // The periods have to have passed `currents.check_against`.
 pub fn drift(map: SearchMap, periods: [Period]) -> SearchMap {
@@ -39,11 +39,7 @@ fn drift_layer(layer: Layer, grid: Grid, periods: [Period]) -> Layer {
 
   if not layer.scenario.drifts { return layer }
 
-  on_grid = List.filled_by(layer.cells.size, at => {
-    Parcel { center: center_of(grid.cell_at(at)), mass: layer.cells[at] }
-  })
-
-  parcels = on_grid + layer.nearby.value
+  parcels = layer.parcels(grid)
   ends = destinations(grid, layer.scenario.name, periods, parcels.map(parcel => parcel.center))
   var landed = Landed { cells: List.filled(grid.cell_count(), 0), lost: layer.lost }
   for at, parcel in parcels {
@@ -83,10 +79,8 @@ fn carry_through_patches(
   periods: [Period],
   starts: [Position],
 ) -> List<Point> {
-  side = grid.cell_meters * 1000 * one_mm
-  var places = starts.map(cell => {
-    Place { east: cell.column * side + side / 2, north: cell.row * side + side / 2 }
-  })
+  side = side_of(grid)
+  var places = starts.map(cell => place_of(cell, side))
 
   // Periods with the same flow are joined, so that how they were cut can't even change the
   // rounding.
@@ -96,10 +90,17 @@ fn carry_through_patches(
     for edit place in places { place = follow(water, place, ticks) }
   }
 
-  places.map(place => Point {
-    east: F64(place.east) / F64(side) - 0.5,
-    north: F64(place.north) / F64(side) - 0.5,
-  })
+  places.map(place => point_of(place, side))
+}
+
+pub fn side_of(grid: Grid) -> Units { grid.cell_meters * 1000 * one_mm }
+
+pub fn place_of(cell: Position, side: Units) -> Place {
+  Place { east: cell.column * side + side / 2, north: cell.row * side + side / 2 }
+}
+
+pub fn point_of(place: Place, side: Units) -> Point {
+  Point { east: F64(place.east) / F64(side) - 0.5, north: F64(place.north) / F64(side) - 0.5 }
 }
 
 fn whole_part(small: F64) -> Int { small.to_int() else panic("a small number fits in an Int") }

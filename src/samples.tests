@@ -72,4 +72,15 @@ pub fn flowing(
   Period { minutes, flows: Map.of_pairs([("surface", Flow { east_mm_s, north_mm_s, patches })]) }
 }
 
+fn any_speed() -> Speed { sim.one_of([1, -1]) * Sim.below(sim.one_of([1000, 4000])) }
+
+// Draws one that may have patches on the small grid.
+pub fn any_flowing(minutes: PeriodMinutes) -> Period {
+  patches = List.filled_by(Sim.below(3), _ => {
+    Patch { area: any_area(), east_mm_s: any_speed(), north_mm_s: any_speed() }
+  })
+
+  flowing(minutes, any_speed(), any_speed(), patches)
+}
+
 pub fn forecast_of(periods: [Period]) -> Forecast { Forecast { periods: Frozen.of(copy periods) } }

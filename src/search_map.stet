@@ -3,7 +3,7 @@
 // Odds are kept as whole numbers, called masses, and a cell's probability is its mass over the
 // map's total. Unlike a float, a mass that's always rounded up can't underflow to zero.
 import bytes { Bytes }
-import ./boat { Position }
+import ./boat { Position, center_of }
 import ./grid { Grid }
 import ./search { Scenario }
 
@@ -23,6 +23,15 @@ pub data Layer {
 }
 
 pub Layer is Bytes { lost as "off_grid" }
+
+// The grid's cells in order, and then those outside it.
+pub fn Layer.parcels(self, grid: Grid) -> List<Parcel> {
+  on_grid = List.filled_by(@cells.size, at => {
+    Parcel { center: center_of(grid.cell_at(at)), mass: @cells[at] }
+  })
+
+  on_grid + @nearby.value
+}
 
 pub spec fn off_grid_of(layer: Layer) -> Int {
   layer.nearby.sum(parcel => parcel.mass) + layer.lost

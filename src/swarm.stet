@@ -1,0 +1,136 @@
+// Follows one scenario's odds through a forecast, and says where they are at each minute.
+//
+// Each cell's odds travel as a cell-sized square, as they do in drift.stet. A square is only moved
+// when it's asked for or the flow changes, since most are nowhere near any one sweep.
+import ./axis { Units, ticks_per_second }
+import ./boat { Position }
+import ./currents { Flow }
+import ./drift { Point, place_of, point_of, side_of }
+import ./forecast { Forecast }
+import ./grid { Area, Grid }
+import ./search_map { Layer }
+import ./track { Place, follow }
+import ./water { Water }
+
+// How much of a square lies in an area, in millionths. Rounding to those keeps the floats' tiny
+// errors from leaking odds into the next cell.
+pub const whole = 1_000_000
+pub type Share = u32 where it <= whole
+
+pub fn share_in(area: Area, center: Point) -> Share {
+  width = min(center.east, F64(area.east)) - max(center.east, F64(area.west)) + 1.0
+  height = min(center.north, F64(area.north)) - max(center.north, F64(area.south)) + 1.0
+  if width <= 0.0 or height <= 0.0 { return 0 }
+  u32((width * height * F64(whole)).round().to_int(0, whole) else panic("a share is at most 1"))
+}
+
+// `parcel` is a position in the layer's `parcels`.
+pub data Start { parcel: Size, center: Position }
+pub data Overlap { parcel: Size, share: Share }
+
+// Periods in a row that have the same flow.
+pub data Spell { minutes: Int, flow: Flow }
+
+// All that decides where a layer's odds go. A sweep changes none of it, since it never changes
+// which cells have odds.
+pub data Course { grid: Grid, starts: List<Start>, spells: List<Spell> }
+
+// Returns none if the layer stays put.
+pub fn course_of(layer: Layer, grid: Grid, forecast: Forecast) -> Course? {
+  if not layer.scenario.drifts or not forecast.is_given() { return none }
+
+  var starts = List<Start>(), spells = List<Spell>()
+  for at, parcel in layer.parcels(grid) {
+    if parcel.mass > 0 { starts.push(Start { parcel: at, center: parcel.center }) }
+  }
+
+  name = layer.scenario.name
+  for run in forecast.periods.chunks_by(period => period.flow_of(name)) {
+    spells.push(Spell { minutes: run.sum(period => period.minutes), flow: run[0].flow_of(name) })
+  }
+
+  Course { grid, starts, spells }
+}
+
+// Where a square was when it was last moved.
+data Square { place: Place, minute: Int }
+
+// Where a square was last seen, and the swarm's `reach` at the time.
+data Sighting { center: Point, reach: F64 }
+
+pub type Swarm {
+  course: Course,
+  side: Units,
+  squares: List<Square>,      // in the order of the course's starts
+  sightings: List<Sighting>,  // in the same order
+  water: Water,
+  spell: Size = 0,
+  spell_start: Int = 0,
+  minute: Int = 0,
+  reach: F64 = 0.0,  // the most columns or rows that anything could have crossed by now
+}
+
+pub fn Swarm.new(take course: Course) -> Swarm {
+  side = side_of(course.grid)
+  squares = course.starts.map(start => Square { place: place_of(start.center, side), minute: 0 })
+  sightings = squares.map(square => Sighting { center: point_of(square.place, side), reach: 0.0 })
+  water = Water(course.spells[0].flow, side)
+  Swarm { course, side, squares, sightings, water }
+}
+
+// The minute has to be within the forecast.
+pub fn Swarm.wait_until(edit self, minute: Int) {
+  require minute >= @minute
+
+  loop {
+    spell_end = @spell_start + @course.spells[@spell].minutes
+    @pass(min(minute, spell_end) - @minute)
+    if minute <= spell_end { return }
+
+    for at in 0..@squares.size { @move(at) }
+    @spell += 1
+    @spell_start = spell_end
+    @water = Water(@course.spells[@spell].flow, @side)
+  }
+}
+
+fn Swarm.pass(edit self, minutes: Int) {
+  most_mm = @course.spells[@spell].flow.fastest() * minutes * 60
+  @reach += F64(most_mm) / F64(@course.grid.cell_meters * 1000)
+  @minute += minutes
+}
+
+fn Swarm.move(edit self, at: Size) {
+  square = @squares[at]
+  ticks = (@minute - square.minute) * 60 * ticks_per_second
+  @squares[at] = Square { place: follow(@water, square.place, ticks), minute: @minute }
+}
+
+// The center of the square from the course's start at this position.
+pub fn Swarm.find(edit self, at: Size) -> Point {
+  @move(at)
+  center = point_of(@squares[at].place, @side)
+  @sightings[at] = Sighting { center, reach: @reach }
+  center
+}
+
+// The parcels that lie partly in an area, in rising order.
+pub fn Swarm.overlaps(edit self, area: Area) -> List<Overlap> {
+  (west, east) = (F64(area.west), F64(area.east))
+  (south, north) = (F64(area.south), F64(area.north))
+  var found = List<Overlap>()
+  for at in 0..@sightings.size {
+    Sighting { center, reach } = @sightings[at]
+    range = @reach - reach + 1.0
+    is_in_range =
+      west - range < center.east < east + range and south - range < center.north < north + range
+    if not is_in_range { continue }
+
+    share = share_in(area, @find(at))
+    if share > 0 {
+      found.push(Overlap { parcel: @course.starts[at].parcel, share })
+    }
+  }
+
+  found
+}
