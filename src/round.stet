@@ -2,6 +2,7 @@
 import error
 import json { Json }
 import ./boat { Boat, Detection, check_detection, names_only_scenarios }
+import ./cover { Cover }
 import ./currents { Period }
 import ./drift
 import ./empty_sweep { after_empty_sweep, follows_bayes }
@@ -86,7 +87,7 @@ spec fn counts_proposed(before: SearchMap, plan: Plan, number: Int, after: Searc
   equipment = plan.boat.equipment.get(sweep.equipment) else return false
   (column, row) = (sweep.cell.column, sweep.cell.row)
   swept = Area { west: column, east: column, south: row, north: row }
-  follows_bayes(before, swept, equipment.detects, after)
+  follows_bayes(before, Cover { area: swept }, equipment.detects, after)
 }
 
 // Whether the map took in each of these sweeps once, in order, and nothing else.
@@ -102,7 +103,7 @@ spec fn counts_each(
   if other.last() is some(sweep) {
     any earlier: SearchMap {
       counts_each(before, plan, proposed, other[..other.size - 1], earlier)
-        and follows_bayes(earlier, sweep.area, sweep.detects, after)
+        and follows_bayes(earlier, Cover { area: sweep.area }, sweep.detects, after)
     }
   } else if proposed.last() is some(number) {
     any earlier: SearchMap {
@@ -200,7 +201,11 @@ fn Round.record_proposed(edit self, edit map: SearchMap, number: Int) {
   if @reported.has(number) { fail already_reported() }
 
   sweep = @plan.sweeps[number - 1]
-  map = after_empty_sweep(map, sweep.cell.area(), @plan.boat.equipment[sweep.equipment].detects)
+  map = after_empty_sweep(
+    map,
+    Cover { area: sweep.cell.area() },
+    @plan.boat.equipment[sweep.equipment].detects,
+  )
   @reported.push(number)
 }
 
@@ -213,7 +218,7 @@ fn Round.record_other(edit self, edit map: SearchMap, sweep: OtherSweep) {
   )
   claim identical(self, Round { ..old self, other_sweeps: @other_sweeps })
   claim if succeeds {
-    follows_bayes(old map, sweep.area, sweep.detects, map)
+    follows_bayes(old map, Cover { area: sweep.area }, sweep.detects, map)
   } else {
     map == old map
   }
@@ -223,7 +228,7 @@ fn Round.record_other(edit self, edit map: SearchMap, sweep: OtherSweep) {
     fail error.conflict("this round has too many other sweeps", code: "round_full")
   }
 
-  map = after_empty_sweep(map, sweep.area, sweep.detects)
+  map = after_empty_sweep(map, Cover { area: sweep.area }, sweep.detects)
   @other_sweeps.push(sweep)
 }
 
