@@ -9,7 +9,7 @@ import server/scenarios {
   count_writes_containing, day, kill, run_command, set_disk_fault, start, wait,
 }
 import server/two_worlds
-import ./boat { Boat, BoatMinutes, Detection, Equipment, Offset, Position }
+import ./boat { Boat, BoatMinutes, Detection, Equipment, Offset, Percent, Position }
 import ./currents { Flow, Patch, Period, PeriodMinutes, Speed }
 import ./grid { Area, Coordinate }
 import ./opinion { Belief, Mark, Opinion }
@@ -466,6 +466,7 @@ test "each empty sweep counts against just what it could have detected" with sce
     expect round.json_at("sweeps.0.is_reported") == "true"
     expect round.json_at("sweeps.1.is_reported") == "false"
     expect round.text_at("other_sweeps.0.name") == "flight"
+    expect round.int_at("other_sweeps.0.minute") == 0
   })
 }
 
@@ -499,6 +500,7 @@ test "a report with a repeated or impossible sweep changes nothing" with scenari
     }
 
     expect report(bo, path, flight.replace("surface", "sky")).status() == 400
+    expect report(bo, path, flight.replace(`"area"`, `"minute": 1, "area"`)).status() == 400
     expect report(bo, path, flight.replace(`"east": 3`, `"east": 4`)).status() == 400
     expect surface_to_bottom_odds(ann, path) == "0.250"
   })
@@ -893,6 +895,9 @@ test "the map at a minute follows the forecast's patches and periods" with scena
     expect search.odds_at(200) == "0.5000 at (3, 5)"
     expect search.odds_at(200, "bottom") == "0.5000 at (5, 5)"
     expect search.odds_at(0) == "0.5000 at (5, 5)"
+
+    expect search.report([flight_over(just(3, 5), 200)]).status() == 204
+    expect search.odds_at(0) == "0.1667 at (5, 5)"
   })
 }
 
@@ -910,6 +915,106 @@ test "the map at a minute is for the team, after closing, and within the forecas
       refusal = search.lead.get("{map}?minute={minute}")
       expect refusal.status() == 400 and refusal.text_at("field") == "minute"
     }
+  })
+}
+
+fn flight_over(
+  area: Area,
+  minute: Int,
+  scenario: Str = "surface",
+  percent: Percent = 80,
+) -> OtherSweep {
+  OtherSweep {
+    name: "flight at {minute}",
+    area,
+    detects: Map.of_pairs([(scenario, percent)]),
+    minute,
+  }
+}
+
+fn Adrift.report(self, other: [OtherSweep], proposed: [Int] = []) -> Reply {
+  report(@lead, @path, json.encode(Report { proposed, other }))
+}
+
+fn three_flights() -> List<OtherSweep> {
+  [
+    flight_over(just(5, 5), 100),
+    flight_over(just(6, 5), 50),
+    flight_over(just(5, 5), 200, "bottom", 50),
+  ]
+}
+
+test "a sweep counts against the odds that are in its water at its minute" with scenarios {
+  with_server(() => {
+    search = afloat_or_sunk(5)
+    expect search.close(just_in_time()).status() == 201
+    surface = ["0.5000", "0.3750", "0.5455"]
+    for at, sweep in three_flights() {
+      expect search.report([sweep]).status() == 204
+      expect search.odds_at(0) == "{surface[at]} at (5, 5)"
+      expect search.lead.get("{search.path}/rounds/1").int_at("other_sweeps.{at}.minute")
+        == sweep.minute
+    }
+  })
+}
+
+test "sweeps give the same map in any order, in one report, or all at once" with scenarios {
+  way = each("backward", "together", "at once")
+  with_server(() => {
+    (search, sweeps) = (afloat_or_sunk(5), three_flights())
+    expect search.close(just_in_time()).status() == 201
+    replies = match way {
+      "backward" => sweeps.reversed().map(sweep => search.report([sweep]))
+      "together" => [search.report(sweeps)]
+      else => simulate(only: [], () => tasks.map_index(3, at => search.report([sweeps[at]])))
+    }
+
+    expect replies.all(reply => reply.status() == 204)
+    expect search.odds_at(0) == "0.5455 at (5, 5)"
+  })
+}
+
+test "odds that straddle two cells are wholly swept by an area that has both" with scenarios {
+  with_server(() => {
+    search = afloat_or_sunk(5)
+    expect search.close(just_in_time()).status() == 201
+    both = Area { west: 6, east: 7, south: 5, north: 5 }
+    expect search.report([flight_over(both, 50)]).status() == 204
+    expect search.odds_at(0) == "0.1667 at (5, 5)"
+  })
+}
+
+// The surface's odds leave the grid from (18, 5), and the forecast brings them back.
+fn turning_tide() -> Conditions {
+  Conditions {
+    currents: [flowing(200, 500)],
+    forecast: [flowing(300, -500)],
+    boat: lookout_from(18, 5, 300),
+  }
+}
+
+test "a sweep lowers odds that began the round outside the grid" with scenarios {
+  with_server(() => {
+    search = afloat_or_sunk(18)
+    expect search.close(turning_tide()).status() == 201
+    expect search.odds_at(0) == "0.5000 off"
+    expect search.report([flight_over(just(18, 5), 200)]).status() == 204
+    expect search.odds_at(0) == "0.1667 off" and search.odds_at(200) == "0.1667 at (18, 5)"
+  })
+}
+
+test "a sweep never lowers odds that are off for good" with scenarios {
+  with_server(() => {
+    search = afloat_or_sunk(18)
+    far = Conditions {
+      ..turning_tide(),
+      currents: [flowing(200, 5000)],
+      forecast: [flowing(300, -5000)],
+    }
+
+    expect search.close(far).status() == 201
+    expect search.report([flight_over(just(18, 5), 200)]).status() == 204
+    expect search.odds_at(200) == "0.5000 off"
   })
 }
 

@@ -5,13 +5,17 @@ import server/verbs { Verbs }
 import ./access
 import ./round { Report, RoundNumber, is_acceptable, is_recorded }
 import ./state { database, State }
+import ./tracing { Tracing }
 
 pub fn add_routes(edit router: http.Router<Text>) {
-  router.with(http.Options { max_body: 256 << 10, cpu: 5s }, group => {
+  options = http.Options { max_body: 256 << 10, cpu: 5s, time_limit: 2m, memory: 512 << 20 }
+  router.with(options, group => {
     group.write("POST /searches/:id/rounds/:number/empty-sweeps", report_empty)
   })
 }
 
+// Following the odds may be slow, so it's done on a snapshot, where it doesn't hold up other
+// writers. Reports that are saved meanwhile don't change where the odds go.
 fn report_empty(
   caller: SignedIn<Text>,
   request: Request,
@@ -19,10 +23,29 @@ fn report_empty(
   number: RoundNumber,
   report: Report,
 ) -> Response {
+  snapshot = database.state()
+  ready = request.compute(() => trace_report(snapshot.value, caller, id, number, report))
   database.write(request, caller, (state, _) => {
-    save_report(edit state, caller, id, number, report)
+    save_report(edit state, caller, id, number, report, ready)
     http.empty(204)
   })
+}
+
+// Returns none for a report that would be refused. That's left for the write to do, since a retry
+// with the same idempotency key has to reach it to get its first reply.
+pub fn trace_report(
+  state: State,
+  caller: SignedIn<Text>,
+  id: Str,
+  number: RoundNumber,
+  report: Report,
+) -> Tracing? {
+  if number != state.current_round(id) { return none }
+
+  reporter = access.teammate(state, caller, id) catch _ { return none }
+  reporter.round(state, number).trace(reporter.map(state), reporter.search(state), report) catch _ {
+    none
+  }
 }
 
 pub fn save_report(
@@ -31,6 +54,7 @@ pub fn save_report(
   id: Str,
   number: RoundNumber,
   report: Report,
+  ready: Tracing?,
 ) {
   claim succeeds
     == ((old state).seats.has((id, caller.id))
@@ -54,7 +78,7 @@ pub fn save_report(
   reporter = access.teammate(state, caller, id)
   state.check_round_is(id, number)
   var map = reporter.map(state), round = reporter.round(state, number)
-  round.record(edit map, reporter.search(state), report)
+  round.record(edit map, reporter.search(state), report, ready)
   state.maps.put(id, Private(id, map))
   state.rounds.put((id, number), Private(id, round))
 }

@@ -11,6 +11,7 @@ import ./grid { Area, is_within }
 import ./planner { Plan }
 import ./search { Name, Search, check_input }
 import ./search_map { SearchMap }
+import ./tracing { Look, Question, Tracing, covers_of }
 import ./voyage { fits }
 
 const max_other_sweeps = 500
@@ -21,17 +22,32 @@ const max_report_size = 200
 pub type RoundNumber = Int where 1 <= it
 
 // A sweep that wasn't proposed, such as an aircraft's, or one made in worse weather than planned.
-pub data OtherSweep is Json { name: Name, area: Area, detects: Detection }
+pub data OtherSweep is Json { name: Name, area: Area, detects: Detection, minute: Int? = none }
 
-spec fn suits(sweep: OtherSweep, search: Search) -> Bool {
-  is_within(sweep.area, search.grid) and names_only_scenarios(sweep.detects, search)
+// Only a round that has no forecast takes a sweep that doesn't give its minute.
+pub fn OtherSweep.minute_made(self) -> Int { @minute else 0 }
+
+spec fn suits(sweep: OtherSweep, search: Search, forecast: Forecast) -> Bool {
+  is_within(sweep.area, search.grid)
+    and names_only_scenarios(sweep.detects, search)
+    and match sweep.minute {
+      some(minute) => 0 <= minute <= forecast.periods.sum(period => period.minutes)
+      none => forecast.periods.size == 0
+    }
 }
 
-fn OtherSweep.check_against(self, search: Search) {
-  claim succeeds == suits(self, search)
+fn OtherSweep.check_against(self, search: Search, forecast: Forecast) {
+  claim succeeds == suits(self, search, forecast)
 
   check_input(search.grid.covers(@area), "other", "has an area that runs off the grid")
   check_detection(@detects, search, "other")
+  is_timed = if @minute is some(minute) {
+    forecast.reaches(minute)
+  } else {
+    not forecast.is_given()
+  }
+
+  check_input(is_timed, "other", "needs a minute from 0 to the round's forecast_minutes")
 }
 
 // Sweeps that found nothing. `proposed` has the numbers of those that were made as the round
@@ -80,42 +96,51 @@ pub fn open_round(
   (moved, Round { drift_minutes: periods.sum(period => period.minutes), plan, forecast })
 }
 
-// Whether the map took in one sweep of just the cell, and with just the equipment, that the plan
-// lists under this number.
-spec fn counts_proposed(before: SearchMap, plan: Plan, number: Int, after: SearchMap) -> Bool {
+// One of a report's sweeps, whether or not it was proposed.
+data EmptySweep { look: Look, detects: Detection }
+
+// Whether it has just the cell and the equipment that the plan lists under this number, and counts
+// halfway through.
+spec fn is_as_proposed(empty: EmptySweep, plan: Plan, number: Int) -> Bool {
   sweep = plan.sweeps.get(number - 1) else return false
   equipment = plan.boat.equipment.get(sweep.equipment) else return false
   (column, row) = (sweep.cell.column, sweep.cell.row)
-  swept = Area { west: column, east: column, south: row, north: row }
-  follows_bayes(before, Cover { area: swept }, equipment.detects, after)
+  empty.look.area == Area { west: column, east: column, south: row, north: row }
+    and empty.look.minute == (sweep.start_minute + sweep.end_minute) / 2
+    and identical(empty.detects, equipment.detects)
+}
+
+spec fn is_as_reported(empty: EmptySweep, sweep: OtherSweep) -> Bool {
+  empty.look.area == sweep.area
+    and empty.look.minute == (sweep.minute else 0)
+    and identical(empty.detects, sweep.detects)
+}
+
+spec fn lists_each(sweeps: [EmptySweep], plan: Plan, report: Report) -> Bool {
+  sweeps.size == report.proposed.size + report.other.size
+    and (every at, number in report.proposed { is_as_proposed(sweeps[at], plan, number) })
+    and every at, sweep in report.other { is_as_reported(sweeps[report.proposed.size + at], sweep) }
 }
 
 // Whether the map took in each of these sweeps once, in order, and nothing else.
 spec fn counts_each(
   before: SearchMap,
-  plan: Plan,
-  proposed: [Int],
-  other: [OtherSweep],
+  sweeps: [EmptySweep],
+  covers: [Cover],
   after: SearchMap,
 ) -> Bool {
-  decreases proposed.size + other.size
+  decreases sweeps.size
 
-  if other.last() is some(sweep) {
-    any earlier: SearchMap {
-      counts_each(before, plan, proposed, other[..other.size - 1], earlier)
-        and follows_bayes(earlier, Cover { area: sweep.area }, sweep.detects, after)
-    }
-  } else if proposed.last() is some(number) {
-    any earlier: SearchMap {
-      counts_each(before, plan, proposed[..proposed.size - 1], [], earlier)
-        and counts_proposed(earlier, plan, number, after)
-    }
-  } else {
-    after == before
+  sweep = sweeps.last() else return after == before
+  cover = covers.get(sweeps.size - 1) else return false
+  any earlier: SearchMap {
+    counts_each(before, sweeps[..sweeps.size - 1], covers, earlier)
+      and follows_bayes(earlier, cover, sweep.detects, after)
   }
 }
 
-// Whether the map took in a report's sweeps, and the round now lists them.
+// Whether the map took in a report's sweeps where the round's forecast puts its odds, and the round
+// now lists them.
 pub spec fn is_recorded(
   report: Report,
   old_map: SearchMap,
@@ -123,7 +148,9 @@ pub spec fn is_recorded(
   map: SearchMap,
   round: Round,
 ) -> Bool {
-  counts_each(old_map, old_round.plan, report.proposed, report.other, map)
+  sweeps = old_round.sweeps_in(report)
+  lists_each(sweeps, old_round.plan, report)
+    and counts_each(old_map, sweeps, covers_of(old_round.question_for(old_map, sweeps)), map)
     and round.reported == old_round.reported + report.proposed
     and identical(round.other_sweeps, old_round.other_sweeps + report.other)
     and identical(round.plan, old_round.plan)
@@ -138,7 +165,8 @@ pub spec fn is_acceptable(report: Report, search: Search, round: Round) -> Bool 
       is_new_in(round.plan, number, round.reported + report.proposed[..at])
     })
     and every at, sweep in report.other {
-      suits(sweep, search) and may_join(sweep, round.other_sweeps + report.other[..at])
+      suits(sweep, search, round.forecast)
+        and may_join(sweep, round.other_sweeps + report.other[..at])
     }
 }
 
@@ -159,77 +187,83 @@ pub proof fn no_sweep_counts_twice(report: Report, search: Search, round: Round)
   }
 }
 
-// If it fails, part of the report may have been recorded, so don't save the round or the map.
-pub fn Round.record(edit self, edit map: SearchMap, search: Search, report: Report) {
+// Does the slow part of recording a report. The answer holds for as long as the round is open.
+pub fn Round.trace(self, map: SearchMap, search: Search, report: Report) -> Tracing {
+  @check(search, report)
+  Tracing(@question_for(map, @sweeps_in(report)))
+}
+
+// `ready` saves time if it's from `trace`, and makes no other difference.
+pub fn Round.record(
+  edit self,
+  edit map: SearchMap,
+  search: Search,
+  report: Report,
+  ready: Tracing? = none,
+) {
   claim succeeds == is_acceptable(report, search, old self)
   claim if succeeds { is_recorded(report, old map, old self, map, self) }
+
+  @check(search, report)
+  sweeps = @sweeps_in(report)
+  covers = tracing.answer(@question_for(map, sweeps), ready)
+  for at, sweep in sweeps {
+    invariant counts_each(old map, sweeps[..at], covers.value, map)
+
+    map = after_empty_sweep(map, covers[at], sweep.detects)
+  }
+
+  @reported += report.proposed
+  @other_sweeps += report.other
+}
+
+fn Round.check(self, search: Search, report: Report) {
+  claim succeeds == is_acceptable(report, search, self)
 
   size = report.proposed.size + report.other.size
   error.check(1 <= size <= max_report_size, "a report has 1 to {max_report_size} sweeps")
 
   for at, number in report.proposed {
-    invariant @reported == old @reported + report.proposed[..at]
-    invariant counts_each(old map, @plan, report.proposed[..at], [], map)
-    invariant every i in 0..at {
-      is_new_in(@plan, report.proposed[i], old @reported + report.proposed[..i])
-    }
-
-    @record_proposed(edit map, number)
+    is_listed = 1 <= number <= @plan.sweeps.size
+    check_input(is_listed, "proposed", "has a number that isn't in this round")
+    if @reported.has(number) or report.proposed[..at].has(number) { fail already_reported() }
   }
 
+  // An other sweep's name tells it from the rest of the round's.
   for at, sweep in report.other {
-    invariant identical(@other_sweeps, old @other_sweeps + report.other[..at])
-    invariant counts_each(old map, @plan, report.proposed, report.other[..at], map)
-    invariant every i in 0..at {
-      suits(report.other[i], search)
-        and may_join(report.other[i], old @other_sweeps + report.other[..i])
+    sweep.check_against(search, @forecast)
+    if has_name(@other_sweeps, sweep.name) or has_name(report.other[..at], sweep.name) {
+      fail already_reported()
     }
 
-    sweep.check_against(search)
-    @record_other(edit map, sweep)
+    if @other_sweeps.size + at >= max_other_sweeps {
+      fail error.conflict("this round has too many other sweeps", code: "round_full")
+    }
   }
 }
 
-// Records that one of the plan's sweeps found nothing.
-fn Round.record_proposed(edit self, edit map: SearchMap, number: Int) {
-  claim succeeds == is_new_in(old @plan, number, old @reported)
-  claim @reported == if succeeds { old @reported + [number] } else { old @reported }
-  claim identical(self, Round { ..old self, reported: @reported })
-  claim if succeeds { counts_proposed(old map, @plan, number, map) } else { map == old map }
+fn has_name(sweeps: [OtherSweep], name: Str) -> Bool { sweeps.any(sweep => sweep.name == name) }
 
-  check_input(1 <= number <= @plan.sweeps.size, "proposed", "has a number that isn't in this round")
-  if @reported.has(number) { fail already_reported() }
+// The report has to have passed `check`.
+fn Round.sweeps_in(self, report: Report) -> List<EmptySweep> {
+  claim lists_each(result, @plan, report)
 
-  sweep = @plan.sweeps[number - 1]
-  map = after_empty_sweep(
-    map,
-    Cover { area: sweep.cell.area() },
-    @plan.boat.equipment[sweep.equipment].detects,
-  )
-  @reported.push(number)
+  proposed = report.proposed.map(number => {
+    sweep = @plan.sweeps[number - 1]
+    look = Look { area: sweep.cell.area(), minute: sweep.minute() }
+    EmptySweep { look, detects: @plan.boat.equipment[sweep.equipment].detects }
+  })
+
+  other = report.other.map(sweep => EmptySweep {
+    look: Look { area: sweep.area, minute: sweep.minute_made() },
+    detects: sweep.detects,
+  })
+
+  proposed + other
 }
 
-// Records that some other sweep found nothing. Its name tells it from the round's other sweeps.
-fn Round.record_other(edit self, edit map: SearchMap, sweep: OtherSweep) {
-  claim succeeds == may_join(sweep, old @other_sweeps)
-  claim identical(
-    @other_sweeps,
-    if succeeds { old @other_sweeps + [sweep] } else { old @other_sweeps },
-  )
-  claim identical(self, Round { ..old self, other_sweeps: @other_sweeps })
-  claim if succeeds {
-    follows_bayes(old map, Cover { area: sweep.area }, sweep.detects, map)
-  } else {
-    map == old map
-  }
-
-  if @other_sweeps.any(earlier => earlier.name == sweep.name) { fail already_reported() }
-  if @other_sweeps.size >= max_other_sweeps {
-    fail error.conflict("this round has too many other sweeps", code: "round_full")
-  }
-
-  map = after_empty_sweep(map, Cover { area: sweep.area }, sweep.detects)
-  @other_sweeps.push(sweep)
+fn Round.question_for(self, map: SearchMap, sweeps: [EmptySweep]) -> Question {
+  Question(map, @forecast, sweeps.map(sweep => sweep.look))
 }
 
 fn already_reported() -> error.Error {

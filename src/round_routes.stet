@@ -260,6 +260,9 @@ fn view(number: Int, round: Round) -> RoundView {
     sweeps,
     home_minute: plan.home_minute,
     chance: plan.chance,
-    other_sweeps: round.other_sweeps,
+    other_sweeps: round.other_sweeps.map(sweep => OtherSweep {
+      ..sweep,
+      minute: sweep.minute_made(),
+    }),
   }
 }

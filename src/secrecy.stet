@@ -151,7 +151,8 @@ pub fn hidden_from_report(
 
   is_hidden_from(state, swap, world => {
     var after = copy world
-    report_routes.save_report(edit after, caller, id, number, report)
+    ready = report_routes.trace_report(world, caller, id, number, report)
+    report_routes.save_report(edit after, caller, id, number, report, ready)
     (after.maps, after.rounds)
   })
 }

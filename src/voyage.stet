@@ -7,6 +7,9 @@ import ./grid { Cell, Grid }
 // leaving home.
 pub data Sweep { cell: Cell, equipment: Size, start_minute: Int, end_minute: Int }
 
+// The one minute at which it counts.
+pub fn Sweep.minute(self) -> Int { (@start_minute + @end_minute) / 2 }
+
 // Whether the boat can sail out, make each sweep in turn, and be home within its minutes.
 pub spec fn fits(boat: Boat, grid: Grid, sweeps: [Sweep], home_minute: Int) -> Bool {
   (every i in 0..sweeps.size { can_follow(boat, grid, sweeps.get(i - 1), sweeps[i]) })

@@ -1,0 +1,76 @@
+// Works out what each of a report's sweeps covered, by following the odds through the forecast.
+import ./cover { Cover, Shares, shares_in }
+import ./forecast { Forecast }
+import ./grid { Area }
+import ./search_map { SearchMap }
+import ./swarm { Course, Overlap, Swarm, course_of }
+
+// Where and when a sweep was made.
+pub data Look { area: Area, minute: Int }
+
+// All that the covers depend on. `courses` goes by layer.
+pub data Question { courses: List<Course?>, looks: List<Look> }
+
+pub fn Question.new(map: SearchMap, forecast: Forecast, take looks: List<Look>) -> Question {
+  Question { courses: map.layers.map(layer => course_of(layer, map.grid, forecast)), looks }
+}
+
+// Returns a cover for each look. Their minutes have to be within the forecast.
+pub fn covers_of(question: Question) -> List<Cover> {
+  claim result.size == question.looks.size
+  claim every at, cover in result {
+    cover.area == question.looks[at].area and every layer, course in question.courses {
+      (shares_in(cover, layer) is none) == (course is none)
+    }
+  }
+
+  var by_layer = question.courses.map(course => course.map(found => trace(found, question.looks)))
+  var covers = List<Cover>()
+  for at, look in question.looks {
+    var drifted = List<Shares?>()
+    for edit traced in by_layer {
+      drifted.push(
+        if edit traced is some(shares) { replace(edit shares[at], Shares {}) } else { none }
+      )
+    }
+
+    covers.push(Cover { area: look.area, drifted })
+  }
+
+  covers
+}
+
+// The odds are followed once, so the looks are visited in the order of their minutes.
+fn trace(course: Course, looks: [Look]) -> List<Shares> {
+  var swarm = Swarm(course), shares = List.filled(looks.size, Shares {})
+  for at in List.filled_by(looks.size, at => at).sorted_by(at => looks[at].minute) {
+    swarm.wait_until(looks[at].minute)
+    shares[at] = shares_of(swarm.overlaps(looks[at].area))
+  }
+
+  shares
+}
+
+fn shares_of(overlaps: [Overlap]) -> Shares {
+  first = overlaps.first()?.parcel else return Shares {}
+  var shares = Shares { first, run: List.filled(overlaps[overlaps.size - 1].parcel - first + 1, 0) }
+  for overlap in overlaps { shares.run[overlap.parcel - first] = overlap.share }
+  shares
+}
+
+// Covers that were worked out ahead of time, which can take seconds.
+pub type Tracing { question: Question, covers: Frozen<List<Cover>> }
+  claim @covers.value == covers_of(@question)
+
+pub fn Tracing.new(take question: Question) -> Tracing {
+  covers = Frozen.of(covers_of(question))
+  Tracing { question, covers }
+}
+
+// It only does the work if `ready` doesn't answer the same question.
+pub fn answer(question: Question, ready: Tracing?) -> Frozen<List<Cover>> {
+  claim result.value == covers_of(question)
+
+  if ready is some(tracing) and tracing.question == question { return tracing.covers }
+  Frozen.of(covers_of(question))
+}
