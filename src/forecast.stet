@@ -14,6 +14,8 @@ pub fn Forecast.is_given(self) -> Bool { @periods.size > 0 }
 
 pub fn Forecast.minutes(self) -> Int { @periods.sum(period => period.minutes) }
 
+pub fn Forecast.moves(self, layer: Layer) -> Bool { @is_given() and layer.scenario.drifts }
+
 // Whether a minute is one of those from its start to its end.
 pub fn Forecast.reaches(self, minute: Int) -> Bool { 0 <= minute <= @minutes() }
 

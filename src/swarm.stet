@@ -35,21 +35,24 @@ pub data Spell { minutes: Int, flow: Flow }
 // which cells have odds.
 pub data Course { grid: Grid, starts: List<Start>, spells: List<Spell> }
 
-// Returns none if the layer stays put.
-pub fn course_of(layer: Layer, grid: Grid, forecast: Forecast) -> Course? {
-  if not layer.scenario.drifts or not forecast.is_given() { return none }
-
-  var starts = List<Start>(), spells = List<Spell>()
+pub fn Course.new(layer: Layer, grid: Grid, forecast: Forecast) -> Course {
+  var starts = List<Start>()
   for at, parcel in layer.parcels(grid) {
     if parcel.mass > 0 { starts.push(Start { parcel: at, center: parcel.center }) }
   }
 
-  name = layer.scenario.name
-  for run in forecast.periods.chunks_by(period => period.flow_of(name)) {
-    spells.push(Spell { minutes: run.sum(period => period.minutes), flow: run[0].flow_of(name) })
+  Course { grid, starts, spells: spells_of(layer, forecast) }
+}
+
+fn spells_of(layer: Layer, forecast: Forecast) -> List<Spell> {
+  if not forecast.moves(layer) {
+    return [Spell { minutes: forecast.minutes(), flow: Flow { east_mm_s: 0, north_mm_s: 0 } }]
   }
 
-  Course { grid, starts, spells }
+  name = layer.scenario.name
+  forecast.periods
+    .chunks_by(period => period.flow_of(name))
+    .map(run => Spell { minutes: run.sum(period => period.minutes), flow: run[0].flow_of(name) })
 }
 
 // Where a square was when it was last moved.

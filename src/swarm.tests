@@ -6,7 +6,7 @@ import ./samples { any_area, any_flowing, flowing, forecast_of, just, small_grid
 import ./search_map { Parcel }
 
 fn swarm_of(layer: Layer, periods: [Period]) -> Swarm {
-  Swarm(course_of(layer, small_grid, forecast_of(periods)) else panic("the surface drifts"))
+  Swarm(Course(layer, small_grid, forecast_of(periods)))
 }
 
 test "a square's share of an area is how much of it lies there" {

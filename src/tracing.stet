@@ -3,16 +3,26 @@ import ./cover { Cover, Shares, shares_in }
 import ./forecast { Forecast }
 import ./grid { Area }
 import ./search_map { SearchMap }
-import ./swarm { Course, Overlap, Swarm, course_of }
+import ./swarm { Course, Overlap, Swarm }
 
 // Where and when a sweep was made.
 pub data Look { area: Area, minute: Int }
 
-// All that the covers depend on. `courses` goes by layer.
+// All that the covers depend on. `courses` goes by layer, and has none for one that stays put.
 pub data Question { courses: List<Course?>, looks: List<Look> }
 
 pub fn Question.new(map: SearchMap, forecast: Forecast, take looks: List<Look>) -> Question {
-  Question { courses: map.layers.map(layer => course_of(layer, map.grid, forecast)), looks }
+  // A scenario that doesn't drift, or any in a round with no forecast, is swept where it is.
+  claim result.looks == old looks and result.courses.size == map.layers.size
+  claim every at, layer in map.layers {
+    (result.courses[at] is not none) == (layer.scenario.drifts and forecast.periods.size > 0)
+  }
+
+  courses: List<Course?> = map.layers.map(layer => {
+    if forecast.moves(layer) { some(Course(layer, map.grid, forecast)) } else { none }
+  })
+
+  Question { courses, looks }
 }
 
 // Returns a cover for each look. Their minutes have to be within the forecast.

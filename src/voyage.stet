@@ -48,12 +48,14 @@ pub fn Voyage.new(take boat: Boat, grid: Grid) -> Voyage { Voyage { boat, grid }
 // When the boat is free to go on.
 pub fn Voyage.free_minute(self) -> Int { @sweeps.last()?.end_minute else 0 }
 
-// Adds a sweep at the end. Returns false if the boat couldn't then get home in time.
-pub fn Voyage.add(edit self, cell: Cell, equipment: Size) -> Bool {
+// Adds a sweep at the end, which waits for the minute `earliest` if it has to. Returns false if the
+// boat couldn't then get home in time.
+pub fn Voyage.add(edit self, cell: Cell, equipment: Size, earliest: Int = 0) -> Bool {
   require equipment < @boat.equipment.size
 
   from = if @sweeps.last() is some(last) { center_of(last.cell) } else { @boat.home }
-  start_minute = @free_minute() + @boat.travel_minutes(@grid, from, center_of(cell))
+  arrival = @free_minute() + @boat.travel_minutes(@grid, from, center_of(cell))
+  start_minute = max(arrival, earliest)
   end_minute = start_minute + @boat.equipment[equipment].minutes_per_cell
   home_minute = end_minute + @boat.travel_minutes(@grid, center_of(cell), @boat.home)
   if home_minute > @boat.minutes { return false }

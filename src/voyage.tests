@@ -27,3 +27,11 @@ test "a sweep is refused if there's no time to get home" {
   expect not voyage.add(Cell { column: 1, row: 0 }, 0)
   expect voyage.sweeps.is_empty() and voyage.home_minute == 0
 }
+
+test "the boat may wait for a sweep, but that counts toward its minutes" {
+  var voyage = Voyage(boat_with(100), small_grid)
+  cell = Cell { column: 1, row: 0 }
+  expect voyage.add(cell, 0, earliest: 5) and voyage.sweeps[0].start_minute == 10
+  expect not voyage.add(cell, 0, earliest: 61)
+  expect voyage.add(cell, 0, earliest: 60) and voyage.home_minute == 100
+}

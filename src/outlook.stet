@@ -1,0 +1,86 @@
+// Which odds will be in which cells during a voyage, as a series of frames for a planner to aim by.
+//
+// There's a frame for each minute if that fits in memory. Otherwise each stands for several, and
+// shows the middle one. So it's only a guide, and the plan's chance is worked out without it.
+import ./drift { Point }
+import ./grid { Cell, Grid }
+import ./swarm { Course, Swarm, share_in, whole }
+
+const most_bytes = 200_000_000
+const part_bytes = 4
+const spot_bytes = 28  // with the two numbers that the planner keeps for it
+
+// One parcel's part in a cell. `course` is a position in the list that the outlook was made from.
+pub data Part { course: u8, parcel: u16, share_of_255: u8 }
+
+pub fn Part.share(self) -> F64 { F64(@share_of_255) / 255.0 }
+
+// A cell that has odds, and where they are in its frame's parts.
+pub data Spot { column: u8, row: u8, first: u32, end: u32 }
+
+pub fn Spot.cell(self) -> Cell { Cell { column: @column, row: @row } }
+
+// It stands for the minutes from `first` to `last`, including both.
+pub data Frame { first: Int, last: Int, spots: List<Spot>, parts: List<Part> }
+
+pub fn Frame.minute_shown(self) -> Int { (@first + @last) / 2 }
+
+pub fn Frame.parts_in(self, spot: Spot) -> [Part] { @parts[spot.first..spot.end] }
+
+// Returns frames for every minute before `minutes`, in order.
+pub fn frames_of(
+  courses: [Course],
+  grid: Grid,
+  minutes: Int,
+  bytes: Int = most_bytes,
+) -> List<Frame> {
+  most_parts = 4 * courses.sum(course => course.starts.size)
+  frame_bytes = most_parts * part_bytes + min(most_parts, grid.cell_count()) * spot_bytes
+  span = max(1, (minutes * frame_bytes).ceil_div(bytes))
+
+  var swarms = courses.map(course => Swarm(course)), frames = List<Frame>()
+  var by_cell = List.filled(grid.cell_count(), List<Part>())
+  for first in 0..minutes by span {
+    var frame = Frame { first, last: min(first + span, minutes) - 1, spots: [], parts: [] }
+    for number, edit swarm in swarms {
+      swarm.wait_until(frame.minute_shown())
+      for at, start in courses[number].starts {
+        spread(edit by_cell, grid, swarm.find(at), u8(number), u16(start.parcel))
+      }
+    }
+
+    frame.gather(edit by_cell, grid)
+    frames.push(frame)
+  }
+
+  frames
+}
+
+// Adds a parcel to each of the grid's cells that it overlaps.
+fn spread(edit by_cell: [List<Part>], grid: Grid, center: Point, course: u8, parcel: u16) {
+  west = center.east.floor().to_int(-1, grid.columns - 1) else return
+  south = center.north.floor().to_int(-1, grid.rows - 1) else return
+  for row in max(south, 0)..min(south + 2, grid.rows) {
+    for column in max(west, 0)..min(west + 2, grid.columns) {
+      cell = Cell { column, row }
+      share_of_255 = u8((Int(share_in(cell.area(), center)) * 255).ceil_div(whole))
+      if share_of_255 > 0 {
+        by_cell[grid.index_of(cell)].push(Part { course, parcel, share_of_255 })
+      }
+    }
+  }
+}
+
+// Moves the parts into the frame, which leaves `by_cell` ready for the next.
+fn Frame.gather(edit self, edit by_cell: [List<Part>], grid: Grid) {
+  @parts.reserve(by_cell.sum(parts => parts.size))
+  @spots.reserve(by_cell.count(parts => not parts.is_empty()))
+  for at, edit parts in by_cell {
+    if parts.is_empty() { continue }
+
+    (cell, first) = (grid.cell_at(at), u32(@parts.size))
+    @parts.extend(parts)
+    @spots.push(Spot { column: u8(cell.column), row: u8(cell.row), first, end: u32(@parts.size) })
+    parts.clear()
+  }
+}

@@ -1,0 +1,33 @@
+import ./samples { flowing, forecast_of, map_with, small_grid }
+import ./search_map { Mass }
+
+// Both scenarios start in (2, 1), and the surface goes east at a cell an hour.
+fn frames_within(bytes: Int) -> List<Frame> {
+  start: List<Mass> = [0, 0, 0, 0, 0, 0, 1, 0, 0, 0, 0, 0]
+  forecast = forecast_of([flowing(150, 500)])
+  courses = map_with(start, start).layers.map(layer => Course(layer, small_grid, forecast))
+  frames_of(courses, small_grid, 150, bytes)
+}
+
+// Each part's column, course and share.
+fn Frame.contents(self) -> List<(Int, Int, Int)> {
+  @spots.flat_map(spot => {
+    @parts_in(spot).map(part => (Int(spot.column), Int(part.course), Int(part.share_of_255)))
+  })
+}
+
+test "each minute's frame has the odds that are on the grid by then" {
+  frames = frames_within(most_bytes)
+  expect frames.size == 150
+  expect frames[0].contents() == [(2, 0, 255), (2, 1, 255)]
+  expect frames[12].contents() == [(2, 0, 204), (2, 1, 255), (3, 0, 51)]
+  expect frames[108].contents() == [(2, 1, 255), (3, 0, 51)]
+  expect frames[120].contents() == [(2, 1, 255)]
+}
+
+test "short of memory, a frame stands for several minutes, and shows the middle one" {
+  frames = frames_within(1_000)
+  expect frames.map(frame => (frame.first, frame.last))
+    == [(0, 38), (39, 77), (78, 116), (117, 149)]
+  expect frames[1].contents() == frames_within(most_bytes)[58].contents()
+}
