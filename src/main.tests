@@ -1003,6 +1003,48 @@ test "a sweep lowers odds that began the round outside the grid" with scenarios 
   })
 }
 
+test "the boat meets the odds, and its sweep counts where they began" with scenarios {
+  with_server(() => {
+    search = afloat_or_sunk(5)
+    round = search.close(just_in_time())
+    expect round.json_at("sweeps")
+      == `[{"number":1,"cell":{"column":8,"row":5},"equipment":"lookout","start_minute":94,"end_minute":106,"is_reported":false}]`
+    expect round.int_at("home_minute") == 200
+    expect json.parse(round.body).at("chance").float().is_near(0.3, 1e-9)
+
+    kill()
+    start([])
+    for minute in [none, some(201), some(-1)] {
+      untimed = OtherSweep { ..flight_over(just(5, 5), 0), minute }
+      expect search.report([untimed], [1]).status() == 400
+    }
+
+    expect search.report([], [1]).status() == 204
+    expect search.odds_at(0) == "0.2857 at (5, 5)"
+    expect search.odds_at(50) == "0.1429 at (6, 5), 0.1429 at (7, 5)"
+    expect search.odds_at(200) == "0.2857 at (11, 5)"
+    for minute in [0, 50, 200] {
+      expect search.odds_at(minute, "bottom") == "0.7143 at (5, 5)"
+    }
+
+    expect search.report([], [1]).status() == 409
+
+    // Only the next round's currents move the saved map, though they aren't what was forecast.
+    expect search.after(200, eastward(250)) == "0.7143 at (5, 5), 0.2857 at (8, 5)"
+    expect search.lead.get("{search.path}/map?minute=1").status() == 400
+  })
+}
+
+test "the boat waits for odds that the tide brings back" with scenarios {
+  with_server(() => {
+    round = json.parse(afloat_or_sunk(18).close(turning_tide()).body)
+    expect round.at("chance").float() >= 0.45
+    for sweep in round.at("sweeps").items() {
+      expect (sweep.at("start_minute").int() + sweep.at("end_minute").int()) / 2 >= 134
+    }
+  })
+}
+
 test "a sweep never lowers odds that are off for good" with scenarios {
   with_server(() => {
     search = afloat_or_sunk(18)

@@ -14,7 +14,7 @@ const districts_per_side = 4
 const comparison_budget = 500_000_000
 
 // The boat goes home early once every sweep's chance is this small a part of the best that it had.
-const negligible = 1e-6
+pub const negligible = 1e-6
 
 // `chance` is the probability that one of these sweeps finds the glider.
 pub data Plan { boat: Boat, sweeps: List<Sweep>, home_minute: Int, chance: F64 }
@@ -153,13 +153,13 @@ fn Prospects.best_of_each_district(self) -> List<Choice> {
   var best = Map<((Int, Int), Size), Choice>()
   for choice in @choices.sorted_by(choice => -choice.chance / F64(choice.minutes)) {
     if choice.chance <= @least_chance { continue }
-    district = (
-      choice.cell.column * districts_per_side / @grid.columns,
-      choice.cell.row * districts_per_side / @grid.rows,
-    )
-    key = (district, choice.equipment)
+    key = (district_of(choice.cell, @grid), choice.equipment)
     if not best.has(key) { best[key] = choice }
   }
 
   best.values()
+}
+
+pub fn district_of(cell: Cell, grid: Grid) -> (Int, Int) {
+  (cell.column * districts_per_side / grid.columns, cell.row * districts_per_side / grid.rows)
 }

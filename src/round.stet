@@ -9,6 +9,7 @@ import ./empty_sweep { after_empty_sweep, follows_bayes }
 import ./forecast { Forecast }
 import ./grid { Area, is_within }
 import ./planner { Plan }
+import ./pursuit
 import ./search { Name, Search, check_input }
 import ./search_map { SearchMap }
 import ./tracing { Look, Question, Tracing, covers_of }
@@ -72,7 +73,7 @@ pub spec fn is_opened_from(
   round: Round,
 ) -> Bool {
   map == drift.drift(start, periods)
-    and identical(round.plan, planner.plan(map, boat))
+    and identical(round.plan, pursuit.plan(map, forecast, boat))
     and round.plan.boat == boat
     and fits(boat, start.grid, round.plan.sweeps, round.plan.home_minute)
     and round.drift_minutes == periods.sum(period => period.minutes)
@@ -81,7 +82,7 @@ pub spec fn is_opened_from(
     and round.other_sweeps.size == 0
 }
 
-// Moves the map on, and proposes sweeps for where the glider may be by now.
+// Moves the map on, and proposes sweeps for where the glider may be when the boat gets there.
 pub fn open_round(
   map: SearchMap,
   periods: [Period],
@@ -92,7 +93,7 @@ pub fn open_round(
   claim fits(boat, map.grid, result.1.plan.sweeps, result.1.plan.home_minute)
 
   moved = drift.drift(map, periods)
-  plan = planner.plan(moved, boat)
+  plan = pursuit.plan(moved, forecast, boat)
   (moved, Round { drift_minutes: periods.sum(period => period.minutes), plan, forecast })
 }
 

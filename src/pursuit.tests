@@ -1,0 +1,137 @@
+import sim
+import ./boat { Equipment }
+import ./grid { Area }
+import ./samples {
+  any_flowing, boat_with, flowing, forecast_of, lookout, map_with, small_grid, sonar,
+}
+import ./search { Scenario }
+import ./search_map { Mass, Parcel }
+
+const nowhere: List<Mass> = List.filled(12, 0)
+
+fn only_at(index: Int) -> List<Mass> {
+  List.filled_by(12, at => if at == index { 100 } else { 0 })
+}
+
+test "a forecast changes no plan if the boat can detect nothing that drifts" {
+  (map, boat) = (map_with(only_at(1), only_at(2)), boat_with(200))
+  expect plan(map, forecast_of([flowing(200, 500)]), boat) == planner.plan(map, boat)
+}
+
+test "the boat catches odds that cross the grid in a minute" {
+  var map = map_with(nowhere, nowhere, Grid { ..small_grid, cell_meters: 100 })
+  map.layers[0].nearby = Frozen.of([Parcel { center: Position { column: -3, row: 1 }, mass: 1 }])
+  forecast = forecast_of([flowing(500, 0), flowing(500, 10_000)])
+  proposed = plan(map, forecast, boat_with(1000, [lookout]))
+  expect proposed.sweeps.map(sweep => (sweep.cell.column, sweep.minute())) == [(3, 501)]
+  expect proposed.chance.is_near(0.5, 1e-9)
+}
+
+test "the boat uses its sonar while it waits for the tide" {
+  var map = map_with(nowhere, only_at(0))
+  map.layers[0].nearby = Frozen.of([Parcel { center: Position { column: -4, row: 0 }, mass: 100 }])
+  proposed = plan(map, forecast_of([flowing(300, 500)]), boat_with(300, [lookout, sonar]))
+  expect proposed.sweeps[0].equipment == 1 and proposed.chance > 0.95
+}
+
+test "in still water, a long trip to rich cells still beats lingering near home" {
+  grid = Grid { columns: 40, rows: 1, cell_meters: 1800 }
+  afloat: List<Mass> = List.filled_by(40, at => if at < 20 { 1 } else { 6 })
+  map = map_with(afloat, List.filled(40, 0), grid)
+  boat = boat_with(720, [Equipment { ..lookout, minutes_per_cell: 30 }])
+  proposed = plan(map, forecast_of([flowing(720, 0)]), boat)
+  expect proposed.chance >= planner.plan(map, boat).chance - 1e-12
+}
+
+// The ticket's rule, in a steady current to the east, for odds that begin evenly over an area.
+fn chance_by_rule(sweeps: [Sweep], start: Area, cells_a_minute: F64, detected: F64) -> F64 {
+  var found = 0.0
+  for row in start.south..=start.north {
+    for column in start.west..=start.east {
+      var missed = 1.0
+      for sweep in sweeps.filter(sweep => sweep.cell.row == row) {
+        center = F64(column) + cells_a_minute * F64((sweep.start_minute + sweep.end_minute) / 2)
+        missed *= 1.0 - max(0.0, 1.0 - (center - F64(sweep.cell.column)).abs()) * detected
+      }
+
+      found += 1.0 - missed
+    }
+  }
+
+  found / F64(start.cell_count())
+}
+
+test "on a ten-hour trip in a current, aiming ahead more than doubles the chance" {
+  grid = Grid { columns: 60, rows: 40, cell_meters: 1000 }
+  marked = Area { west: 10, east: 14, south: 14, north: 17 }
+  afloat: List<Mass> = List.filled_by(2400, at => if marked.has(grid.cell_at(at)) { 1 } else { 0 })
+  map = map_with(afloat, List.filled(2400, 0), grid)
+  watch = Equipment { ..lookout, minutes_per_cell: 12, detects: Map.of_pairs([("surface", 60)]) }
+  boat = Boat { home: Position { column: 0, row: 5 }, knots: 10, minutes: 600, equipment: [watch] }
+
+  proposed = plan(map, forecast_of([flowing(600, 250)]), boat)
+  expect proposed.chance >= 0.6
+  expect proposed.chance.is_near(chance_by_rule(proposed.sweeps, marked, 0.015, 0.6), 1e-5)
+  expect chance_by_rule(planner.plan(map, boat).sweeps, marked, 0.015, 0.6).is_near(0.23, 0.005)
+}
+
+// A map whose only odds are a billion in one cell.
+fn unit_at(center: Position, scenario: Scenario) -> SearchMap {
+  var layer = Layer { scenario, cells: nowhere }
+  if center.column < 0 {
+    layer.nearby = Frozen.of([Parcel { center, mass: 1_000_000_000 }])
+  } else {
+    layer.cells[center.row * 4 + center.column] = 1_000_000_000
+  }
+
+  SearchMap { grid: small_grid, layers: [layer] }
+}
+
+test "a plan has the chance that it says, and does as well as any single sweep" (_seed: sim.Seed) {
+  var map = map_with(
+    List.filled_by(12, _ => 1_000_000 * Sim.below(4)),
+    List.filled_by(12, _ => 1_000_000 * Sim.below(2)),
+  )
+  outside = Position { column: -1 - Sim.below(3), row: Sim.below(3) }
+  map.layers[0].nearby = Frozen.of([Parcel { center: outside, mass: 5_000_000 }])
+  map.layers[0].lost = 1_000_000
+
+  forecast = forecast_of(List.filled_by(2, _ => any_flowing(40 + Sim.below(40))))
+  home = Position { column: Sim.below(6) - 1, row: Sim.below(5) - 1 }
+  watch = Equipment { ..lookout, minutes_per_cell: 1 + Sim.below(10) }
+  boat = Boat { ..boat_with(forecast.minutes() - Sim.below(80), [watch, sonar]), home }
+  proposed = plan(map, forecast, boat)
+
+  // Each parcel is drifted by itself, as a map at a minute is. Here the equipment at each position
+  // detects just the scenario at that position.
+  (detected, total) = ([0.5, 0.75], F64(map.total()))
+  var chance = 0.0
+  for kind, layer in map.layers {
+    for parcel in layer.parcels(small_grid) {
+      alone = unit_at(parcel.center, layer.scenario)
+      var missed = 1.0
+      for sweep in proposed.sweeps.filter(sweep => sweep.equipment == kind) {
+        then = forecast.map_at(alone, (sweep.start_minute + sweep.end_minute) / 2)
+        missed *= 1.0
+          - F64(then.layers[0].cells[small_grid.index_of(sweep.cell)]) / 1e9 * detected[kind]
+      }
+
+      chance += F64(parcel.mass) / total * (1.0 - missed)
+    }
+  }
+
+  expect proposed.chance.is_near(chance, 1e-5)
+
+  // The planner aims by shares that are rounded up to 255ths.
+  kind = Sim.below(2)
+  minutes = boat.equipment[kind].minutes_per_cell
+  for start in 0..=boat.minutes - minutes {
+    then = forecast.map_at(map, start + minutes / 2)
+    for at, mass in then.layers[kind].cells {
+      travel = boat.travel_minutes(small_grid, home, center_of(small_grid.cell_at(at)))
+      if travel <= start and start + minutes + travel <= boat.minutes {
+        expect proposed.chance >= F64(mass) / total * detected[kind] - 1.0 / 255.0
+      }
+    }
+  }
+}
