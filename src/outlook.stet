@@ -1,6 +1,6 @@
 // Which odds will be in which cells during a voyage, as a series of frames for a planner to aim by.
 //
-// There's a frame for each minute if that fits in memory. Otherwise each stands for several, and
+// There's a frame for each minute unless the map is large. Then each stands for several, and
 // shows the middle one. So it's only a guide, and the plan's chance is worked out without it.
 import ./drift { Point }
 import ./grid { Cell, Grid }
@@ -34,10 +34,7 @@ pub fn frames_of(
   minutes: Int,
   bytes: Int = most_bytes,
 ) -> List<Frame> {
-  most_parts = 4 * courses.sum(course => course.starts.size)
-  frame_bytes = most_parts * part_bytes + min(most_parts, grid.cell_count()) * spot_bytes
-  span = max(1, (minutes * frame_bytes).ceil_div(bytes))
-
+  span = span_of(courses, grid, minutes, bytes)
   var swarms = courses.map(course => Swarm(course)), frames = List<Frame>()
   var by_cell = List.filled(grid.cell_count(), List<Part>())
   for first in 0..minutes by span {
@@ -54,6 +51,19 @@ pub fn frames_of(
   }
 
   frames
+}
+
+// How many minutes a frame stands for. Frames take time as well as memory, so they only get over a
+// quarter of `bytes` if the odds could otherwise move more than half a cell between two of them.
+fn span_of(courses: [Course], grid: Grid, minutes: Int, bytes: Int) -> Int {
+  most_parts = 4 * courses.sum(course => course.starts.size)
+  frame_bytes = most_parts * part_bytes + min(most_parts, grid.cell_count()) * spot_bytes
+  shortest = max(1, (minutes * frame_bytes).ceil_div(bytes))
+  longest = max(1, (4 * minutes * frame_bytes).ceil_div(bytes))
+
+  speeds = courses.flat_map(course => course.spells.map(spell => spell.flow.fastest()))
+  fastest = speeds.filter(speed => speed > 0).max() else return longest
+  (grid.cell_meters * 500 / (fastest * 60)).clamp(shortest, longest)
 }
 
 // Adds a parcel to each of the grid's cells that it overlaps.

@@ -31,3 +31,10 @@ test "short of memory, a frame stands for several minutes, and shows the middle 
     == [(0, 38), (39, 77), (78, 116), (117, 149)]
   expect frames[1].contents() == frames_within(most_bytes)[58].contents()
 }
+
+test "frames are closer together in faster water, as far as memory allows" {
+  (speed, span) = each((0, 44), (100, 44), (500, 30), (1000, 15), (10_000, 11))
+  start: List<Mass> = [0, 0, 0, 0, 0, 0, 1, 0, 0, 0, 0, 0]
+  course = Course(map_with(start, start).layers[0], small_grid, forecast_of([flowing(110, speed)]))
+  expect span_of([course], small_grid, 110, 1_280) == span
+}

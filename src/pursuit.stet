@@ -12,8 +12,8 @@ import ./search_map { Layer, SearchMap }
 import ./swarm { Course, Swarm, whole }
 import ./voyage { Sweep, Voyage, fits }
 
-// A few seconds' worth of looking at spots and their parts. There are no more tries once half of it
-// is used, and a try that needs all of it for itself ends there.
+// A few seconds' worth of looking at spots and their parts. There are no more tries once a fifth of
+// it is used, and a try that needs all of it for itself ends there.
 const work_budget = 1_000_000_000
 
 // Working out a plan's chance follows each part of each swept spot, which costs this much more.
@@ -162,7 +162,7 @@ fn best_voyage(chart: Chart, take odds: List<List<F64>>) -> Voyage {
   var best = sail(fresh, chart, none)
   var work = best.work
   for start in starts {
-    if work > work_budget / 2 { break }
+    if work > work_budget / 5 { break }
     other = sail(fresh, chart, start)
     work += other.work
     if other.covered > best.covered { best = other }

@@ -7,10 +7,6 @@ import ./whirl
 pub data Place { east: Units, north: Units }
 
 pub fn follow(water: Water, start: Place, ticks: Ticks) -> Place {
-  // Laps this close to a corner can't touch another edge, even with rounding. Wider ones are
-  // followed leg by leg, and `currents.check_against` limits how many of those there can be.
-  room = water.cell / 100 * 99
-
   var x = water.east.locate(start.east), y = water.north.locate(start.north), left = ticks
   while left > 0 {
     velocity = water.velocity(x.band, y.band)
@@ -23,6 +19,9 @@ pub fn follow(water: Water, start: Place, ticks: Ticks) -> Place {
 
     is_east_of_corner = is_edge(y.band) and is_edge(x.band - 1)
     if is_east_of_corner and whirl.around(water, x.band - 1, y.band) is some(found) {
+      // Laps this close to a corner can't touch another edge, even with rounding. Wider ones are
+      // followed leg by leg, and `currents.check_against` limits how many of those there can be.
+      room = water.cell / 100 * 99
       corner = water.east.edges[x.band / 2 - 1]
       (radius, rest) = found.after_laps(x.at - corner, room, left)
       x = water.east.locate(corner + radius)
