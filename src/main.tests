@@ -1080,6 +1080,7 @@ data Mirrored {
   number: Int = 0,
   equipment: List<Equipment> = [],
   reported: Set<Text> = Set(),
+  forecast_minutes: Int = 0,
 }
 
 // Each pilot may revise their opinion, and the lead may have none.
@@ -1108,6 +1109,18 @@ fn Mirrored.open_round(edit self, lead: TestClient) {
     @model.carry(name, east, north)
   }
 
+  var forecast = List<Period>()
+  @model.forecast = Map()
+  if Sim.below(2) == 1 {
+    forecast.push(Period { minutes: 200, flows: Map() })
+    for name in ["deep", "surface"] {
+      (east, north) = (sim.one_of([1, -1, 0, 2]), sim.one_of([0, 1, -1]))
+      forecast[0].flows[name] = Flow { east_mm_s: 300 * east, north_mm_s: 300 * north }
+      @model.forecast[name] = (east, north)
+    }
+  }
+
+  @forecast_minutes = 200 * forecast.size
   @equipment = ["sonar", "radio"].map(name => Equipment {
     name,
     minutes_per_cell: 20,
@@ -1115,7 +1128,7 @@ fn Mirrored.open_round(edit self, lead: TestClient) {
   })
 
   route = if @number == 0 { "{@path}/close" } else { "{@path}/rounds/{@number}/next" }
-  body = json.encode(Conditions { currents: [tide], boat: boat_with(200, @equipment) })
+  body = json.encode(Conditions { currents: [tide], forecast, boat: boat_with(200, @equipment) })
   expect lead.post(route, body).status() == 201
   @number += 1
   @reported = Set()
@@ -1126,7 +1139,13 @@ fn Mirrored.report(edit self, pilot: TestClient) {
   report = Report {
     proposed: List.filled_by(1 + Sim.below(2), _ => 1 + Sim.below(6)),
     other: List.filled_by(Sim.below(3), _ => {
-      OtherSweep { name: "flight {Sim.below(6)}", area: any_area(), detects: any_detection() }
+      minute = Sim.below(@forecast_minutes + 1)
+      OtherSweep {
+        name: "flight {Sim.below(6)}",
+        area: any_area(),
+        detects: any_detection(),
+        minute,
+      }
     }),
   }
 
@@ -1144,14 +1163,17 @@ fn Mirrored.take_report(edit self, report: Report, shown: Reply) -> Int {
     if not @reported.add("sweep {number}") { return 409 }
     sweep = "sweeps.{number - 1}"
     cell = just(shown.int_at("{sweep}.cell.column"), shown.int_at("{sweep}.cell.row"))
+    minute = (shown.int_at("{sweep}.start_minute") + shown.int_at("{sweep}.end_minute")) / 2
     for item in @equipment {
-      if item.name == shown.text_at("{sweep}.equipment") { @model.sweep(cell, item.detects) }
+      if item.name == shown.text_at("{sweep}.equipment") {
+        @model.sweep(cell, item.detects, minute)
+      }
     }
   }
 
   for sweep in report.other {
     if not @reported.add(sweep.name) { return 409 }
-    @model.sweep(sweep.area, sweep.detects)
+    @model.sweep(sweep.area, sweep.detects, sweep.minute else 0)
   }
 
   204
@@ -1190,6 +1212,17 @@ fn Mirrored.expect_same_map(self, pilot: TestClient) {
   }
 }
 
+fn Mirrored.expect_same_map_later(self, pilot: TestClient) {
+  minute = Sim.below(@forecast_minutes + 1)
+  map = json.parse(pilot.get("{@path}/map?minute={minute}").body)
+  for i, name in scenario_names {
+    for at in 0..12 {
+      shown = map.at("scenarios").item(i).at("rows").item(at / 4).item(at % 4).float()
+      expect shown.is_near(@model.in_area(name, just(at % 4, at / 4), minute), 1e-9)
+    }
+  }
+}
+
 test "two searches each agree with a plain model, from opinions to their last sweeps" (
   _seed: sim.Seed,
 ) with scenarios {
@@ -1211,6 +1244,7 @@ test "two searches each agree with a plain model, from opinions to their last sw
       }
 
       search.expect_same_map(team[Sim.below(3)])
+      search.expect_same_map_later(team[0])
     }
   })
 }
@@ -1233,14 +1267,18 @@ fn set_up_team(name: Str) -> Customer {
   two_flows =
     one_cell_east.replace(`"surface"`, `"deep": {"east_mm_s": 0, "north_mm_s": 0}, "surface"`)
   body = conditions(two_flows).replace(`"bottom"`, `"deep": 10, "bottom"`).replace("bottom", sunk)
-  wide_flight = flight.replace(`"surface"`, `"deep": 10, "surface"`)
+  forecast = two_flows.replace("60", "80").replace("500", "50")
+  with_forecast = body.replace(`"boat"`, `"forecast": ` + forecast + `, "boat"`)
+  wide_flight =
+    flight.replace(`"surface"`, `"deep": 10, "surface"`).replace(`"area"`, `"minute": 30, "area"`)
 
   closed = paths[0]
   spare_seat = add_pilot(lead, closed, "{name}spare")
-  expect lead.post("{closed}/close", body).status() == 201
+  expect lead.post("{closed}/close", with_forecast).status() == 201
   expect report(lead, closed, `{"proposed": [1, 2]}`).status() == 204
   expect report(pilot, closed, wide_flight).status() == 204
-  expect lead.post("{closed}/rounds/1/next", body).status() == 201
+  expect lead.post("{closed}/rounds/1/next", with_forecast).status() == 201
+  expect pilot.get("{closed}/map?minute=30").status() == 200
   expect lead.get("{closed}/rounds/1").status() == 200
 
   Customer { people: [lead, pilot], leavers: [(spare, lead.new_request("DELETE", spare_seat, ""))] }

@@ -1,5 +1,5 @@
 // A plain model of a search's map in floats, on 4 columns and 3 rows. It shares no logic with the
-// server, and only knows currents that carry a scenario by whole cells.
+// server, and only knows currents that carry a scenario by whole cells, and steady forecasts.
 import ./boat { Detection }
 import ./grid { Area }
 import ./opinion { Opinion }
@@ -8,7 +8,12 @@ import ./opinion { Opinion }
 pub const scenario_names: List<Text> = ["surface", "deep", "bottom"]
 
 // Each key is a scenario, a column and a row, which may be up to 50 beyond the grid's.
-pub type PlainMap { cells: Map<(Text, Int, Int), F64> = Map(), gone: Map<Text, F64> = Map() }
+pub type PlainMap {
+  cells: Map<(Text, Int, Int), F64> = Map(),
+  gone: Map<Text, F64> = Map(),
+  // By scenario, in hundredths of a cell a minute to the east and to the north.
+  pub forecast: Map<Text, (Int, Int)> = Map(),
+}
 
 pub fn PlainMap.new(opinions: [Opinion]) -> PlainMap {
   var map = PlainMap {}
@@ -53,12 +58,31 @@ pub fn PlainMap.carry(edit self, drifting: Str, east: Int, north: Int) {
   @cells = moved
 }
 
-pub fn PlainMap.sweep(edit self, area: Area, detects: Detection) {
-  for scenario, percent in detects {
-    for (column, row) in places_in(area) {
-      @cells.get_or_insert((scenario, column, row), 0.0) *= 1.0 - F64(percent) / 100.0
-    }
+// How much of the square that began in a cell lies in an area at that minute.
+fn PlainMap.share(self, start: (Text, Int, Int), area: Area, minute: Int) -> F64 {
+  (east, north) = @forecast.get(start.0) else (0, 0)
+  ten_thousandths = places_in(area).sum(((column, row)) => {
+    width = 100 - (100 * (start.1 - column) + east * minute).abs()
+    height = 100 - (100 * (start.2 - row) + north * minute).abs()
+    max(width, 0) * max(height, 0)
+  })
+
+  F64(ten_thousandths) / 10_000.0
+}
+
+pub fn PlainMap.sweep(edit self, area: Area, detects: Detection, minute: Int) {
+  for start in @cells.keys() {
+    @cells[start] *= 1.0 - @share(start, area, minute) * F64(detects.get(start.0) else 0) / 100.0
   }
+}
+
+pub fn PlainMap.in_area(self, scenario: Str, area: Area, minute: Int) -> F64 {
+  var sum = 0.0
+  for start, odds in @cells {
+    if start.0 == scenario { sum += odds * @share(start, area, minute) }
+  }
+
+  sum / @total()
 }
 
 fn PlainMap.total(self) -> F64 { @cells.values().sum() + @gone.values().sum() }
