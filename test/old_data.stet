@@ -1,6 +1,6 @@
-// Runs the built server on old_data/, which was saved before opinions were counted or odds were
-// followed outside the grid. There Ann marked (18, 5) for the surface, and closed with 200 minutes
-// at 500 mm/s east, which left it all five cells off the grid.
+// Runs the built server on old_data/, which was saved before opinions were counted, odds were
+// followed outside the grid or rounds had forecasts. There Ann marked (18, 5) for the surface, and
+// closed with 200 minutes at 500 mm/s east, which left it all five cells off the grid.
 import exec
 import io
 import json { Json }
@@ -12,6 +12,7 @@ const old_files = embed "old_data/"
 data LoggedIn is Json { token: Text }
 data Search is Json { id: Text, round: Int, opinion_count: Int?? }
 data Page is Json { searches: List<Search> }
+data Round is Json { forecast_minutes: Int }
 data Odds is Json { off_grid: F64 }
 data SearchMap is Json { scenarios: List<Odds> }
 
@@ -30,6 +31,8 @@ fn check_round(api: web.Client, round: Int) -> Text {
   search = api.get_json<Page>("/searches").searches[0]
   if search.round != round { panic("the search is at the wrong round") }
   if search.opinion_count is not some(none) { panic("the count isn't null") }
+  shown = api.get_json<Round>("/searches/{search.id}/rounds/{round}")
+  if shown.forecast_minutes != 0 { panic("the round has a forecast") }
   map = api.get_json<SearchMap>("/searches/{search.id}/map")
   if map.scenarios[0].off_grid != 1.0 { panic("the odds aren't all off the grid") }
   search.id

@@ -7,12 +7,12 @@ import settings
 import unix
 import web
 
-data Joined is Json { token: Text }
-data Opened is Json { id: Text }
-data Sweep is Json { number: Int }
-data Round is Json { sweeps: List<Sweep>, home_minute: Int }
-data Odds is Json { probability: F64, off_grid: F64 }
-data SearchMap is Json { scenarios: List<Odds> }
+pub data Joined is Json { token: Text }
+pub data Opened is Json { id: Text }
+pub data Sweep is Json { number: Int }
+pub data Round is Json { sweeps: List<Sweep>, home_minute: Int }
+pub data Odds is Json { probability: F64, off_grid: F64 }
+pub data SearchMap is Json { scenarios: List<Odds> }
 
 fn SearchMap.probabilities(self) -> List<F64> { @scenarios.map(odds => odds.probability) }
 
@@ -20,18 +20,18 @@ const week = 10_080
 const whole_grid = `{"west": 0, "east": 99, "south": 0, "north": 99}`
 
 // Returns `count` copies of some JSON with commas between, each with its own number in place of #.
-fn copies(count: Int, template: Str) -> Text {
+pub fn copies(count: Int, template: Str) -> Text {
   List.filled_by(count, i => template.replace("#", "{i}")).join(",")
 }
 
-fn largest_search() -> Text {
+pub fn largest_search() -> Text {
   `{"name": "Unit 412", "grid": {"columns": 100, "rows": 100, "cell_meters": 1000}, "scenarios": [$]}`.replace(
     "$",
     copies(8, `{"name": "case #", "drifts": true}`),
   )
 }
 
-fn largest_opinion() -> Text {
+pub fn largest_opinion() -> Text {
   marks = copies(100, `{"area": $, "weight": 1000}`.replace("$", whole_grid))
   belief = `{"scenario": "case #", "weight": 1000, "marks": [$]}`.replace("$", marks)
   `{"beliefs": [$]}`.replace("$", copies(8, belief))
@@ -42,7 +42,7 @@ fn most_patches() -> Text {
 }
 
 // The whole grid goes around at top speed. The hidden patches put an edge between every two cells.
-fn longest_paths() -> Text {
+pub fn longest_paths() -> Text {
   hidden =
     `{"area": {"west": #, "east": #, "south": #, "north": #}, "east_mm_s": 0, "north_mm_s": 0}`
   eddy = `
@@ -54,16 +54,16 @@ fn longest_paths() -> Text {
   "{copies(100, hidden)},{eddy}"
 }
 
-fn period(minutes: Int, east: Int, north: Int, patches: Str = "") -> Text {
+pub fn period(minutes: Int, east: Int, north: Int, patches: Str = "") -> Text {
   flow = `"case #": {` + "{speeds(east, north)}, \"patches\": [{patches}]" + `}`
   `{"minutes": ` + "{minutes}" + `, "flows": {` + copies(8, flow) + `}}`
 }
 
-fn speeds(east: Int, north: Int) -> Text { "\"east_mm_s\": {east}, \"north_mm_s\": {north}" }
+pub fn speeds(east: Int, north: Int) -> Text { "\"east_mm_s\": {east}, \"north_mm_s\": {north}" }
 
 // Spreads an even map over 200 by 200 cells of 600 meters, with the grid in their middle. Odds that
 // leave the grid for water that's twice as fast end up twice as far apart.
-fn spreading() -> List<Text> {
+pub fn spreading() -> List<Text> {
   slow_east = `{"area": ` + whole_grid + `, ` + speeds(5_000, 0) + `}`
   slow_north = `{"area": ` + whole_grid + `, ` + speeds(0, 5_000) + `}`
   [
@@ -76,7 +76,7 @@ fn spreading() -> List<Text> {
   ]
 }
 
-fn largest_conditions(periods: [Text]) -> Text {
+pub fn largest_conditions(periods: [Text]) -> Text {
   boat =
     `{"home": {"column": 0, "row": 0}, "knots": 100, "minutes": 10080, "equipment": [$]}`.replace(
       "$",
@@ -85,14 +85,14 @@ fn largest_conditions(periods: [Text]) -> Text {
   `{"currents": [` + periods.join(",") + `], "boat": ` + boat + `}`
 }
 
-fn largest_report() -> Text {
+pub fn largest_report() -> Text {
   detects = copies(7, `"case #": 99`)
   sweep = `{"name": "flight #", "area": ` + whole_grid + `, "detects": {` + detects + `}}`
   `{"other": [$]}`.replace("$", copies(200, sweep))
 }
 
 // Starts the server, and waits until it says that it's ready.
-fn start() -> exec.Child {
+pub fn start() -> exec.Child {
   program = settings.program("PROGRAM") else panic("PROGRAM isn't set")
   options = exec.Start { output: :pipe, error: :inherit, overrides: exec.any_environment() }
   :started(server) = exec.start(program, options) else panic("the server didn't start")
@@ -100,7 +100,7 @@ fn start() -> exec.Child {
   server
 }
 
-fn send(api: web.Client, method: Str, path: Url, body: Str) {
+pub fn send(api: web.Client, method: Str, path: Url, body: Str) {
   _ = api.request(path, web.Request { method, body: :bytes("application/json", body) })
 }
 
