@@ -74,6 +74,25 @@ pub spec fn can_sail(boat: Boat, grid: Grid, from: Position, to: Position, minut
   minutes >= 0 and reach * reach >= 600 * 600 * (east * east + north * north)
 }
 
+pub proof fn waiting_is_harmless(
+  boat: Boat,
+  grid: Grid,
+  from: Position,
+  to: Position,
+  minutes: Int,
+  longer: Int,
+) {
+  require can_sail(boat, grid, from, to, minutes), longer >= minutes
+  claim can_sail(boat, grid, from, to, longer)
+
+  squares_rise(minutes * boat.knots.units * 1852, longer * boat.knots.units * 1852)
+}
+
+proof fn squares_rise(low: Int, high: Int) {
+  require 0 <= low <= high
+  claim low * low <= high * high
+}
+
 const meters_per_nautical_mile = 1852
 
 // The time for a straight leg, rounded up to whole minutes.

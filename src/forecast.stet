@@ -45,6 +45,11 @@ pub fn Forecast.check_against(
   earlier: [Period],
   boat: Boat,
 ) {
+  // Every minute of the voyage is forecast, and nothing past a week.
+  claim if succeeds and @periods.size > 0 {
+    boat.minutes <= @periods.sum(period => period.minutes) <= 10_080
+  }
+
   if not @is_given() { return }
 
   is_right_length = boat.minutes <= @minutes() <= max_minutes

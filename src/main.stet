@@ -1,9 +1,11 @@
 // Where the Glider Went: pools pilots' sealed opinions about a lost glider into a search map.
 //
 // pooling.stet makes the map, drift.stet and empty_sweep.stet update it, and planner.stet proposes
-// sweeps, which voyage.stet keeps within the boat's minutes. All of those are pure. state.stet has
-// the stored data, access.stet says who may see it, and the modules named *_routes are the API.
-// secrecy.stet proves that their replies give no opinion away.
+// sweeps, which voyage.stet keeps within the boat's minutes. If a round has a forecast, swarm.stet
+// follows the odds through it, pursuit.stet proposes the sweeps, and tracing.stet finds what each
+// reported one covered. All of those are pure. state.stet has the stored data, access.stet says who
+// may see it, and the modules named *_routes are the API. secrecy.stet proves that their replies
+// give no opinion away.
 
 import cores
 import settings

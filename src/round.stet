@@ -204,18 +204,28 @@ pub fn Round.record(
 ) {
   claim succeeds == is_acceptable(report, search, old self)
   claim if succeeds { is_recorded(report, old map, old self, map, self) }
+  claim if fails { map == old map and identical(self, old self) }
 
   @check(search, report)
   sweeps = @sweeps_in(report)
   covers = tracing.answer(@question_for(map, sweeps), ready)
-  for at, sweep in sweeps {
-    invariant counts_each(old map, sweeps[..at], covers.value, map)
-
-    map = after_empty_sweep(map, covers[at], sweep.detects)
-  }
-
+  count_each(edit map, sweeps, covers.value)
   @reported += report.proposed
   @other_sweeps += report.other
+}
+
+fn count_each(edit map: SearchMap, sweeps: [EmptySweep], covers: [Cover]) {
+  claim counts_each(old map, sweeps, covers, map)
+
+  for at, sweep in sweeps {
+    invariant counts_each(old map, sweeps[..at], covers, map)
+
+    spec earlier = map
+    map = after_empty_sweep(map, covers[at], sweep.detects)
+    prove identical(sweeps[..at + 1][..at], sweeps[..at])
+    prove counts_each(old map, sweeps[..at], covers, earlier)
+      and follows_bayes(earlier, covers[at], sweep.detects, map)
+  }
 }
 
 fn Round.check(self, search: Search, report: Report) {

@@ -1,6 +1,6 @@
 // A trip from the boat's home and back. It only accepts sweeps that fit, so a planner can be as
 // clever as it likes, and needs no proof of its own.
-import ./boat { Boat, Position, can_sail, center_of }
+import ./boat { Boat, Position, can_sail, center_of, waiting_is_harmless }
 import ./grid { Cell, Grid }
 
 // One pass over a cell. `equipment` is a position in the boat's list, and the minutes count from
@@ -56,6 +56,14 @@ pub fn Voyage.add(edit self, cell: Cell, equipment: Size, earliest: Int = 0) -> 
   from = if @sweeps.last() is some(last) { center_of(last.cell) } else { @boat.home }
   arrival = @free_minute() + @boat.travel_minutes(@grid, from, center_of(cell))
   start_minute = max(arrival, earliest)
+  proof waiting_is_harmless(
+    @boat,
+    @grid,
+    from,
+    center_of(cell),
+    arrival - @free_minute(),
+    start_minute - @free_minute(),
+  )
   end_minute = start_minute + @boat.equipment[equipment].minutes_per_cell
   home_minute = end_minute + @boat.travel_minutes(@grid, center_of(cell), @boat.home)
   if home_minute > @boat.minutes { return false }
