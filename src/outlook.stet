@@ -61,8 +61,8 @@ fn span_of(courses: [Course], grid: Grid, minutes: Int, bytes: Int) -> Int {
   shortest = max(1, (minutes * frame_bytes).ceil_div(bytes))
   longest = max(1, (4 * minutes * frame_bytes).ceil_div(bytes))
 
-  speeds = courses.flat_map(course => course.spells.map(spell => spell.flow.fastest()))
-  fastest = speeds.filter(speed => speed > 0).max() else return longest
+  fastest =
+    courses.map(course => course.fastest()).filter(speed => speed > 0).max() else return longest
   (grid.cell_meters * 500 / (fastest * 60)).clamp(shortest, longest)
 }
 

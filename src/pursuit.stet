@@ -26,9 +26,9 @@ pub fn plan(map: SearchMap, forecast: Forecast, boat: Boat) -> Plan {
   if not forecast.is_given() { return planner.plan(map, boat) }
 
   sought = map.layers.filter(layer => is_sought(layer, boat))
-  if not sought.any(layer => layer.scenario.drifts) { return planner.plan(map, boat) }
-
   quarries = sought.map(layer => Quarry(layer, map, forecast, boat))
+  if quarries.all(quarry => quarry.course.fastest() == 0) { return planner.plan(map, boat) }
+
   voyage = best_voyage(Chart(quarries, map.grid, boat), quarries.map(quarry => quarry.odds))
 
   var chance = 0.0
@@ -153,6 +153,8 @@ data Prospects {
   work: Int = 0,
 }
 
+fn Prospects.least_chance(self) -> F64 { @most_chance * negligible }
+
 fn best_voyage(chart: Chart, take odds: List<List<F64>>) -> Voyage {
   claim result.boat == chart.boat and result.grid == chart.grid
 
@@ -219,7 +221,11 @@ fn sail(take prospects: Prospects, chart: Chart, start: Choice?) -> Try {
       continue
     }
 
+    // The sweeps that filled its wait may have left it nothing to find.
     next = goals.pop() else break
+    chances = chart.chances_in(chart.frames[next.frame], next.spot, prospects.unsearched)
+    if chances[next.equipment] <= prospects.least_chance() { continue }
+
     if not voyage.add(next.spot.cell(), next.equipment, next.start_minute) {
       panic("a choice leaves time to get home")
     }
@@ -251,7 +257,7 @@ fn Prospects.best_before(edit self, goal: Choice?, chart: Chart, voyage: Voyage)
   free_minutes = (goal?.start_minute else chart.boat.minutes) - now
   most_sweeps = 1 + (chart.boat.minutes - now) / chart.quickest
   work_limit = @work + (work_budget / 2 - @work) / most_sweeps
-  least_chance = @most_chance * negligible
+  least_chance = @least_chance()
 
   var best: Choice? = none, best_rate = 0.0
   soonest = now + chart.quickest / 2

@@ -1,5 +1,6 @@
 import sim
 import ./boat { Equipment }
+import ./currents { PeriodMinutes }
 import ./grid { Area }
 import ./samples {
   any_flowing, boat_with, flowing, forecast_of, lookout, map_with, small_grid, sonar,
@@ -13,9 +14,16 @@ fn only_at(index: Int) -> List<Mass> {
   List.filled_by(12, at => if at == index { 100 } else { 0 })
 }
 
-test "a forecast changes no plan if the boat can detect nothing that drifts" {
-  (map, boat) = (map_with(only_at(1), only_at(2)), boat_with(200))
-  expect plan(map, forecast_of([flowing(200, 500)]), boat) == planner.plan(map, boat)
+test "a forecast changes no plan if the boat can detect nothing that it moves" {
+  (speed, equipment) = each((500, sonar), (0, lookout))
+  (map, boat) =
+    (map_with(List.filled_by(12, at => 1 + at % 5), only_at(2)), boat_with(200, [equipment]))
+  expect plan(map, forecast_of([flowing(200, speed)]), boat) == planner.plan(map, boat)
+}
+
+// The water only moves once the boat is home.
+fn slack_for(minutes: PeriodMinutes) -> Forecast {
+  forecast_of([flowing(minutes, 0), flowing(1, 1)])
 }
 
 test "the boat catches odds that cross the grid in a minute" {
@@ -34,12 +42,21 @@ test "the boat uses its sonar while it waits for the tide" {
   expect proposed.sweeps[0].equipment == 1 and proposed.chance > 0.95
 }
 
+test "the boat doesn't go out of its way for under a millionth of its best chance" {
+  var afloat = only_at(0).map(mass => Mass(mass * 1_000_000))
+  afloat[11] = 1
+  proposed = plan(map_with(afloat, nowhere), slack_for(900), boat_with(900, [lookout]))
+
+  // Each sweep leaves a half, so the 21st would have under a millionth of the first's chance.
+  expect proposed.sweeps.size == 20 and proposed.home_minute == 200
+}
+
 test "in still water, a long trip to rich cells still beats lingering near home" {
   grid = Grid { columns: 40, rows: 1, cell_meters: 1800 }
   afloat: List<Mass> = List.filled_by(40, at => if at < 20 { 1 } else { 6 })
   map = map_with(afloat, List.filled(40, 0), grid)
   boat = boat_with(720, [Equipment { ..lookout, minutes_per_cell: 30 }])
-  proposed = plan(map, forecast_of([flowing(720, 0)]), boat)
+  proposed = plan(map, slack_for(720), boat)
   expect proposed.chance >= planner.plan(map, boat).chance - 1e-12
 }
 

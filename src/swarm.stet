@@ -44,6 +44,9 @@ pub fn Course.new(layer: Layer, grid: Grid, forecast: Forecast) -> Course {
   Course { grid, starts, spells: spells_of(layer, forecast) }
 }
 
+// In millimeters a second, along either axis.
+pub fn Course.fastest(self) -> Int { @spells.map(spell => spell.flow.fastest()).max() else 0 }
+
 fn spells_of(layer: Layer, forecast: Forecast) -> List<Spell> {
   if not forecast.moves(layer) {
     return [Spell { minutes: forecast.minutes(), flow: Flow { east_mm_s: 0, north_mm_s: 0 } }]
