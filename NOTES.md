@@ -22,7 +22,7 @@ None.
 ## Other rules
 - With `JOIN_CODE` set, a sign-up without that exact `Join-Code` header gets 403 `bad_code`, whether or not its name is taken. The code is never saved, logged or shown, and logging in doesn't need it.
 - A join code is 16 to 100 ASCII letters, digits or hyphens. Given any other, even an empty one, the server says so and exits before it touches its data.
-- Members are trusted. A lead may add one to a team without asking, and within the quotas one member can store about 4 GB of plans.
+- Members are trusted. A lead may add one to a team without asking, and within the quotas one member can store about 4 GB of plans and 20 GB of forecasts.
 - A search's grid and scenarios are fixed when it's opened. It stays until its lead deletes it, and anyone outside its team gets 404.
 - The lead may close once there's one opinion, without waiting for the rest.
 - A report or a current can't be taken back.
@@ -35,10 +35,12 @@ None.
 - A path that comes within a billionth of a millimeter of a patch's corner, or ends that close to an edge, may count as on it.
 - Currents that magnify rounding are still answered, though they can take drift beyond rule 8. Two eddies that took turns every six hours were followed within it for 50 days, but not for 100. A tide that's timed to magnify an error a hundredfold broke it in three days.
 - Odds are followed for 50 columns and 50 rows beyond each edge of the grid, corners included. Whatever share is farther out when a round opens stays off for good, and so does what was off the grid before such odds were followed. Both kinds count as `off_grid`. Those that are followed can be swept while a forecast has them on the grid.
-- A forecast runs from the round's opening, for at least the boat's minutes and at most a week. Without one, the odds stay put during the round.
-- A proposed sweep counts halfway from its start to its end, rounded down. Any other counts at its own `minute`, which it has to give if the round has a forecast.
+- Without a forecast, the odds stay put during a round, so keep such rounds short in a fast current.
+- Within a round, a forecast follows odds however far out it takes them, so they can come back from over 50 cells away. A sweep's share of a cell's odds is rounded to millionths.
+- An `other` sweep that left out its `minute`, or was saved before sweeps had one, is shown with 0.
 - The boat sails straight between the centers of cells, and knows nothing of land. Each leg is rounded up to a whole minute.
 - A plan may sweep a cell more than once. It's empty if nothing detectable is in reach, and ends early once every sweep has under a millionth of the best one's chance.
+- With a forecast, a plan on a large map aims by where the odds are every few minutes. On the largest, with a week's voyage, that can be hours apart. Its `chance` still goes by each sweep's own minute. It also ends early after several seconds of planning, as when currents gather a whole map into a few cells that are swept hundreds of times.
 - A report is taken whole or not at all, and only for the current round, so get reports in before opening the next. Repeating a sweep's number or name in a round gets 409 `already_reported`.
 - A valid request to close shuts the opinions at once, before round 1 is planned. If it then fails, as on a restart or with a used idempotency key, they stay shut, and there's no map until the lead sends it again.
 - If a report arrives while a round is being planned, or an account with an opinion is deleted, the planning gets 409 `changed`, and can be sent again.

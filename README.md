@@ -48,7 +48,7 @@ The search's `opinion_count` is how many opinions are sealed, and from round 1 o
 
 Opinions stay sealed after closing. **But if there are only one or two, the pooled map gives them away:** one opinion is the whole map, and either of two pilots can subtract their own.
 
-Ann closes the opinions, with the currents since the glider went quiet and the boat that she has. The reply is round 1: numbered sweeps of one cell each, their start and end minutes, the minute that the boat gets home, and the chance that they find the glider.
+Ann closes the opinions, with the currents since the glider went quiet, a forecast of those to come, and the boat that she has. The reply is round 1: numbered sweeps of one cell each, their start and end minutes, the minute that the boat gets home, and the chance that they find the glider.
 
 ```sh
 CONDITIONS='{
@@ -56,6 +56,10 @@ CONDITIONS='{
     "east_mm_s": 110, "north_mm_s": 40,
     "patches": [{"area": {"west": 12, "east": 19, "south": 0, "north": 11}, "east_mm_s": 20, "north_mm_s": -60}]
   }}}],
+  "forecast": [
+    {"minutes": 240, "flows": {"surface": {"east_mm_s": 150, "north_mm_s": 30}}},
+    {"minutes": 240, "flows": {"surface": {"east_mm_s": -90, "north_mm_s": 10}}}
+  ],
   "boat": {
     "home": {"column": -5, "row": 0}, "knots": 9.5, "minutes": 480,
     "equipment": [
@@ -68,27 +72,39 @@ curl $SEARCH/close -H "$ANN" --json "$CONDITIONS"
 ```
 
 - `currents` lists periods in order, and may be empty. Each has a flow for every drifting scenario, in millimeters a second. Optional `patches` override it in their areas.
+- `forecast` is optional, and has the same form. It runs from the round's opening, which is the boat's minute 0, for at least the boat's minutes and at most a week. The round shows its length as `forecast_minutes`.
 - `detects` is the percent chance, for each scenario, that one sweep notices a glider that's in the cell. A scenario that isn't listed can't be detected.
 - `home` is where the boat starts and ends, and may be off the grid.
 
-Anyone on the team reports the sweeps that found nothing: proposed ones by number, and any others by a name of their own. The map changes at once. Ann then opens the next round, with the currents since the last. **Get every report in before that,** since a sweep can't be reported for a past round.
+Anyone on the team reports the sweeps that found nothing: proposed ones by number, and any others by a name of their own and the `minute` that they were made. The map changes at once. Ann then opens the next round, with the currents since the last one opened. **Get every report in before that,** since a sweep can't be reported for a past round.
 
 ```sh
 curl $SEARCH/rounds/1/empty-sweeps -H "$BO" --json '{
   "proposed": [1, 2, 3],
-  "other": [{"name": "coast guard flight", "area": {"west": 8, "east": 14, "south": 3, "north": 9}, "detects": {"surface": 40}}]
+  "other": [{"name": "coast guard flight", "minute": 90, "area": {"west": 8, "east": 14, "south": 3, "north": 9}, "detects": {"surface": 40}}]
 }'
 curl $SEARCH/map -H "$BO"
+curl "$SEARCH/map?minute=300" -H "$BO"
 curl $SEARCH/rounds/1/next -H "$ANN" --json "$CONDITIONS"
 ```
 
 The map has the ten `likeliest` cells, and every cell's probability as `rows[row][column]`. Each of its `scenarios` has its own `rows`, its whole `probability`, and the part of that which has drifted `off_grid`.
 
+## Searching with a forecast
+
+With a forecast, the plan aims at where the odds will be when the boat gets there, and the boat may wait for them. Its speed is over the ground, so currents don't change its legs. Without one, the odds are taken to stay put during the round.
+
+The saved map stays the map of minute 0. Each cell's odds travel through the forecast as one cell-sized square, and an empty sweep multiplies them by 1 − share × detection, where share is how much of the square lies in the swept area at the sweep's minute. Sweeps may be reported in any order. To tell an aircraft where to look, `GET /searches/:id/map?minute=N` shows the current map moved by the forecast's first N minutes.
+
+- **A long sweep counts at a single minute.** A proposed one's is halfway from its start to its end, rounded down. An `other` sweep gives its own, from 0 to `forecast_minutes`, and may only leave it out if the round has no forecast. Report a long flight in parts.
+- **Sweeps aren't worked out again if the forecast was wrong.** The next round's `currents` run from the last round's opening, and they alone move the saved map. Sweeps that were reported still count against the odds that the forecast put under them.
+- **A forecast gets 400 if it's over 200 million steps of work.** For each cell that's followed, a period's flow takes one step if it has no patches. Otherwise it takes one for each half cell that its fastest speed would cross, rounded up. The cells are the grid's, and any outside it where the saved map has odds for that scenario. If the request has `currents`, they count four times over, up to (columns + 100) × (rows + 100). So on the largest grid, a forecast's patched flows may together cross 10,000 cells, or 2,500 after currents. The opinions make no difference to that.
+
 ## How the map drifts
 
 Each cell's center moves at the speed of the water that it's in, and changes speed where it crosses a patch's edge. A patch over column 5 reaches from 4.5 to 5.5. After the request's last period, the cell's odds are shared among the cells that it overlaps.
 
-**Odds are followed for 50 columns and 50 rows beyond each edge of the grid,** corners included, as if its cells went on. Out there they move at the flow's own speed and can't be swept, but a later current can bring them back. Whatever share is farther out when a round opens stays off for good, and so does what a release without this rule left off the grid. `off_grid` counts both kinds.
+**Odds are followed for 50 columns and 50 rows beyond each edge of the grid,** corners included, as if its cells went on. Out there they move at the flow's own speed and can't be swept, but a later current or a forecast can bring them back. Whatever share is farther out when a round opens stays off for good, and so does what a release without this rule left off the grid. `off_grid` counts both kinds.
 
 **Exactly on an edge or a corner, the glider takes the fastest way that's open, and stays put if there's none.** A tie goes to the way that runs more to the east, and then to the north.
 
@@ -111,7 +127,7 @@ Each cell's center moves at the speed of the water that it's in, and changes spe
 | `DELETE /searches/:id/pilots/:pilot` | the lead, or that pilot | Removes one by id |
 | `PUT`, `GET /searches/:id/opinion` | the team | Seals, revises or reads the caller's own opinion |
 | `POST /searches/:id/close` | the lead | Closes and pools the opinions, and opens round 1 |
-| `GET /searches/:id/map` | the team | Shows the current map |
+| `GET /searches/:id/map` | the team | Shows the current map, or with `?minute=`, where the forecast takes it |
 | `GET /searches/:id/rounds/:number` | the team | Shows a round's sweeps, and which were reported |
 | `POST /searches/:id/rounds/:number/empty-sweeps` | the team | Reports sweeps that found nothing |
 | `POST /searches/:id/rounds/:number/next` | the lead | Ends that round, and opens the next |
@@ -129,7 +145,7 @@ The proofs take the store and the server library at their word, and say nothing 
 - No route adds or revises an opinion after closing, or changes someone else's except by deleting the whole search.
 - What another pilot's opinion says makes no difference to any GET, to sealing an opinion, to a report, to the planning of a later round, or to whether and how closing or the planning of round 1 is refused. The one way that it comes out is in the pool that closing saves. The team does see who has given one, and how many there are.
 - No route pools the opinions, or plans on them, until they're closed.
-- Only the team sees the map, and only once there is one, which is from closing.
+- Only the team sees the map, and only once there is one, which is from closing. They can ask for any minute of the current round's forecast, and no other.
 
 **Pooling**
 
@@ -142,18 +158,21 @@ The proofs take the store and the server library at their word, and say nothing 
 
 **Rounds**
 
-- A round's map is the pool, or the last saved map, after the request's drift, and its sweeps are planned on that map. It isn't saved if an opinion or the map changed during the planning.
+- A round's map is the pool, or the last saved map, moved by the request's `currents` and not by its forecast. Its sweeps are planned on that map and that forecast. It isn't saved if an opinion or the map changed during the planning.
+- A forecast is only accepted if it lasts from the boat's minutes to a week.
 - Currents don't move a scenario that doesn't drift, don't change any scenario's total odds, and don't bring back what was too far out to follow. The step that puts each share of odds in its cell gives it up exactly when that cell is over 50 columns or rows from the grid. Where the currents take odds, and that those outside the grid go on drifting, is only tested.
-- The boat can sail to each proposed sweep in turn at its stated speed, make it, and be home within its minutes. The team is shown those same sweeps. That any are proposed is only tested.
+- The boat can sail to each proposed sweep in turn at its stated speed, wait for it, make it, and be home within its minutes. The team is shown those same sweeps. That any are proposed is only tested.
 - No route edits a search's grid or scenarios, reopens it, opens a round out of order or changes a past one.
 
 **Empty sweeps**
 
-- A sweep multiplies each swept cell's odds by the chance that it missed the glider there, as Bayes' rule says. That's rounded up to a whole unit, and a sweep leaves a map of at least 5 x 10^14 units. NOTES.md says how the rounding can add up.
-- It never lowers the odds of a scenario that its equipment couldn't detect, of a cell that wasn't swept, or of what's off the grid. It never takes a cell's odds to zero.
-- A cell where it could have found the glider loses odds against any where it couldn't, unless the cell is down to under 100 units.
-- A teammate's report on the current round is taken exactly when it's within the limits, and each of its sweeps is possible and new. A number or a name that the round already lists is refused.
-- The saved map takes in each of a report's sweeps once, with that sweep's own cell and equipment, and the saved round lists them. No other map or round changes.
+Which odds a forecast puts in the swept water, and what share of them, is only tested. These take that share as given. It's proved that a scenario that doesn't drift, or any in a round with no forecast, is swept in just the cells of the sweep's area.
+
+- A sweep multiplies each cell's odds by 1 − share × detection, as Bayes' rule says, and moves none of them. That's rounded up to a whole unit, and a sweep leaves a map of at least 5 x 10^14 units. NOTES.md says how the rounding can add up.
+- It never lowers the odds of a scenario that its equipment couldn't detect, of a cell that had no share in the swept water, on the grid or outside it, or of what's off for good. It never takes a cell's odds to zero.
+- A cell of the grid whose odds it could have found loses odds against any whose it couldn't, unless it would lose under one unit. If it's wholly swept, that means that it's down to under 100.
+- A teammate's report on the current round is taken exactly when it's within the limits, and each of its sweeps is possible and new, with a minute if it needs one, and none beyond the forecast. A number or a name that the round already lists is refused.
+- The saved map takes in each of a report's sweeps once, with that sweep's own area, minute and equipment and the round's own forecast, and the saved round lists them. That holds even if other reports were saved while it was being worked out. No other map or round changes.
 
 **Signing up**
 
@@ -170,11 +189,13 @@ Every saved change is checked against the quotas, and against these rules: only 
 - Teams can't see each other's searches.
 - With a join code set, a missing or wrong one is refused, and the code isn't saved, logged or shown. A malformed one stops the server before it touches its data.
 - A former pilot has no access and takes no seat. A deleted account's opinions stop counting at once, unless they're already pooled.
-- Data from before opinions were counted or odds were followed outside the grid still opens.
+- Data from before opinions were counted, odds were followed outside the grid or rounds had forecasts still opens.
 - The routes that change accounts, searches and teams give no opinion away, and nor does the step that saves a round. After closing, the lead can't tell which pilot gave which opinion.
-- Whole searches, from opinions through several rounds and restarts, show the same probabilities as a plain model. That includes valid conditions being accepted.
+- Whole searches, from opinions through several rounds and restarts, with and without forecasts, show the same probabilities as a plain model, at minute 0 and later. That includes valid conditions being accepted.
 - Conditions that don't suit the search leave it open. A closing that stops short of round 1 is finished by sending it again, and a pilot's revision can't hold it up.
 - A refused report saves nothing, and a sweep counts once even with races, retries and crashes.
 - Drift ends within a hundredth of a cell of where each scenario's own currents lead, from the grid or from within 50 cells of it. It's compared with an exact model on drawn currents, and NOTES.md says where its precision runs out.
 - Drift follows the rule for edges and corners, and cutting a period into shorter ones doesn't change the map.
-- A plan is useful, and has the chance that it states. It's a greedy one, and may not be the best.
+- A sweep's share of each cell's odds is the one that the exact model gives at its minute, and the order of reports doesn't change the map.
+- With the heaviest forecast that's allowed, the map at its last minute and a report of 200 sweeps are still answered.
+- A plan is useful, waits for odds where that pays, and has the chance that it states. It's a greedy one, and may not be the best.
