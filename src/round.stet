@@ -150,8 +150,9 @@ pub spec fn is_recorded(
   round: Round,
 ) -> Bool {
   sweeps = old_round.sweeps_in(report)
+  question = Question(old_map, old_round.forecast, sweeps.map(sweep => sweep.look))
   lists_each(sweeps, old_round.plan, report)
-    and counts_each(old_map, sweeps, covers_of(old_round.question_for(old_map, sweeps)), map)
+    and counts_each(old_map, sweeps, covers_of(question), map)
     and round.reported == old_round.reported + report.proposed
     and identical(round.other_sweeps, old_round.other_sweeps + report.other)
     and identical(round.plan, old_round.plan)

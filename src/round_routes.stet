@@ -117,6 +117,13 @@ pub fn prepare(
     }
   }
 
+  // The round keeps the request's forecast, which lasts from the boat's minutes to a week.
+  claim if succeeds and result is some((_, round)) {
+    minutes = conditions.forecast.sum(period => period.minutes)
+    identical(round.forecast.periods.value, conditions.forecast)
+      and (conditions.forecast.size == 0 or conditions.boat.minutes <= minutes <= 10_080)
+  }
+
   lead = access.lead(state, caller, id)
   if not state.is_closed(id) or state.current_round(id) != previous { return none }
 
