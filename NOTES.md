@@ -18,6 +18,8 @@ None.
 12. A forecast never moves the saved map, so no minute of drift is counted twice.
 13. What the sealed opinions say makes no difference to whether closing is refused.
 14. Once a round is open, neither its map at any minute nor the report of a single sweep is refused as too much work.
+15. A trial changes nothing: every later answer is what it would have been without it.
+16. If the lead opens the round with a trial's body, and nothing has changed in between, the round and the map are exactly those that the trial showed.
 
 ## Other rules
 - With `JOIN_CODE` set, a sign-up without that exact `Join-Code` header gets 403 `bad_code`, whether or not its name is taken. The code is never saved, logged or shown, and logging in doesn't need it.
@@ -44,6 +46,9 @@ None.
 - A report is taken whole or not at all, and only for the current round, so get reports in before opening the next. Repeating a sweep's number or name in a round gets 409 `already_reported`.
 - A valid request to close shuts the opinions at once, before round 1 is planned. If it then fails, as on a restart or with a used idempotency key, they stay shut, and there's no map until the lead sends it again.
 - If a report arrives while a round is being planned, or an account with an opinion is deleted, the planning gets 409 `changed`, and can be sent again.
+- There's no trial of round 1, even for the lead. Before closing it would break rule 1. After a closing that stopped short it could too, since trials before and after an account is deleted would differ by that pilot's opinion.
+- There's no trial after round 200, since no round would open. A bad body gets its 400 before either of those refusals, as it does when a round is opened.
+- A trial goes by the search as it was when its work began, so a report that arrives meanwhile doesn't get it 409 `changed`. It ignores an idempotency key, and doesn't use one up.
 - A grid has up to 100 by 100 cells of up to 100 km, and a search up to 8 scenarios, 50 team members, 100 opinions and 200 rounds. A member leads up to 50 searches. A name has up to 100 bytes.
 - An opinion has up to 100 marks for each scenario, and up to 256 KiB.
 - A boat has up to a week of minutes, 0.1 to 100 knots and 8 pieces of equipment, and its home is within 10,000 columns and rows of the grid's southwest corner.
