@@ -205,7 +205,10 @@ test "not even the lead can tell what a pilot thinks, short of closing" with sce
         () => bo.put("{path}/opinion", sure_of("bottom", 3, 2)),
       )
 
-      for outsider in [ann, cy, anonymous()] { _ = report(outsider, path, flight) }
+      for outsider in [ann, cy, anonymous()] {
+        _ = report(outsider, path, flight)
+        _ = outsider.post("{path}/trial", conditions("[]"))
+      }
     },
     except: ["POST /searches/:id/close"],
   )
@@ -298,6 +301,7 @@ test "a deleted account's opinion is left out of a pool, but not taken out of on
 }
 
 test "even after closing, the lead can't tell which pilot said what" with scenarios {
+  set_time_limit(5m)
   two_worlds.run(with_server, worlds => {
     (ann, bo, cy) = (sign_up("ann"), sign_up("bo"), sign_up("cy"))
     path = open_search(ann, ["bo", "cy"])
@@ -310,6 +314,7 @@ test "even after closing, the lead can't tell which pilot said what" with scenar
 
     expect close(ann, path, one_cell_east).status() == 201
     expect report(ann, path, flight).status() == 204
+    expect ann.post("{path}/trial", conditions(one_cell_east)).status() == 200
     expect ann.post("{path}/rounds/1/next", conditions("[]")).status() == 201
     expect ann.get("{path}/rounds/2").status() == 200
   })
@@ -574,8 +579,10 @@ fn roster(client: TestClient, path: Str) -> Text {
 }
 
 // Each cell that has odds, from the southwest, and then the surface's odds of being off the grid.
-fn odds(client: TestClient, path: Str) -> Text {
-  map = json.parse(client.get("{path}/map").body)
+fn odds(client: TestClient, path: Str) -> Text { odds_in(client.get("{path}/map").body) }
+
+fn odds_in(map_json: Str) -> Text {
+  map = json.parse(map_json)
   listed(map.at("rows"), map.at("scenarios").item(0).at("off_grid").float())
 }
 
@@ -784,6 +791,7 @@ test "currents that closing accepts may be too long once there are odds outside 
 
     expect near.after(100, eastward(500)) == "1.0000 off"
     expect near.lead.post("{near.path}/rounds/1/next", body).text_at("field") == "currents"
+    expect near.lead.post("{near.path}/trial", body).text_at("field") == "currents"
   })
 }
 
@@ -1060,6 +1068,175 @@ test "a sweep never lowers odds that are off for good" with scenarios {
   })
 }
 
+// A search that's at round 1, with all of its odds still at (5, 5).
+fn ready_for_trials() -> Adrift {
+  search = afloat_or_sunk(5)
+  expect search.close(drifting([])).status() == 201
+  search
+}
+
+// The boat stays home.
+fn drifting(currents: [Period]) -> Conditions {
+  Conditions { currents, boat: lookout_from(8, -24, 0) }
+}
+
+fn Adrift.trial(self, conditions: Conditions) -> Reply {
+  @lead.post("{@path}/trial", json.encode(conditions))
+}
+
+fn Adrift.open_next(self, conditions: Conditions) -> Reply {
+  @lead.post("{@path}/rounds/{@lead.get(@path).int_at("round")}/next", json.encode(conditions))
+}
+
+test "a trial shows what a boat would find, and opens no round" with scenarios {
+  with_server(() => {
+    search = ready_for_trials()
+    trial = search.trial(just_in_time())
+    expect trial.status() == 200 and trial.int_at("round.number") == 2
+    expect trial.int_at("round.forecast_minutes") == 200
+    expect json.parse(trial.body).at("round").at("chance").float().is_near(0.3, 1e-9)
+    expect trial.json_at("round.sweeps")
+      == `[{"number":1,"cell":{"column":8,"row":5},"equipment":"lookout","start_minute":94,"end_minute":106,"is_reported":false}]`
+    expect odds_in(trial.json_at("map")) == "1.0000 at (5, 5)"
+
+    var slower = just_in_time()
+    slower.boat.knots = 9
+    too_slow = search.trial(slower)
+    expect too_slow.json_at("round.sweeps") == "[]" and too_slow.json_at("round.chance") == "0"
+
+    search.expect_only_round_1()
+    kill()
+    start([])
+    search.expect_only_round_1()
+  })
+}
+
+fn Adrift.expect_only_round_1(self) {
+  expect @lead.get(@path).int_at("round") == 1 and @lead.get("{@path}/rounds/2").status() == 404
+  refusal = @lead.post("{@path}/rounds/2/empty-sweeps", `{"proposed": [1]}`)
+  expect refusal.status() == 409 and refusal.text_at("error") == "wrong_round"
+  expect @lead.get("{@path}/map?minute=1").status() == 400
+}
+
+test "a trial's currents don't move the search's map" with scenarios {
+  with_server(() => {
+    search = ready_for_trials()
+    mistyped = search.trial(drifting([flowing(400, 5000)]))
+    expect odds_in(mistyped.json_at("map")) == "0.5000 at (5, 5), 0.5000 off"
+    for _ in 0..2 {
+      trial = search.trial(drifting([flowing(400, 500)]))
+      expect trial.int_at("round.drift_minutes") == 400
+      expect odds_in(trial.json_at("map")) == "0.5000 at (5, 5), 0.5000 at (17, 5)"
+    }
+
+    expect odds(search.lead, search.path) == "1.0000 at (5, 5)"
+  })
+}
+
+test "opening a round gives just what its trial showed" with scenarios {
+  with_server(() => {
+    search = ready_for_trials()
+    conditions = Conditions {
+      currents: [flowing(100, 250)],
+      forecast: [flowing(300, 500)],
+      boat: lookout_from(0, 0, 300),
+    }
+
+    trial = search.trial(conditions)
+    expect trial.int_at("round.sweeps.size") > 0
+    expect search.open_next(conditions).body == trial.json_at("round")
+    expect search.lead.get("{search.path}/map").body == trial.json_at("map")
+    expect search.trial(conditions).int_at("round.number") == 3
+  })
+}
+
+test "a trial takes in the sweeps so far, and leaves the round open for more" with scenarios {
+  with_server(() => {
+    (search, bo) = (ready_for_trials(), sign_up("bo"))
+    _ = add_pilot(search.lead, search.path, "bo")
+    tide = drifting([flowing(200, 500)])
+    expect odds_in(search.trial(tide).json_at("map")) == "0.5000 at (5, 5), 0.5000 at (11, 5)"
+
+    flown = json.encode(Report { other: [flight_over(just(5, 5), 0)] })
+    expect report(bo, search.path, flown).status() == 204
+    expect odds_in(search.trial(tide).json_at("map")) == "0.8333 at (5, 5), 0.1667 at (11, 5)"
+  })
+}
+
+test "anyone on the team may ask for a trial, and nobody else" with scenarios {
+  with_server(() => {
+    (search, bo, cy) = (ready_for_trials(), sign_up("bo"), sign_up("cy"))
+    seat = add_pilot(search.lead, search.path, "bo")
+    (route, body) = ("{search.path}/trial", json.encode(just_in_time()))
+    trial = bo.post(route, body)
+    expect trial.status() == 200 and trial.body == search.trial(just_in_time()).body
+    expect bo.post("{search.path}/rounds/1/next", body).status() == 403
+
+    expect search.lead.delete(seat).status() == 204
+    for outsider in [bo, cy] {
+      expect outsider.post(route, body).status() == 404
+      expect outsider.post(route, body.replace("surface", "sky")).status() == 404
+    }
+
+    expect anonymous().post(route, body).status() == 401
+  })
+}
+
+test "a trial refuses a bad body just as opening a round does" with scenarios {
+  with_server(() => {
+    search = ready_for_trials()
+    good = json.encode(just_in_time())
+    bad: List<(Text, Text)> = [
+      (json.encode(Conditions { ..just_in_time(), forecast: [flowing(199, 500)] }), "forecast"),
+      (json.encode(drifting([Period { minutes: 200, flows: Map() }])), "currents[0].flows"),
+      (good.replace(`"surface":60`, `"sky":60`), "boat.equipment[0].detects"),
+      (
+        good.replace(`"minutes_per_cell":12`, `"minutes_per_cell":0`),
+        "boat.equipment[0].minutes_per_cell",
+      ),
+    ]
+
+    for (body, field) in bad {
+      refusal = search.lead.post("{search.path}/trial", body)
+      expect refusal.status() == 400 and refusal.text_at("field") == field
+      expect refusal.body == search.lead.post("{search.path}/rounds/1/next", body).body
+    }
+  })
+}
+
+test "there's no trial until round 1 has opened" with scenarios {
+  with_server(() => {
+    (ann, bo, path) = divided_team()
+    (route, body) = ("{path}/trial", conditions("[]"))
+    for pilot in [ann, bo] {
+      refusal = pilot.post(route, body)
+      expect refusal.status() == 409 and refusal.text_at("error") == "sealed"
+    }
+
+    expect bo.post(route, body.replace("bottom", "botom")).text_at("field")
+      == "boat.equipment[0].detects"
+    expect bo.put("{path}/opinion", sure_of("bottom", 3, 2)).status() == 204
+
+    // This closing stops short of round 1.
+    prying = ann.with_header("idempotency-key", "used")
+    _ = open_search(prying)
+    expect close(prying, path).text_at("error") == "key_reused"
+    expect ann.post(route, body).text_at("error") == "sealed"
+
+    expect close(ann, path).status() == 201 and bo.post(route, body).status() == 200
+  })
+}
+
+test "a trial neither repeats an answer for an idempotency key, nor uses one up" with scenarios {
+  with_server(() => {
+    plain = ready_for_trials()
+    search = Adrift { ..plain, lead: plain.lead.with_header("idempotency-key", "k") }
+    expect search.trial(drifting([])).int_at("round.number") == 2
+    expect search.open_next(just_in_time()).status() == 201
+    expect search.trial(drifting([])).int_at("round.number") == 3
+  })
+}
+
 fn with_deep_drift(search: Str) -> Text {
   search.replace(`{"name": "bottom"`, `{"name": "deep", "drifts": true}, {"name": "bottom"`)
 }
@@ -1272,11 +1449,18 @@ fn set_up_team(name: Str) -> Customer {
   wide_flight =
     flight.replace(`"surface"`, `"deep": 10, "surface"`).replace(`"area"`, `"minute": 30, "area"`)
 
+  // This doesn't have the team's name, so that it can only be in the reply if it was stored.
+  patch = json.encode(Patch { area: just(1, 1), east_mm_s: 20, north_mm_s: 0 })
+  tried = with_forecast
+    .replace(sunk, "surface")
+    .replace(`"north_mm_s": 0`, "\"north_mm_s\": 0, \"patches\": [{patch}, {patch}]")
+
   closed = paths[0]
   spare_seat = add_pilot(lead, closed, "{name}spare")
   expect lead.post("{closed}/close", with_forecast).status() == 201
   expect report(lead, closed, `{"proposed": [1, 2]}`).status() == 204
   expect report(pilot, closed, wide_flight).status() == 204
+  expect pilot.post("{closed}/trial", tried).status() == 200
   expect lead.post("{closed}/rounds/1/next", with_forecast).status() == 201
   expect pilot.get("{closed}/map?minute=30").status() == 200
   expect lead.get("{closed}/rounds/1").status() == 200

@@ -52,7 +52,7 @@ pub fn map_for(state: State, caller: SignedIn<Text>, id: Str, minute: Int) -> Ma
   view(forecast.map_at(map, minute))
 }
 
-fn view(map: SearchMap) -> MapView {
+pub fn view(map: SearchMap) -> MapView {
   total = map.total()
   combined: List<Mass> =
     List.filled_by(map.grid.cell_count(), at => map.layers.sum(layer => layer.cells[at]))

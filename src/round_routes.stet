@@ -1,4 +1,4 @@
-// Opening and reading rounds. Closing the opinions opens the first.
+// Opening, trying out and reading rounds. Closing the opinions opens the first.
 import error
 import json { Json }
 import server/http { Created, Reply, Request, Response, SignedIn }
@@ -9,6 +9,7 @@ import ./boat { Boat }
 import ./currents { Period }
 import ./forecast { Forecast }
 import ./grid { Cell }
+import ./map_routes { MapView }
 import ./pooling { is_pool_of }
 import ./round { OtherSweep, Round, RoundNumber, is_opened_from, open_round }
 import ./search { Search }
@@ -18,6 +19,7 @@ import ./state { database, State }
 pub fn add_routes(edit router: http.Router<Text>) {
   router.read("GET /searches/:id/rounds/:number", show)
   router.with(http.Options { max_body: 2 << 20, time_limit: 5m, memory: 512 << 20 }, group => {
+    group.read("POST /searches/:id/trial", try_out)
     group.write("POST /searches/:id/close", close)
     group.write("POST /searches/:id/rounds/:number/next", open_next)
   })
@@ -31,6 +33,10 @@ fn Conditions.check_against(self, search: Search, layers: [Layer]) {
   currents.check_against(@currents, search, layers)
   @boat.check_against(search)
   @as_forecast().check_against(search, layers, @currents, @boat)
+}
+
+fn Conditions.open_from(self, map: SearchMap) -> (SearchMap, Round) {
+  open_round(map, @currents, @as_forecast(), @boat)
 }
 
 // The opinions are closed in a change of their own, before they're pooled. That's the opposite of
@@ -127,14 +133,12 @@ pub fn prepare(
   lead = access.lead(state, caller, id)
   if not state.is_closed(id) or state.current_round(id) != previous { return none }
 
-  saved: List<Layer> = if state.maps.has(id) { lead.map(state).layers } else { [] }
-  conditions.check_against(lead.search(state), saved)
-  open_round(
-    starting_map(state, lead, id),
-    conditions.currents,
-    conditions.as_forecast(),
-    conditions.boat,
-  )
+  conditions.check_against(lead.search(state), saved_layers(state, lead, id))
+  conditions.open_from(starting_map(state, lead, id))
+}
+
+fn saved_layers(state: State, viewer: access.Teammate, id: Str) -> List<Layer> {
+  if state.maps.has(id) { viewer.map(state).layers } else { [] }
 }
 
 fn starting_map(state: State, lead: access.Teammate, id: Str) -> SearchMap {
@@ -203,6 +207,26 @@ fn have_same_evidence(a: State, b: State, id: Str) -> Bool {
 
 fn changed_meanwhile() -> error.Error {
   error.conflict("the search changed meanwhile, so try again", code: "changed")
+}
+
+pub data TrialView is Json { round: RoundView, map: MapView }
+
+// It's a POST for the sake of its body, but a `read`, so it can't save anything.
+fn try_out(caller: SignedIn<Text>, request: Request, id: Str, conditions: Conditions) -> TrialView {
+  database.read(request, state => trial_for(state, caller, id, conditions))
+}
+
+// A trial only starts from a saved map, and never from the opinions, so there's none of round 1.
+pub fn trial_for(
+  state: State,
+  caller: SignedIn<Text>,
+  id: Str,
+  conditions: Conditions,
+) -> TrialView {
+  viewer = access.teammate(state, caller, id)
+  conditions.check_against(viewer.search(state), saved_layers(state, viewer, id))
+  (map, round) = conditions.open_from(viewer.map(state))
+  TrialView { round: view(state.current_round(id) + 1, round), map: map_routes.view(map) }
 }
 
 data SweepView {
