@@ -1227,6 +1227,24 @@ test "there's no trial until round 1 has opened" with scenarios {
   })
 }
 
+test "trials don't use up rounds, and there's none of a round that couldn't open" with scenarios {
+  with_server(() => {
+    search = ready_for_trials()
+    for number in 2..=200 {
+      expect search.trial(drifting([])).int_at("round.number") == number
+      expect search.open_next(drifting([])).int_at("number") == number
+    }
+
+    refusal = search.trial(drifting([]))
+    expect refusal.status() == 409 and refusal.text_at("error") == "too_many_rounds"
+    expect search.open_next(drifting([])).status() == 409
+
+    unforecast = Conditions { ..just_in_time(), forecast: [flowing(199, 500)] }
+    expect search.trial(unforecast).text_at("field") == "forecast"
+    expect search.open_next(unforecast).text_at("field") == "forecast"
+  })
+}
+
 test "a trial neither repeats an answer for an idempotency key, nor uses one up" with scenarios {
   with_server(() => {
     plain = ready_for_trials()

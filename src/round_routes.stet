@@ -14,7 +14,7 @@ import ./pooling { is_pool_of }
 import ./round { OtherSweep, Round, RoundNumber, is_opened_from, open_round }
 import ./search { Search }
 import ./search_map { Layer, SearchMap }
-import ./state { database, State }
+import ./state { database, max_rounds, State }
 
 pub fn add_routes(edit router: http.Router<Text>) {
   router.read("GET /searches/:id/rounds/:number", show)
@@ -225,8 +225,13 @@ pub fn trial_for(
 ) -> TrialView {
   viewer = access.teammate(state, caller, id)
   conditions.check_against(viewer.search(state), saved_layers(state, viewer, id))
+  number = state.current_round(id) + 1
+  if number > max_rounds {
+    fail error.conflict("this search can't have another round", code: "too_many_rounds")
+  }
+
   (map, round) = conditions.open_from(viewer.map(state))
-  TrialView { round: view(state.current_round(id) + 1, round), map: map_routes.view(map) }
+  TrialView { round: view(number, round), map: map_routes.view(map) }
 }
 
 data SweepView {

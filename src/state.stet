@@ -9,7 +9,7 @@ import ./search { Search }
 import ./search_map { SearchMap }
 
 const max_searches_led = 50
-const max_rounds = 200
+pub const max_rounds = 200
 const max_team_size = 50
 const max_opinions = 100  // More than a team has, since an opinion stays when its pilot goes.
 
