@@ -1227,6 +1227,30 @@ test "there's no trial until round 1 has opened" with scenarios {
   })
 }
 
+test "a trial that races with a report and the next round shows one moment, and disturbs neither"
+    with scenarios {
+  with_server(() => {
+    (search, tide) = (ready_for_trials(), drifting([flowing(200, 500)]))
+    replies = simulate(only: [], () => tasks.map_index(3, i => {
+      if i < 2 { return search.trial(tide) }
+      expect search.report([flight_over(just(5, 5), 0)]).status() == 204
+      search.open_next(tide)
+    }))
+
+    moments: List<(Int, Text)> = [
+      (2, "0.5000 at (5, 5), 0.5000 at (11, 5)"),
+      (2, "0.8333 at (5, 5), 0.1667 at (11, 5)"),
+      (3, "0.8333 at (5, 5), 0.1667 at (17, 5)"),
+    ]
+
+    for trial in replies[..2] {
+      expect moments.has((trial.int_at("round.number"), odds_in(trial.json_at("map"))))
+    }
+
+    expect replies[2].status() == 201 and odds(search.lead, search.path) == moments[1].1
+  })
+}
+
 test "trials don't use up rounds, and there's none of a round that couldn't open" with scenarios {
   with_server(() => {
     search = ready_for_trials()
@@ -1294,7 +1318,8 @@ fn mirrored_search(team: [TestClient]) -> Mirrored {
   Mirrored { path, model: PlainMap(opinions.values()) }
 }
 
-fn Mirrored.open_round(edit self, lead: TestClient) {
+// The pilot tries it out first.
+fn Mirrored.open_round(edit self, lead: TestClient, pilot: TestClient) {
   var tide = Period { minutes: 600, flows: Map() }
   for name in ["deep", "surface"] {
     // A far move leaves only some of the grid's cells close enough to be followed.
@@ -1324,7 +1349,15 @@ fn Mirrored.open_round(edit self, lead: TestClient) {
 
   route = if @number == 0 { "{@path}/close" } else { "{@path}/rounds/{@number}/next" }
   body = json.encode(Conditions { currents: [tide], forecast, boat: boat_with(200, @equipment) })
-  expect lead.post(route, body).status() == 201
+  (trial, round) = (pilot.post("{@path}/trial", body), lead.post(route, body))
+  expect round.status() == 201
+  if @number == 0 {
+    expect trial.text_at("error") == "sealed"
+  } else {
+    expect trial.json_at("round") == round.body
+    expect trial.json_at("map") == pilot.get("{@path}/map").body
+  }
+
   @number += 1
   @reported = Set()
 }
@@ -1428,7 +1461,7 @@ test "two searches each agree with a plain model, from opinions to their last sw
     for _ in 0..12 {
       edit search = searches[Sim.below(2)]
       if search.number == 0 or Sim.below(4) == 3 {
-        search.open_round(team[0])
+        search.open_round(team[0], team[Sim.below(3)])
       } else {
         search.report(team[Sim.below(3)])
       }
