@@ -6,7 +6,7 @@ import settings
 import web
 import ./run {
   Joined, Opened, Round, SearchMap, copies, largest_conditions, largest_opinion, largest_report,
-  largest_search, longest_paths, period, send, speeds, spreading, start,
+  largest_search, longest_paths, period, send, speeds, spreading, start, try_then_open,
 }
 
 // Each hour's flows differ, and have 10 patches. No speed is over 500.
@@ -71,6 +71,8 @@ fn heaviest_week(api: web.Client) {
   if (map.scenarios[7].probability - 1.0 / (1.0 + 7.0 * 0.75)).abs() > 1e-6 {
     panic("the flights didn't count")
   }
+
+  try_then_open(api, id, 1, conditions.replace(spreading().join(","), ""))
 }
 
 fn main() {

@@ -1,8 +1,8 @@
 // Runs the built server on real sockets and files, with the largest grid, opinion, voyage and
 // report that it allows, and nearly the most drifting, both straight and in circles. Then it does
-// the same with odds in every cell that's followed outside the grid.
+// the same with odds in every cell that's followed outside the grid, and a trial first.
 import exec
-import json { Json }
+import json { Json, RawJson }
 import settings
 import unix
 import web
@@ -13,6 +13,7 @@ pub data Sweep is Json { number: Int }
 pub data Round is Json { sweeps: List<Sweep>, home_minute: Int }
 pub data Odds is Json { probability: F64, off_grid: F64 }
 pub data SearchMap is Json { scenarios: List<Odds> }
+data Trial is Json { round: RawJson, map: RawJson }
 
 fn SearchMap.probabilities(self) -> List<F64> { @scenarios.map(odds => odds.probability) }
 
@@ -104,6 +105,14 @@ pub fn send(api: web.Client, method: Str, path: Url, body: Str) {
   _ = api.request(path, web.Request { method, body: :bytes("application/json", body) })
 }
 
+// Opens the round after `previous`, which has to give exactly what its trial did.
+pub fn try_then_open(api: web.Client, id: Str, previous: Int, conditions: Str) {
+  trial = api.post_json<Trial>("/searches/{id}/trial", conditions)
+  round = api.post_json<RawJson>("/searches/{id}/rounds/{previous}/next", conditions)
+  map = api.get_json<RawJson>("/searches/{id}/map")
+  if round != trial.round or map != trial.map { panic("the trial showed something else") }
+}
+
 fn fill_the_margin(api: web.Client) {
   search = largest_search().replace(`"cell_meters": 1000`, `"cell_meters": 600`)
   id = api.post_json<Opened>("/searches", search).id
@@ -115,7 +124,7 @@ fn fill_the_margin(api: web.Client) {
   // With four times the cells to follow, this is as long as the eddy may run.
   circling = largest_conditions([period(312, 10_000, 0, longest_paths())])
   before = api.get_json<SearchMap>("/searches/{id}/map").scenarios[7]
-  send(api, "POST", "/searches/{id}/rounds/1/next", circling)
+  try_then_open(api, id, 1, circling)
   after = api.get_json<SearchMap>("/searches/{id}/map").scenarios[7]
   if (before.off_grid / before.probability - 0.75).abs() > 1e-6 { panic("the odds didn't spread") }
   if after.probability != before.probability { panic("an eddy changed the scenarios' odds") }
