@@ -76,7 +76,7 @@ curl $SEARCH/close -H "$ANN" --json "$CONDITIONS"
 - `detects` is the percent chance, for each scenario, that one sweep notices a glider that's in the cell. A scenario that isn't listed can't be detected.
 - `home` is where the boat starts and ends, and may be off the grid.
 
-Anyone on the team reports the sweeps that found nothing: proposed ones by number, and any others by a name of their own and the `minute` that they were made. The map changes at once. Ann then opens the next round, with the currents since the last one opened. **Get every report in before that,** since a sweep can't be reported for a past round.
+Anyone on the team reports the sweeps that found nothing: proposed ones by number, and any others by a name of their own and the `minute` that they were made. The map changes at once. Bo asks for a trial of the next round, with the currents since the last one opened, and Ann then opens it. **Get every report in before that,** since a sweep can't be reported for a past round.
 
 ```sh
 curl $SEARCH/rounds/1/empty-sweeps -H "$BO" --json '{
@@ -85,10 +85,20 @@ curl $SEARCH/rounds/1/empty-sweeps -H "$BO" --json '{
 }'
 curl $SEARCH/map -H "$BO"
 curl "$SEARCH/map?minute=300" -H "$BO"
+curl $SEARCH/trial -H "$BO" --json "$CONDITIONS"
 curl $SEARCH/rounds/1/next -H "$ANN" --json "$CONDITIONS"
 ```
 
 The map has the ten `likeliest` cells, and every cell's probability as `rows[row][column]`. Each of its `scenarios` has its own `rows`, its whole `probability`, and the part of that which has drifted `off_grid`.
+
+## Trying out a round
+
+Opening a round can't be undone, so anyone on the team may first send the same body to `POST /searches/:id/trial`. The reply has the `round` that the lead would open with it now, and the `map` that the team would then see at minute 0. It takes in every sweep that's been reported so far.
+
+A trial is never saved, its sweeps can't be reported, and the current round stays open. A bad body gets the same 400 as when a round is opened. A good one gets 409 in two cases:
+
+- `sealed`: round 1 hasn't opened, and a trial of it would give the opinions away. To try things out first, close with no currents and a boat of 0 minutes, and send the currents since the glider went quiet with round 2.
+- `too_many_rounds`: the search has had all of its 200 rounds, so no other could open.
 
 ## Searching with a forecast
 
@@ -131,6 +141,7 @@ Each cell's center moves at the speed of the water that it's in, and changes spe
 | `GET /searches/:id/rounds/:number` | the team | Shows a round's sweeps, and which were reported |
 | `POST /searches/:id/rounds/:number/empty-sweeps` | the team | Reports sweeps that found nothing |
 | `POST /searches/:id/rounds/:number/next` | the lead | Ends that round, and opens the next |
+| `POST /searches/:id/trial` | the team | Shows the next round and its map, without opening it |
 | `GET /healthz` | anyone | Says that the server is up |
 
 A refusal has an `error` code, a `message` and, for bad input, the `field`. NOTES.md has the limits and the finer rules.
@@ -143,7 +154,7 @@ The proofs take the store and the server library at their word, and say nothing 
 
 - Until closing, a teammate's opinion is taken exactly when it fits the search's scenarios and grid, apart from the quota. It's saved in its author's row, and nowhere else.
 - No route adds or revises an opinion after closing, or changes someone else's except by deleting the whole search.
-- What another pilot's opinion says makes no difference to any GET, to sealing an opinion, to a report, to the planning of a later round, or to whether and how closing or the planning of round 1 is refused. The one way that it comes out is in the pool that closing saves. The team does see who has given one, and how many there are.
+- What another pilot's opinion says makes no difference to any GET, to sealing an opinion, to a report, to a trial, to the planning of a later round, or to whether and how closing or the planning of round 1 is refused. The one way that it comes out is in the pool that closing saves. The team does see who has given one, and how many there are.
 - No route pools the opinions, or plans on them, until they're closed.
 - Only the team sees the map, and only once there is one, which is from closing. They can ask for any minute of the current round's forecast, and no other.
 
@@ -164,6 +175,11 @@ The proofs take the store and the server library at their word, and say nothing 
 - The boat can sail to each proposed sweep in turn at its stated speed, wait for it, make it, and be home within its minutes. The team is shown those same sweeps. That any are proposed is only tested.
 - No route edits a search's grid or scenarios, reopens it, opens a round out of order or changes a past one.
 
+**Trials**
+
+- Only the team gets a trial, and only once there's a map and before round 200 has opened.
+- In that time, any teammate's trial has exactly the round that the lead would get by opening the next one with the same body, and the map that they'd then see. If either is refused, both are, in the same way.
+
 **Empty sweeps**
 
 Which odds a forecast puts in the swept water, and what share of them, is only tested. These take that share as given. It's proved that a scenario that doesn't drift, or any in a round with no forecast, is swept in just the cells of the sweep's area.
@@ -178,7 +194,7 @@ Which odds a forecast puts in the swept water, and what share of them, is only t
 
 - `POST /join` only makes an account after the request has passed the check of its join code, and no other route signs anyone up with a password. The check itself is only tested.
 
-The compiler also checks, for routes that are added later too, that an opinion is only unsealed for its author's GET or to open a round, and that a sweep is only applied by a report.
+The compiler also checks, for routes that are added later too, that an opinion is only unsealed for its author's GET or to open a round, and that a sweep is only applied by a report. It checks that a trial saves nothing, too.
 
 ## What's checked as it runs
 
@@ -197,5 +213,6 @@ Every saved change is checked against the quotas, and against these rules: only 
 - Drift ends within a hundredth of a cell of where each scenario's own currents lead, from the grid or from within 50 cells of it. It's compared with an exact model on drawn currents, and NOTES.md says where its precision runs out.
 - Drift follows the rule for edges and corners, and cutting a period into shorter ones doesn't change the map.
 - A sweep's share of each cell's odds is the one that the exact model gives at its minute, and the order of reports doesn't change the map.
-- With the heaviest forecast that's allowed, the map at its last minute and a report of 200 sweeps are still answered.
+- With the heaviest forecast that's allowed, a trial, the map at its last minute and a report of 200 sweeps are still answered.
+- A trial uses up no round or idempotency key, and one that races with a report or the next round shows the search at a single moment. The 409 codes for trials are only tested too.
 - A plan is useful, waits for odds where that pays, and has the chance that it states. It's a greedy one, and may not be the best.

@@ -5,7 +5,7 @@
 // follows the odds through it, pursuit.stet proposes the sweeps, and tracing.stet finds what each
 // reported one covered. All of those are pure. state.stet has the stored data, access.stet says who
 // may see it, and the modules named *_routes are the API. secrecy.stet proves that their replies
-// give no opinion away.
+// give no opinion away, and proofs/true_trial.stet that a trial shows the round that would open.
 
 import cores
 import settings
@@ -23,6 +23,7 @@ import ./empty_sweep
 import ./join_code
 import ./map_routes
 import ./opinion_routes
+import ./proofs/true_trial
 import ./report_routes
 import ./round
 import ./round_routes

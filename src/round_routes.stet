@@ -155,7 +155,7 @@ fn no_opinions() -> error.Error {
   error.conflict("nobody has given an opinion", code: "no_opinions")
 }
 
-fn save_round(
+pub fn save_round(
   edit state: State,
   snapshot: State,
   previous: Int,
@@ -223,6 +223,14 @@ pub fn trial_for(
   id: Str,
   conditions: Conditions,
 ) -> TrialView {
+  // Only the team gets one, and only of a round from the second to the last that could open.
+  claim if succeeds {
+    state.seats.has((id, caller.id))
+      and state.map_of(id) is not none
+      and result.round.number == state.current_round(id) + 1
+      and result.round.number <= 200
+  }
+
   viewer = access.teammate(state, caller, id)
   conditions.check_against(viewer.search(state), saved_layers(state, viewer, id))
   number = state.current_round(id) + 1

@@ -26,9 +26,9 @@ fn swapped(state: State, swap: Swap) -> State {
   other
 }
 
-type Outcome<T> = replied(T) | refused(error.Error)
+pub type Outcome<T> = replied(T) | refused(error.Error)
 
-fn outcome<T>(answer: fn() -> T fails error.Error) -> Outcome<T> {
+pub fn outcome<T>(answer: fn() -> T fails error.Error) -> Outcome<T> {
   :replied(answer() catch refusal { return :refused(refusal) })
 }
 
@@ -119,6 +119,18 @@ pub fn hidden_from_round(
   claim result
 
   is_hidden_from(state, swap, world => round_routes.round_for(world, caller, id, number))
+}
+
+pub fn hidden_from_trial(
+  state: State,
+  swap: Swap,
+  caller: SignedIn<Text>,
+  id: Str,
+  conditions: Conditions,
+) -> ProofOnly<Bool> {
+  claim result
+
+  is_hidden_from(state, swap, world => round_routes.trial_for(world, caller, id, conditions))
 }
 
 pub fn hidden_from_sealing(
