@@ -150,11 +150,13 @@ A refusal has an `error` code, a `message` and, for bad input, the `field`. NOTE
 
 The proofs take the store and the server library at their word, and say nothing of a request that panics or of how long one takes. Unless a line says "no route", it's proved of the functions that a route calls. Signing in, passing them the real caller and the current data, and reading and writing JSON are only tested.
 
+The rules about odds are proved of the saved map. Turning it into the probabilities and the `likeliest` cells that the team sees, at minute 0 or later, is only tested.
+
 **Sealed opinions**
 
 - Until closing, a teammate's opinion is taken exactly when it fits the search's scenarios and grid, apart from the quota. It's saved in its author's row, and nowhere else.
 - No route adds or revises an opinion after closing, or changes someone else's except by deleting the whole search.
-- What another pilot's opinion says makes no difference to any GET, to sealing an opinion, to a report, to a trial, to the planning of a later round, or to whether and how closing or the planning of round 1 is refused. The one way that it comes out is in the pool that closing saves. The team does see who has given one, and how many there are.
+- What another pilot's opinion says only comes out through the pooled map, though the team sees who has given one. That's proved for every GET, for sealing an opinion, for reports and trials, and for planning a round, including a refusal to close. It's only tested for the step that saves a round, and for changes to accounts, searches and teams.
 - No route pools the opinions, or plans on them, until they're closed.
 - Only the team sees the map, and only once there is one, which is from closing. They can ask for any minute of the current round's forecast, and no other.
 
@@ -169,25 +171,27 @@ The proofs take the store and the server library at their word, and say nothing 
 
 **Rounds**
 
-- A round's map is the pool, or the last saved map, moved by the request's `currents` and not by its forecast. Its sweeps are planned on that map and that forecast. It isn't saved if an opinion or the map changed during the planning.
+- A round's map is the pool, or the last saved map, moved by the request's `currents` and not by its forecast. The planner is given that map and that forecast. The round isn't saved if an opinion or the map changed during the planning.
 - A forecast is only accepted if it lasts from the boat's minutes to a week.
-- Currents don't move a scenario that doesn't drift, don't change any scenario's total odds, and don't bring back what was too far out to follow. The step that puts each share of odds in its cell gives it up exactly when that cell is over 50 columns or rows from the grid. Where the currents take odds, and that those outside the grid go on drifting, is only tested.
-- The boat can sail to each proposed sweep in turn at its stated speed, wait for it, make it, and be home within its minutes. The team is shown those same sweeps. That any are proposed is only tested.
+- Currents don't move a scenario that doesn't drift, don't change any scenario's total odds, and don't bring back what was too far out to follow.
+- Odds that land in a cell are given up exactly when it's over 50 columns or rows from the grid. Which cell they land in, and that those outside the grid go on drifting, is only tested.
+- The boat can sail to each proposed sweep in turn at its stated speed, wait for it, make it, and be home within its minutes. That's in straight lines, with no allowance for land or currents. The team is shown those same sweeps. Nothing is proved about how good they are, whether there are any, or the `chance` that the round states.
 - No route edits a search's grid or scenarios, reopens it, opens a round out of order or changes a past one.
 
 **Trials**
 
 - Only the team gets a trial, and only once there's a map and before round 200 has opened.
-- In that time, any teammate's trial has exactly the round that the lead would get by opening the next one with the same body, and the map that they'd then see. If either is refused, both are, in the same way.
+- In that time, if the lead opens the next round with a trial's body, and nothing has changed in between, the round and the map are exactly those that the trial showed. A body that's refused for one is refused for the other, in the same way. That a good body is accepted is only tested.
 
 **Empty sweeps**
 
-Which odds a forecast puts in the swept water, and what share of them, is only tested. These take that share as given. It's proved that a scenario that doesn't drift, or any in a round with no forecast, is swept in just the cells of the sweep's area.
+A cell's share is how much of its odds lay in the swept water. Where a forecast moves the odds, working that out is only tested, and the rules below take it as given.
 
-- A sweep multiplies each cell's odds by 1 − share × detection, as Bayes' rule says, and moves none of them. That's rounded up to a whole unit, and a sweep leaves a map of at least 5 x 10^14 units. NOTES.md says how the rounding can add up.
+- A scenario that doesn't drift, or any in a round with no forecast, is swept in just the cells of the sweep's area.
+- A sweep multiplies each cell's odds by 1 − share × detection, as Bayes' rule says, and moves none of them. Odds are rounded up to whole units, and after a sweep the map has at least 5 x 10^14 of them. NOTES.md says how the rounding can add up.
 - It never lowers the odds of a scenario that its equipment couldn't detect, of a cell that had no share in the swept water, on the grid or outside it, or of what's off for good. It never takes a cell's odds to zero.
-- A cell of the grid whose odds it could have found loses odds against any whose it couldn't, unless it would lose under one unit. If it's wholly swept, that means that it's down to under 100.
-- A teammate's report on the current round is taken exactly when it's within the limits, and each of its sweeps is possible and new, with a minute if it needs one, and none beyond the forecast. A number or a name that the round already lists is refused.
+- On the grid, odds that it could have found always fall against those that it couldn't, unless they'd fall by less than one unit.
+- A teammate's report on the current round is taken exactly when it's within the limits, and each of its sweeps is possible and new, with a minute if it needs one, and none beyond the forecast. A number or a name that the round already lists is refused, but a sweep that's reported again under another name counts again.
 - The saved map takes in each of a report's sweeps once, with that sweep's own area, minute and equipment and the round's own forecast, and the saved round lists them. That holds even if other reports were saved while it was being worked out. No other map or round changes.
 
 **Signing up**
@@ -206,7 +210,7 @@ Every saved change is checked against the quotas, and against these rules: only 
 - With a join code set, a missing or wrong one is refused, and the code isn't saved, logged or shown. A malformed one stops the server before it touches its data.
 - A former pilot has no access and takes no seat. A deleted account's opinions stop counting at once, unless they're already pooled.
 - Data from before opinions were counted, odds were followed outside the grid or rounds had forecasts still opens.
-- The routes that change accounts, searches and teams give no opinion away, and nor does the step that saves a round. After closing, the lead can't tell which pilot gave which opinion.
+- After closing, the lead can't tell which pilot gave which opinion.
 - Whole searches, from opinions through several rounds and restarts, with and without forecasts, show the same probabilities as a plain model, at minute 0 and later. That includes valid conditions being accepted.
 - Conditions that don't suit the search leave it open. A closing that stops short of round 1 is finished by sending it again, and a pilot's revision can't hold it up.
 - A refused report saves nothing, and a sweep counts once even with races, retries and crashes.
