@@ -966,18 +966,22 @@ test "a sweep counts against the odds that are in its water at its minute" with 
   })
 }
 
+fn Adrift.report_by(self, way: Str, sweeps: [OtherSweep]) {
+  replies = match way {
+    "backward" => sweeps.reversed().map(sweep => @report([sweep]))
+    "together" => [@report(sweeps)]
+    else => simulate(only: [], () => tasks.map_index(sweeps.size, at => @report([sweeps[at]])))
+  }
+
+  expect replies.all(reply => reply.status() == 204)
+}
+
 test "sweeps give the same map in any order, in one report, or all at once" with scenarios {
   way = each("backward", "together", "at once")
   with_server(() => {
-    (search, sweeps) = (afloat_or_sunk(5), three_flights())
+    search = afloat_or_sunk(5)
     expect search.close(just_in_time()).status() == 201
-    replies = match way {
-      "backward" => sweeps.reversed().map(sweep => search.report([sweep]))
-      "together" => [search.report(sweeps)]
-      else => simulate(only: [], () => tasks.map_index(3, at => search.report([sweeps[at]])))
-    }
-
-    expect replies.all(reply => reply.status() == 204)
+    search.report_by(way, three_flights())
     expect search.odds_at(0) == "0.5455 at (5, 5)"
   })
 }
@@ -989,6 +993,55 @@ test "odds that straddle two cells are wholly swept by an area that has both" wi
     both = Area { west: 6, east: 7, south: 5, north: 5 }
     expect search.report([flight_over(both, 50)]).status() == 204
     expect search.odds_at(0) == "0.1667 at (5, 5)"
+  })
+}
+
+// A search whose surface odds go east from (5, 5), at 3 cells in 100 minutes. The boat stays home.
+fn drifting_east() -> Adrift {
+  search = afloat_or_sunk(5)
+  expect search.close(Conditions { ..just_in_time(), boat: lookout_from(8, -24, 0) }).status()
+    == 201
+  search
+}
+
+// At minute 50, the first three cover the west half of the surface's square, and the last its east.
+fn four_passes() -> List<OtherSweep> {
+  List.filled_by(4, at => {
+    OtherSweep { ..flight_over(just(if at < 3 { 6 } else { 7 }, 5), 50), name: "pass {at}" }
+  })
+}
+
+test "sweeping half of a square again and again leaves its other half alone" with scenarios {
+  with_server(() => {
+    (search, surface) = (drifting_east(), ["0.3750", "0.3421", "0.3351", "0.0942"])
+    for at, sweep in four_passes() {
+      expect search.report([sweep]).status() == 204
+      expect search.odds_at(0) == "{surface[at]} at (5, 5)"
+      kill()
+      start([])
+    }
+  })
+}
+
+test "sweeps of a square's parts leave the same odds however they're reported" with scenarios {
+  way = each("backward", "together", "at once")
+  with_server(() => {
+    search = drifting_east()
+    search.report_by(way, four_passes())
+    expect search.odds_at(0) == "0.0942 at (5, 5)"
+  })
+}
+
+test "a square's swept part travels with it, though maps spread what's left evenly" with scenarios {
+  (column, surface, half) = each((9, "0.3421", "0.1711"), (10, "0.1667", "0.0833"))
+  with_server(() => {
+    search = drifting_east()
+    sweeps = [flight_over(just(6, 5), 50), flight_over(just(column, 5), 150)]
+    expect search.report(sweeps).status() == 204
+    expect search.odds_at(0) == "{surface} at (5, 5)"
+    expect search.odds_at(50) == "{half} at (6, 5), {half} at (7, 5)"
+    expect search.open_next(drifting([flowing(50, 500)])).status() == 201
+    expect search.odds_at(0) == "{half} at (6, 5), {half} at (7, 5)"
   })
 }
 
