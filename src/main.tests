@@ -1353,6 +1353,7 @@ data Mirrored {
   equipment: List<Equipment> = [],
   reported: Set<Text> = Set(),
   forecast_minutes: Int = 0,
+  tolerance: F64 = 1e-9,
 }
 
 // Each pilot may revise their opinion, and the lead may have none.
@@ -1385,6 +1386,7 @@ fn Mirrored.open_round(edit self, lead: TestClient, pilot: TestClient) {
   var forecast = List<Period>()
   @model.forecast = Map()
   if Sim.below(2) == 1 {
+    @tolerance = 1e-4  // A share is rounded to millionths, of which a sweep may leave a hundredth.
     forecast.push(Period { minutes: 200, flows: Map() })
     for name in ["deep", "surface"] {
       (east, north) = (sim.one_of([1, -1, 0, 2]), sim.one_of([0, 1, -1]))
@@ -1460,8 +1462,8 @@ fn Mirrored.take_report(edit self, report: Report, shown: Reply) -> Int {
   204
 }
 
-fn is_about(shown: json.Node, probability: F64) -> Bool {
-  shown.float().is_near(probability, 1e-9) and (shown.float() > 0.0) == (probability > 0.0)
+fn Mirrored.is_about(self, shown: json.Node, probability: F64) -> Bool {
+  shown.float().is_near(probability, @tolerance) and (shown.float() > 0.0) == (probability > 0.0)
 }
 
 fn Mirrored.expect_same_map(self, pilot: TestClient) {
@@ -1471,16 +1473,16 @@ fn Mirrored.expect_same_map(self, pilot: TestClient) {
     layer = map.at("scenarios").item(i)
     cells = List.filled_by(12, at => @model.in_cell(name, at % 4, at / 4))
     expect layer.at("name").text() == name
-    expect is_about(layer.at("off_grid"), @model.off_grid(name))
-    expect is_about(layer.at("probability"), cells.sum() + @model.off_grid(name))
+    expect @is_about(layer.at("off_grid"), @model.off_grid(name))
+    expect @is_about(layer.at("probability"), cells.sum() + @model.off_grid(name))
     for at, probability in cells {
-      expect is_about(layer.at("rows").item(at / 4).item(at % 4), probability)
+      expect @is_about(layer.at("rows").item(at / 4).item(at % 4), probability)
       combined[at] += probability
     }
   }
 
   for at, probability in combined {
-    expect is_about(map.at("rows").item(at / 4).item(at % 4), probability)
+    expect @is_about(map.at("rows").item(at / 4).item(at % 4), probability)
   }
 
   ranked = combined.filter(probability => probability > 0.0).sorted_by(probability => -probability)
@@ -1488,8 +1490,8 @@ fn Mirrored.expect_same_map(self, pilot: TestClient) {
   for rank, probability in ranked.first_items(10) {
     likely = map.at("likeliest").item(rank)
     at = likely.at("cell").at("row").int() * 4 + likely.at("cell").at("column").int()
-    expect is_about(likely.at("probability"), probability)
-    expect is_about(likely.at("probability"), combined[at])
+    expect @is_about(likely.at("probability"), probability)
+    expect @is_about(likely.at("probability"), combined[at])
   }
 }
 
@@ -1499,7 +1501,7 @@ fn Mirrored.expect_same_map_later(self, pilot: TestClient) {
   for i, name in scenario_names {
     for at in 0..12 {
       shown = map.at("scenarios").item(i).at("rows").item(at / 4).item(at % 4).float()
-      expect shown.is_near(@model.in_area(name, just(at % 4, at / 4), minute), 1e-9)
+      expect shown.is_near(@model.in_area(name, just(at % 4, at / 4), minute), @tolerance)
     }
   }
 }

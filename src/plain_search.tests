@@ -3,6 +3,7 @@
 import ./boat { Detection }
 import ./grid { Area }
 import ./opinion { Opinion }
+import ./plain_square { Pass, chance_missed }
 
 // The first two drift.
 pub const scenario_names: List<Text> = ["surface", "deep", "bottom"]
@@ -13,6 +14,7 @@ pub type PlainMap {
   gone: Map<Text, F64> = Map(),
   // By scenario, in hundredths of a cell a minute to the east and to the north.
   pub forecast: Map<Text, (Int, Int)> = Map(),
+  passes: Map<(Text, Int, Int), List<Pass>> = Map(),  // this round's, over each cell's square
 }
 
 pub fn PlainMap.new(opinions: [Opinion]) -> PlainMap {
@@ -56,6 +58,7 @@ pub fn PlainMap.carry(edit self, drifting: Str, east: Int, north: Int) {
   }
 
   @cells = moved
+  @passes = Map()
 }
 
 // How much of the square that began in a cell lies in an area at that minute.
@@ -72,7 +75,14 @@ fn PlainMap.share(self, start: (Text, Int, Int), area: Area, minute: Int) -> F64
 
 pub fn PlainMap.sweep(edit self, area: Area, detects: Detection, minute: Int) {
   for start in @cells.keys() {
-    @cells[start] *= 1.0 - @share(start, area, minute) * F64(detects.get(start.0) else 0) / 100.0
+    if @share(start, area, minute) == 0.0 { continue }
+
+    (east, north) = @forecast.get(start.0) else (0, 0)
+    center = (F64(start.1) + F64(east * minute) / 100.0, F64(start.2) + F64(north * minute) / 100.0)
+    edit passes = @passes.get_or_insert(start, [])
+    missed_so_far = chance_missed(passes)
+    passes.push(Pass { area, center, detected: F64(detects.get(start.0) else 0) / 100.0 })
+    @cells[start] *= chance_missed(passes) / missed_so_far
   }
 }
 
