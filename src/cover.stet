@@ -1,6 +1,6 @@
 // Which of a map's odds lay in the swept water at a sweep's minute.
 import ./grid { Area, Grid, lies_in }
-import ./swarm { Share }
+import ./swath { Share }
 
 // The shares of a layer's `parcels`, from the one at `first`. The rest have none.
 pub data Shares { first: Size = 0, run: List<Share> = [] }

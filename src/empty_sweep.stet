@@ -3,7 +3,7 @@ import ./boat { Detection, Percent, percent_detected }
 import ./cover { Cover, Shares, cell_share, nearby_share, shares_in }
 import ./grid { Area, Grid }
 import ./search_map { Layer, Mass, Parcel, SearchMap, mass_of, off_grid_of, total_of }
-import ./swarm { Share, whole }
+import ./swath { Share, whole }
 
 // A map is scaled back up toward this, so that many sweeps don't wear away its precision.
 const full_mass = 1_000_000_000_000_000

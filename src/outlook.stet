@@ -4,7 +4,8 @@
 // shows the middle one. So it's only a guide, and the plan's chance is worked out without it.
 import ./drift { Point }
 import ./grid { Cell, Grid }
-import ./swarm { Course, Swarm, share_in, whole }
+import ./swarm { Course, Swarm }
+import ./swath { swath_in, whole }
 
 const most_bytes = 200_000_000
 const part_bytes = 4
@@ -73,7 +74,7 @@ fn spread(edit by_cell: [List<Part>], grid: Grid, center: Point, course: u8, par
   for row in max(south, 0)..min(south + 2, grid.rows) {
     for column in max(west, 0)..min(west + 2, grid.columns) {
       cell = Cell { column, row }
-      share_of_255 = u8((Int(share_in(cell.area(), center)) * 255).ceil_div(whole))
+      share_of_255 = u8((Int(swath_in(cell.area(), center).share()) * 255).ceil_div(whole))
       if share_of_255 > 0 {
         by_cell[grid.index_of(cell)].push(Part { course, parcel, share_of_255 })
       }

@@ -9,7 +9,8 @@ import ./grid { Cell, Grid }
 import ./outlook { Frame, Spot, frames_of }
 import ./planner { Plan, district_of, negligible }
 import ./search_map { Layer, SearchMap }
-import ./swarm { Course, Swarm, whole }
+import ./swarm { Course, Swarm }
+import ./swath { whole }
 import ./voyage { Sweep, Voyage, fits }
 
 // A few seconds' worth of looking at spots and their parts. There are no more tries once a fifth of
@@ -68,8 +69,9 @@ fn Quarry.chance_of(self, sweeps: [Sweep]) -> F64 {
 
     swarm.wait_until(sweep.minute())
     for overlap in swarm.overlaps(sweep.cell.area()) {
-      found = unsearched[overlap.parcel] * F64(overlap.share) / F64(whole) * detected
-      unsearched[overlap.parcel] -= found
+      parcel = @course.starts[overlap.start].parcel
+      found = unsearched[parcel] * F64(overlap.swath.share()) / F64(whole) * detected
+      unsearched[parcel] -= found
       chance += found
     }
   }

@@ -8,11 +8,12 @@ import ./drift
 import ./empty_sweep { after_empty_sweep, follows_bayes }
 import ./forecast { Forecast }
 import ./grid { Area, is_within }
+import ./history { Look }
 import ./planner { Plan }
 import ./pursuit
 import ./search { Name, Search, check_input }
 import ./search_map { SearchMap }
-import ./tracing { Look, Question, Tracing, covers_of }
+import ./tracing { Question, Tracing, covers_of }
 import ./voyage { fits }
 
 const max_other_sweeps = 500

@@ -9,24 +9,15 @@ import ./drift { Point, place_of, point_of, side_of }
 import ./forecast { Forecast }
 import ./grid { Area, Grid }
 import ./search_map { Layer }
+import ./swath { Swath, swath_in }
 import ./track { Place, follow }
 import ./water { Water }
 
-// How much of a square lies in an area, in millionths. Rounding to those keeps the floats' tiny
-// errors from leaking odds into the next cell.
-pub const whole = 1_000_000
-pub type Share = u32 where it <= whole
-
-pub fn share_in(area: Area, center: Point) -> Share {
-  width = min(center.east, F64(area.east)) - max(center.east, F64(area.west)) + 1.0
-  height = min(center.north, F64(area.north)) - max(center.north, F64(area.south)) + 1.0
-  if width <= 0.0 or height <= 0.0 { return 0 }
-  u32((width * height * F64(whole)).round().to_int(0, whole) else panic("a share is at most 1"))
-}
-
 // `parcel` is a position in the layer's `parcels`.
 pub data Start { parcel: Size, center: Position }
-pub data Overlap { parcel: Size, share: Share }
+
+// `start` is a position in the course's starts.
+pub data Overlap { start: Size, swath: Swath }
 
 // Periods in a row that have the same flow.
 pub data Spell { minutes: Int, flow: Flow }
@@ -112,6 +103,12 @@ fn Swarm.move(edit self, at: Size) {
   @squares[at] = Square { place: follow(@water, square.place, ticks), minute: @minute }
 }
 
+// Stops following the last of the squares.
+pub fn Swarm.drop_last(edit self) {
+  _ = @squares.pop()
+  _ = @sightings.pop()
+}
+
 // The center of the square from the course's start at this position.
 pub fn Swarm.find(edit self, at: Size) -> Point {
   @move(at)
@@ -120,7 +117,7 @@ pub fn Swarm.find(edit self, at: Size) -> Point {
   center
 }
 
-// The parcels that lie partly in an area, in rising order.
+// The squares that lie partly in an area, in rising order.
 pub fn Swarm.overlaps(edit self, area: Area) -> List<Overlap> {
   (west, east) = (F64(area.west), F64(area.east))
   (south, north) = (F64(area.south), F64(area.north))
@@ -132,10 +129,8 @@ pub fn Swarm.overlaps(edit self, area: Area) -> List<Overlap> {
       west - range < center.east < east + range and south - range < center.north < north + range
     if not is_in_range { continue }
 
-    share = share_in(area, @find(at))
-    if share > 0 {
-      found.push(Overlap { parcel: @course.starts[at].parcel, share })
-    }
+    swath = swath_in(area, @find(at))
+    if swath.share() > 0 { found.push(Overlap { start: at, swath }) }
   }
 
   found

@@ -4,22 +4,15 @@ import ./currents { Period }
 import ./exact_drift
 import ./samples { any_area, any_flowing, flowing, forecast_of, just, small_grid, surface }
 import ./search_map { Parcel }
+import ./swath { Share, whole }
 
 fn swarm_of(layer: Layer, periods: [Period]) -> Swarm {
   Swarm(Course(layer, small_grid, forecast_of(periods)))
 }
 
-test "a square's share of an area is how much of it lies there" {
-  (east, north, share) = each(
-    (1.0, 1.0, 1_000_000),
-    (1.5, 1.0, 1_000_000),
-    (0.25, 1.0, 250_000),
-    (2.5, 0.5, 250_000),
-    (3.0 - 1e-12, 1.0, 0),
-    (-5.0, -5.0, 0),
-  )
-
-  expect share_in(Area { west: 1, east: 2, south: 1, north: 1 }, Point { east, north }) == share
+// Each parcel that's partly in the area, and its share.
+fn Swarm.shares_in(edit self, area: Area) -> List<(Size, Share)> {
+  @overlaps(area).map(overlap => (@course.starts[overlap.start].parcel, overlap.swath.share()))
 }
 
 test "odds that a forecast takes over 50 cells out can come back within it" {
@@ -28,7 +21,7 @@ test "odds that a forecast takes over 50 cells out can come back within it" {
   swarm.wait_until(600)
   expect swarm.overlaps(just(1, 1)).is_empty()
   swarm.wait_until(1200)
-  expect swarm.overlaps(just(1, 1)) == [Overlap { parcel: 5, share: whole }]
+  expect swarm.shares_in(just(1, 1)) == [(5, whole)]
 }
 
 // How much of a square that's centered here lies between two columns or rows, including them.
@@ -54,13 +47,13 @@ test "at each minute, an area holds the odds that an exact model puts there" (_s
     for minutes in [first, first + Sim.below(period.minutes - first + 1)] {
       area = any_area()
       swarm.wait_until(period_start + minutes)
-      found = swarm.overlaps(area)
+      found = swarm.shares_in(area)
       so_far = periods.first_items(number) + [Period { ..period, minutes }]
       for at, start in starts {
         (east, north) = exact_drift.destination(small_grid, start, so_far) else continue
         part =
           part_between(east, area.west, area.east) * part_between(north, area.south, area.north)
-        share = found.first_where(overlap => overlap.parcel == at)?.share else 0
+        share = found.first_where(((parcel, _)) => parcel == at)?.1 else 0
         expect (F64(share) / 1e6).is_near(if layer.cells.get(at) == 0 { 0.0 } else { part }, 1e-6)
       }
     }

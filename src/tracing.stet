@@ -1,12 +1,10 @@
 // Works out what each of a report's sweeps covered, by following the odds through the forecast.
 import ./cover { Cover, Shares, shares_in }
 import ./forecast { Forecast }
-import ./grid { Area }
+import ./history { Look, by_minute }
 import ./search_map { SearchMap }
-import ./swarm { Course, Overlap, Swarm }
-
-// Where and when a sweep was made.
-pub data Look { area: Area, minute: Int }
+import ./swarm { Course, Overlap, Start, Swarm }
+import ./swath { Share }
 
 // All that the covers depend on. `courses` goes by layer, and has none for one that stays put.
 pub data Question { courses: List<Course?>, looks: List<Look> }
@@ -50,22 +48,25 @@ pub fn covers_of(question: Question) -> List<Cover> {
   covers
 }
 
-// The odds are followed once, so the looks are visited in the order of their minutes.
 fn trace(course: Course, looks: [Look]) -> List<Shares> {
   var swarm = Swarm(course), shares = List.filled(looks.size, Shares {})
-  for at in List.filled_by(looks.size, at => at).sorted_by(at => looks[at].minute) {
+  for at in by_minute(looks) {
     swarm.wait_until(looks[at].minute)
-    shares[at] = shares_of(swarm.overlaps(looks[at].area))
+    shares[at] = shares_of(swarm.overlaps(looks[at].area), course.starts)
   }
 
   shares
 }
 
-fn shares_of(overlaps: [Overlap]) -> Shares {
-  first = overlaps.first()?.parcel else return Shares {}
-  var shares = Shares { first, run: List.filled(overlaps[overlaps.size - 1].parcel - first + 1, 0) }
-  for overlap in overlaps { shares.run[overlap.parcel - first] = overlap.share }
-  shares
+fn shares_of(overlaps: [Overlap], starts: [Start]) -> Shares {
+  last = overlaps.last() else return Shares {}
+  first = starts[overlaps[0].start].parcel
+  var run = List.filled(starts[last.start].parcel - first + 1, Share(0))
+  for overlap in overlaps {
+    run[starts[overlap.start].parcel - first] = overlap.swath.share()
+  }
+
+  Shares { first, run }
 }
 
 // Covers that were worked out ahead of time, which can take seconds.
