@@ -7,6 +7,8 @@ pub data Shares { first: Size = 0, run: List<Share> = [] }
 
 pub fn Shares.of(self, parcel: Size) -> Share { @run.get(parcel - @first) else 0 }
 
+pub fn Shares.set(edit self, parcel: Size, share: Share) { @run[parcel - @first] = share }
+
 // `drifted` goes by layer. One that has nothing there was swept where the map has it.
 pub data Cover { area: Area, drifted: List<Shares?> = [] }
 

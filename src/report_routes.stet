@@ -1,21 +1,27 @@
 // Reporting sweeps that found nothing.
+import error
 import server/http { Request, Response, SignedIn }
 import server/private_rows { Private }
+import server/slots
 import server/verbs { Verbs }
 import ./access
 import ./round { Report, RoundNumber, is_acceptable, is_recorded }
 import ./state { database, State }
 import ./tracing { Tracing }
 
+// It allows for a queue of the heaviest reports on one search.
+const time_limit = 10m
+
 pub fn add_routes(edit router: http.Router<Text>) {
-  options = http.Options { max_body: 256 << 10, cpu: 5s, time_limit: 2m, memory: 512 << 20 }
+  options = http.Options { max_body: 256 << 10, cpu: 5s, time_limit, memory: 512 << 20 }
   router.with(options, group => {
     group.write("POST /searches/:id/rounds/:number/empty-sweeps", report_empty)
   })
 }
 
 // Following the odds may be slow, so it's done on a snapshot, where it doesn't hold up other
-// writers. Reports that are saved meanwhile don't change where the odds go.
+// writers. Reports that are saved meanwhile change what's left for this one to find, so those on a
+// search take turns to catch up and be saved.
 fn report_empty(
   caller: SignedIn<Text>,
   request: Request,
@@ -24,7 +30,28 @@ fn report_empty(
   report: Report,
 ) -> Response {
   snapshot = database.state()
-  ready = request.compute(() => trace_report(snapshot.value, caller, id, number, report))
+  first = request.compute(() => trace_report(snapshot.value, caller, id, number, report, none))
+
+  // Someone who isn't on the team mustn't learn from the wait that the search exists.
+  if first is none {
+    return write_report(caller, request, id, number, report, none)
+  }
+
+  slots.run_when_free("reports on {id}", () => 1, time_limit, () => {
+    latest = database.state()
+    ready = request.compute(() => trace_report(latest.value, caller, id, number, report, first))
+    write_report(caller, request, id, number, report, ready)
+  }) else fail error.new(503, code: "busy")
+}
+
+fn write_report(
+  caller: SignedIn<Text>,
+  request: Request,
+  id: Str,
+  number: RoundNumber,
+  report: Report,
+  ready: Tracing?,
+) -> Response {
   database.write(request, caller, (state, _) => {
     save_report(edit state, caller, id, number, report, ready)
     http.empty(204)
@@ -39,13 +66,14 @@ pub fn trace_report(
   id: Str,
   number: RoundNumber,
   report: Report,
+  ready: Tracing?,
 ) -> Tracing? {
   if number != state.current_round(id) { return none }
 
   reporter = access.teammate(state, caller, id) catch _ { return none }
-  reporter.round(state, number).trace(reporter.map(state), reporter.search(state), report) catch _ {
-    none
-  }
+  search = reporter.search(state)
+  round = reporter.round(state, number) catch _ { return none }
+  round.trace(reporter.map(state), search, report, ready) catch _ { none }
 }
 
 pub fn save_report(

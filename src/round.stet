@@ -1,7 +1,7 @@
 // One trip of the boat. Rounds are numbered from 1, and the first opens when opinions close.
 import error
 import json { Json }
-import ./boat { Boat, Detection, check_detection, names_only_scenarios }
+import ./boat { Boat, Detection, check_detection, names_only_scenarios, percent_detected }
 import ./cover { Cover }
 import ./currents { Period }
 import ./drift
@@ -13,7 +13,7 @@ import ./planner { Plan }
 import ./pursuit
 import ./search { Name, Search, check_input }
 import ./search_map { SearchMap }
-import ./tracing { Question, Tracing, covers_of }
+import ./tracing { Pass, Question, Tracing, covers_of }
 import ./voyage { fits }
 
 const max_other_sweeps = 500
@@ -101,6 +101,13 @@ pub fn open_round(
 // One of a report's sweeps, whether or not it was proposed.
 data EmptySweep { look: Look, detects: Detection }
 
+fn EmptySweep.pass_over(self, map: SearchMap) -> Pass {
+  Pass {
+    look: @look,
+    percents: map.layers.map(layer => percent_detected(@detects, layer.scenario)),
+  }
+}
+
 // Whether it has just the cell and the equipment that the plan lists under this number, and counts
 // halfway through.
 spec fn is_as_proposed(empty: EmptySweep, plan: Plan, number: Int) -> Bool {
@@ -141,8 +148,8 @@ spec fn counts_each(
   }
 }
 
-// Whether the map took in a report's sweeps where the round's forecast puts its odds, and the round
-// now lists them.
+// Whether the map took in a report's sweeps where the round's forecast and its earlier sweeps have
+// left its odds, and the round now lists them.
 pub spec fn is_recorded(
   report: Report,
   old_map: SearchMap,
@@ -151,8 +158,17 @@ pub spec fn is_recorded(
   round: Round,
 ) -> Bool {
   sweeps = old_round.sweeps_in(report)
-  question = Question(old_map, old_round.forecast, sweeps.map(sweep => sweep.look))
+  so_far = Report { proposed: old_round.reported, other: old_round.other_sweeps }
+  earlier = old_round.sweeps_in(so_far)
+  question = Question(
+    old_map,
+    old_round.forecast,
+    earlier.map(sweep => sweep.pass_over(old_map)),
+    sweeps.map(sweep => sweep.pass_over(old_map)),
+  )
+
   lists_each(sweeps, old_round.plan, report)
+    and lists_each(earlier, old_round.plan, so_far)
     and counts_each(old_map, sweeps, covers_of(question), map)
     and round.reported == old_round.reported + report.proposed
     and identical(round.other_sweeps, old_round.other_sweeps + report.other)
@@ -190,10 +206,17 @@ pub proof fn no_sweep_counts_twice(report: Report, search: Search, round: Round)
   }
 }
 
-// Does the slow part of recording a report. The answer holds for as long as the round is open.
-pub fn Round.trace(self, map: SearchMap, search: Search, report: Report) -> Tracing {
+// Does the slow part of recording a report. The answer holds until another is recorded, and then
+// passing it as `ready` saves most of the work.
+pub fn Round.trace(
+  self,
+  map: SearchMap,
+  search: Search,
+  report: Report,
+  ready: Tracing?,
+) -> Tracing {
   @check(search, report)
-  Tracing(@question_for(map, @sweeps_in(report)))
+  Tracing(@question_for(map, @sweeps_in(report)), ready)
 }
 
 // `ready` saves time if it's from `trace`, and makes no other difference.
@@ -210,7 +233,7 @@ pub fn Round.record(
 
   @check(search, report)
   sweeps = @sweeps_in(report)
-  covers = tracing.answer(@question_for(map, sweeps), ready)
+  covers = Tracing(@question_for(map, sweeps), ready).covers
   count_each(edit map, sweeps, covers.value)
   @reported += report.proposed
   @other_sweeps += report.other
@@ -276,7 +299,13 @@ fn Round.sweeps_in(self, report: Report) -> List<EmptySweep> {
 }
 
 fn Round.question_for(self, map: SearchMap, sweeps: [EmptySweep]) -> Question {
-  Question(map, @forecast, sweeps.map(sweep => sweep.look))
+  earlier = @sweeps_in(Report { proposed: @reported, other: @other_sweeps })
+  Question(
+    map,
+    @forecast,
+    earlier.map(sweep => sweep.pass_over(map)),
+    sweeps.map(sweep => sweep.pass_over(map)),
+  )
 }
 
 fn already_reported() -> error.Error {

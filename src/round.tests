@@ -1,7 +1,7 @@
 import sim
 import ./boat { center_of }
 import ./exact_drift
-import ./plain_square { Pass, chance_missed }
+import ./plain_square { chance_missed }
 import ./samples {
   any_area, any_flowing, boat_with, forecast_of, just, map_with, search_on, small_grid,
 }
@@ -41,12 +41,12 @@ fn any_flights(minutes: Int) -> List<OtherSweep> {
 }
 
 // Returns none if the exact model can't tell where the square goes.
-fn passes_over(start: Size, period: Period, flights: [OtherSweep]) -> List<Pass>? {
-  var passes = List<Pass>()
+fn passes_over(start: Size, period: Period, flights: [OtherSweep]) -> List<plain_square.Pass>? {
+  var passes = List<plain_square.Pass>()
   for flight in flights {
     so_far = [Period { ..period, minutes: flight.minute_made() }]
     center = try exact_drift.destination(small_grid, center_of(small_grid.cell_at(start)), so_far)
-    passes.push(Pass {
+    passes.push(plain_square.Pass {
       area: flight.area,
       center,
       detected: F64(flight.detects["surface"]) / 100.0,

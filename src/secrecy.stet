@@ -163,7 +163,7 @@ pub fn hidden_from_report(
 
   is_hidden_from(state, swap, world => {
     var after = copy world
-    ready = report_routes.trace_report(world, caller, id, number, report)
+    ready = report_routes.trace_report(world, caller, id, number, report, none)
     report_routes.save_report(edit after, caller, id, number, report, ready)
     (after.maps, after.rounds)
   })
