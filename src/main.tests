@@ -1045,6 +1045,36 @@ test "a square's swept part travels with it, though maps spread what's left even
   })
 }
 
+fn Adrift.surface_probability(self) -> F64 {
+  json.parse(@lead.get("{@path}/map").body).at("scenarios").item(0).at("probability").float()
+}
+
+test "the boat sweeps all four cells that a square lies over, and states its true chance"
+    with scenarios {
+  reports_all = each(true, false)
+  with_server(() => {
+    search = afloat_or_sunk(5)
+    forecast = [flowing(50, 500, 500), flowing(430, 0)]
+    round = search.close(Conditions { currents: [], forecast, boat: lookout_from(6, -10, 480) })
+    cells = List.filled_by(round.int_at("sweeps.size"), at => {
+      (round.int_at("sweeps.{at}.cell.column"), round.int_at("sweeps.{at}.cell.row"))
+    })
+
+    chance = json.parse(round.body).at("chance").float()
+    expect [(6, 6), (7, 6), (6, 7), (7, 7)].all(cell => cells.has(cell)) and chance >= 0.48
+
+    numbers = List.filled_by(cells.size, at => at + 1)
+    if reports_all {
+      expect search.report([], numbers).status() == 204
+      expect search.surface_probability().is_near((0.5 - chance) / (1.0 - chance), 1e-6)
+    } else {
+      expect search.report([], numbers.filter(number => cells[number - 1] == (6, 6))).status()
+        == 204
+      expect 3.0 / 7.0 <= search.surface_probability() <= 0.4595
+    }
+  })
+}
+
 // The surface's odds leave the grid from (18, 5), and the forecast brings them back.
 fn turning_tide() -> Conditions {
   Conditions {
