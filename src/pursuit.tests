@@ -2,6 +2,7 @@ import sim
 import ./boat { Equipment }
 import ./currents { PeriodMinutes }
 import ./grid { Area }
+import ./plain_square { Pass, chance_missed }
 import ./samples {
   any_flowing, boat_with, flowing, forecast_of, lookout, map_with, small_grid, sonar,
 }
@@ -65,13 +66,14 @@ fn chance_by_rule(sweeps: [Sweep], start: Area, cells_a_minute: F64, detected: F
   var found = 0.0
   for row in start.south..=start.north {
     for column in start.west..=start.east {
-      var missed = 1.0
-      for sweep in sweeps.filter(sweep => sweep.cell.row == row) {
-        center = F64(column) + cells_a_minute * F64((sweep.start_minute + sweep.end_minute) / 2)
-        missed *= 1.0 - max(0.0, 1.0 - (center - F64(sweep.cell.column)).abs()) * detected
-      }
-
-      found += 1.0 - missed
+      found += 1.0 - chance_missed(sweeps.map(sweep => Pass {
+        area: sweep.cell.area(),
+        center: (
+          F64(column) + cells_a_minute * F64((sweep.start_minute + sweep.end_minute) / 2),
+          F64(row),
+        ),
+        detected,
+      }))
     }
   }
 
@@ -92,16 +94,20 @@ test "on a ten-hour trip in a current, aiming ahead more than doubles the chance
   expect chance_by_rule(planner.plan(map, boat).sweeps, marked, 0.015, 0.6).is_near(0.23, 0.005)
 }
 
-// A map whose only odds are a billion in one cell.
-fn unit_at(center: Position, scenario: Scenario) -> SearchMap {
+// Where the center of a cell's square is at a minute, by the map that the team would be shown.
+fn center_at(minute: Int, start: Position, scenario: Scenario, forecast: Forecast) -> (F64, F64) {
   var layer = Layer { scenario, cells: nowhere }
-  if center.column < 0 {
-    layer.nearby = Frozen.of([Parcel { center, mass: 1_000_000_000 }])
+  if start.column < 0 {
+    layer.nearby = Frozen.of([Parcel { center: start, mass: 1_000_000_000 }])
   } else {
-    layer.cells[center.row * 4 + center.column] = 1_000_000_000
+    layer.cells[start.row * 4 + start.column] = 1_000_000_000
   }
 
-  SearchMap { grid: small_grid, layers: [layer] }
+  then = forecast.map_at(SearchMap { grid: small_grid, layers: [layer] }, minute)
+  parcels = then.layers[0].parcels(small_grid)
+  east = parcels.sum(parcel => parcel.mass * parcel.center.column)
+  north = parcels.sum(parcel => parcel.mass * parcel.center.row)
+  (F64(east) / 1e9, F64(north) / 1e9)
 }
 
 test "a plan has the chance that it says, and does as well as any single sweep" (_seed: sim.Seed) {
@@ -125,15 +131,18 @@ test "a plan has the chance that it says, and does as well as any single sweep" 
   var chance = 0.0
   for kind, layer in map.layers {
     for parcel in layer.parcels(small_grid) {
-      alone = unit_at(parcel.center, layer.scenario)
-      var missed = 1.0
-      for sweep in proposed.sweeps.filter(sweep => sweep.equipment == kind) {
-        then = forecast.map_at(alone, (sweep.start_minute + sweep.end_minute) / 2)
-        missed *= 1.0
-          - F64(then.layers[0].cells[small_grid.index_of(sweep.cell)]) / 1e9 * detected[kind]
-      }
+      passes = proposed.sweeps.filter(sweep => sweep.equipment == kind).map(sweep => Pass {
+        area: sweep.cell.area(),
+        center: center_at(
+          (sweep.start_minute + sweep.end_minute) / 2,
+          parcel.center,
+          layer.scenario,
+          forecast,
+        ),
+        detected: detected[kind],
+      })
 
-      chance += F64(parcel.mass) / total * (1.0 - missed)
+      chance += F64(parcel.mass) / total * (1.0 - chance_missed(passes))
     }
   }
 
@@ -151,4 +160,19 @@ test "a plan has the chance that it says, and does as well as any single sweep" 
       }
     }
   }
+}
+
+test "given time, the boat finds a glider in any part of a square, wherever that has come to rest" (
+  _seed: sim.Seed,
+) {
+  (east, north) = (500 - Sim.below(1000), 500 - Sim.below(1000))
+  forecast = forecast_of([flowing(30, east, north), flowing(570, 0)])
+  boat = Boat { ..boat_with(600, [lookout]), home: Position { column: 1, row: -3 } }
+  passes = plan(map_with(only_at(5), nowhere), forecast, boat).sweeps.map(sweep => Pass {
+    area: sweep.cell.area(),
+    center: (1.0 + F64(east) / 1000.0, 1.0 + F64(north) / 1000.0),
+    detected: 0.5,
+  })
+
+  expect chance_missed(passes) < 0.03
 }
