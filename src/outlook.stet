@@ -4,17 +4,16 @@
 // shows the middle one. So it's only a guide, and the plan's chance is worked out without it.
 import ./drift { Point }
 import ./grid { Cell, Grid }
+import ./sketch { Outline }
 import ./swarm { Course, Swarm }
-import ./swath { swath_in, whole }
+import ./swath { swath_in }
 
 const most_bytes = 200_000_000
-const part_bytes = 4
+const part_bytes = 6
 const spot_bytes = 28  // with the two numbers that the planner keeps for it
 
 // One parcel's part in a cell. `course` is a position in the list that the outlook was made from.
-pub data Part { course: u8, parcel: u16, share_of_255: u8 }
-
-pub fn Part.share(self) -> F64 { F64(@share_of_255) / 255.0 }
+pub data Part { course: u8, parcel: u16, outline: Outline }
 
 // A cell that has odds, and where they are in its frame's parts.
 pub data Spot { column: u8, row: u8, first: u32, end: u32 }
@@ -74,9 +73,9 @@ fn spread(edit by_cell: [List<Part>], grid: Grid, center: Point, course: u8, par
   for row in max(south, 0)..min(south + 2, grid.rows) {
     for column in max(west, 0)..min(west + 2, grid.columns) {
       cell = Cell { column, row }
-      share_of_255 = u8((Int(swath_in(cell.area(), center).share()) * 255).ceil_div(whole))
-      if share_of_255 > 0 {
-        by_cell[grid.index_of(cell)].push(Part { course, parcel, share_of_255 })
+      swath = swath_in(cell.area(), center)
+      if swath.share() > 0 {
+        by_cell[grid.index_of(cell)].push(Part { course, parcel, outline: Outline(swath) })
       }
     }
   }

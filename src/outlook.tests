@@ -9,24 +9,24 @@ fn frames_within(bytes: Int) -> List<Frame> {
   frames_of(courses, small_grid, 150, bytes)
 }
 
-// Each part's column, course and share.
+// Each part's column, course and extent across its square, in 127ths.
 fn Frame.contents(self) -> List<(Int, Int, Int)> {
   @spots.flat_map(spot => {
-    @parts_in(spot).map(part => (Int(spot.column), Int(part.course), Int(part.share_of_255)))
+    @parts_in(spot).map(part => (Int(spot.column), Int(part.course), Int(part.outline.across)))
   })
 }
 
 test "each minute's frame has the odds that are on the grid by then" {
   frames = frames_within(most_bytes)
   expect frames.size == 150
-  expect frames[0].contents() == [(2, 0, 255), (2, 1, 255)]
-  expect frames[12].contents() == [(2, 0, 204), (2, 1, 255), (3, 0, 51)]
-  expect frames[108].contents() == [(2, 1, 255), (3, 0, 51)]
-  expect frames[120].contents() == [(2, 1, 255)]
+  expect frames[0].contents() == [(2, 0, 127), (2, 1, 127)]
+  expect frames[12].contents() == [(2, 0, 102), (2, 1, 127), (3, 0, -25)]
+  expect frames[108].contents() == [(2, 1, 127), (3, 0, 25)]
+  expect frames[120].contents() == [(2, 1, 127)]
 }
 
 test "short of memory, a frame stands for several minutes, and shows the middle one" {
-  frames = frames_within(1_000)
+  frames = frames_within(1_060)
   expect frames.map(frame => (frame.first, frame.last))
     == [(0, 38), (39, 77), (78, 116), (117, 149)]
   expect frames[1].contents() == frames_within(most_bytes)[58].contents()
@@ -36,5 +36,5 @@ test "frames are closer together in faster water, as far as memory allows" {
   (speed, span) = each((0, 44), (100, 44), (500, 30), (1000, 15), (10_000, 11))
   start: List<Mass> = [0, 0, 0, 0, 0, 0, 1, 0, 0, 0, 0, 0]
   course = Course(map_with(start, start).layers[0], small_grid, forecast_of([flowing(110, speed)]))
-  expect span_of([course], small_grid, 110, 1_280) == span
+  expect span_of([course], small_grid, 110, 1_360) == span
 }

@@ -6,11 +6,13 @@
 import ./boat { Boat, Position, center_of, percent_detected }
 import ./forecast { Forecast }
 import ./grid { Cell, Grid }
+import ./history { Look, each_history }
 import ./outlook { Frame, Spot, frames_of }
 import ./planner { Plan, district_of, negligible }
 import ./search_map { Layer, SearchMap }
-import ./swarm { Course, Swarm }
-import ./swath { whole }
+import ./sketch { Sketch }
+import ./swarm { Course }
+import ./swath { Cut, left_after }
 import ./voyage { Sweep, Voyage, fits }
 
 // A few seconds' worth of looking at spots and their parts. There are no more tries once a fifth of
@@ -30,7 +32,7 @@ pub fn plan(map: SearchMap, forecast: Forecast, boat: Boat) -> Plan {
   quarries = sought.map(layer => Quarry(layer, map, forecast, boat))
   if quarries.all(quarry => quarry.course.fastest() == 0) { return planner.plan(map, boat) }
 
-  voyage = best_voyage(Chart(quarries, map.grid, boat), quarries.map(quarry => quarry.odds))
+  voyage = best_voyage(Chart(quarries, map.grid, boat), quarries.map(quarry => Sketch(quarry.odds)))
 
   var chance = 0.0
   for quarry in quarries { chance += quarry.chance_of(voyage.sweeps) }
@@ -62,19 +64,14 @@ fn Quarry.new(layer: Layer, map: SearchMap, forecast: Forecast, boat: Boat) -> Q
 
 // The probability that this is what happened, and that one of the sweeps finds the glider.
 fn Quarry.chance_of(self, sweeps: [Sweep]) -> F64 {
-  var swarm = Swarm(@course), unsearched = copy @odds, chance = 0.0
-  for sweep in sweeps {
-    detected = @detection[sweep.equipment]
-    if detected == 0.0 { continue }
-
-    swarm.wait_until(sweep.minute())
-    for overlap in swarm.overlaps(sweep.cell.area()) {
-      parcel = @course.starts[overlap.start].parcel
-      found = unsearched[parcel] * F64(overlap.swath.share()) / F64(whole) * detected
-      unsearched[parcel] -= found
-      chance += found
-    }
-  }
+  useful = sweeps.filter(sweep => @detection[sweep.equipment] > 0.0)
+  looks = useful.map(sweep => Look { area: sweep.cell.area(), minute: sweep.minute() })
+  missed = useful.map(sweep => 1.0 - @detection[sweep.equipment])
+  var chance = 0.0
+  each_history(@course, looks, (parcel, hits) => {
+    cuts = hits.map(hit => Cut { swath: hit.swath, missed: missed[hit.look] })
+    chance += @odds[parcel] * (1.0 - left_after(cuts))
+  })
 
   chance
 }
@@ -128,10 +125,10 @@ fn start_in(frame: Frame, arrival: Int, minutes: Int, deadline: Int) -> Int? {
 }
 
 // By equipment, the chance that a sweep of a spot finds the glider.
-fn Chart.chances_in(self, frame: Frame, spot: Spot, unsearched: [List<F64>]) -> [F64; 8] {
+fn Chart.chances_in(self, frame: Frame, spot: Spot, unsearched: [Sketch]) -> [F64; 8] {
   var odds = [0.0; 8], chances = [0.0; 8]
   for part in frame.parts_in(spot) {
-    odds[part.course] += unsearched[part.course][part.parcel] * part.share()
+    odds[part.course] += unsearched[part.course].odds_in(part.parcel, part.outline)
   }
 
   for quarry, detection in @detection {
@@ -146,7 +143,7 @@ data Choice { frame: Size, spot: Spot, equipment: Size, start_minute: Int }
 
 // What's left to search, part of the way through a voyage.
 data Prospects {
-  unsearched: List<List<F64>>,  // probabilities, by quarry and parcel
+  unsearched: List<Sketch>,  // by quarry
   // By frame and spot, the best chance that a sweep had when it was last looked at. Chances only
   // fall, so most spots can be passed over without adding up their parts.
   bounds: List<List<F64>> = [],
@@ -157,10 +154,10 @@ data Prospects {
 
 fn Prospects.least_chance(self) -> F64 { @most_chance * negligible }
 
-fn best_voyage(chart: Chart, take odds: List<List<F64>>) -> Voyage {
+fn best_voyage(chart: Chart, take unsearched: List<Sketch>) -> Voyage {
   claim result.boat == chart.boat and result.grid == chart.grid
 
-  var fresh = Prospects { unsearched: odds }
+  var fresh = Prospects { unsearched }
   starts = fresh.survey(chart)
 
   var best = sail(fresh, chart, none)
@@ -243,10 +240,8 @@ fn sail(take prospects: Prospects, chart: Chart, start: Choice?) -> Try {
 fn Prospects.assume_empty(edit self, chart: Chart, swept: Choice) {
   parts = chart.frames[swept.frame].parts_in(swept.spot)
   for part in parts {
-    edit odds = @unsearched[part.course][part.parcel]
-    found = odds * part.share() * chart.detection[part.course][swept.equipment]
-    odds -= found
-    @covered += found
+    detected = chart.detection[part.course][swept.equipment]
+    @covered += @unsearched[part.course].sweep(part.parcel, part.outline, detected)
   }
 
   @work += parts.size * work_per_swept_part

@@ -91,7 +91,7 @@ test "on a ten-hour trip in a current, aiming ahead more than doubles the chance
   proposed = plan(map, forecast_of([flowing(600, 250)]), boat)
   expect proposed.chance >= 0.6
   expect proposed.chance.is_near(chance_by_rule(proposed.sweeps, marked, 0.015, 0.6), 1e-5)
-  expect chance_by_rule(planner.plan(map, boat).sweeps, marked, 0.015, 0.6).is_near(0.23, 0.005)
+  expect chance_by_rule(planner.plan(map, boat).sweeps, marked, 0.015, 0.6).is_near(0.235, 0.005)
 }
 
 // Where the center of a cell's square is at a minute, by the map that the team would be shown.
@@ -148,7 +148,7 @@ test "a plan has the chance that it says, and does as well as any single sweep" 
 
   expect proposed.chance.is_near(chance, 1e-5)
 
-  // The planner aims by shares that are rounded up to 255ths.
+  // The planner aims by rounded shares.
   kind = Sim.below(2)
   minutes = boat.equipment[kind].minutes_per_cell
   for start in 0..=boat.minutes - minutes {
