@@ -1,4 +1,6 @@
-import ./samples { boat_with, lookout, map_with, sonar }
+import ./boat { Equipment }
+import ./grid { Area }
+import ./samples { all_of, boat_with, lookout, map_with, marked, sonar }
 import ./search_map { Mass }
 
 const nowhere: List<Mass> = List.filled(12, 0)
@@ -43,6 +45,25 @@ test "a long trip to rich cells beats lingering near home" {
   // That's 195 minutes out, seven sweeps of 30 with six legs of 10, and 253 minutes back.
   expect proposed.sweeps.map(sweep => sweep.cell.column) == [20, 21, 22, 23, 24, 25, 26]
   expect proposed.home_minute == 718
+}
+
+test "quick equipment doesn't keep the boat from four far cells that have most of the odds" {
+  set_time_limit(2m)
+  grid = Grid { columns: 100, rows: 100, cell_meters: 10_000 }
+  (near, far) = (
+    Area { west: 0, east: 4, south: 0, north: 4 },
+    Area { west: 80, east: 81, south: 80, north: 81 },
+  )
+  afloat = marked(grid, [(all_of(grid), 10), (near, 90)])
+  sunk = marked(grid, [(all_of(grid), 45), (far, 855)])
+  equipment = [
+    Equipment { name: "sonar", minutes_per_cell: 120, detects: Map.of_pairs([("bottom", 80)]) },
+    Equipment { name: "lookout", minutes_per_cell: 2, detects: Map.of_pairs([("surface", 60)]) },
+    Equipment { name: "radio", minutes_per_cell: 1, detects: Map.of_pairs([("surface", 80)]) },
+  ]
+
+  boat = Boat { ..boat_with(10_080, equipment), knots: 8 }
+  expect plan(map_with(afloat, sunk, grid), boat).chance >= 0.72
 }
 
 type Few = Int where 0 <= it <= 9

@@ -33,6 +33,13 @@ pub fn all_of(grid: Grid) -> Area {
   Area { west: 0, east: grid.columns - 1, south: 0, north: grid.rows - 1 }
 }
 
+// Cells that have each weight spread evenly over its area.
+pub fn marked(grid: Grid, marks: [(Area, Int)]) -> List<Mass> {
+  List.filled_by(grid.cell_count(), at => marks.sum(((area, weight)) => {
+    if area.has(grid.cell_at(at)) { weight * 1_000_000_000 / area.cell_count() } else { 0 }
+  }))
+}
+
 // Draws any area of the small grid.
 pub fn any_area() -> Area {
   (west, south) = (Sim.below(4), Sim.below(3))
