@@ -1,6 +1,8 @@
+import random
+import sim
 import ./boat { Equipment }
 import ./grid { Area }
-import ./samples { all_of, boat_with, lookout, map_with, marked, sonar }
+import ./samples { all_of, any_lure, boat_with, lesser_boats, lookout, map_with, marked, sonar }
 import ./search_map { Mass }
 
 const nowhere: List<Mass> = List.filled(12, 0)
@@ -47,23 +49,50 @@ test "a long trip to rich cells beats lingering near home" {
   expect proposed.home_minute == 718
 }
 
-test "quick equipment doesn't keep the boat from four far cells that have most of the odds" {
-  set_time_limit(2m)
+// The largest grid, with some odds everywhere, but most afloat near home or sunk in a far area.
+fn near_and_far(far: Area, far_weight: Int) -> SearchMap {
   grid = Grid { columns: 100, rows: 100, cell_meters: 10_000 }
-  (near, far) = (
-    Area { west: 0, east: 4, south: 0, north: 4 },
-    Area { west: 80, east: 81, south: 80, north: 81 },
-  )
+  near = Area { west: 0, east: 4, south: 0, north: 4 }
   afloat = marked(grid, [(all_of(grid), 10), (near, 90)])
-  sunk = marked(grid, [(all_of(grid), 45), (far, 855)])
+  map_with(afloat, marked(grid, [(all_of(grid), 45), (far, far_weight)]), grid)
+}
+
+fn well_equipped() -> Boat {
   equipment = [
     Equipment { name: "sonar", minutes_per_cell: 120, detects: Map.of_pairs([("bottom", 80)]) },
     Equipment { name: "lookout", minutes_per_cell: 2, detects: Map.of_pairs([("surface", 60)]) },
     Equipment { name: "radio", minutes_per_cell: 1, detects: Map.of_pairs([("surface", 80)]) },
   ]
 
-  boat = Boat { ..boat_with(10_080, equipment), knots: 8 }
-  expect plan(map_with(afloat, sunk, grid), boat).chance >= 0.72
+  Boat { ..boat_with(10_080, equipment), knots: 8 }
+}
+
+test "quick equipment doesn't keep the boat from four far cells that have most of the odds" {
+  map = near_and_far(Area { west: 80, east: 81, south: 80, north: 81 }, 855)
+  expect plan(map, well_equipped()).chance >= 0.72
+}
+
+fn expect_no_far_worse_than_lesser_boats(map: SearchMap, boat: Boat) {
+  chance = plan(map, boat).chance
+  for lesser in lesser_boats(boat) { expect chance >= plan(map, lesser).chance - 0.1 }
+}
+
+test "on the largest grid, more equipment or more minutes never make a plan far worse" {
+  set_time_limit(5m)
+  var rng = random.new(each(0..24))
+  (west, south) = (rng.between(70, 82), rng.between(70, 82))
+  far = Area { west, east: west + rng.below(3), south, north: south + rng.below(3) }
+  var boat = well_equipped()
+  boat.equipment[0].minutes_per_cell = rng.between(60, 180)
+  expect_no_far_worse_than_lesser_boats(near_and_far(far, rng.between(200, 900)), boat)
+}
+
+test "with little time to spare, more equipment or more minutes never make a plan far worse" (
+  _seed: sim.Seed,
+) {
+  set_time_limit(2m)
+  (map, boat) = any_lure()
+  expect_no_far_worse_than_lesser_boats(map, boat)
 }
 
 type Few = Int where 0 <= it <= 9

@@ -1,9 +1,9 @@
 // Values that several modules' tests use.
 import sim
-import ./boat { Boat, BoatMinutes, Equipment, Position }
+import ./boat { Boat, BoatMinutes, Equipment, Position, center_of }
 import ./currents { Flow, Patch, Period, PeriodMinutes, Speed }
 import ./forecast { Forecast }
-import ./grid { Area, Coordinate, Grid }
+import ./grid { Area, Cell, Coordinate, Grid }
 import ./opinion { Belief, Mark }
 import ./search { Scenario, Search }
 import ./search_map { Layer, Mass, SearchMap }
@@ -67,6 +67,40 @@ pub const lookout = Equipment {
 // It takes 10 minutes from one of the small grid's cells to the next.
 pub fn boat_with(minutes: BoatMinutes, equipment: [Equipment] = [sonar]) -> Boat {
   Boat { home: Position { column: 0, row: 0 }, knots: 6, minutes, equipment }
+}
+
+// Draws a search with two rich cells on the bottom, and a boat that has little more than the time
+// to visit both. Its quick lookout can find lesser odds around each, and around its home.
+pub fn any_lure() -> (SearchMap, Boat) {
+  grid = Grid { columns: 40, rows: 12, cell_meters: 1800 }
+  first = Cell { column: 15 - Sim.below(15), row: 11 - Sim.below(12) }
+  second = Cell { column: 39 - Sim.below(15), row: Sim.below(12) }
+  afloat = [Cell { column: 0, row: 0 }, first, second].map(cell => {
+    (around(cell, grid), 30 - Sim.below(30))
+  })
+
+  sunk = [first, second].map(cell => (cell.area(), 20 + Sim.below(20)))
+  watch = Equipment { ..lookout, minutes_per_cell: 1 + Sim.below(3) }
+  var boat = boat_with(0, [sonar, watch])
+  stops = [boat.home, center_of(first), center_of(second), boat.home]
+  travel = List.filled_by(3, at => boat.travel_minutes(grid, stops[at], stops[at + 1])).sum()
+  boat.minutes = travel + 60 + Sim.below(180)
+  (map_with(marked(grid, afloat), marked(grid, sunk), grid), boat)
+}
+
+fn around(cell: Cell, grid: Grid) -> Area {
+  Area {
+    west: max(cell.column - 1, 0),
+    east: min(cell.column + 1, grid.columns - 1),
+    south: max(cell.row - 1, 0),
+    north: min(cell.row + 1, grid.rows - 1),
+  }
+}
+
+// A boat could sail any plan of these.
+pub fn lesser_boats(boat: Boat) -> List<Boat> {
+  boat.equipment.map(item => Boat { ..boat, equipment: [item] })
+    + [9, 5].map(tenths => Boat { ..boat, minutes: boat.minutes * tenths / 10 })
 }
 
 // A period in which only the surface drifts.
