@@ -2,16 +2,21 @@
 //
 // The boat keeps taking the sweep with the best chance per minute, counting the travel to it. By
 // itself that would linger over poor cells near home, so it's also tried from the best cell in each
-// district of the grid. The plan is a good one, but may not be the best.
+// district of the grid, and from the best voyage on a shortlist. The plan is a good one, but may
+// not be the best.
 import ./boat { Boat, Position, center_of, percent_detected }
 import ./grid { Cell, Grid }
 import ./search_map { SearchMap }
+import ./shortlist { hop_minutes, near_range, shortlist_bars, stays_near, worth_of }
 import ./voyage { Sweep, Voyage, fits }
 
 const districts_per_side = 4
 
-// A few seconds' worth. A long voyage gets fewer tries, but its start also matters less.
+// A few seconds' worth. A long voyage with many choices gets fewer tries.
 const comparison_budget = 500_000_000
+
+// The same, for each shortlist.
+const shortlist_budget = 30_000_000
 
 // The boat goes home early once every sweep's chance is this small a part of the best that it had.
 pub const negligible = 1e-6
@@ -28,40 +33,86 @@ pub fn plan(map: SearchMap, boat: Boat) -> Plan {
   comparisons_per_try = 1 + prospects.choices.size * (boat.minutes / quickest)
   tries = max(1, comparison_budget / comparisons_per_try)
 
-  var best = sail(prospects, boat, none)
-  for start in prospects.best_of_each_district().first_items(tries) {
-    other = sail(prospects, boat, start)
+  var best = sail(prospects, boat, [])
+  starts = prospects.best_of_each_district()
+  openings: List<List<Stop>> = starts.first_items(tries).map(start => [start.stop()])
+  for opening in openings + [best_opening(prospects, boat)] {
+    other = sail(prospects, boat, opening)
     if other.chance > best.chance { best = other }
   }
 
   best
 }
 
-fn sail(take prospects: Prospects, boat: Boat, start: Choice?) -> Plan {
+// The best voyage that keeps to a shortlist, or else the best single sweep.
+fn best_opening(prospects: Prospects, boat: Boat) -> List<Stop> {
+  likeliest = prospects.choices.max_by(choice => choice.chance) else return []
+  var best: List<Stop> = [likeliest.stop()], best_chance = likeliest.chance
+  most_worth = prospects.choices.map(choice => prospects.worth(choice)).max() else return best
+  for bar in shortlist_bars {
+    for range in [boat.minutes, near_range(boat)] {
+      listed = prospects.shortlist(bar * most_worth, range)
+      if listed.choices.size.pow(2) > shortlist_budget { break }
+
+      other = best_on(listed, boat) else break
+      if other.chance > best_chance {
+        best = other.sweeps.map(sweep => Stop { cell: sweep.cell, equipment: sweep.equipment })
+        best_chance = other.chance
+      }
+
+      if stays_near(other.sweeps, boat, prospects.grid) { break }
+    }
+  }
+
+  best
+}
+
+fn best_on(listed: Prospects, boat: Boat) -> Plan? {
+  var best: Plan? = none, comparisons = 0
+  for start in listed.best_of_each_district() {
+    other = sail(listed, boat, [start.stop()])
+    comparisons += listed.choices.size * other.sweeps.size
+    if other.chance > (best?.chance else 0.0) { best = other }
+    if comparisons > shortlist_budget { break }
+  }
+
+  best
+}
+
+// The boat makes the opening's sweeps, which have to fit, and then chooses its own.
+fn sail(take prospects: Prospects, boat: Boat, opening: [Stop]) -> Plan {
   claim result.boat == boat and fits(boat, old prospects.grid, result.sweeps, result.home_minute)
 
   var voyage = Voyage(boat, prospects.grid)
-  var next = start else prospects.best_after(none, boat.minutes)
-  while next is some(choice) {
-    if not voyage.add(choice.cell, choice.equipment) { panic("a choice leaves time to get home") }
-    prospects.assume_empty(choice)
-    next = prospects.best_after(choice.cell, boat.minutes - voyage.free_minute())
+  loop {
+    minutes_left = boat.minutes - voyage.free_minute()
+    stop = opening.get(voyage.sweeps.size)
+      else prospects.best_after(voyage.sweeps.last()?.cell, minutes_left)?.stop()
+      else break
+    if not voyage.add(stop.cell, stop.equipment) { panic("a choice leaves time to get home") }
+    prospects.assume_empty(stop)
   }
 
   Plan { boat, sweeps: voyage.sweeps, home_minute: voyage.home_minute, chance: prospects.covered }
 }
 
+data Stop { cell: Cell, equipment: Size }
+
 // A sweep that the boat could make, and its chance of finding the glider if none has so far.
 data Choice { cell: Cell, equipment: Size, minutes: Int, minutes_home: Int, chance: F64 }
+
+fn Choice.stop(self) -> Stop { Stop { cell: @cell, equipment: @equipment } }
 
 // What's left to search, part of the way through a voyage.
 type Prospects {
   grid: Grid,
-  unsearched: List<List<F64>>,  // probabilities, by cell and scenario
+  unsearched: List<F64>,  // probabilities, by cell and scenario
   detection: List<List<F64>>,  // probabilities, by equipment and scenario
   leg_minutes: List<Int>,  // by how many rows and columns a leg crosses, in the order of the cells
+  hop_minutes: Int,
   choices: List<Choice> = [],  // those within the boat's range, in the order of the cells
   least_chance: F64 = 0.0,
+  least_worth: F64 = 0.0,
   covered: F64 = 0.0,
 }
 
@@ -73,14 +124,14 @@ fn Prospects.new(map: SearchMap, boat: Boat) -> Prospects {
   corner = Position { column: 0, row: 0 }
   var prospects = Prospects {
     grid,
-    unsearched: List.filled_by(
-      cells.size,
-      at => map.layers.map(layer => F64(layer.cells[at]) / total),
-    ),
+    unsearched: cells.flat_map(cell => {
+      map.layers.map(layer => F64(layer.cells[grid.index_of(cell)]) / total)
+    }),
     detection: boat.equipment.map(item => {
       map.layers.map(layer => F64(percent_detected(item.detects, layer.scenario)) / 100.0)
     }),
     leg_minutes: cells.map(cell => boat.travel_minutes(grid, corner, center_of(cell))),
+    hop_minutes: hop_minutes(boat, grid),
   }
 
   for cell in cells {
@@ -98,20 +149,31 @@ fn Prospects.new(map: SearchMap, boat: Boat) -> Prospects {
 }
 
 fn Prospects.chance_of(self, cell: Cell, equipment: Size) -> F64 {
+  first = @grid.index_of(cell) * @detection[equipment].size
   var chance = 0.0
-  for scenario, probability in @unsearched[@grid.index_of(cell)] {
-    chance += probability * @detection[equipment][scenario]
+  for scenario, detected in @detection[equipment] {
+    chance += @unsearched[first + scenario] * detected
   }
 
   chance
 }
 
+fn Prospects.worth(self, choice: Choice) -> F64 {
+  worth_of(choice.chance, choice.minutes, @hop_minutes)
+}
+
+// Only the sweeps that are worth over `least_worth`, and are within `range` minutes of home.
+fn Prospects.shortlist(self, least_worth: F64, range: Int) -> Prospects {
+  choices = @choices.filter(choice => @worth(choice) > least_worth and choice.minutes_home <= range)
+  Prospects { ..self, choices, least_worth }
+}
+
 // The next sweep only happens if this one finds nothing.
-fn Prospects.assume_empty(edit self, swept: Choice) {
-  @covered += swept.chance
-  index = @grid.index_of(swept.cell)
+fn Prospects.assume_empty(edit self, swept: Stop) {
+  @covered += @chance_of(swept.cell, swept.equipment)
+  (index, scenarios) = (@grid.index_of(swept.cell), @detection[swept.equipment].size)
   for scenario, detected in @detection[swept.equipment] {
-    @unsearched[index][scenario] *= 1.0 - detected
+    @unsearched[index * scenarios + scenario] *= 1.0 - detected
   }
 
   first = @choices.partition_point(choice => @grid.index_of(choice.cell) < index)
@@ -132,7 +194,9 @@ fn Prospects.best_after(self, previous: Cell?, minutes_left: Int) -> Choice? {
     }
 
     minutes = @minutes_to(choice, previous) + choice.minutes
-    if choice.chance > best_rate * F64(minutes) and minutes + choice.minutes_home <= minutes_left {
+    if choice.chance > best_rate * F64(minutes)
+        and minutes + choice.minutes_home <= minutes_left
+        and @worth(choice) > @least_worth {
       best = choice
       best_rate = choice.chance / F64(minutes)
     }
