@@ -1,0 +1,117 @@
+// Runs the built server on the largest grid with a forecast, where its planner is short of time and
+// memory, and checks that its plans are still good.
+import exec
+import json { Json }
+import settings
+import web
+import /src/boat { Boat, BoatMinutes, Equipment, Knots, Position, SweepMinutes }
+import /src/currents { Flow, Period, PeriodMinutes, Speed }
+import /src/grid { Area, CellMeters, Coordinate, Grid }
+import /src/opinion { Belief, Mark, Opinion, Weight }
+import /src/search { Scenario }
+import ./run { Joined, Opened, send, start }
+
+data NewSearch is Json { name: Text = "Unit 412", grid: Grid, scenarios: List<Scenario> }
+data Conditions is Json { currents: List<Period> = [], forecast: List<Period>, boat: Boat }
+data Round is Json { chance: F64 }
+data Trial is Json { round: Round }
+
+const everywhere = Area { west: 0, east: 99, south: 0, north: 99 }
+
+fn just(column: Coordinate, row: Coordinate) -> Area {
+  Area { west: column, east: column, south: row, north: row }
+}
+
+fn belief(scenario: Str, weight: Weight, areas: [Area]) -> Belief {
+  Belief { scenario, weight, marks: areas.map(area => Mark { area }) }
+}
+
+fn lookout(minutes_per_cell: SweepMinutes) -> Equipment {
+  Equipment { name: "lookout", minutes_per_cell, detects: Map.of_pairs([("surface", 60)]) }
+}
+
+fn sonar(scenarios: [Text]) -> Equipment {
+  Equipment { name: "sonar", minutes_per_cell: 25, detects: Map.of(scenarios, name => (name, 80)) }
+}
+
+fn surface_flow(minutes: PeriodMinutes, flow: Flow) -> Period {
+  Period { minutes, flows: Map.of_pairs([("surface", flow)]) }
+}
+
+// It runs east and west by turns.
+fn tide(periods: Int, minutes: PeriodMinutes, speed: Speed) -> List<Period> {
+  List.filled_by(periods, at => {
+    surface_flow(minutes, Flow {
+      east_mm_s: if at % 2 == 0 { speed } else { -speed },
+      north_mm_s: 0,
+    })
+  })
+}
+
+// A search that's ready for trials, in which only "surface" drifts.
+data Search { api: read web.Client, id: Text }
+
+fn Search.new(api: web.Client, cell_meters: CellMeters, beliefs: [Belief]) -> Search {
+  scenarios =
+    beliefs.map(belief => Scenario { name: belief.scenario, drifts: belief.scenario == "surface" })
+  search = NewSearch { grid: Grid { columns: 100, rows: 100, cell_meters }, scenarios }
+  id = api.post_json<Opened>("/searches", json.encode(search)).id
+  send(api, "PUT", "/searches/{id}/opinion", json.encode(Opinion { beliefs }))
+  moored = Boat {
+    home: Position { column: 0, row: 0 },
+    knots: 1,
+    minutes: 0,
+    equipment: [lookout(1)],
+  }
+
+  send(api, "POST", "/searches/{id}/close", json.encode(Conditions { forecast: [], boat: moored }))
+  Search { api, id }
+}
+
+fn Search.chance(self, forecast: [Period], boat: Boat) -> F64 {
+  body = json.encode(Conditions { forecast, boat })
+  @api.post_json<Trial>("/searches/{@id}/trial", body).round.chance
+}
+
+fn Search.expect_at_least(self, least: F64, forecast: [Period], boat: Boat) {
+  chance = @chance(forecast, boat)
+  if chance >= least { return }
+
+  Log.line("{boat.minutes} minutes get {chance}, and should get {least}")
+  panic("a plan is poor")
+}
+
+fn far_cell_in_a_tide(api: web.Client) {
+  beliefs = [belief("surface", 1, [everywhere]), belief("bottom", 9, [just(80, 80)])]
+  home = Position { column: 0, row: 0 }
+  slow = Boat { home, knots: 6, minutes: 2880, equipment: [lookout(2), sonar(["bottom"])] }
+  Search(api, 2000, beliefs).expect_at_least(0.85, tide(8, 360, 250), slow)
+  fast = Boat { home, knots: 10, minutes: 4320, equipment: [lookout(3), sonar(["bottom"])] }
+  Search(api, 5000, beliefs).expect_at_least(0.85, tide(12, 360, 500), fast)
+}
+
+fn more_minutes_in_fast_water(api: web.Client) {
+  others = List.filled_by(7, at => "case {at}")
+  beliefs = others.map(name => belief(name, 1, [everywhere]))
+  search = Search(api, 100, [belief("surface", 63, [just(10, 50)])] + beliefs)
+  (home, equipment) = (Position { column: 10, row: 50 }, [lookout(8), sonar(others)])
+  for minutes in [720, 1440, 2880, 10_080] {
+    search.expect_at_least(0.8, tide(1, minutes, 1000), Boat {
+      home,
+      knots: 10,
+      minutes,
+      equipment: copy equipment,
+    })
+  }
+}
+
+fn main() {
+  url = settings.url("URL") else panic("URL isn't set")
+  var api = web.Client { site: web.site(url), timeout: 2m }, server = start()
+  token = api.post_json<Joined>("/join", `{"name": "ann", "password": "a long password"}`).token
+  api.auth = web.bearer_from_secret(copy token, url)
+
+  far_cell_in_a_tide(api)
+  more_minutes_in_fast_water(api)
+  _ = exec.stop(server, :term, 10s)
+}
