@@ -4,7 +4,8 @@ import ./currents { PeriodMinutes }
 import ./grid { Area }
 import ./plain_square { Pass, chance_missed }
 import ./samples {
-  any_flowing, boat_with, flowing, forecast_of, lookout, map_with, small_grid, sonar,
+  any_flowing, any_lure, boat_with, flowing, forecast_of, lesser_boats, lookout, map_with,
+  small_grid, sonar,
 }
 import ./search { Scenario }
 import ./search_map { Mass, Parcel }
@@ -160,6 +161,16 @@ test "a plan has the chance that it says, and does as well as any single sweep" 
       }
     }
   }
+}
+
+test "with little time to spare, more equipment or more minutes never make a plan far worse" (
+  _seed: sim.Seed,
+) {
+  set_time_limit(2m)
+  (map, boat) = any_lure()
+  forecast = forecast_of([flowing(boat.minutes, 20 - Sim.below(40), 10)])
+  chance = plan(map, forecast, boat).chance
+  for lesser in lesser_boats(boat) { expect chance >= plan(map, forecast, lesser).chance - 0.1 }
 }
 
 test "given time, the boat finds a glider in any part of a square, wherever that has come to rest" (

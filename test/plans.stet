@@ -2,9 +2,10 @@
 // memory, and checks that its plans are still good.
 import exec
 import json { Json }
+import random { Rng }
 import settings
 import web
-import /src/boat { Boat, BoatMinutes, Equipment, Knots, Position, SweepMinutes }
+import /src/boat { Boat, Equipment, Position, SweepMinutes }
 import /src/currents { Flow, Period, PeriodMinutes, Speed }
 import /src/grid { Area, CellMeters, Coordinate, Grid }
 import /src/opinion { Belief, Mark, Opinion, Weight }
@@ -105,6 +106,31 @@ fn more_minutes_in_fast_water(api: web.Client) {
   }
 }
 
+fn any_spot(edit rng: Rng) -> Area {
+  (west, south, size) = (rng.below(96), rng.below(96), rng.below(3))
+  Area { west, east: west + size, south, north: south + size }
+}
+
+// A boat could sail any plan that it would get with less equipment or fewer minutes.
+fn no_far_worse_than_lesser_boats(api: web.Client, edit rng: Rng) {
+  sunk = List.filled_by(rng.between(3, 7), at => "case {at}")
+  beliefs = sunk.map(name => belief(name, 1, [any_spot(edit rng), everywhere]))
+  afloat = belief("surface", rng.between(5, 30), [any_spot(edit rng), any_spot(edit rng)])
+  search = Search(api, rng.between(100, 300), [afloat] + beliefs)
+  forecast = tide(28, 360, rng.between(500, 2000))
+  boat = Boat {
+    home: Position { column: rng.below(100), row: rng.below(100) },
+    knots: 6,
+    minutes: 1440 * rng.between(2, 7),
+    equipment: [lookout(rng.between(1, 8)), sonar(sunk)],
+  }
+
+  lesser_boats = boat.equipment.map(item => Boat { ..boat, equipment: [item] })
+    + [Boat { ..boat, minutes: boat.minutes / 4 }]
+  best = lesser_boats.map(lesser => search.chance(forecast, lesser)).max() else 0.0
+  search.expect_at_least(best - 0.1, forecast, boat)
+}
+
 fn main() {
   url = settings.url("URL") else panic("URL isn't set")
   var api = web.Client { site: web.site(url), timeout: 2m }, server = start()
@@ -113,5 +139,7 @@ fn main() {
 
   far_cell_in_a_tide(api)
   more_minutes_in_fast_water(api)
+  var rng = random.new(29)
+  for _ in 0..4 { no_far_worse_than_lesser_boats(api, edit rng) }
   _ = exec.stop(server, :term, 10s)
 }
