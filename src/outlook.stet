@@ -9,6 +9,7 @@ import ./swarm { Course, Swarm }
 import ./swath { swath_in }
 
 const most_bytes = 200_000_000
+const most_close_bytes = 60_000_000
 const part_bytes = 6
 const spot_bytes = 28  // with the two numbers that the planner keeps for it
 
@@ -34,7 +35,27 @@ pub fn frames_of(
   minutes: Int,
   bytes: Int = most_bytes,
 ) -> List<Frame> {
-  span = span_of(courses, grid, minutes, bytes)
+  frames_every(span_of(courses, grid, minutes, bytes), courses, grid, minutes)
+}
+
+// Whether `frames_of` leaves more time between frames than `close_frames_of` would.
+pub fn is_blurred(courses: [Course], grid: Grid, minutes: Int) -> Bool {
+  span_of(courses, grid, minutes, most_bytes) > max(1, half_cell_minutes(courses, grid))
+}
+
+// Returns frames that the odds move at most half a cell between, or else one for each minute. They
+// stop short of `minutes` if there's no room for more.
+pub fn close_frames_of(
+  courses: [Course],
+  grid: Grid,
+  minutes: Int,
+  bytes: Int = most_close_bytes,
+) -> List<Frame> {
+  span = max(1, min(half_cell_minutes(courses, grid), minutes))
+  frames_every(span, courses, grid, min(minutes, bytes / frame_bytes(courses, grid) * span))
+}
+
+fn frames_every(span: Int, courses: [Course], grid: Grid, minutes: Int) -> List<Frame> {
   var swarms = courses.map(course => Swarm(course)), frames = List<Frame>()
   var by_cell = List.filled(grid.cell_count(), List<Part>())
   for first in 0..minutes by span {
@@ -56,14 +77,21 @@ pub fn frames_of(
 // How many minutes a frame stands for. Frames take time as well as memory, so they only get over a
 // quarter of `bytes` if the odds could otherwise move more than half a cell between two of them.
 fn span_of(courses: [Course], grid: Grid, minutes: Int, bytes: Int) -> Int {
-  most_parts = 4 * courses.sum(course => course.starts.size)
-  frame_bytes = most_parts * part_bytes + min(most_parts, grid.cell_count()) * spot_bytes
-  shortest = max(1, (minutes * frame_bytes).ceil_div(bytes))
-  longest = max(1, (4 * minutes * frame_bytes).ceil_div(bytes))
+  shortest = max(1, (minutes * frame_bytes(courses, grid)).ceil_div(bytes))
+  longest = max(1, (4 * minutes * frame_bytes(courses, grid)).ceil_div(bytes))
+  half_cell_minutes(courses, grid).clamp(shortest, longest)
+}
 
-  fastest =
-    courses.map(course => course.fastest()).filter(speed => speed > 0).max() else return longest
-  (grid.cell_meters * 500 / (fastest * 60)).clamp(shortest, longest)
+fn frame_bytes(courses: [Course], grid: Grid) -> Int {
+  most_parts = 4 * courses.sum(course => course.starts.size)
+  most_parts * part_bytes + min(most_parts, grid.cell_count()) * spot_bytes
+}
+
+// The least time in which any of the squares could move half a cell.
+fn half_cell_minutes(courses: [Course], grid: Grid) -> Int {
+  speeds = courses.filter(course => not course.starts.is_empty()).map(course => course.fastest())
+  fastest = speeds.filter(speed => speed > 0).max() else return Int.max_value()
+  grid.cell_meters * 500 / (fastest * 60)
 }
 
 // Adds a parcel to each of the grid's cells that it overlaps.

@@ -38,3 +38,15 @@ test "frames are closer together in faster water, as far as memory allows" {
   course = Course(map_with(start, start).layers[0], small_grid, forecast_of([flowing(110, speed)]))
   expect span_of([course], small_grid, 110, 1_360) == span
 }
+
+test "close frames keep up with the odds, and stop where memory runs out" {
+  cases: List<(Int, Int, List<Int>)> = [
+    (0, 136, [109]),
+    (500, 1000, [29, 59, 89, 109]),
+    (10_000, 272, [0, 1]),
+  ]
+  (speed, bytes, last_minutes) = each(cases)
+  start: List<Mass> = [0, 0, 0, 0, 0, 0, 1, 0, 0, 0, 0, 0]
+  course = Course(map_with(start, start).layers[0], small_grid, forecast_of([flowing(110, speed)]))
+  expect close_frames_of([course], small_grid, 110, bytes).map(frame => frame.last) == last_minutes
+}

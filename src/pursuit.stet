@@ -3,21 +3,31 @@
 // As in planner.stet, the boat keeps taking the sweep with the best chance per minute, and that's
 // tried from several starts. Here a sweep has a minute as well as a cell, and waiting for it counts
 // as travel does. Any wait is then filled with the best sweeps that fit in it.
-import ./boat { Boat, Position, center_of, percent_detected }
+//
+// On a large map that's only a rough look, with time for few tries. So the likeliest squares also
+// get a close one by themselves, and the plan is built around them if that finds more.
+import ./boat { Boat, Position, center_of }
 import ./forecast { Forecast }
 import ./grid { Cell, Grid }
-import ./history { Look, each_history }
-import ./outlook { Frame, Spot, frames_of }
+import ./outlook { Frame, Spot, close_frames_of, frames_of }
 import ./planner { Plan, district_of, negligible }
-import ./search_map { Layer, SearchMap }
+import ./quarry { Quarry, chance_of, quarries_of }
+import ./search_map { SearchMap }
+import ./shortlist { hop_minutes, near_range, shortlist_bars, stays_near, worth_of }
 import ./sketch { Sketch }
-import ./swarm { Course }
-import ./swath { Cut, left_after }
 import ./voyage { Sweep, Voyage, fits }
 
 // A few seconds' worth of looking at spots and their parts. There are no more tries once a fifth of
-// it is used, and a try that needs all of it for itself ends there.
+// it is used. A try that needs all of it for itself leaves the crowded spots, and ends at twice it.
 const work_budget = 1_000_000_000
+const crowd = 1_000
+
+// The same, for each shortlist.
+const shortlist_budget = 50_000_000
+
+// One of more squares than this is the last, and is only tried if the whole map's frames are
+// blurred.
+const long_shortlist = 5_000
 
 // Working out a plan's chance follows each part of each swept spot, which costs this much more.
 const work_per_swept_part = 20
@@ -28,53 +38,70 @@ pub fn plan(map: SearchMap, forecast: Forecast, boat: Boat) -> Plan {
 
   if not forecast.is_given() { return planner.plan(map, boat) }
 
-  sought = map.layers.filter(layer => is_sought(layer, boat))
-  quarries = sought.map(layer => Quarry(layer, map, forecast, boat))
+  quarries = quarries_of(map, forecast, boat)
   if quarries.all(quarry => quarry.course.fastest() == 0) { return planner.plan(map, boat) }
 
-  voyage = best_voyage(Chart(quarries, map.grid, boat), quarries.map(quarry => Sketch(quarry.odds)))
+  frames = frames_of(quarries.map(quarry => quarry.course), map.grid, boat.minutes)
+  chart = Chart(quarries, frames, map.grid, boat)
+  var fresh = Prospects(quarries, work_budget)
+  starts = fresh.survey(chart, boat.minutes)
 
-  var chance = 0.0
-  for quarry in quarries { chance += quarry.chance_of(voyage.sweeps) }
-  Plan { boat, sweeps: voyage.sweeps, home_minute: voyage.home_minute, chance }
-}
-
-fn is_sought(layer: Layer, boat: Boat) -> Bool {
-  layer.total() > layer.lost
-    and boat.equipment.any(item => percent_detected(item.detects, layer.scenario) > 0)
-}
-
-// A scenario that the boat could detect.
-data Quarry {
-  course: Course,
-  odds: List<F64>,       // probabilities, by parcel
-  detection: List<F64>,  // probabilities, by equipment
-}
-
-fn Quarry.new(layer: Layer, map: SearchMap, forecast: Forecast, boat: Boat) -> Quarry {
-  total = F64(map.total())
-  Quarry {
-    course: Course(layer, map.grid, forecast),
-    odds: layer.parcels(map.grid).map(parcel => F64(parcel.mass) / total),
-    detection: boat.equipment.map(
-      item => F64(percent_detected(item.detects, layer.scenario)) / 100.0
-    ),
+  var best = plan_of(best_try(fresh, chart, starts).voyage, quarries)
+  if opening_better_than(best.chance, quarries, map.grid, boat) is some(close) {
+    rest = Prospects { ..fresh, unsearched: close.unsearched }
+    other = plan_of(sail(rest, chart, close.voyage.sweeps).voyage, quarries)
+    if other.chance > best.chance { best = other }
   }
+
+  best
 }
 
-// The probability that this is what happened, and that one of the sweeps finds the glider.
-fn Quarry.chance_of(self, sweeps: [Sweep]) -> F64 {
-  useful = sweeps.filter(sweep => @detection[sweep.equipment] > 0.0)
-  looks = useful.map(sweep => Look { area: sweep.cell.area(), minute: sweep.minute() })
-  missed = useful.map(sweep => 1.0 - @detection[sweep.equipment])
-  var chance = 0.0
-  each_history(@course, looks, (parcel, hits) => {
-    cuts = hits.map(hit => Cut { swath: hit.swath, missed: missed[hit.look] })
-    chance += @odds[parcel] * (1.0 - left_after(cuts))
+fn plan_of(voyage: Voyage, quarries: [Quarry]) -> Plan {
+  chance = chance_of(quarries, voyage.sweeps)
+  Plan { boat: voyage.boat, sweeps: voyage.sweeps, home_minute: voyage.home_minute, chance }
+}
+
+// The best voyage that keeps to a shortlist of the squares, if one beats `chance`. The fewer those
+// are, the longer they can be followed closely.
+fn opening_better_than(chance: F64, quarries: [Quarry], grid: Grid, boat: Boat) -> Try? {
+  is_blurred = outlook.is_blurred(quarries.map(quarry => quarry.course), grid, boat.minutes)
+  hop = hop_minutes(boat, grid)
+  worth_per_odds = quarries.map(quarry => {
+    largest(List.filled_by(boat.equipment.size, at => {
+      worth_of(quarry.detection[at], boat.equipment[at].minutes_per_cell, hop)
+    }))
   })
 
-  chance
+  most_worth =
+    largest(List.filled_by(quarries.size, at => largest(quarries[at].odds) * worth_per_odds[at]))
+
+  var best: Try? = none, chart = Chart(quarries, [], grid, boat), charted = 0
+  for bar in shortlist_bars {
+    least_worth = bar * most_worth
+    shortlist =
+      List.filled_by(quarries.size, at => quarries[at].above(least_worth / worth_per_odds[at]))
+    squares = shortlist.sum(quarry => quarry.course.starts.size)
+    if charted > long_shortlist or (squares > long_shortlist and not is_blurred) { break }
+    if shortlist.sum(quarry => quarry.total()) <= 1.001 * (best?.covered else chance) { continue }
+
+    if squares > charted {
+      chart.frames = close_frames_of(shortlist.map(quarry => quarry.course), grid, boat.minutes)
+      charted = squares
+    }
+
+    for range in [boat.minutes, near_range(boat)] {
+      var fresh = Prospects(quarries, shortlist_budget, least_worth)
+      starts = fresh.survey(chart, range)
+      other = best_try(fresh, chart, starts)
+      if other.covered > (best?.covered else chance) { best = copy other }
+      if stays_near(other.voyage.sweeps, boat, grid) { break }
+    }
+  }
+
+  best
 }
+
+fn largest(numbers: [F64]) -> F64 { numbers.max() else 0.0 }
 
 // What every try has in common.
 data Chart {
@@ -82,21 +109,23 @@ data Chart {
   boat: Boat,
   frames: List<Frame>,
   detection: List<List<F64>>,  // by quarry and equipment
-  quickest: Int,  // the fewest minutes that a sweep takes
-  leg_minutes: List<Int>,  // by how many rows and columns a leg crosses, in the order of the cells
+  quickest: Int,               // the fewest minutes that a sweep takes
+  hop_minutes: Int,
+  leg_minutes: List<Int>,   // by how many rows and columns a leg crosses, in the order of the cells
   minutes_home: List<Int>,  // by cell
 }
 
-fn Chart.new(quarries: [Quarry], grid: Grid, boat: Boat) -> Chart {
+fn Chart.new(quarries: [Quarry], take frames: List<Frame>, grid: Grid, boat: Boat) -> Chart {
   centers = List.filled_by(grid.cell_count(), at => center_of(grid.cell_at(at)))
   corner = Position { column: 0, row: 0 }
   Chart {
     grid,
     boat,
-    frames: frames_of(quarries.map(quarry => quarry.course), grid, boat.minutes),
+    frames,
     detection: quarries.map(quarry => quarry.detection),
     quickest: boat.equipment.map(item => item.minutes_per_cell).min()
       else panic("a boat has equipment"),
+    hop_minutes: hop_minutes(boat, grid),
     leg_minutes: centers.map(center => boat.travel_minutes(grid, corner, center)),
     minutes_home: centers.map(center => boat.travel_minutes(grid, center, boat.home)),
   }
@@ -109,10 +138,10 @@ fn Chart.minutes_to(self, cell: Cell, previous: Cell?) -> Int {
 }
 
 // The last minute at which the boat can leave a cell, and be on time for `goal` and for home.
-fn Chart.deadline_at(self, cell: Cell, goal: Choice?) -> Int {
+fn Chart.deadline_at(self, cell: Cell, goal: Sweep?) -> Int {
   for_home = @boat.minutes - @minutes_to(cell, none)
   later = goal else return for_home
-  min(for_home, later.start_minute - @minutes_to(cell, later.spot.cell()))
+  min(for_home, later.start_minute - @minutes_to(cell, later.cell))
 }
 
 // When to start a sweep so that it counts during this frame, or none if it can't. If the boat has
@@ -144,6 +173,8 @@ data Choice { frame: Size, spot: Spot, equipment: Size, start_minute: Int }
 // What's left to search, part of the way through a voyage.
 data Prospects {
   unsearched: List<Sketch>,  // by quarry
+  budget: Int,
+  least_worth: F64,
   // By frame and spot, the best chance that a sweep had when it was last looked at. Chances only
   // fall, so most spots can be passed over without adding up their parts.
   bounds: List<List<F64>> = [],
@@ -152,40 +183,45 @@ data Prospects {
   work: Int = 0,
 }
 
-fn Prospects.least_chance(self) -> F64 { @most_chance * negligible }
+fn Prospects.new(quarries: [Quarry], budget: Int, least_worth: F64 = 0.0) -> Prospects {
+  Prospects { unsearched: quarries.map(quarry => Sketch(quarry.odds)), budget, least_worth }
+}
 
-fn best_voyage(chart: Chart, take unsearched: List<Sketch>) -> Voyage {
-  claim result.boat == chart.boat and result.grid == chart.grid
+fn best_try(fresh: Prospects, chart: Chart, starts: [Choice]) -> Try {
+  claim result.voyage.boat == chart.boat and result.voyage.grid == chart.grid
 
-  var fresh = Prospects { unsearched }
-  starts = fresh.survey(chart)
-
-  var best = sail(fresh, chart, none)
+  var best = sail(fresh, chart, [])
   var work = best.work
   for start in starts {
-    if work > work_budget / 5 { break }
-    other = sail(fresh, chart, start)
+    if work > fresh.budget / 5 { break }
+    var prospects = copy fresh
+    first = prospects.assume_empty(chart, start)
+    if prospects.covered <= fresh.most_chance * negligible { continue }
+
+    other = sail(prospects, chart, [first])
     work += other.work
     if other.covered > best.covered { best = other }
   }
 
-  best.voyage
+  best
 }
 
 // Sets the bounds, and returns the sweeps that are worth starting with. Those are each district's
 // best with each piece of equipment, by what the rest of the voyage would cover at the same rate,
-// and then the one with the best chance of all.
-fn Prospects.survey(edit self, chart: Chart) -> List<Choice> {
+// and then the one with the best chance of all. It rules out cells over `range` minutes from home.
+fn Prospects.survey(edit self, chart: Chart, range: Int) -> List<Choice> {
   var by_district = Map<((Int, Int), Size), (F64, Choice)>(), likeliest: Choice? = none
   for number, frame in chart.frames {
     var bounds = List.filled(frame.spots.size, 0.0)
     for at, spot in frame.spots {
       (cell, chances) = (spot.cell(), chart.chances_in(frame, spot, @unsearched))
       (arrival, deadline) = (chart.minutes_to(cell, none), chart.deadline_at(cell, none))
+      if arrival > range { continue }
+
       for equipment, item in chart.boat.equipment {
         (chance, minutes) = (chances[equipment], item.minutes_per_cell)
         start_minute = start_in(frame, arrival, minutes, deadline) else continue
-        if chance == 0.0 { continue }
+        if worth_of(chance, minutes, chart.hop_minutes) <= @least_worth { continue }
 
         bounds[at] = max(bounds[at], chance)
         choice = Choice { frame: number, spot, equipment, start_minute }
@@ -206,55 +242,56 @@ fn Prospects.survey(edit self, chart: Chart) -> List<Choice> {
   starts
 }
 
-data Try { voyage: Voyage, covered: F64, work: Int }
+data Try { voyage: Voyage, unsearched: List<Sketch>, covered: F64, work: Int }
 
-fn sail(take prospects: Prospects, chart: Chart, start: Choice?) -> Try {
+// The boat makes the booked sweeps, which have to fit, and chooses its own around them.
+fn sail(take prospects: Prospects, chart: Chart, booked: [Sweep]) -> Try {
   claim result.voyage.boat == chart.boat and result.voyage.grid == chart.grid
 
   // Each goal comes before the one under it, in the time that the boat would have spent waiting.
-  var voyage = Voyage(chart.boat, chart.grid), goals = List<Choice>()
-  if start is some(choice) { goals.push(choice) }
-  while prospects.work <= work_budget {
+  var voyage = Voyage(chart.boat, chart.grid), goals = booked.reversed()
+  loop {
     if prospects.best_before(goals.last(), chart, voyage) is some(choice) {
-      goals.push(choice)
+      goals.push(prospects.assume_empty(chart, choice))
       continue
     }
 
-    // The sweeps that filled its wait may have left it nothing to find.
     next = goals.pop() else break
-    chances = chart.chances_in(chart.frames[next.frame], next.spot, prospects.unsearched)
-    if chances[next.equipment] <= prospects.least_chance() { continue }
-
-    if not voyage.add(next.spot.cell(), next.equipment, next.start_minute) {
+    if not voyage.add(next.cell, next.equipment, next.start_minute) {
       panic("a choice leaves time to get home")
     }
-
-    prospects.assume_empty(chart, next)
   }
 
-  copied = prospects.bounds.sum(bounds => bounds.size)
-  Try { voyage, covered: prospects.covered, work: prospects.work + copied }
+  work = prospects.work + prospects.bounds.sum(bounds => bounds.size)  // Those were copied.
+  Try { voyage, unsearched: prospects.unsearched, covered: prospects.covered, work }
 }
 
-// The next sweep only happens if this one finds nothing.
-fn Prospects.assume_empty(edit self, chart: Chart, swept: Choice) {
-  parts = chart.frames[swept.frame].parts_in(swept.spot)
+// Other sweeps only matter if this one finds nothing.
+fn Prospects.assume_empty(edit self, chart: Chart, swept: Choice) -> Sweep {
+  Choice { frame, spot, equipment, start_minute } = swept
+  parts = chart.frames[frame].parts_in(spot)
   for part in parts {
-    detected = chart.detection[part.course][swept.equipment]
+    detected = chart.detection[part.course][equipment]
     @covered += @unsearched[part.course].sweep(part.parcel, part.outline, detected)
   }
 
   @work += parts.size * work_per_swept_part
+  end_minute = start_minute + chart.boat.equipment[equipment].minutes_per_cell
+  Sweep { cell: spot.cell(), equipment, start_minute, end_minute }
 }
 
 // The best chance per minute among the sweeps that could come next, without delaying `goal`. Once
 // it has one, it looks only as far ahead as this sweep's part of the budget allows.
-fn Prospects.best_before(edit self, goal: Choice?, chart: Chart, voyage: Voyage) -> Choice? {
+fn Prospects.best_before(edit self, goal: Sweep?, chart: Chart, voyage: Voyage) -> Choice? {
   (previous, now) = (voyage.sweeps.last()?.cell, voyage.free_minute())
   free_minutes = (goal?.start_minute else chart.boat.minutes) - now
+  travel = if goal is some(sweep) { chart.minutes_to(sweep.cell, previous) } else { 0 }
+  if travel + chart.quickest > free_minutes or @work > 2 * @budget { return none }
+
   most_sweeps = 1 + (chart.boat.minutes - now) / chart.quickest
-  work_limit = @work + (work_budget / 2 - @work) / most_sweeps
-  least_chance = @least_chance()
+  work_limit = @work + (@budget / 2 - @work) / most_sweeps
+  least_chance =
+    max(@most_chance * negligible, @least_worth * F64(chart.quickest + chart.hop_minutes))
 
   var best: Choice? = none, best_rate = 0.0
   soonest = now + chart.quickest / 2
@@ -264,7 +301,7 @@ fn Prospects.best_before(edit self, goal: Choice?, chart: Chart, voyage: Voyage)
     is_too_late = least_minutes > free_minutes or @most_chance <= best_rate * F64(least_minutes)
     if is_too_late or (best is not none and @work > work_limit) { break }
 
-    @work += frame.spots.size
+    @work += 1 + frame.spots.size
     for at, spot in frame.spots {
       bound = @bounds[number][at]
       if bound <= best_rate * F64(least_minutes) or bound <= least_chance { continue }
@@ -277,6 +314,8 @@ fn Prospects.best_before(edit self, goal: Choice?, chart: Chart, voyage: Voyage)
         continue
       }
 
+      if @work > @budget and frame.parts_in(spot).size > crowd { continue }
+
       chances = chart.chances_in(frame, spot, @unsearched)
       @bounds[number][at] = min(bound, chances.max() else 0.0)
       @work += frame.parts_in(spot).size + chart.detection.size * chart.boat.equipment.size
@@ -284,7 +323,9 @@ fn Prospects.best_before(edit self, goal: Choice?, chart: Chart, voyage: Voyage)
         (chance, minutes) = (chances[equipment], item.minutes_per_cell)
         start_minute = start_in(frame, arrival, minutes, deadline) else continue
         rate = chance / F64(start_minute + minutes - now)
-        if rate > best_rate and chance > least_chance {
+        if rate > best_rate
+            and chance > least_chance
+            and worth_of(chance, minutes, chart.hop_minutes) > @least_worth {
           best = Choice { frame: number, spot, equipment, start_minute }
           best_rate = rate
         }

@@ -8,7 +8,7 @@ import ./samples {
   small_grid, sonar,
 }
 import ./search { Scenario }
-import ./search_map { Mass, Parcel }
+import ./search_map { Layer, Mass, Parcel }
 
 const nowhere: List<Mass> = List.filled(12, 0)
 

@@ -1,0 +1,55 @@
+// A scenario that the boat could detect, in a round that has a forecast.
+import ./boat { Boat, percent_detected }
+import ./forecast { Forecast }
+import ./history { Look, each_history }
+import ./search_map { Layer, SearchMap }
+import ./swarm { Course }
+import ./swath { Cut, left_after }
+import ./voyage { Sweep }
+
+pub data Quarry {
+  course: Course,
+  odds: List<F64>,       // probabilities, by parcel
+  detection: List<F64>,  // probabilities, by equipment
+}
+
+pub fn quarries_of(map: SearchMap, forecast: Forecast, boat: Boat) -> List<Quarry> {
+  total = F64(map.total())
+  map.layers.filter(layer => is_sought(layer, boat)).map(layer => Quarry {
+    course: Course(layer, map.grid, forecast),
+    odds: layer.parcels(map.grid).map(parcel => F64(parcel.mass) / total),
+    detection: boat.equipment.map(
+      item => F64(percent_detected(item.detects, layer.scenario)) / 100.0
+    ),
+  })
+}
+
+fn is_sought(layer: Layer, boat: Boat) -> Bool {
+  layer.total() > layer.lost
+    and boat.equipment.any(item => percent_detected(item.detects, layer.scenario) > 0)
+}
+
+// The probability that one of the sweeps finds the glider.
+pub fn chance_of(quarries: [Quarry], sweeps: [Sweep]) -> F64 {
+  var chance = 0.0
+  for quarry in quarries {
+    useful = sweeps.filter(sweep => quarry.detection[sweep.equipment] > 0.0)
+    looks = useful.map(sweep => Look { area: sweep.cell.area(), minute: sweep.minute() })
+    missed = useful.map(sweep => 1.0 - quarry.detection[sweep.equipment])
+    each_history(quarry.course, looks, (parcel, hits) => {
+      cuts = hits.map(hit => Cut { swath: hit.swath, missed: missed[hit.look] })
+      chance += quarry.odds[parcel] * (1.0 - left_after(cuts))
+    })
+  }
+
+  chance
+}
+
+// The same quarry, but only following the squares that have more odds than this.
+pub fn Quarry.above(self, odds: F64) -> Quarry {
+  starts = @course.starts.filter(start => @odds[start.parcel] > odds)
+  Quarry { ..self, course: Course { ..@course, starts } }
+}
+
+// The odds of the squares that it follows.
+pub fn Quarry.total(self) -> F64 { @course.starts.sum(start => @odds[start.parcel]) }
