@@ -54,7 +54,7 @@ fn best_opening(prospects: Prospects, boat: Boat) -> List<Stop> {
       listed = prospects.shortlist(bar * most_worth, range)
       if listed.choices.size.pow(2) > shortlist_budget { break }
 
-      other = best_on(listed, boat) else break
+      other = best_on(listed, boat, best)
       if other.chance > best_chance {
         best = other.sweeps.map(sweep => Stop { cell: sweep.cell, equipment: sweep.equipment })
         best_chance = other.chance
@@ -67,12 +67,13 @@ fn best_opening(prospects: Prospects, boat: Boat) -> List<Stop> {
   best
 }
 
-fn best_on(listed: Prospects, boat: Boat) -> Plan? {
-  var best: Plan? = none, comparisons = 0
+// It tries going on from `so_far`, and starting afresh in each district.
+fn best_on(listed: Prospects, boat: Boat, so_far: [Stop]) -> Plan {
+  var best = sail(listed, boat, so_far), comparisons = 0
   for start in listed.best_of_each_district() {
     other = sail(listed, boat, [start.stop()])
     comparisons += listed.choices.size * other.sweeps.size
-    if other.chance > (best?.chance else 0.0) { best = other }
+    if other.chance > best.chance { best = other }
     if comparisons > shortlist_budget { break }
   }
 

@@ -2,7 +2,9 @@ import random
 import sim
 import ./boat { Equipment }
 import ./grid { Area }
-import ./samples { all_of, any_lure, boat_with, lesser_boats, lookout, map_with, marked, sonar }
+import ./samples {
+  all_of, any_lure, around, boat_with, lesser_boats, lookout, map_with, marked, sonar,
+}
 import ./search_map { Mass }
 
 const nowhere: List<Mass> = List.filled(12, 0)
@@ -93,6 +95,16 @@ test "with little time to spare, more equipment or more minutes never make a pla
   set_time_limit(2m)
   (map, boat) = any_lure()
   expect_no_far_worse_than_lesser_boats(map, boat)
+}
+
+test "the boat doesn't sweep a rich cell again when that would cost it another" {
+  grid = Grid { columns: 40, rows: 12, cell_meters: 1800 }
+  (first, second) = (Cell { column: 1, row: 3 }, Cell { column: 38, row: 1 })
+  lures = [(Cell { column: 0, row: 0 }, 12), (first, 7), (second, 30)]
+  afloat = marked(grid, lures.map(((cell, weight)) => (around(cell, grid), weight)))
+  sunk = marked(grid, [(first.area(), 32), (second.area(), 35)])
+  boat = boat_with(882, [sonar, Equipment { ..lookout, minutes_per_cell: 2 }])
+  expect_no_far_worse_than_lesser_boats(map_with(afloat, sunk, grid), boat)
 }
 
 type Few = Int where 0 <= it <= 9

@@ -48,8 +48,7 @@ pub fn plan(map: SearchMap, forecast: Forecast, boat: Boat) -> Plan {
 
   var best = plan_of(best_try(fresh, chart, starts).voyage, quarries)
   if opening_better_than(best.chance, quarries, map.grid, boat) is some(close) {
-    rest = Prospects { ..fresh, unsearched: close.unsearched }
-    other = plan_of(sail(rest, chart, close.voyage.sweeps).voyage, quarries)
+    other = plan_of(close.filled_in(fresh, chart).voyage, quarries)
     if other.chance > best.chance { best = other }
   }
 
@@ -82,7 +81,9 @@ fn opening_better_than(chance: F64, quarries: [Quarry], grid: Grid, boat: Boat) 
       List.filled_by(quarries.size, at => quarries[at].above(least_worth / worth_per_odds[at]))
     squares = shortlist.sum(quarry => quarry.course.starts.size)
     if charted > long_shortlist or (squares > long_shortlist and not is_blurred) { break }
-    if shortlist.sum(quarry => quarry.total()) <= 1.001 * (best?.covered else chance) { continue }
+
+    to_beat = max(chance, best?.covered else 0.0)
+    if shortlist.sum(quarry => quarry.total()) <= 1.001 * to_beat { continue }
 
     if squares > charted {
       chart.frames = close_frames_of(shortlist.map(quarry => quarry.course), grid, boat.minutes)
@@ -92,13 +93,14 @@ fn opening_better_than(chance: F64, quarries: [Quarry], grid: Grid, boat: Boat) 
     for range in [boat.minutes, near_range(boat)] {
       var fresh = Prospects(quarries, shortlist_budget, least_worth)
       starts = fresh.survey(chart, range)
+      best = best.map(so_far => so_far.filled_in(fresh, chart))
       other = best_try(fresh, chart, starts)
-      if other.covered > (best?.covered else chance) { best = copy other }
+      if other.covered > (best?.covered else 0.0) { best = copy other }
       if stays_near(other.voyage.sweeps, boat, grid) { break }
     }
   }
 
-  best
+  if (best?.covered else 0.0) > chance { best } else { none }
 }
 
 fn largest(numbers: [F64]) -> F64 { numbers.max() else 0.0 }
@@ -243,6 +245,11 @@ fn Prospects.survey(edit self, chart: Chart, range: Int) -> List<Choice> {
 }
 
 data Try { voyage: Voyage, unsearched: List<Sketch>, covered: F64, work: Int }
+
+// The same sweeps, and any others on this chart that fit around them.
+fn Try.filled_in(self, fresh: Prospects, chart: Chart) -> Try {
+  sail(Prospects { ..fresh, unsearched: @unsearched, covered: @covered }, chart, @voyage.sweeps)
+}
 
 // The boat makes the booked sweeps, which have to fit, and chooses its own around them.
 fn sail(take prospects: Prospects, chart: Chart, booked: [Sweep]) -> Try {

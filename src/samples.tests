@@ -88,7 +88,7 @@ pub fn any_lure() -> (SearchMap, Boat) {
   (map_with(marked(grid, afloat), marked(grid, sunk), grid), boat)
 }
 
-fn around(cell: Cell, grid: Grid) -> Area {
+pub fn around(cell: Cell, grid: Grid) -> Area {
   Area {
     west: max(cell.column - 1, 0),
     east: min(cell.column + 1, grid.columns - 1),
