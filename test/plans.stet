@@ -6,7 +6,7 @@ import random { Rng }
 import settings
 import web
 import /src/boat { Boat, Equipment, Position, SweepMinutes }
-import /src/currents { Flow, Period, PeriodMinutes, Speed }
+import /src/currents { Flow, Patch, Period, PeriodMinutes, Speed }
 import /src/grid { Area, CellMeters, Coordinate, Grid }
 import /src/opinion { Belief, Mark, Opinion, Weight }
 import /src/search { Scenario }
@@ -131,6 +131,29 @@ fn no_far_worse_than_lesser_boats(api: web.Client, edit rng: Rng) {
   search.expect_at_least(best - 0.1, forecast, boat)
 }
 
+// Carries all of the grid's odds to the corner at its center, at top speed.
+fn sink() -> Flow {
+  quarters = [(0, 0), (0, 50), (50, 0), (50, 50)].map(((west, south)) => Patch {
+    area: Area { west, east: west + 49, south, north: south + 49 },
+    east_mm_s: if west == 0 { 10_000 } else { -10_000 },
+    north_mm_s: if south == 0 { 10_000 } else { -10_000 },
+  })
+
+  Flow { east_mm_s: 0, north_mm_s: 0, patches: copy quarters }
+}
+
+// An even map is gathered in 9 minutes, just in time for a sweep of (50, 50) by a boat that sails
+// straight there, and is then carried off. That sweep covers a quarter of every square.
+fn as_good_as_one_sweep(api: web.Client, edit rng: Rng) {
+  home = Position { column: 50, row: -rng.between(200, 1400) }
+  boat = Boat { home, knots: 1, minutes: 10_080, equipment: [lookout(2)] }
+  grid = Grid { columns: 100, rows: 100, cell_meters: 100 }
+  minute = boat.travel_minutes(grid, home, Position { column: 50, row: 50 }) + 1
+  forecast = tide(1, minute - 9, 0) + [surface_flow(9, sink())] + tide(1, 10_080 - minute, 10_000)
+  search = Search(api, 100, [belief("surface", 1, [everywhere])])
+  search.expect_at_least(0.25 * 0.6 - 0.01, forecast, boat)
+}
+
 fn main() {
   url = settings.url("URL") else panic("URL isn't set")
   var api = web.Client { site: web.site(url), timeout: 2m }, server = start()
@@ -141,5 +164,6 @@ fn main() {
   more_minutes_in_fast_water(api)
   var rng = random.new(29)
   for _ in 0..4 { no_far_worse_than_lesser_boats(api, edit rng) }
+  for _ in 0..4 { as_good_as_one_sweep(api, edit rng) }
   _ = exec.stop(server, :term, 10s)
 }
