@@ -5,7 +5,8 @@
 // as travel does. Any wait is then filled with the best sweeps that fit in it.
 //
 // On a large map that's only a rough look, with time for few tries. So the likeliest squares also
-// get a close one by themselves, and the plan is built around them if that finds more.
+// get a close one by themselves, and the plan is built around them if that finds more. The same
+// goes for the best single sweep.
 import ./boat { Boat, Position, center_of }
 import ./forecast { Forecast }
 import ./grid { Cell, Grid }
@@ -15,6 +16,7 @@ import ./quarry { Quarry, chance_of, quarries_of }
 import ./search_map { SearchMap }
 import ./shortlist { hop_minutes, near_range, shortlist_bars, stays_near, worth_of }
 import ./sketch { Sketch }
+import ./sortie
 import ./voyage { Sweep, Voyage, fits }
 
 // A few seconds' worth of looking at spots and their parts. There are no more tries once a fifth of
@@ -50,6 +52,10 @@ pub fn plan(map: SearchMap, forecast: Forecast, boat: Boat) -> Plan {
   if opening_better_than(best.chance, quarries, map.grid, boat) is some(close) {
     other = plan_of(close.filled_in(fresh, chart).voyage, quarries)
     if other.chance > best.chance { best = other }
+  }
+
+  if sortie.better_than(best.chance, quarries, map.grid, boat) is some(sweep) {
+    best = plan_of(sail(fresh, chart, [sweep]).voyage, quarries)
   }
 
   best

@@ -64,7 +64,8 @@ pub type Swarm {
   spell: Size = 0,
   spell_start: Int = 0,
   minute: Int = 0,
-  reach: F64 = 0.0,  // the most columns or rows that anything could have crossed by now
+  // the most columns or rows that anything could have crossed by now
+  pub readonly reach: F64 = 0.0,
 }
 
 pub fn Swarm.new(take course: Course) -> Swarm {
