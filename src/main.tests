@@ -1045,6 +1045,25 @@ test "a square's swept part travels with it, though maps spread what's left even
   })
 }
 
+test "a misspelled minute is refused, and doesn't show the map of minute 0" with scenarios {
+  with_server(() => {
+    search = drifting_east()
+    misspelled = [
+      ("minutes=100", "minutes"),
+      ("minute=100&minutes=100", "minutes"),
+      ("Minute=100", "Minute"),
+    ]
+    for (query, field) in misspelled {
+      refusal = search.lead.get("{search.path}/map?{query}")
+      expect refusal.status() == 400 and refusal.text_at("field") == field
+    }
+
+    later = search.lead.get("{search.path}/map?minute=100")
+    expect odds_in(later.body) == "0.5000 at (5, 5), 0.5000 at (8, 5)"
+    expect odds(search.lead, search.path) == "1.0000 at (5, 5)"
+  })
+}
+
 fn Adrift.surface_probability(self) -> F64 {
   json.parse(@lead.get("{@path}/map").body).at("scenarios").item(0).at("probability").float()
 }
