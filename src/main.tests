@@ -1064,6 +1064,24 @@ test "a misspelled minute is refused, and doesn't show the map of minute 0" with
   })
 }
 
+test "the map's query takes no other name, and the first is the one that's refused" (
+  _seed: sim.Seed,
+) with scenarios {
+  with_server(() => {
+    search = drifting_east()
+    names: List<Text> = ["at", "MINUTE", "minute ", "minute[]", "from", "id", "minüte", "a&b=c", ""]
+    for _ in 0..10 {
+      unknown = List.filled_by(1 + Sim.below(3), _ => sim.one_of(names))
+      var pairs = unknown.map(name => "{name.percent_encode()}={sim.one_of(["100", ""])}")
+      pairs.insert(Sim.below(pairs.size + 1), sim.one_of(["", "minute=100", "minute=soon"]))
+      query = pairs.join("&")
+      refusal = search.lead.get("{search.path}/map?{query}")
+      expect refusal.status() == 400 and refusal.text_at("field") == unknown[0]
+      expect search.lead.get("{search.path}/rounds/1?{query}").status() == 200
+    }
+  })
+}
+
 fn Adrift.surface_probability(self) -> F64 {
   json.parse(@lead.get("{@path}/map").body).at("scenarios").item(0).at("probability").float()
 }
