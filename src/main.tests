@@ -1076,7 +1076,8 @@ test "the map's query takes no other name, and the first is the one that's refus
       pairs.insert(Sim.below(pairs.size + 1), sim.one_of(["", "minute=100", "minute=soon"]))
       query = pairs.join("&")
       refusal = search.lead.get("{search.path}/map?{query}")
-      expect refusal.status() == 400 and refusal.text_at("field") == unknown[0]
+      field = json.parse(refusal.body).at("field").opt_text()
+      expect refusal.status() == 400 and field == if unknown[0] == "" { none } else { unknown[0] }
       expect search.lead.get("{search.path}/rounds/1?{query}").status() == 200
     }
   })

@@ -1,5 +1,6 @@
 // The search map, as probabilities.
 import json { Json }
+import url
 import server/http { Request, SignedIn }
 import server/verbs { Verbs }
 import ./access
@@ -25,8 +26,17 @@ pub data MapView is Json {
   scenarios: List<ScenarioView>,
 }
 
-fn show(caller: SignedIn<Text>, request: Request, id: Str, when: When) -> MapView {
-  database.read(request, state => map_for(state, caller, id, when.minute))
+fn show(caller: SignedIn<Text>, request: Request, id: Str, when: http.Later<When>) -> MapView {
+  check_query_names(request)
+  minute = when.read().minute
+  database.read(request, state => map_for(state, caller, id, minute))
+}
+
+// The library ignores a name that it doesn't know, so a misspelled one would show minute 0.
+fn check_query_names(request: Request) {
+  for param in url.parse_query(request.target().cut('?').1 else "") {
+    check_input(param.name == "minute", param.name, "isn't known, since the map only takes minute")
+  }
 }
 
 pub fn map_for(state: State, caller: SignedIn<Text>, id: Str, minute: Int) -> MapView {
