@@ -62,6 +62,9 @@ pub fn plan(map: SearchMap, forecast: Forecast, boat: Boat) -> Plan {
 }
 
 fn plan_of(voyage: Voyage, quarries: [Quarry]) -> Plan {
+  claim identical(result.boat, voyage.boat)
+  claim result.sweeps == voyage.sweeps and result.home_minute == voyage.home_minute
+
   chance = chance_of(quarries, voyage.sweeps)
   Plan { boat: voyage.boat, sweeps: voyage.sweeps, home_minute: voyage.home_minute, chance }
 }
@@ -196,7 +199,7 @@ fn Prospects.new(quarries: [Quarry], budget: Int, least_worth: F64 = 0.0) -> Pro
 }
 
 fn best_try(fresh: Prospects, chart: Chart, starts: [Choice]) -> Try {
-  claim result.voyage.boat == chart.boat and result.voyage.grid == chart.grid
+  claim identical(result.voyage.boat, chart.boat) and result.voyage.grid == chart.grid
 
   var best = sail(fresh, chart, [])
   var work = best.work
@@ -259,7 +262,7 @@ fn Try.filled_in(self, fresh: Prospects, chart: Chart) -> Try {
 
 // The boat makes the booked sweeps, which have to fit, and chooses its own around them.
 fn sail(take prospects: Prospects, chart: Chart, booked: [Sweep]) -> Try {
-  claim result.voyage.boat == chart.boat and result.voyage.grid == chart.grid
+  claim identical(result.voyage.boat, chart.boat) and result.voyage.grid == chart.grid
 
   // Each goal comes before the one under it, in the time that the boat would have spent waiting.
   var voyage = Voyage(chart.boat, chart.grid), goals = booked.reversed()

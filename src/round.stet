@@ -102,6 +102,11 @@ pub fn open_round(
 data EmptySweep { look: Look, detects: Detection }
 
 fn EmptySweep.pass_over(self, map: SearchMap) -> Pass {
+  claim result.look == @look and result.percents.size == map.layers.size
+  claim every at, layer in map.layers {
+    result.percents[at] == (@detects.get(layer.scenario.name) else 0)
+  }
+
   Pass {
     look: @look,
     percents: map.layers.map(layer => percent_detected(@detects, layer.scenario)),

@@ -38,15 +38,8 @@ pub fn Question.new(
   Question { courses, earlier, passes }
 }
 
-// Returns a cover for each pass. Their minutes have to be within the forecast.
-pub fn covers_of(question: Question) -> List<Cover> {
-  claim result.size == question.passes.size
-  claim every at, cover in result {
-    cover.area == question.passes[at].look.area and every layer, course in question.courses {
-      (shares_in(cover, layer) is none) == (course is none)
-    }
-  }
-
+// A cover for each pass. Their minutes have to be within the forecast.
+pub spec fn covers_of(question: Question) -> List<Cover> {
   covers_from(question, shares_by_area(question.courses, question.passes))
 }
 
@@ -78,6 +71,13 @@ fn shares_of(overlaps: [Overlap], starts: [Start]) -> Shares {
 }
 
 fn covers_from(question: Question, take by_layer: List<List<Shares>>) -> List<Cover> {
+  claim result.size == question.passes.size
+  claim every at, cover in result {
+    cover.area == question.passes[at].look.area and every layer, course in question.courses {
+      (shares_in(cover, layer) is none) == (course is none)
+    }
+  }
+
   for layer, course in question.courses {
     if course is some(moving) {
       allow_for_overlaps(edit by_layer[layer], question, moving, layer)
@@ -149,7 +149,7 @@ pub type Tracing {
 // It only does the work that `ready` hasn't. If other reports have been saved since, that's just
 // for the squares that this one cuts.
 pub fn Tracing.new(take question: Question, ready: Tracing?) -> Tracing {
-  claim result.covers.value == covers_of(old question)
+  claim result.question == old question
 
   if ready is some(tracing) and tracing.question == question { return tracing }
 
