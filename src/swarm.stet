@@ -55,12 +55,16 @@ data Square { place: Place, minute: Int }
 // Where a square was last seen, and the swarm's `reach` at the time.
 data Sighting { center: Point, reach: F64 }
 
+// Currents can gather thousands of squares in one place, and then they all make the same move.
+data Move { from: Square, to: Square, center: Point }
+
 pub type Swarm {
   course: Course,
   side: Units,
   squares: List<Square>,      // in the order of the course's starts
   sightings: List<Sighting>,  // in the same order
   water: Water,
+  last_move: Move? = none,
   spell: Size = 0,
   spell_start: Int = 0,
   minute: Int = 0,
@@ -112,8 +116,16 @@ pub fn Swarm.drop_last(edit self) {
 
 // The center of the square from the course's start at this position.
 pub fn Swarm.find(edit self, at: Size) -> Point {
+  from = @squares[at]
+  if @last_move is some(last) and last.from == from and last.to.minute == @minute {
+    @squares[at] = last.to
+    @sightings[at] = Sighting { center: last.center, reach: @reach }
+    return last.center
+  }
+
   @move(at)
   center = point_of(@squares[at].place, @side)
+  @last_move = Move { from, to: @squares[at], center }
   @sightings[at] = Sighting { center, reach: @reach }
   center
 }
