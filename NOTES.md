@@ -9,7 +9,7 @@ None.
 3. A cell that any pilot considered possible is never erased by pooling alone.
 4. Every pilot has an equal say, the lead included, however large the numbers that they write.
 5. Currents move only the drifting scenarios, and never make a scenario more or less likely. Odds within 50 cells of the grid go on drifting with them.
-6. An empty sweep lowers only odds that its equipment could have detected, and that the round's forecast puts in the swept water at the sweep's minute. It counts once.
+6. An empty sweep lowers only odds that its equipment could have detected, and that the round's forecast puts in the swept water at the sweep's minute. It counts once. However often a round is swept, the part of a square that no sweep reached is never lowered.
 7. Proposed sweeps, including travel out and back and any waiting, always fit within the boat's available minutes.
 8. Wherever the supplied currents settle the path, drift ends within a hundredth of a cell of where they lead.
 9. Within one request, cutting a period into shorter ones with the same flows gives the same map, to that precision.
@@ -20,6 +20,7 @@ None.
 14. Once a round is open, neither its map at any minute nor the report of a single sweep is refused as too much work.
 15. A trial changes nothing: every later answer is what it would have been without it.
 16. If the lead opens the round with a trial's body, and nothing has changed in between, the round and the map are exactly those that the trial showed.
+17. A plan's chance is never over 0.01 less than that of sailing straight to one cell, sweeping it once and sailing home, where that fits.
 
 ## Other rules
 - With `JOIN_CODE` set, a sign-up without that exact `Join-Code` header gets 403 `bad_code`, whether or not its name is taken. The code is never saved, logged or shown, and logging in doesn't need it.
@@ -42,7 +43,12 @@ None.
 - An `other` sweep that left out its `minute`, or was saved before sweeps had one, is shown with 0.
 - The boat sails straight between the centers of cells, and knows nothing of land. Each leg is rounded up to a whole minute.
 - A plan may sweep a cell more than once. It's empty if nothing detectable is in reach, and ends early once every sweep has under a millionth of the best one's chance.
-- With a forecast, a plan on a large map aims by where the odds are every few minutes. On the largest, with a week's voyage, that can be hours apart. Its `chance` still goes by each sweep's own minute. It also ends early after several seconds of planning, as when currents gather a whole map into a few cells that are swept hundreds of times.
+- More equipment or more minutes shouldn't make a plan far worse, though they can make it a little worse.
+- With a forecast, a plan on a large map aims by where the odds are every few minutes. On the largest, with a week's voyage, that can be hours apart, though the likeliest squares are followed closely for as long as memory allows. Its `chance` still goes by each sweep's own minute.
+- After several seconds of planning, a plan leaves any cell that over 1,000 squares have gathered in, and after as many again it ends early.
+- In a round that an earlier release opened, the saved map and the plan's `chance` stay as they were. Later reports allow for the parts that its reported sweeps covered.
+- Reports on one search are saved in turn. One that can't get its turn within 10 minutes gets 503 `busy`.
+- An unknown name in the map's query gets its 400 before a bad `minute` does, and before any 404 or 409. An empty name, as in `?=100`, gets one with no `field`.
 - A report is taken whole or not at all, and only for the current round, so get reports in before opening the next. Repeating a sweep's number or name in a round gets 409 `already_reported`.
 - A valid request to close shuts the opinions at once, before round 1 is planned. If it then fails, as on a restart or with a used idempotency key, they stay shut, and there's no map until the lead sends it again.
 - If a report arrives while a round is being planned, or an account with an opinion is deleted, the planning gets 409 `changed`, and can be sent again.

@@ -104,8 +104,10 @@ A trial is never saved, its sweeps can't be reported, and the current round stay
 
 With a forecast, the plan aims at where the odds will be when the boat gets there, and the boat may wait for them. Its speed is over the ground, so currents don't change its legs. Without one, the odds are taken to stay put during the round.
 
-The saved map stays the map of minute 0. Each cell's odds travel through the forecast as one cell-sized square, and an empty sweep multiplies them by 1 − share × detection, where share is how much of the square lies in the swept area at the sweep's minute. Sweeps may be reported in any order. To tell an aircraft where to look, `GET /searches/:id/map?minute=N` shows the current map moved by the forecast's first N minutes.
+The saved map stays the map of minute 0. When a round opens, each cell's odds lie evenly over its square, which travels through the forecast in one piece. An empty sweep multiplies just the part of the square that's in its area, at its minute, by 1 − detection. The round's other sweeps find that part already lowered, and the rest untouched, and the saved map has what's left of each square. A plan's `chance` goes by the same rule. Sweeps may be reported in any order, together or apart. To tell an aircraft where to look, `GET /searches/:id/map?minute=N` shows the current map moved by the forecast's first N minutes. Any other name in that query gets 400.
 
+- **Maps don't show which part of a square was swept.** The map at a minute, and the next round's currents, spread what's left evenly over the square.
+- **Where a square's parts can't be followed any further, a simpler rule leaves more odds, and never fewer.** Once sweeps that each covered only some of a square have left under 10^-300 of it, more of those don't lower it. Short of that, every part is followed, even when currents gather a whole map under hundreds of sweeps. A report can then take a minute.
 - **A long sweep counts at a single minute.** A proposed one's is halfway from its start to its end, rounded down. An `other` sweep gives its own, from 0 to `forecast_minutes`, and may only leave it out if the round has no forecast. Report a long flight in parts.
 - **Sweeps aren't worked out again if the forecast was wrong.** The next round's `currents` run from the last round's opening, and they alone move the saved map. Sweeps that were reported still count against the odds that the forecast put under them.
 - **A forecast gets 400 if it's over 200 million steps of work.** For each cell that's followed, a period's flow takes one step if it has no patches. Otherwise it takes one for each half cell that its fastest speed would cross, rounded up. The cells are the grid's, and any outside it where the saved map has odds for that scenario. If the request has `currents`, they count four times over, up to (columns + 100) × (rows + 100). So on the largest grid, a forecast's patched flows may together cross 10,000 cells, or 2,500 after currents. The opinions make no difference to that.
@@ -185,14 +187,14 @@ The rules about odds are proved of the saved map. Turning it into the probabilit
 
 **Empty sweeps**
 
-A cell's share is how much of its odds lay in the swept water. Where a forecast moves the odds, working that out is only tested, and the rules below take it as given.
+A cell's share is how much of the odds that it has left lay in the swept water. If several of a report's sweeps each cover part of one square, their shares divide up what they find between them. Where a forecast moves the odds, working out the shares is only tested, and the rules below take them as given. So it's only tested that a square's unswept part is spared.
 
 - A scenario that doesn't drift, or any in a round with no forecast, is swept in just the cells of the sweep's area.
 - A sweep multiplies each cell's odds by 1 − share × detection, as Bayes' rule says, and moves none of them. Odds are rounded up to whole units, and after a sweep the map has at least 5 x 10^14 of them. NOTES.md says how the rounding can add up.
 - It never lowers the odds of a scenario that its equipment couldn't detect, of a cell that had no share in the swept water, on the grid or outside it, or of what's off for good. It never takes a cell's odds to zero.
 - On the grid, odds that it could have found always fall against those that it couldn't, unless they'd fall by less than one unit.
 - A teammate's report on the current round is taken exactly when it's within the limits, and each of its sweeps is possible and new, with a minute if it needs one, and none beyond the forecast. A number or a name that the round already lists is refused, but a sweep that's reported again under another name counts again.
-- The saved map takes in each of a report's sweeps once, with that sweep's own area, minute and equipment and the round's own forecast, and the saved round lists them. That holds even if other reports were saved while it was being worked out. No other map or round changes.
+- The saved map takes in each of a report's sweeps once, with that sweep's own area, minute and equipment and the round's own forecast and earlier sweeps, and the saved round lists them. That holds even if other reports were saved while it was being worked out. No other map or round changes.
 
 **Signing up**
 
@@ -216,7 +218,10 @@ Every saved change is checked against the quotas, and against these rules: only 
 - A refused report saves nothing, and a sweep counts once even with races, retries and crashes.
 - Drift ends within a hundredth of a cell of where each scenario's own currents lead, from the grid or from within 50 cells of it. It's compared with an exact model on drawn currents, and NOTES.md says where its precision runs out.
 - Drift follows the rule for edges and corners, and cutting a period into shorter ones doesn't change the map.
-- A sweep's share of each cell's odds is the one that the exact model gives at its minute, and the order of reports doesn't change the map.
-- With the heaviest forecast that's allowed, a trial, the map at its last minute and a report of 200 sweeps are still answered.
+- However often a round's sweeps overlap, each cell keeps the odds that they'd all miss a glider that's anywhere in its square, by the exact model of drift. The order of sweeps, and how they're split into reports, don't change the map.
+- The map's query takes no name but `minute`.
+- With the heaviest forecast that's allowed, a trial, the map at its last minute and a report of 200 sweeps are still answered. So are a plan and 400 sweeps on a map that currents have gathered.
 - A trial uses up no round or idempotency key, and one that races with a report or the next round shows the search at a single moment. The 409 codes for trials are only tested too.
-- A plan is useful, waits for odds where that pays, and has the chance that it states. It's a greedy one, and may not be the best.
+- A plan is useful, waits for odds where that pays, moves on to the parts of a square that it hasn't swept, and has the chance that it states. It's a greedy one, and may not be the best.
+- A plan's chance is never over 0.01 less than that of sailing straight to one cell, sweeping it once and sailing home.
+- On drawn searches, a plan's chance is never over 0.1 less than the same boat's with less equipment or fewer minutes. Smaller differences between trials may be the planner's doing, and not the boat's.

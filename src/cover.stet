@@ -1,4 +1,4 @@
-// Which of a map's odds lay in the swept water at a sweep's minute.
+// How much of the odds that a map has left lay in the swept water at a sweep's minute.
 import ./grid { Area, Grid, lies_in }
 import ./swath { Share }
 

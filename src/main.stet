@@ -2,10 +2,11 @@
 //
 // pooling.stet makes the map, drift.stet and empty_sweep.stet update it, and planner.stet proposes
 // sweeps, which voyage.stet keeps within the boat's minutes. If a round has a forecast, swarm.stet
-// follows the odds through it, pursuit.stet proposes the sweeps, and tracing.stet finds what each
-// reported one covered. All of those are pure. state.stet has the stored data, access.stet says who
-// may see it, and the modules named *_routes are the API. secrecy.stet proves that their replies
-// give no opinion away, and proofs/true_trial.stet that a trial shows the round that would open.
+// follows the odds through it, swath.stet works out what sweeps leave of each square, pursuit.stet
+// proposes the sweeps, and tracing.stet finds what each reported one covered. All of those are
+// pure. state.stet has the stored data, access.stet says who may see it, and the modules
+// named *_routes are the API. secrecy.stet proves that their replies give no opinion away, and
+// proofs/true_trial.stet that a trial shows the round that would open.
 
 import cores
 import settings
