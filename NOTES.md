@@ -43,7 +43,7 @@ None.
 - An `other` sweep that left out its `minute`, or was saved before sweeps had one, is shown with 0.
 - The boat sails straight between the centers of cells, and knows nothing of land. Each leg is rounded up to a whole minute.
 - A plan may sweep a cell more than once. It's empty if nothing detectable is in reach, and ends early once every sweep has under a millionth of the best one's chance.
-- More equipment or more minutes shouldn't make a plan far worse, though they can make it a little worse.
+- More equipment or more minutes shouldn't make a plan far worse, though they can make it a little worse. The widest known gap is where currents gather over 200,000 squares and keep them moving: equipment that detects 2 percent got 0.48 in a day, and 0.31 in a week.
 - With a forecast, a plan on a large map aims by where the odds are every few minutes. On the largest, with a week's voyage, that can be hours apart, though the likeliest squares are followed closely for as long as memory allows. Its `chance` still goes by each sweep's own minute.
 - After several seconds of planning, a plan leaves any cell that over 1,000 squares have gathered in, and after as many again it ends early.
 - In a round that an earlier release opened, the saved map and the plan's `chance` stay as they were. Later reports allow for the parts that its reported sweeps covered.

@@ -13,7 +13,7 @@ import ./tracing { Tracing }
 const time_limit = 10m
 
 pub fn add_routes(edit router: http.Router<Text>) {
-  options = http.Options { max_body: 256 << 10, cpu: 5s, time_limit, memory: 512 << 20 }
+  options = http.Options { max_body: 256 << 10, cpu: 5s, time_limit, memory: 768 << 20 }
   router.with(options, group => {
     group.write("POST /searches/:id/rounds/:number/empty-sweeps", report_empty)
   })

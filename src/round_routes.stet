@@ -18,7 +18,7 @@ import ./state { database, max_rounds, State }
 
 pub fn add_routes(edit router: http.Router<Text>) {
   router.read("GET /searches/:id/rounds/:number", show)
-  router.with(http.Options { max_body: 2 << 20, time_limit: 5m, memory: 512 << 20 }, group => {
+  router.with(http.Options { max_body: 2 << 20, time_limit: 5m, memory: 768 << 20 }, group => {
     group.read("POST /searches/:id/trial", try_out)
     group.write("POST /searches/:id/close", close)
     group.write("POST /searches/:id/rounds/:number/next", open_next)
