@@ -11,7 +11,7 @@ import server/scenarios {
 import server/two_worlds
 import ./boat { Boat, BoatMinutes, Detection, Equipment, Offset, Percent, Position }
 import ./currents { Flow, Patch, Period, PeriodMinutes, Speed }
-import ./grid { Area, Coordinate }
+import ./grid { Area, Cell, Coordinate }
 import ./opinion { Belief, Mark, Opinion }
 import ./plain_search { PlainMap, scenario_names }
 import ./round { OtherSweep, Report }
@@ -1397,6 +1397,162 @@ test "a trial neither repeats an answer for an idempotency key, nor uses one up"
     expect search.trial(drifting([])).int_at("round.number") == 2
     expect search.open_next(just_in_time()).status() == 201
     expect search.trial(drifting([])).int_at("round.number") == 3
+  })
+}
+
+// The search in README.md, with both of its opinions sealed.
+fn readme_search() -> Adrift {
+  (ann, bo) = (sign_up("ann"), sign_up("bo"))
+  path = open_wide_search(ann)
+  _ = add_pilot(ann, path, "bo")
+  anns = `
+    {"beliefs": [
+      {"scenario": "surface", "weight": 3, "marks": [{"area": {"west": 5, "east": 9, "south": 4, "north": 7}}]},
+      {"scenario": "bottom", "weight": 1, "marks": [{"area": {"west": 4, "east": 10, "south": 3, "north": 8}}]}
+    ]}
+    `
+  bos = `
+    {"beliefs": [{"scenario": "bottom", "weight": 1, "marks": [
+      {"area": {"west": 7, "east": 8, "south": 5, "north": 6}, "weight": 4},
+      {"area": {"west": 2, "east": 2, "south": 9, "north": 9}, "weight": 1}
+    ]}]}
+    `
+  expect ann.put("{path}/opinion", anns).status() == 204
+  expect bo.put("{path}/opinion", bos).status() == 204
+  Adrift { lead: ann, path }
+}
+
+const readme_conditions = `
+  {
+    "currents": [{"minutes": 720, "flows": {"surface": {
+      "east_mm_s": 110, "north_mm_s": 40,
+      "patches": [{"area": {"west": 12, "east": 19, "south": 0, "north": 11}, "east_mm_s": 20, "north_mm_s": -60}]
+    }}}],
+    "forecast": [
+      {"minutes": 240, "flows": {"surface": {"east_mm_s": 150, "north_mm_s": 30}}},
+      {"minutes": 240, "flows": {"surface": {"east_mm_s": -90, "north_mm_s": 10}}}
+    ],
+    "boat": {
+      "home": {"column": -5, "row": 0}, "knots": 9.5, "minutes": 480,
+      "equipment": [
+        {"name": "sonar", "minutes_per_cell": 25, "detects": {"bottom": 80}},
+        {"name": "lookout", "minutes_per_cell": 8, "detects": {"surface": 60}}
+      ]
+    }
+  }
+  `
+
+fn described(sweep: json.Node) -> Text {
+  (column, row) = (sweep.at("cell").at("column").int(), sweep.at("cell").at("row").int())
+  (from, to) = (sweep.at("start_minute").int(), sweep.at("end_minute").int())
+  "{sweep.at("equipment").text()} at ({column}, {row}) from {from} to {to}"
+}
+
+test "the search in README.md gets a known plan, with its forecast and without" with scenarios {
+  (has_forecast, last_row, home_minute, chance) =
+    each((true, 7, 476, 0.6074), (false, 5, 474, 0.6283))
+  with_server(() => {
+    var given = json.decode<Conditions>(readme_conditions)
+    if not has_forecast { given.forecast = [] }
+
+    round = json.parse(readme_search().close(given).body)
+    sweeps = round.at("sweeps").items().map(sweep => described(sweep))
+    expect sweeps.size == 21 and sweeps.count(sweep => sweep.starts_with("sonar")) == 5
+    expect sweeps[0] == "sonar at (2, 9) from 39 to 64"
+    expect sweeps[20] == "lookout at (11, {last_row}) from 408 to 416"
+    expect round.at("home_minute").int() == home_minute
+    expect round.at("chance").float().is_near(chance, 1e-4)
+  })
+}
+
+test "overlapping sweeps of a square's quarters count within their round, and not in the next"
+    with scenarios {
+  with_server(() => {
+    search = afloat_or_sunk(5)
+    diagonal = Conditions { ..drifting([]), forecast: [flowing(100, 500, 500)] }
+    expect search.close(diagonal).status() == 201
+
+    // At minute 50, the surface's square lies over the four cells from (6, 6) to (7, 7).
+    sweeps: List<(Text, Area, Percent, F64)> = [
+      ("a", Area { west: 6, east: 6, south: 6, north: 7 }, 80, 0.375),
+      ("b", Area { west: 6, east: 7, south: 6, north: 6 }, 50, 0.3103),
+      ("c", Area { west: 6, east: 7, south: 6, north: 7 }, 60, 0.1525),
+      ("d", just(7, 7), 90, 0.0826),
+    ]
+
+    for (name, area, percent, left) in sweeps {
+      sweep = OtherSweep { ..flight_over(area, 50, "surface", percent), name }
+      expect search.report([sweep]).status() == 204
+      expect search.surface_probability().is_near(left, 1e-4)
+    }
+
+    first_round = search.lead.get("{search.path}/rounds/1").body
+    expect search.open_next(drifting([])).status() == 201
+    again = OtherSweep { ..flight_over(just(5, 5), 0, "surface", 50), name: "a", minute: none }
+    body = json.encode(Report { other: [again] })
+    expect search.lead.post("{search.path}/rounds/2/empty-sweeps", body).status() == 204
+    expect search.surface_probability().is_near(0.0431, 1e-4)
+    expect search.lead.get("{search.path}/rounds/1").body == first_round
+  })
+}
+
+test "the likeliest cells that tie are listed row by row, from the southwest" with scenarios {
+  with_server(() => {
+    ann = sign_up("ann")
+    path = open_wide_search(ann)
+    mark = Mark { area: Area { west: 2, east: 5, south: 1, north: 3 } }
+    opinion = Opinion { beliefs: [Belief { scenario: "bottom", weight: 1, marks: [mark] }] }
+    expect ann.put("{path}/opinion", json.encode(opinion)).status() == 204
+    expect close(ann, path).status() == 201
+
+    map = json.parse(ann.get("{path}/map").body)
+    cells = map.at("likeliest").items().map(likely => likely.at("cell").decode<Cell>())
+    expect cells.map(cell => Int(cell.column)) == [2, 3, 4, 5, 2, 3, 4, 5, 2, 3]
+    expect cells.map(cell => Int(cell.row)) == [1, 1, 1, 1, 2, 2, 2, 2, 3, 3]
+  })
+}
+
+test "two pieces of equipment with the same name leave the search open" with scenarios {
+  with_server(() => {
+    search = afloat_or_sunk(5)
+    var twins = just_in_time()
+    twins.boat.equipment = twins.boat.equipment + twins.boat.equipment
+    refusal = search.close(twins)
+    expect refusal.status() == 400 and refusal.text_at("field") == "boat.equipment[1].name"
+    expect search.revise(6).status() == 204
+  })
+}
+
+test "a member's searches come in pages of a size that they choose" with scenarios {
+  with_server(() => {
+    ann = sign_up("ann")
+    paths = List.filled_by(3, _ => open_wide_search(ann))
+    first = ann.get("/searches?limit=2")
+    second = ann.get("/searches?limit=2&from={first.text_at("next").percent_encode()}")
+    expect first.int_at("searches.size") == 2 and second.int_at("searches.size") == 1
+    expect not second.contains(`"next"`)
+
+    ids = [
+      first.text_at("searches.0.id"),
+      first.text_at("searches.1.id"),
+      second.text_at("searches.0.id"),
+    ]
+    expect ids.map(id => "/searches/{id}").sorted() == paths.sorted()
+    for limit in [0, 201] {
+      refusal = ann.get("/searches?limit={limit}")
+      expect refusal.status() == 400 and refusal.text_at("field") == "limit"
+    }
+  })
+}
+
+test "logging out ends the session, and logging in again shows the same searches" with scenarios {
+  with_server(() => {
+    ann = sign_up("ann")
+    path = open_wide_search(ann)
+    expect ann.post("/logout", "").status() == 204 and ann.get("/searches").status() == 401
+
+    back = as_user("ann").with_login(send_login(anonymous(), "/login", "ann"))
+    expect "/searches/{back.get("/searches").text_at("searches.0.id")}" == path
   })
 }
 
