@@ -9,8 +9,8 @@ import ./empty_sweep { after_empty_sweep, follows_bayes }
 import ./forecast { Forecast }
 import ./grid { Area, is_within }
 import ./history { Look }
-import ./planner { Plan }
-import ./pursuit
+import ./planning/common { Plan }
+import ./planning/planner
 import ./search { Name, Search, check_input }
 import ./search_map { SearchMap }
 import ./tracing { Pass, Question, Tracing, covers_of }
@@ -74,7 +74,7 @@ pub spec fn is_opened_from(
   round: Round,
 ) -> Bool {
   map == drift.drift(start, periods)
-    and identical(round.plan, pursuit.plan(map, forecast, boat))
+    and identical(round.plan, planner.plan(map, forecast, boat))
     and round.plan.boat == boat
     and fits(boat, start.grid, round.plan.sweeps, round.plan.home_minute)
     and round.drift_minutes == periods.sum(period => period.minutes)
@@ -94,7 +94,7 @@ pub fn open_round(
   claim fits(boat, map.grid, result.1.plan.sweeps, result.1.plan.home_minute)
 
   moved = drift.drift(map, periods)
-  plan = pursuit.plan(moved, forecast, boat)
+  plan = planner.plan(moved, forecast, boat)
   (moved, Round { drift_minutes: periods.sum(period => period.minutes), plan, forecast })
 }
 

@@ -2,7 +2,7 @@
 // rule were weakened.
 import ./grid { Area, CellMeters, Grid }
 import ./opinion { Belief, Mark, Weight }
-import ./planner { Plan }
+import ./planning/common { Plan }
 import ./samples { boat_with }
 import ./search { Scenario }
 

@@ -1,23 +1,22 @@
 // Proposes sweeps for one voyage, during which the odds move with a forecast.
 //
-// As in planner.stet, the boat keeps taking the sweep with the best chance per minute, and that's
-// tried from several starts. Here a sweep has a minute as well as a cell, and waiting for it counts
-// as travel does. Any wait is then filled with the best sweeps that fit in it.
+// As in still_planner.stet, the boat keeps taking the sweep with the best chance per minute, and
+// that's tried from several starts. Here a sweep has a minute as well as a cell, and waiting for it
+// counts as travel does. Any wait is then filled with the best sweeps that fit in it.
 //
 // On a large map that's only a rough look, with time for few tries. So the likeliest squares also
 // get a close one by themselves, and the plan is built around them if that finds more. The same
 // goes for the best single sweep.
-import ./boat { Boat, Position, center_of }
-import ./forecast { Forecast }
-import ./grid { Cell, Grid }
+import ../boat { Boat, Position, center_of }
+import ../grid { Cell, Grid }
+import ../voyage { Sweep, Voyage, fits }
+import ./common {
+  Plan, district_of, hop_minutes, near_range, negligible, shortlist_bars, stays_near, worth_of,
+}
 import ./outlook { Frame, Spot, close_frames_of, frames_of }
-import ./planner { Plan, district_of, negligible }
 import ./quarry { Quarry, chance_of, quarries_of }
-import ./search_map { SearchMap }
-import ./shortlist { hop_minutes, near_range, shortlist_bars, stays_near, worth_of }
 import ./sketch { Sketch }
 import ./sortie
-import ./voyage { Sweep, Voyage, fits }
 
 // A few seconds' worth of looking at spots and their parts. There are no more tries once a fifth of
 // it is used. A try that needs all of it for itself leaves the crowded spots, and ends at twice it.
@@ -34,27 +33,21 @@ const long_shortlist = 5_000
 // Working out a plan's chance follows each part of each swept spot, which costs this much more.
 const work_per_swept_part = 20
 
-pub fn plan(map: SearchMap, forecast: Forecast, boat: Boat) -> Plan {
-  claim result.boat == boat and fits(boat, map.grid, result.sweeps, result.home_minute)
-  claim if forecast.periods.size == 0 { identical(result, planner.plan(map, boat)) }
+pub fn plan(quarries: [Quarry], grid: Grid, boat: Boat) -> Plan {
+  claim result.boat == boat and fits(boat, grid, result.sweeps, result.home_minute)
 
-  if not forecast.is_given() { return planner.plan(map, boat) }
-
-  quarries = quarries_of(map, forecast, boat)
-  if quarries.all(quarry => quarry.course.fastest() == 0) { return planner.plan(map, boat) }
-
-  frames = frames_of(quarries.map(quarry => quarry.course), map.grid, boat.minutes)
-  chart = Chart(quarries, frames, map.grid, boat)
+  frames = frames_of(quarries.map(quarry => quarry.course), grid, boat.minutes)
+  chart = Chart(quarries, frames, grid, boat)
   var fresh = Prospects(quarries, work_budget)
   starts = fresh.survey(chart, boat.minutes)
 
   var best = plan_of(best_try(fresh, chart, starts).voyage, quarries)
-  if opening_better_than(best.chance, quarries, map.grid, boat) is some(close) {
+  if opening_better_than(best.chance, quarries, grid, boat) is some(close) {
     other = plan_of(close.filled_in(fresh, chart).voyage, quarries)
     if other.chance > best.chance { best = other }
   }
 
-  if sortie.better_than(best.chance, quarries, map.grid, boat) is some(sweep) {
+  if sortie.better_than(best.chance, quarries, grid, boat) is some(sweep) {
     best = plan_of(sail(fresh, chart, [sweep]).voyage, quarries)
   }
 
@@ -114,7 +107,7 @@ fn opening_better_than(chance: F64, quarries: [Quarry], grid: Grid, boat: Boat) 
 
 fn largest(numbers: [F64]) -> F64 { numbers.max() else 0.0 }
 
-// What every try has in common.
+// What every try has in
 data Chart {
   grid: Grid,
   boat: Boat,

@@ -1,11 +1,11 @@
 // A scenario that the boat could detect, in a round that has a forecast.
-import ./boat { Boat, percent_detected }
-import ./forecast { Forecast }
-import ./history { Look, each_history }
-import ./search_map { Layer, SearchMap }
-import ./swarm { Course }
-import ./swath { Cut, left_after }
-import ./voyage { Sweep }
+import ../boat { Boat, percent_detected }
+import ../forecast { Forecast }
+import ../history { Look, each_history }
+import ../search_map { Layer, SearchMap }
+import ../swarm { Course }
+import ../swath { Cut, left_after }
+import ../voyage { Sweep }
 
 pub data Quarry {
   course: Course,

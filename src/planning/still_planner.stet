@@ -1,28 +1,22 @@
-// Proposes sweeps for one voyage.
+// Proposes sweeps for one voyage, during which the odds stay put.
 //
 // The boat keeps taking the sweep with the best chance per minute, counting the travel to it. By
 // itself that would linger over poor cells near home, so it's also tried from the best cell in each
 // district of the grid, and from the best voyage on a shortlist. The plan is a good one, but may
 // not be the best.
-import ./boat { Boat, Position, center_of, percent_detected }
-import ./grid { Cell, Grid }
-import ./search_map { SearchMap }
-import ./shortlist { hop_minutes, near_range, shortlist_bars, stays_near, worth_of }
-import ./voyage { Sweep, Voyage, fits }
-
-const districts_per_side = 4
+import ../boat { Boat, Position, center_of, percent_detected }
+import ../grid { Cell, Grid }
+import ../search_map { SearchMap }
+import ../voyage { Sweep, Voyage, fits }
+import ./common {
+  Plan, district_of, hop_minutes, near_range, negligible, shortlist_bars, stays_near, worth_of,
+}
 
 // A few seconds' worth. A long voyage with many choices gets fewer tries.
 const comparison_budget = 500_000_000
 
 // The same, for each shortlist.
 const shortlist_budget = 30_000_000
-
-// The boat goes home early once every sweep's chance is this small a part of the best that it had.
-pub const negligible = 1e-6
-
-// `chance` is the probability that one of these sweeps finds the glider.
-pub data Plan { boat: Boat, sweeps: List<Sweep>, home_minute: Int, chance: F64 }
 
 pub fn plan(map: SearchMap, boat: Boat) -> Plan {
   claim result.boat == boat and fits(boat, map.grid, result.sweeps, result.home_minute)
@@ -223,8 +217,4 @@ fn Prospects.best_of_each_district(self) -> List<Choice> {
   }
 
   best.values()
-}
-
-pub fn district_of(cell: Cell, grid: Grid) -> (Int, Int) {
-  (cell.column * districts_per_side / grid.columns, cell.row * districts_per_side / grid.rows)
 }

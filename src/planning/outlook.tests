@@ -1,5 +1,5 @@
-import ./samples { flowing, forecast_of, map_with, small_grid }
-import ./search_map { Mass }
+import ../samples { flowing, forecast_of, map_with, small_grid }
+import ../search_map { Mass }
 
 // Both scenarios start in (2, 1), and the surface goes east at a cell an hour.
 fn frames_within(bytes: Int) -> List<Frame> {

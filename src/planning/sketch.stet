@@ -2,7 +2,7 @@
 //
 // A square's odds are one number until a sweep cuts it. From then on they're held by 64 points, no
 // two of which share a column or a row.
-import ./swath { Extent, Swath, full_side }
+import ../swath { Extent, Swath, full_side }
 
 const point_count = 64
 const side = 127

@@ -1,9 +1,9 @@
 import sim
-import ./boat { Equipment, Position }
+import ../boat { Equipment, Position }
+import ../samples { any_flowing, boat_with, forecast_of, lookout, map_with, small_grid, sonar }
+import ../search_map { Parcel }
+import ../voyage { Voyage }
 import ./quarry { chance_of, quarries_of }
-import ./samples { any_flowing, boat_with, forecast_of, lookout, map_with, small_grid, sonar }
-import ./search_map { Parcel }
-import ./voyage { Voyage }
 
 test "no trip straight to one sweep is much better than the one that's found" (_seed: sim.Seed) {
   grid = Grid { ..small_grid, cell_meters: sim.one_of([1800, 300, 20]) }

@@ -1,11 +1,11 @@
 import random
 import sim
-import ./boat { Equipment }
-import ./grid { Area }
-import ./samples {
+import ../boat { Equipment }
+import ../grid { Area }
+import ../samples {
   all_of, any_lure, around, boat_with, lesser_boats, lookout, map_with, marked, sonar,
 }
-import ./search_map { Mass }
+import ../search_map { Mass }
 
 const nowhere: List<Mass> = List.filled(12, 0)
 

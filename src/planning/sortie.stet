@@ -2,11 +2,11 @@
 //
 // It goes by each sweep's own minute, which a large map's frames can't. To save following every
 // square to every minute, a sweep is first given all the odds that could have drifted to it.
-import ./boat { Boat, center_of }
-import ./grid { Cell, Grid }
+import ../boat { Boat, center_of }
+import ../grid { Cell, Grid }
+import ../swarm { Swarm }
+import ../voyage { Sweep }
 import ./quarry { Quarry }
-import ./swarm { Swarm }
-import ./voyage { Sweep }
 
 // A sweep has to beat a chance by this much to be worth looking for.
 const least_gain = 0.005

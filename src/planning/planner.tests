@@ -1,14 +1,16 @@
+// Plans with a forecast. still_planner.tests has those without one.
 import sim
-import ./boat { Equipment }
-import ./currents { PeriodMinutes }
-import ./grid { Area }
-import ./plain_square { Pass, chance_missed }
-import ./samples {
+import ../boat { Equipment, Position, center_of }
+import ../currents { PeriodMinutes }
+import ../grid { Area, Grid }
+import ../plain_square { Pass, chance_missed }
+import ../samples {
   any_flowing, any_lure, boat_with, flowing, forecast_of, lesser_boats, lookout, map_with,
   small_grid, sonar,
 }
-import ./search { Scenario }
-import ./search_map { Layer, Mass, Parcel }
+import ../search { Scenario }
+import ../search_map { Layer, Mass, Parcel }
+import ../voyage { Sweep }
 
 const nowhere: List<Mass> = List.filled(12, 0)
 
@@ -20,7 +22,7 @@ test "a forecast changes no plan if the boat can detect nothing that it moves" {
   (speed, equipment) = each((500, sonar), (0, lookout))
   (map, boat) =
     (map_with(List.filled_by(12, at => 1 + at % 5), only_at(2)), boat_with(200, [equipment]))
-  expect plan(map, forecast_of([flowing(200, speed)]), boat) == planner.plan(map, boat)
+  expect plan(map, forecast_of([flowing(200, speed)]), boat) == still_planner.plan(map, boat)
 }
 
 // The water only moves once the boat is home.
@@ -59,11 +61,12 @@ test "in still water, a long trip to rich cells still beats lingering near home"
   map = map_with(afloat, List.filled(40, 0), grid)
   boat = boat_with(720, [Equipment { ..lookout, minutes_per_cell: 30 }])
   proposed = plan(map, slack_for(720), boat)
-  expect proposed.chance >= planner.plan(map, boat).chance - 1e-12
+  expect proposed.chance >= still_planner.plan(map, boat).chance - 1e-12
 }
 
-// The ticket's rule, in a steady current to the east, for odds that begin evenly over an area.
-fn chance_by_rule(sweeps: [Sweep], start: Area, cells_a_minute: F64, detected: F64) -> F64 {
+// The plain model's chance that the sweeps find a glider that begins anywhere in an area, in a
+// steady current to the east.
+fn plain_chance(sweeps: [Sweep], start: Area, cells_a_minute: F64, detected: F64) -> F64 {
   var found = 0.0
   for row in start.south..=start.north {
     for column in start.west..=start.east {
@@ -91,8 +94,9 @@ test "on a ten-hour trip in a current, aiming ahead more than doubles the chance
 
   proposed = plan(map, forecast_of([flowing(600, 250)]), boat)
   expect proposed.chance >= 0.6
-  expect proposed.chance.is_near(chance_by_rule(proposed.sweeps, marked, 0.015, 0.6), 1e-5)
-  expect chance_by_rule(planner.plan(map, boat).sweeps, marked, 0.015, 0.6).is_near(0.235, 0.005)
+  expect proposed.chance.is_near(plain_chance(proposed.sweeps, marked, 0.015, 0.6), 1e-5)
+  expect plain_chance(still_planner.plan(map, boat).sweeps, marked, 0.015, 0.6)
+    .is_near(0.235, 0.005)
 }
 
 // Where the center of a cell's square is at a minute, by the map that the team would be shown.

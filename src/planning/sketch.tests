@@ -1,5 +1,5 @@
 import sim
-import ./swath { Cut, left_after }
+import ../swath { Cut, left_after }
 
 fn any_extent() -> Extent {
   i32(sim.one_of([1, -1]) * (full_side - Sim.below(full_side)))

@@ -2,11 +2,11 @@
 //
 // There's a frame for each minute unless the map is large. Then each stands for several, and
 // shows the middle one. So it's only a guide, and the plan's chance is worked out without it.
-import ./drift { Point }
-import ./grid { Cell, Grid }
+import ../drift { Point }
+import ../grid { Cell, Grid }
+import ../swarm { Course, Swarm }
+import ../swath { swath_in }
 import ./sketch { Outline }
-import ./swarm { Course, Swarm }
-import ./swath { swath_in }
 
 const most_bytes = 200_000_000
 const most_close_bytes = 60_000_000
