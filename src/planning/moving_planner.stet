@@ -7,14 +7,12 @@
 // On a large map that's only a rough look, with time for few tries. So the likeliest squares also
 // get a close one by themselves, and the plan is built around them if that finds more. The same
 // goes for the best single sweep.
-import ../boat { Boat, Position, center_of }
+import ../boat { Boat }
 import ../grid { Cell, Grid }
 import ../voyage { Sweep, Voyage, fits }
-import ./common {
-  Plan, district_of, hop_minutes, near_range, negligible, shortlist_bars, stays_near, worth_of,
-}
+import ./common { Plan, Timetable, district_of, near_range, negligible, shortlist_bars }
 import ./outlook { Frame, Spot, close_frames_of, frames_of }
-import ./quarry { Quarry, chance_of, quarries_of }
+import ./quarry { Quarry, chance_of }
 import ./sketch { Sketch }
 import ./sortie
 
@@ -66,17 +64,17 @@ fn plan_of(voyage: Voyage, quarries: [Quarry]) -> Plan {
 // are, the longer they can be followed closely.
 fn opening_better_than(chance: F64, quarries: [Quarry], grid: Grid, boat: Boat) -> Try? {
   is_blurred = outlook.is_blurred(quarries.map(quarry => quarry.course), grid, boat.minutes)
-  hop = hop_minutes(boat, grid)
+  var chart = Chart(quarries, [], grid, boat)
   worth_per_odds = quarries.map(quarry => {
     largest(List.filled_by(boat.equipment.size, at => {
-      worth_of(quarry.detection[at], boat.equipment[at].minutes_per_cell, hop)
+      chart.timetable.worth_of(quarry.detection[at], boat.equipment[at].minutes_per_cell)
     }))
   })
 
   most_worth =
     largest(List.filled_by(quarries.size, at => largest(quarries[at].odds) * worth_per_odds[at]))
 
-  var best: Try? = none, chart = Chart(quarries, [], grid, boat), charted = 0
+  var best: Try? = none, charted = 0
   for bar in shortlist_bars {
     least_worth = bar * most_worth
     shortlist =
@@ -98,7 +96,7 @@ fn opening_better_than(chance: F64, quarries: [Quarry], grid: Grid, boat: Boat) 
       best = best.map(so_far => so_far.filled_in(fresh, chart))
       other = best_try(fresh, chart, starts)
       if other.covered > (best?.covered else 0.0) { best = copy other }
-      if stays_near(other.voyage.sweeps, boat, grid) { break }
+      if chart.timetable.are_within(near_range(boat), other.voyage.sweeps) { break }
     }
   }
 
@@ -111,41 +109,21 @@ fn largest(numbers: [F64]) -> F64 { numbers.max() else 0.0 }
 data Chart {
   grid: Grid,
   boat: Boat,
+  timetable: Timetable,
   frames: List<Frame>,
   detection: List<List<F64>>,  // by quarry and equipment
-  quickest: Int,               // the fewest minutes that a sweep takes
-  hop_minutes: Int,
-  leg_minutes: List<Int>,   // by how many rows and columns a leg crosses, in the order of the cells
-  minutes_home: List<Int>,  // by cell
 }
 
 fn Chart.new(quarries: [Quarry], take frames: List<Frame>, grid: Grid, boat: Boat) -> Chart {
-  centers = List.filled_by(grid.cell_count(), at => center_of(grid.cell_at(at)))
-  corner = Position { column: 0, row: 0 }
-  Chart {
-    grid,
-    boat,
-    frames,
-    detection: quarries.map(quarry => quarry.detection),
-    quickest: boat.equipment.map(item => item.minutes_per_cell).min()
-      else panic("a boat has equipment"),
-    hop_minutes: hop_minutes(boat, grid),
-    leg_minutes: centers.map(center => boat.travel_minutes(grid, corner, center)),
-    minutes_home: centers.map(center => boat.travel_minutes(grid, center, boat.home)),
-  }
-}
-
-// `previous` is none if the boat is still at home.
-fn Chart.minutes_to(self, cell: Cell, previous: Cell?) -> Int {
-  from = previous else return @minutes_home[@grid.index_of(cell)]
-  @leg_minutes[(cell.row - from.row).abs() * @grid.columns + (cell.column - from.column).abs()]
+  detection = quarries.map(quarry => quarry.detection)
+  Chart { grid, boat, timetable: Timetable(boat, grid), frames, detection }
 }
 
 // The last minute at which the boat can leave a cell, and be on time for `goal` and for home.
 fn Chart.deadline_at(self, cell: Cell, goal: Sweep?) -> Int {
-  for_home = @boat.minutes - @minutes_to(cell, none)
+  for_home = @boat.minutes - @timetable.minutes_home(cell)
   later = goal else return for_home
-  min(for_home, later.start_minute - @minutes_to(cell, later.cell))
+  min(for_home, later.start_minute - @timetable.minutes_to(cell, later.cell))
 }
 
 // When to start a sweep so that it counts during this frame, or none if it can't. If the boat has
@@ -219,13 +197,13 @@ fn Prospects.survey(edit self, chart: Chart, range: Int) -> List<Choice> {
     var bounds = List.filled(frame.spots.size, 0.0)
     for at, spot in frame.spots {
       (cell, chances) = (spot.cell(), chart.chances_in(frame, spot, @unsearched))
-      (arrival, deadline) = (chart.minutes_to(cell, none), chart.deadline_at(cell, none))
+      (arrival, deadline) = (chart.timetable.minutes_to(cell, none), chart.deadline_at(cell, none))
       if arrival > range { continue }
 
       for equipment, item in chart.boat.equipment {
         (chance, minutes) = (chances[equipment], item.minutes_per_cell)
         start_minute = start_in(frame, arrival, minutes, deadline) else continue
-        if worth_of(chance, minutes, chart.hop_minutes) <= @least_worth { continue }
+        if chart.timetable.worth_of(chance, minutes) <= @least_worth { continue }
 
         bounds[at] = max(bounds[at], chance)
         choice = Choice { frame: number, spot, equipment, start_minute }
@@ -294,19 +272,21 @@ fn Prospects.assume_empty(edit self, chart: Chart, swept: Choice) -> Sweep {
 fn Prospects.best_before(edit self, goal: Sweep?, chart: Chart, voyage: Voyage) -> Choice? {
   (previous, now) = (voyage.sweeps.last()?.cell, voyage.free_minute())
   free_minutes = (goal?.start_minute else chart.boat.minutes) - now
-  travel = if goal is some(sweep) { chart.minutes_to(sweep.cell, previous) } else { 0 }
-  if travel + chart.quickest > free_minutes or @work > 2 * @budget { return none }
+  travel = if goal is some(sweep) { chart.timetable.minutes_to(sweep.cell, previous) } else { 0 }
+  if travel + chart.timetable.quickest > free_minutes or @work > 2 * @budget { return none }
 
-  most_sweeps = 1 + (chart.boat.minutes - now) / chart.quickest
+  most_sweeps = 1 + (chart.boat.minutes - now) / chart.timetable.quickest
   work_limit = @work + (@budget / 2 - @work) / most_sweeps
-  least_chance =
-    max(@most_chance * negligible, @least_worth * F64(chart.quickest + chart.hop_minutes))
+  least_chance = max(
+    @most_chance * negligible,
+    @least_worth * F64(chart.timetable.quickest + chart.timetable.hop),
+  )
 
   var best: Choice? = none, best_rate = 0.0
-  soonest = now + chart.quickest / 2
+  soonest = now + chart.timetable.quickest / 2
   for number in chart.frames.partition_point(frame => frame.last < soonest)..chart.frames.size {
     frame = chart.frames[number]
-    least_minutes = max(frame.first - soonest, 0) + chart.quickest
+    least_minutes = max(frame.first - soonest, 0) + chart.timetable.quickest
     is_too_late = least_minutes > free_minutes or @most_chance <= best_rate * F64(least_minutes)
     if is_too_late or (best is not none and @work > work_limit) { break }
 
@@ -315,11 +295,12 @@ fn Prospects.best_before(edit self, goal: Sweep?, chart: Chart, voyage: Voyage) 
       bound = @bounds[number][at]
       if bound <= best_rate * F64(least_minutes) or bound <= least_chance { continue }
 
-      arrival = now + chart.minutes_to(spot.cell(), previous)
-      if bound <= best_rate * F64(arrival - now + chart.quickest) { continue }
+      arrival = now + chart.timetable.minutes_to(spot.cell(), previous)
+      if bound <= best_rate * F64(arrival - now + chart.timetable.quickest) { continue }
 
       deadline = chart.deadline_at(spot.cell(), goal)
-      if arrival + chart.quickest > deadline or arrival + chart.quickest / 2 > frame.last {
+      if arrival + chart.timetable.quickest > deadline
+          or arrival + chart.timetable.quickest / 2 > frame.last {
         continue
       }
 
@@ -334,7 +315,7 @@ fn Prospects.best_before(edit self, goal: Sweep?, chart: Chart, voyage: Voyage) 
         rate = chance / F64(start_minute + minutes - now)
         if rate > best_rate
             and chance > least_chance
-            and worth_of(chance, minutes, chart.hop_minutes) > @least_worth {
+            and chart.timetable.worth_of(chance, minutes) > @least_worth {
           best = Choice { frame: number, spot, equipment, start_minute }
           best_rate = rate
         }

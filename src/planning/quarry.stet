@@ -6,6 +6,7 @@ import ../search_map { Layer, SearchMap }
 import ../swarm { Course }
 import ../swath { Cut, left_after }
 import ../voyage { Sweep }
+import ./common { detection_of }
 
 pub data Quarry {
   course: Course,
@@ -18,9 +19,7 @@ pub fn quarries_of(map: SearchMap, forecast: Forecast, boat: Boat) -> List<Quarr
   map.layers.filter(layer => is_sought(layer, boat)).map(layer => Quarry {
     course: Course(layer, map.grid, forecast),
     odds: layer.parcels(map.grid).map(parcel => F64(parcel.mass) / total),
-    detection: boat.equipment.map(
-      item => F64(percent_detected(item.detects, layer.scenario)) / 100.0
-    ),
+    detection: detection_of(layer.scenario, boat),
   })
 }
 

@@ -4,12 +4,12 @@
 // itself that would linger over poor cells near home, so it's also tried from the best cell in each
 // district of the grid, and from the best voyage on a shortlist. The plan is a good one, but may
 // not be the best.
-import ../boat { Boat, Position, center_of, percent_detected }
+import ../boat { Boat }
 import ../grid { Cell, Grid }
 import ../search_map { SearchMap }
 import ../voyage { Sweep, Voyage, fits }
 import ./common {
-  Plan, district_of, hop_minutes, near_range, negligible, shortlist_bars, stays_near, worth_of,
+  Plan, Timetable, detection_of, district_of, near_range, negligible, shortlist_bars,
 }
 
 // A few seconds' worth. A long voyage with many choices gets fewer tries.
@@ -21,10 +21,9 @@ const shortlist_budget = 30_000_000
 pub fn plan(map: SearchMap, boat: Boat) -> Plan {
   claim result.boat == boat and fits(boat, map.grid, result.sweeps, result.home_minute)
 
-  prospects = Prospects(map, boat)
-  quickest =
-    boat.equipment.map(item => item.minutes_per_cell).min() else panic("a boat has equipment")
-  comparisons_per_try = 1 + prospects.choices.size * (boat.minutes / quickest)
+  timetable = Timetable(boat, map.grid)
+  prospects = Prospects(map, boat, timetable)
+  comparisons_per_try = 1 + prospects.choices.size * (boat.minutes / timetable.quickest)
   tries = max(1, comparison_budget / comparisons_per_try)
 
   var best = sail(prospects, boat, [])
@@ -54,7 +53,7 @@ fn best_opening(prospects: Prospects, boat: Boat) -> List<Stop> {
         best_chance = other.chance
       }
 
-      if stays_near(other.sweeps, boat, prospects.grid) { break }
+      if prospects.timetable.are_within(near_range(boat), other.sweeps) { break }
     }
   }
 
@@ -101,36 +100,31 @@ fn Choice.stop(self) -> Stop { Stop { cell: @cell, equipment: @equipment } }
 // What's left to search, part of the way through a voyage.
 type Prospects {
   grid: Grid,
-  unsearched: List<F64>,  // probabilities, by cell and scenario
-  detection: List<List<F64>>,  // probabilities, by equipment and scenario
-  leg_minutes: List<Int>,  // by how many rows and columns a leg crosses, in the order of the cells
-  hop_minutes: Int,
+  timetable: read Timetable,
+  unsearched: List<F64>,       // probabilities, by cell and scenario
+  detection: List<List<F64>>,  // probabilities, by scenario and equipment
   choices: List<Choice> = [],  // those within the boat's range, in the order of the cells
   least_chance: F64 = 0.0,
   least_worth: F64 = 0.0,
   covered: F64 = 0.0,
 }
 
-fn Prospects.new(map: SearchMap, boat: Boat) -> Prospects {
+fn Prospects.new(map: SearchMap, boat: Boat, timetable: Timetable) -> Prospects {
   claim result.grid == map.grid
 
   (grid, total) = (map.grid, F64(map.total()))
   cells = List.filled_by(grid.cell_count(), at => grid.cell_at(at))
-  corner = Position { column: 0, row: 0 }
   var prospects = Prospects {
     grid,
+    timetable,
     unsearched: cells.flat_map(cell => {
       map.layers.map(layer => F64(layer.cells[grid.index_of(cell)]) / total)
     }),
-    detection: boat.equipment.map(item => {
-      map.layers.map(layer => F64(percent_detected(item.detects, layer.scenario)) / 100.0)
-    }),
-    leg_minutes: cells.map(cell => boat.travel_minutes(grid, corner, center_of(cell))),
-    hop_minutes: hop_minutes(boat, grid),
+    detection: map.layers.map(layer => detection_of(layer.scenario, boat)),
   }
 
   for cell in cells {
-    minutes_home = boat.travel_minutes(grid, center_of(cell), boat.home)
+    minutes_home = timetable.minutes_home(cell)
     for equipment, item in boat.equipment {
       (minutes, chance) = (item.minutes_per_cell, prospects.chance_of(cell, equipment))
       if chance > 0.0 and minutes + 2 * minutes_home <= boat.minutes {
@@ -144,17 +138,17 @@ fn Prospects.new(map: SearchMap, boat: Boat) -> Prospects {
 }
 
 fn Prospects.chance_of(self, cell: Cell, equipment: Size) -> F64 {
-  first = @grid.index_of(cell) * @detection[equipment].size
+  first = @grid.index_of(cell) * @detection.size
   var chance = 0.0
-  for scenario, detected in @detection[equipment] {
-    chance += @unsearched[first + scenario] * detected
+  for scenario, detection in @detection {
+    chance += @unsearched[first + scenario] * detection[equipment]
   }
 
   chance
 }
 
 fn Prospects.worth(self, choice: Choice) -> F64 {
-  worth_of(choice.chance, choice.minutes, @hop_minutes)
+  @timetable.worth_of(choice.chance, choice.minutes)
 }
 
 // Only the sweeps that are worth over `least_worth`, and are within `range` minutes of home.
@@ -166,9 +160,9 @@ fn Prospects.shortlist(self, least_worth: F64, range: Int) -> Prospects {
 // The next sweep only happens if this one finds nothing.
 fn Prospects.assume_empty(edit self, swept: Stop) {
   @covered += @chance_of(swept.cell, swept.equipment)
-  (index, scenarios) = (@grid.index_of(swept.cell), @detection[swept.equipment].size)
-  for scenario, detected in @detection[swept.equipment] {
-    @unsearched[index * scenarios + scenario] *= 1.0 - detected
+  (index, scenarios) = (@grid.index_of(swept.cell), @detection.size)
+  for scenario, detection in @detection {
+    @unsearched[index * scenarios + scenario] *= 1.0 - detection[swept.equipment]
   }
 
   first = @choices.partition_point(choice => @grid.index_of(choice.cell) < index)
@@ -188,7 +182,7 @@ fn Prospects.best_after(self, previous: Cell?, minutes_left: Int) -> Choice? {
       continue
     }
 
-    minutes = @minutes_to(choice, previous) + choice.minutes
+    minutes = @timetable.minutes_to(choice.cell, previous) + choice.minutes
     if choice.chance > best_rate * F64(minutes)
         and minutes + choice.minutes_home <= minutes_left
         and @worth(choice) > @least_worth {
@@ -198,12 +192,6 @@ fn Prospects.best_after(self, previous: Cell?, minutes_left: Int) -> Choice? {
   }
 
   best
-}
-
-fn Prospects.minutes_to(self, choice: Choice, previous: Cell?) -> Int {
-  from = previous else return choice.minutes_home
-  (columns, rows) = ((choice.cell.column - from.column).abs(), (choice.cell.row - from.row).abs())
-  @leg_minutes[rows * @grid.columns + columns]
 }
 
 // Each district's best sweep with each piece of equipment, if travel were free, from the best to

@@ -1,6 +1,6 @@
 import random
 import sim
-import ../boat { Equipment }
+import ../boat { Equipment, Position, center_of }
 import ../grid { Area }
 import ../samples {
   all_of, any_lure, around, boat_with, lesser_boats, lookout, map_with, marked, sonar,
