@@ -29,6 +29,7 @@ pub fn check_detection(detects: Detection, search: Search, field: Str) {
 }
 
 const max_minutes = 7 * 24 * 60
+pub const max_equipment = 8
 
 pub type BoatMinutes = Int where 0 <= it <= max_minutes
 pub type SweepMinutes = Int where 1 <= it <= max_minutes
@@ -36,7 +37,7 @@ pub type Tenths = Decimal(1)
 pub type Knots = Tenths where 0.1 <= it <= 100
 
 pub data Equipment is Json { name: Name, minutes_per_cell: SweepMinutes, detects: Detection }
-pub type EquipmentList = List<Equipment> where 1 <= it.size <= 8
+pub type EquipmentList = List<Equipment> where 1 <= it.size <= max_equipment
 
 // The center of a cell, where the grid is continued beyond its edges.
 pub data Position is Json { column: Offset, row: Offset }

@@ -3,8 +3,9 @@
 // As in still_planner.stet, the boat keeps taking the sweep with the best chance per minute, and
 // that's tried from several starts. Here a sweep has a minute as well as a cell, and waiting for it
 // counts as travel does. Any wait is then filled with the best sweeps that fit in it.
-import ../boat { Boat }
+import ../boat { Boat, max_equipment }
 import ../grid { Cell, Grid }
+import ../search { max_scenarios }
 import ../voyage { Sweep, Voyage }
 import ./common { Timetable, district_of, negligible }
 import ./outlook { Frame, Spot }
@@ -47,9 +48,10 @@ fn start_in(frame: Frame, arrival: Int, minutes: Int, deadline: Int) -> Int? {
   if arrival >= first { arrival } else { min(shown, last) }
 }
 
-// By equipment, the chance that a sweep of a spot finds the glider.
-fn Chart.chances_in(self, frame: Frame, spot: Spot, unsearched: [Sketch]) -> [F64; 8] {
-  var odds = [0.0; 8], chances = [0.0; 8]
+// By equipment, the chance that a sweep of a spot finds the glider. It's called for millions of
+// spots, so it uses arrays of the largest sizes that a search allows, where lists would allocate.
+fn Chart.chances_in(self, frame: Frame, spot: Spot, unsearched: [Sketch]) -> [F64; max_equipment] {
+  var odds = [0.0; max_scenarios], chances = [0.0; max_equipment]
   for part in frame.parts_in(spot) {
     odds[part.course] += unsearched[part.course].odds_in(part.parcel, part.outline)
   }
@@ -152,7 +154,8 @@ pub fn sail(take pursuit: Pursuit, chart: Chart, booked: [Sweep]) -> Try {
   // Each goal comes before the one under it, in the time that the boat would have spent waiting.
   var voyage = Voyage(chart.boat, chart.grid), goals = booked.reversed()
   loop {
-    if pursuit.best_before(goals.last(), chart, voyage) is some(aim) {
+    if chart.gap_before(goals.last(), voyage) is some(gap)
+        and pursuit.best_in(gap, chart) is some(aim) {
       goals.push(pursuit.assume_empty(chart, aim))
       continue
     }
@@ -181,61 +184,100 @@ fn Pursuit.assume_empty(edit self, chart: Chart, swept: Aim) -> Sweep {
   Sweep { cell: spot.cell(), equipment, start_minute, end_minute }
 }
 
-// The best chance per minute among the sweeps that could come next, without delaying `goal`. Once
-// it has one, it looks only as far ahead as this sweep's part of the budget allows.
-fn Pursuit.best_before(edit self, goal: Sweep?, chart: Chart, voyage: Voyage) -> Aim? {
-  (previous, now) = (voyage.sweeps.last()?.cell, voyage.free_minute())
-  free_minutes = (goal?.start_minute else chart.boat.minutes) - now
-  travel = if goal is some(sweep) { chart.timetable.minutes_to(sweep.cell, previous) } else { 0 }
-  if travel + chart.timetable.quickest > free_minutes or @work > 2 * @budget { return none }
+// The time from the end of a voyage's last sweep until its next goal, or until it has to be home.
+data Gap { previous: Cell?, start: Int, minutes: Int, goal: Sweep? }
 
-  most_sweeps = 1 + (chart.boat.minutes - now) / chart.timetable.quickest
+// Returns none if no sweep could fit in it.
+fn Chart.gap_before(self, goal: Sweep?, voyage: Voyage) -> Gap? {
+  (previous, start) = (voyage.sweeps.last()?.cell, voyage.free_minute())
+  minutes = (goal?.start_minute else @boat.minutes) - start
+  travel = if goal is some(sweep) { @timetable.minutes_to(sweep.cell, previous) } else { 0 }
+  if travel + @timetable.quickest > minutes { return none }
+
+  Gap { previous, start, minutes, goal }
+}
+
+// The first minute at which a sweep in the gap could count.
+fn Chart.soonest_in(self, gap: Gap) -> Int { gap.start + @timetable.quickest / 2 }
+
+// The least of the gap that a sweep would use up, if it's to count during this frame.
+fn Chart.least_minutes(self, gap: Gap, frame: Frame) -> Int {
+  max(frame.first - @soonest_in(gap), 0) + @timetable.quickest
+}
+
+// The best sweep for a gap so far, and its chance per minute.
+data Best { aim: Aim? = none, rate: F64 = 0.0 }
+
+fn Best.is_as_good_as(self, chance: F64, minutes: Int) -> Bool { chance <= @rate * F64(minutes) }
+
+// The best chance per minute among the sweeps that fit in the gap. Once it has one, it looks only
+// as far ahead as this sweep's part of the budget allows.
+fn Pursuit.best_in(edit self, gap: Gap, chart: Chart) -> Aim? {
+  if @work > 2 * @budget { return none }
+
+  most_sweeps = 1 + (chart.boat.minutes - gap.start) / chart.timetable.quickest
   work_limit = @work + (@budget / 2 - @work) / most_sweeps
-  least_chance = max(
-    @most_chance * negligible,
-    @least_worth * F64(chart.timetable.quickest + chart.timetable.hop),
-  )
+  first = chart.frames.partition_point(frame => frame.last < chart.soonest_in(gap))
 
-  var best: Aim? = none, best_rate = 0.0
-  soonest = now + chart.timetable.quickest / 2
-  for number in chart.frames.partition_point(frame => frame.last < soonest)..chart.frames.size {
-    frame = chart.frames[number]
-    least_minutes = max(frame.first - soonest, 0) + chart.timetable.quickest
-    is_too_late = least_minutes > free_minutes or @most_chance <= best_rate * F64(least_minutes)
-    if is_too_late or (best is not none and @work > work_limit) { break }
+  var best = Best {}
+  for number in first..chart.frames.size {
+    least_minutes = chart.least_minutes(gap, chart.frames[number])
+    is_too_late = least_minutes > gap.minutes or best.is_as_good_as(@most_chance, least_minutes)
+    if is_too_late or (best.aim is not none and @work > work_limit) { break }
 
-    @work += 1 + frame.spots.size
-    for at, spot in frame.spots {
-      bound = @bounds[number][at]
-      if bound <= best_rate * F64(least_minutes) or bound <= least_chance { continue }
-
-      arrival = now + chart.timetable.minutes_to(spot.cell(), previous)
-      if bound <= best_rate * F64(arrival - now + chart.timetable.quickest) { continue }
-
-      deadline = chart.deadline_at(spot.cell(), goal)
-      if arrival + chart.timetable.quickest > deadline
-          or arrival + chart.timetable.quickest / 2 > frame.last {
-        continue
-      }
-
-      if @work > @budget and frame.parts_in(spot).size > crowd { continue }
-
-      chances = chart.chances_in(frame, spot, @unsearched)
-      @bounds[number][at] = min(bound, chances.max() else 0.0)
-      @work += frame.parts_in(spot).size + chart.detection.size * chart.boat.equipment.size
-      for equipment, item in chart.boat.equipment {
-        (chance, minutes) = (chances[equipment], item.minutes_per_cell)
-        start_minute = start_in(frame, arrival, minutes, deadline) else continue
-        rate = chance / F64(start_minute + minutes - now)
-        if rate > best_rate
-            and chance > least_chance
-            and chart.timetable.worth_of(chance, minutes) > @least_worth {
-          best = Aim { frame: number, spot, equipment, start_minute }
-          best_rate = rate
-        }
-      }
-    }
+    @scan_frame(edit best, number, gap, chart)
   }
 
-  best
+  best.aim
+}
+
+// A sweep with no more chance than this is negligible, or isn't on the shortlist.
+fn Pursuit.least_chance(self, timetable: Timetable) -> F64 {
+  max(@most_chance * negligible, @least_worth * F64(timetable.quickest + timetable.hop))
+}
+
+// When the boat could get to a spot, and when it would have to leave. `frame` and `spot` are
+// positions in the chart.
+data Visit { frame: Size, spot: Size, arrival: Int, deadline: Int }
+
+// Weighs each of a frame's spots that can't be ruled out, with the cheapest tests first.
+fn Pursuit.scan_frame(edit self, edit best: Best, number: Size, gap: Gap, chart: Chart) {
+  frame = chart.frames[number]
+  quickest = chart.timetable.quickest
+  (least_minutes, least_chance) = (chart.least_minutes(gap, frame), @least_chance(chart.timetable))
+  @work += 1 + frame.spots.size
+  for at, spot in frame.spots {
+    bound = @bounds[number][at]
+    if best.is_as_good_as(bound, least_minutes) or bound <= least_chance { continue }
+
+    travel = chart.timetable.minutes_to(spot.cell(), gap.previous)
+    if best.is_as_good_as(bound, travel + quickest) { continue }
+
+    (arrival, deadline) = (gap.start + travel, chart.deadline_at(spot.cell(), gap.goal))
+    if arrival + quickest > deadline or arrival + quickest / 2 > frame.last { continue }
+    if @work > @budget and frame.parts_in(spot).size > crowd { continue }
+
+    @weigh(edit best, Visit { frame: number, spot: at, arrival, deadline }, gap, chart)
+  }
+}
+
+// Adds up what's left in a spot, and tries each piece of equipment on it.
+fn Pursuit.weigh(edit self, edit best: Best, visit: Visit, gap: Gap, chart: Chart) {
+  frame = chart.frames[visit.frame]
+  spot = frame.spots[visit.spot]
+  chances = chart.chances_in(frame, spot, @unsearched)
+  edit bound = @bounds[visit.frame][visit.spot]
+  bound = min(bound, chances.max() else 0.0)
+  @work += frame.parts_in(spot).size + chart.detection.size * chart.boat.equipment.size
+
+  for equipment, item in chart.boat.equipment {
+    (chance, minutes) = (chances[equipment], item.minutes_per_cell)
+    start_minute = start_in(frame, visit.arrival, minutes, visit.deadline) else continue
+    rate = chance / F64(start_minute + minutes - gap.start)
+    if rate > best.rate
+        and chance > @least_chance(chart.timetable)
+        and chart.timetable.worth_of(chance, minutes) > @least_worth {
+      best = Best { aim: Aim { frame: visit.frame, spot, equipment, start_minute }, rate }
+    }
+  }
 }
