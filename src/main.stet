@@ -26,8 +26,8 @@ import ./join_code
 import ./map_routes
 import ./opinion_routes
 import ./proofs/true_trial
+import ./recording
 import ./report_routes
-import ./round
 import ./round_routes
 import ./search_routes
 import ./secrecy
@@ -46,8 +46,8 @@ claim never uses access.Teammate.pool_opinions except [round_routes.prepare]
 claim never uses round_routes.prepare except [round_routes.open_after]
 
 // A sweep only reaches a map as part of a report, which its round records.
-claim never uses empty_sweep.after_empty_sweep except [round.Round.record]
-claim never uses round.Round.record except [report_routes.save_report]
+claim never uses empty_sweep.after_empty_sweep except [recording.record]
+claim never uses recording.record except [report_routes.save_report]
 
 // Every kind of sign-up with a password goes through this function of the library.
 claim never uses account.sign_up_with_rules except [accounts.join]

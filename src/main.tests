@@ -14,7 +14,8 @@ import ./currents { Flow, Patch, Period, PeriodMinutes, Speed }
 import ./grid { Area, Cell, Coordinate }
 import ./opinion { Belief, Mark, Opinion }
 import ./plain_search { PlainMap, scenario_names }
-import ./round { OtherSweep, Report }
+import ./report { Report }
+import ./round { OtherSweep }
 import ./round_routes { Conditions }
 import ./samples { any_area, any_belief, boat_with, flowing, just }
 

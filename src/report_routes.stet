@@ -5,7 +5,9 @@ import server/private_rows { Private }
 import server/slots
 import server/verbs { Verbs }
 import ./access
-import ./round { Report, RoundNumber, is_acceptable, is_recorded }
+import ./recording { is_recorded }
+import ./report { Report, is_acceptable }
+import ./round { RoundNumber }
 import ./state { database, State }
 import ./tracing { Tracing }
 
@@ -73,7 +75,7 @@ pub fn trace_report(
   reporter = access.teammate(state, caller, id) catch _ { return none }
   search = reporter.search(state)
   round = reporter.round(state, number) catch _ { return none }
-  round.trace(reporter.map(state), search, report, ready) catch _ { none }
+  recording.trace(round, reporter.map(state), search, report, ready) catch _ { none }
 }
 
 pub fn save_report(
@@ -106,7 +108,7 @@ pub fn save_report(
   reporter = access.teammate(state, caller, id)
   state.check_round_is(id, number)
   var map = reporter.map(state), round = reporter.round(state, number)
-  round.record(edit map, reporter.search(state), report, ready)
+  recording.record(edit round, edit map, reporter.search(state), report, ready)
   state.maps.put(id, Private(id, map))
   state.rounds.put((id, number), Private(id, round))
 }

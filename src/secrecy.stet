@@ -9,8 +9,9 @@ import server/private_rows { Private }
 import ./map_routes
 import ./opinion { Opinion }
 import ./opinion_routes
+import ./report { Report }
 import ./report_routes
-import ./round { Report, RoundNumber }
+import ./round { RoundNumber }
 import ./round_routes { Conditions }
 import ./search_routes { Wanted }
 import ./state { State }

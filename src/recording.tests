@@ -1,7 +1,11 @@
+import error
 import sim
 import ./boat { center_of }
+import ./currents { Period }
 import ./exact_drift
+import ./forecast { Forecast }
 import ./plain_square { chance_missed }
+import ./round { open_round }
 import ./samples {
   any_area, any_flowing, boat_with, forecast_of, just, map_with, search_on, small_grid,
 }
@@ -17,13 +21,13 @@ test "a round takes at most 500 other sweeps" {
     other = List.filled_by(100, i => OtherSweep { ..flight, name: "flight {batch}.{i}" })
     if batch == 4 {
       too_many = Report { other: other + [flight] }
-      expect round.record(edit map, search, too_many) fails error.Error { status: 409, .. }
+      expect record(edit round, edit map, search, too_many) fails error.Error { status: 409, .. }
     }
 
-    round.record(edit map, search, Report { other })
+    record(edit round, edit map, search, Report { other })
   }
 
-  expect round.record(edit map, search, Report { other: [flight] }) fails error.Error {
+  expect record(edit round, edit map, search, Report { other: [flight] }) fails error.Error {
     status: 409,
     ..,
   }
@@ -66,7 +70,7 @@ test "however sweeps are reported, a cell keeps the odds that they'd all miss a 
   var map = opened_map, round = opened_round
   flights = any_flights(period.minutes)
   for other in flights.chunks(1 + Sim.below(flights.size)) {
-    round.record(edit map, search_on(small_grid), Report { other })
+    record(edit round, edit map, search_on(small_grid), Report { other })
   }
 
   for at, mass in map.layers[0].cells {
