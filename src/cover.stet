@@ -9,7 +9,8 @@ pub fn Shares.of(self, parcel: Size) -> Share { @run.get(parcel - @first) else 0
 
 pub fn Shares.set(edit self, parcel: Size, share: Share) { @run[parcel - @first] = share }
 
-// `drifted` goes by layer. One that has nothing there was swept where the map has it.
+// `drifted` has shares of odds, and not of area, by layer. A layer that has nothing there was swept
+// where the map has it.
 pub data Cover { area: Area, drifted: List<Shares?> = [] }
 
 pub spec fn shares_in(cover: Cover, layer: Int) -> Shares? { cover.drifted.get(layer) else none }

@@ -8,6 +8,9 @@ import ./swath { Share, whole }
 // A map is scaled back up toward this, so that many sweeps don't wear away its precision.
 const full_mass = 1_000_000_000_000_000
 
+// One of a report's sweeps, whether or not it was proposed.
+pub data EmptySweep { area: Area, minute: Int, detects: Detection }
+
 spec fn could_detect(detects: Detection, layer: Layer) -> Bool {
   detects.get(layer.scenario.name) is some(percent) and percent > 0
 }

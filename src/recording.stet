@@ -1,30 +1,13 @@
 // Records a report: the map takes in each of its sweeps, and the round lists them.
-import ./boat { Detection, percent_detected }
 import ./cover { Cover }
-import ./empty_sweep { after_empty_sweep, follows_bayes }
+import ./empty_sweep { EmptySweep, after_empty_sweep, follows_bayes }
 import ./grid { Area }
-import ./history { Look }
 import ./planning/common { Plan }
 import ./report { Report, check_report, is_acceptable }
 import ./round { OtherSweep, Round }
 import ./search { Search }
 import ./search_map { SearchMap }
-import ./tracing { Pass, Question, Tracing, covers_of }
-
-// One of a report's sweeps, whether or not it was proposed.
-data EmptySweep { look: Look, detects: Detection }
-
-fn EmptySweep.pass_over(self, map: SearchMap) -> Pass {
-  claim result.look == @look and result.percents.size == map.layers.size
-  claim every at, layer in map.layers {
-    result.percents[at] == (@detects.get(layer.scenario.name) else 0)
-  }
-
-  Pass {
-    look: @look,
-    percents: map.layers.map(layer => percent_detected(@detects, layer.scenario)),
-  }
-}
+import ./tracing { SweptWater, Tracing, covers_of }
 
 // Whether it has just the cell and the equipment that the plan lists under this number, and counts
 // halfway through.
@@ -32,14 +15,14 @@ spec fn is_as_proposed(empty: EmptySweep, plan: Plan, number: Int) -> Bool {
   sweep = plan.sweeps.get(number - 1) else return false
   equipment = plan.boat.equipment.get(sweep.equipment) else return false
   (column, row) = (sweep.cell.column, sweep.cell.row)
-  empty.look.area == Area { west: column, east: column, south: row, north: row }
-    and empty.look.minute == (sweep.start_minute + sweep.end_minute) / 2
+  empty.area == Area { west: column, east: column, south: row, north: row }
+    and empty.minute == (sweep.start_minute + sweep.end_minute) / 2
     and identical(empty.detects, equipment.detects)
 }
 
 spec fn is_as_reported(empty: EmptySweep, sweep: OtherSweep) -> Bool {
-  empty.look.area == sweep.area
-    and empty.look.minute == (sweep.minute else 0)
+  empty.area == sweep.area
+    and empty.minute == (sweep.minute else 0)
     and identical(empty.detects, sweep.detects)
 }
 
@@ -78,16 +61,11 @@ pub spec fn is_recorded(
   sweeps = sweeps_in(old_round, report)
   so_far = Report { proposed: old_round.reported, other: old_round.other_sweeps }
   earlier = sweeps_in(old_round, so_far)
-  question = Question(
-    old_map,
-    old_round.forecast,
-    earlier.map(sweep => sweep.pass_over(old_map)),
-    sweeps.map(sweep => sweep.pass_over(old_map)),
-  )
+  covers = covers_of(SweptWater(old_map, old_round.forecast, earlier, sweeps))
 
   lists_each(sweeps, old_round.plan, report)
     and lists_each(earlier, old_round.plan, so_far)
-    and counts_each(old_map, sweeps, covers_of(question), map)
+    and counts_each(old_map, sweeps, covers, map)
     and round.reported == old_round.reported + report.proposed
     and identical(round.other_sweeps, old_round.other_sweeps + report.other)
     and identical(round.plan, old_round.plan)
@@ -105,7 +83,7 @@ pub fn trace(
   ready: Tracing?,
 ) -> Tracing {
   check_report(report, search, round)
-  Tracing(question_for(round, map, sweeps_in(round, report)), ready)
+  Tracing(water_swept(round, map, sweeps_in(round, report)), ready)
 }
 
 // `ready` saves time if it's from `trace`, and makes no other difference.
@@ -122,7 +100,7 @@ pub fn record(
 
   check_report(report, search, round)
   sweeps = sweeps_in(round, report)
-  covers = Tracing(question_for(round, map, sweeps), ready).covers
+  covers = Tracing(water_swept(round, map, sweeps), ready).covers
   count_each(edit map, sweeps, covers.value)
   round.reported += report.proposed
   round.other_sweeps += report.other
@@ -148,24 +126,20 @@ fn sweeps_in(round: Round, report: Report) -> List<EmptySweep> {
 
   proposed = report.proposed.map(number => {
     sweep = round.plan.sweeps[number - 1]
-    look = Look { area: sweep.cell.area(), minute: sweep.minute() }
-    EmptySweep { look, detects: round.plan.boat.equipment[sweep.equipment].detects }
+    detects = round.plan.boat.equipment[sweep.equipment].detects
+    EmptySweep { area: sweep.cell.area(), minute: sweep.minute(), detects }
   })
 
   other = report.other.map(sweep => EmptySweep {
-    look: Look { area: sweep.area, minute: sweep.minute_made() },
+    area: sweep.area,
+    minute: sweep.minute_made(),
     detects: sweep.detects,
   })
 
   proposed + other
 }
 
-fn question_for(round: Round, map: SearchMap, sweeps: [EmptySweep]) -> Question {
+fn water_swept(round: Round, map: SearchMap, sweeps: [EmptySweep]) -> SweptWater {
   earlier = sweeps_in(round, Report { proposed: round.reported, other: round.other_sweeps })
-  Question(
-    map,
-    round.forecast,
-    earlier.map(sweep => sweep.pass_over(map)),
-    sweeps.map(sweep => sweep.pass_over(map)),
-  )
+  SweptWater(map, round.forecast, earlier, sweeps)
 }

@@ -16,9 +16,6 @@ import ./water { Water }
 // `parcel` is a position in the layer's `parcels`.
 pub data Start { parcel: Size, center: Position }
 
-// `start` is a position in the course's starts.
-pub data Overlap { start: Size, swath: Swath }
-
 // Periods in a row that have the same flow.
 pub data Spell { minutes: Int, flow: Flow }
 
@@ -130,11 +127,12 @@ pub fn Swarm.find(edit self, at: Size) -> Point {
   center
 }
 
-// The squares that lie partly in an area, in rising order.
-pub fn Swarm.overlaps(edit self, area: Area) -> List<Overlap> {
+// The squares that lie partly in an area, by their positions in the course's starts, in rising
+// order. Each comes with the part of it that's there.
+pub fn Swarm.swaths_in(edit self, area: Area) -> List<(Size, Swath)> {
   (west, east) = (F64(area.west), F64(area.east))
   (south, north) = (F64(area.south), F64(area.north))
-  var found = List<Overlap>()
+  var found = List<(Size, Swath)>()
   for at in 0..@sightings.size {
     Sighting { center, reach } = @sightings[at]
     range = @reach - reach + 1.0
@@ -143,7 +141,7 @@ pub fn Swarm.overlaps(edit self, area: Area) -> List<Overlap> {
     if not is_in_range { continue }
 
     swath = swath_in(area, @find(at))
-    if swath.share() > 0 { found.push(Overlap { start: at, swath }) }
+    if swath.share() > 0 { found.push((at, swath)) }
   }
 
   found

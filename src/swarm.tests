@@ -12,14 +12,14 @@ fn swarm_of(layer: Layer, periods: [Period]) -> Swarm {
 
 // Each parcel that's partly in the area, and its share.
 fn Swarm.shares_in(edit self, area: Area) -> List<(Size, Share)> {
-  @overlaps(area).map(overlap => (@course.starts[overlap.start].parcel, overlap.swath.share()))
+  @swaths_in(area).map(((start, swath)) => (@course.starts[start].parcel, swath.share()))
 }
 
 test "odds that a forecast takes over 50 cells out can come back within it" {
   layer = Layer { scenario: surface, cells: [0, 0, 0, 0, 0, 1, 0, 0, 0, 0, 0, 0] }
   var swarm = swarm_of(layer, [flowing(600, 10_000), flowing(600, -10_000)])
   swarm.wait_until(600)
-  expect swarm.overlaps(just(1, 1)).is_empty()
+  expect swarm.swaths_in(just(1, 1)).is_empty()
   swarm.wait_until(1200)
   expect swarm.shares_in(just(1, 1)) == [(5, whole)]
 }

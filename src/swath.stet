@@ -32,26 +32,30 @@ pub fn edge_of(extent: Extent) -> Int {
   if extent < 0 { full_side + extent } else { extent }
 }
 
-// How much of a square lies in an area, in millionths. Rounding to those keeps the floats' tiny
-// errors from leaking odds into the next cell.
+// A part of a square's area, or of its odds, in millionths. Rounding to those keeps the floats'
+// tiny errors from leaking odds into the next cell.
 pub const whole = 1_000_000
 pub type Share = u32 where it <= whole
 
+// Its share of the square's area.
 pub fn Swath.share(self) -> Share {
   millionth = full_side * full_side / whole
   u32(((Int(@across) * Int(@up)).abs() + millionth / 2) / millionth)
 }
 
-// One sweep's part of a square, and its chance of missing a glider that's in that part.
-pub data Cut { swath: Swath, missed: F64 }
+// One pass's part of a square, and the percent chance that it detects a glider that's in that part.
+// `pass` is its position in a list of them. There can be millions of cuts, so the fields are small.
+pub data Cut { swath: Swath, percent: u8, pass: u16 }
+
+pub fn Cut.detected(self) -> F64 { F64(@percent) / 100.0 }
 
 // The chance that all of the cuts miss a glider that's anywhere in the square, with equal odds.
 //
 // A line crosses the square from west to east, and each cut starts or stops applying at its edge.
 // That takes n log n steps, where n cuts can make n² different parts.
 pub fn left_after(take cuts: List<Cut>) -> F64 {
-  merge_repeats(edit cuts)
-  var line = Line(cuts), order = List.filled_by(cuts.size, at => at)
+  missed = merge_repeats(edit cuts)
+  var line = Line(cuts, missed), order = List.filled_by(cuts.size, at => at)
   order.sort_by_int(at => edge_of(cuts[at].swath.across))
 
   var left = 0.0, reached = 0
@@ -59,7 +63,7 @@ pub fn left_after(take cuts: List<Cut>) -> F64 {
     across = cuts[at].swath.across
     left += line.left() * length_of(edge_of(across) - reached)
     reached = edge_of(across)
-    line.set(at, band_of(cuts, at, across < 0))
+    line.set(at, band_of(cuts, missed, at, across < 0))
   }
 
   left + line.left() * length_of(full_side - reached)
@@ -68,19 +72,22 @@ pub fn left_after(take cuts: List<Cut>) -> F64 {
 fn length_of(units: Int) -> F64 { F64(units) / F64(full_side) }
 
 // Joins the cuts that have the same part, and sorts them from south to north by their edges.
-fn merge_repeats(edit cuts: List<Cut>) {
+// Returns the chance that each of those that remain misses the glider, along with its repeats.
+fn merge_repeats(edit cuts: List<Cut>) -> List<F64> {
   cuts.sort_by_int(cut => edge_of(cut.swath.up) * 4 * full_side + cut.swath.across)
-  var kept = 0
+  var missed = List.filled(cuts.size, 1.0), kept = 0
   for at in 0..cuts.size {
-    if kept > 0 and cuts[kept - 1].swath == cuts[at].swath {
-      cuts[kept - 1].missed *= cuts[at].missed
-    } else {
+    if kept == 0 or cuts[kept - 1].swath != cuts[at].swath {
       cuts[kept] = cuts[at]
       kept += 1
     }
+
+    missed[kept - 1] *= 1.0 - cuts[at].detected()
   }
 
   cuts.truncate(kept)
+  missed.truncate(kept)
+  missed
 }
 
 // A stretch of the line. `left` is what remains of it after the cuts whose edges are in it, and
@@ -88,14 +95,14 @@ fn merge_repeats(edit cuts: List<Cut>) {
 data Band { left: F64 = 0.0, south: F64 = 1.0, north: F64 = 1.0 }
 
 // The stretch that ends at a cut's edge.
-fn band_of(cuts: [Cut], at: Size, applies: Bool) -> Band {
+fn band_of(cuts: [Cut], missed: [F64], at: Size, applies: Bool) -> Band {
   start = if at == 0 { 0 } else { edge_of(cuts[at - 1].swath.up) }
-  (up, missed) = (cuts[at].swath.up, if applies { cuts[at].missed } else { 1.0 })
+  (up, factor) = (cuts[at].swath.up, if applies { missed[at] } else { 1.0 })
   length = length_of(edge_of(up) - start)
   if up < 0 {
-    Band { left: length, north: missed }
+    Band { left: length, north: factor }
   } else {
-    Band { left: length * missed, south: missed }
+    Band { left: length * factor, south: factor }
   }
 }
 
@@ -112,13 +119,13 @@ fn Band.followed_by(self, next: Band) -> Band {
 type Line { bands: List<Band> }
 
 // The line at the square's west side.
-fn Line.new(cuts: [Cut]) -> Line {
+fn Line.new(cuts: [Cut], missed: [F64]) -> Line {
   var leaves = 1
   while leaves <= cuts.size { leaves *= 2 }
 
   var bands = List.filled(2 * leaves, Band {})
   for at, cut in cuts {
-    bands[leaves + at] = band_of(cuts, at, cut.swath.across >= 0)
+    bands[leaves + at] = band_of(cuts, missed, at, cut.swath.across >= 0)
   }
 
   last_edge = if cuts.last() is some(last) { edge_of(last.swath.up) } else { 0 }

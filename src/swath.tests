@@ -20,18 +20,20 @@ test "what cuts leave of a square is the chance that they all miss a glider in i
 ) {
   // With few steps, edges often meet.
   (area, steps) = (Area { west: 1, east: 1, south: 1, north: 2 }, sim.one_of([2, 5, 1000]))
-  passes = List.filled_by(Sim.below(30), _ => Pass {
+  percents = List.filled_by(Sim.below(30), _ => 99 - Sim.below(100))
+  passes = percents.map(percent => Pass {
     area,
     center: (
       F64(Sim.below(2 * steps + 1)) / F64(steps),
       F64(Sim.below(3 * steps + 1)) / F64(steps),
     ),
-    detected: F64(99 - Sim.below(100)) / 100.0,
+    detected: F64(percent) / 100.0,
   })
 
-  cuts = passes.map(pass => Cut {
-    swath: swath_in(area, Point { east: pass.center.0, north: pass.center.1 }),
-    missed: 1.0 - pass.detected,
+  cuts = List.filled_by(passes.size, at => Cut {
+    swath: swath_in(area, Point { east: passes[at].center.0, north: passes[at].center.1 }),
+    percent: u8(percents[at]),
+    pass: u16(at),
   })
 
   expect (left_after(cuts) / chance_missed(passes)).is_near(1.0, 1e-9)

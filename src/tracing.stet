@@ -1,165 +1,206 @@
 // Works out what each of a report's sweeps covered, by following the odds through the forecast.
-import ./boat { Percent }
+//
+// That takes two steps for each scenario that drifts. The first finds how much of each square's
+// area lay in the swept water. The second finds how much of its odds did, which differs once
+// another sweep of the round has lowered just a part of the square.
+import ./boat { percent_detected }
 import ./cover { Cover, Shares, shares_in }
+import ./empty_sweep { EmptySweep }
 import ./forecast { Forecast }
-import ./history { Hit, Look, by_minute, each_history }
+import ./grid { Area }
+import ./history { Pass, each_history }
+import ./search { Scenario }
 import ./search_map { SearchMap }
-import ./swarm { Course, Overlap, Start, Swarm }
-import ./swath { Cut, Share, left_after, whole }
+import ./swarm { Course, Start, Swarm }
+import ./swath { Cut, Share, Swath, left_after, whole }
 
 // A float can't tell what's left of a square below this, so it's taken to keep that much.
 const least_left = 1e-300
 
-// One sweep. `percents` is what it detects, by layer.
-pub data Pass { look: Look, percents: List<Percent> }
+// Where one layer's odds go, and a pass over them for each of the report's sweeps.
+pub data DriftingLayer { course: Course, passes: List<Pass> }
 
-// All that the covers depend on. `courses` goes by layer, and has none for one that stays put.
-// `earlier` are the sweeps of this round that the map has already taken in.
-pub data Question { courses: List<Course?>, earlier: List<Pass>, passes: List<Pass> }
+// The water that a report swept, the odds that drift through it, and what's been swept before.
+// That's all that its covers depend on.
+pub data SweptWater {
+  areas: List<Area>,             // by sweep
+  layers: List<DriftingLayer?>,  // with none for a layer that stays put
+  earlier: List<List<Pass>>,     // by layer, the round's passes that the map has already taken in
+}
 
-pub fn Question.new(
+pub fn SweptWater.new(
   map: SearchMap,
   forecast: Forecast,
-  take earlier: List<Pass>,
-  take passes: List<Pass>,
-) -> Question {
-  claim result.earlier == old earlier and result.passes == old passes
+  earlier: [EmptySweep],
+  new: [EmptySweep],
+) -> SweptWater {
+  claim result.areas == new.map(sweep => sweep.area)
 
   // A scenario that doesn't drift, or any in a round with no forecast, is swept where it is.
-  claim result.courses.size == map.layers.size
+  claim result.layers.size == map.layers.size
   claim every at, layer in map.layers {
-    (result.courses[at] is not none) == (layer.scenario.drifts and forecast.periods.size > 0)
+    (result.layers[at] is not none) == (layer.scenario.drifts and forecast.periods.size > 0)
   }
 
-  courses: List<Course?> = map.layers.map(layer => {
-    if forecast.moves(layer) { some(Course(layer, map.grid, forecast)) } else { none }
+  claim result.earlier.size == map.layers.size
+  claim every at, layer in map.layers {
+    are_passes_of(result.earlier[at], earlier, layer.scenario)
+      and if result.layers[at] is some(drifting) {
+        are_passes_of(drifting.passes, new, layer.scenario)
+      }
+  }
+
+  layers: List<DriftingLayer?> = map.layers.map(layer => {
+    if not forecast.moves(layer) { return none }
+
+    course = Course(layer, map.grid, forecast)
+    some(DriftingLayer { course, passes: passes_of(new, layer.scenario) })
   })
 
-  Question { courses, earlier, passes }
+  SweptWater {
+    areas: new.map(sweep => sweep.area),
+    layers,
+    earlier: map.layers.map(layer => passes_of(earlier, layer.scenario)),
+  }
 }
 
-// A cover for each pass. Their minutes have to be within the forecast.
-pub spec fn covers_of(question: Question) -> List<Cover> {
-  covers_from(question, shares_by_area(question.courses, question.passes))
+spec fn are_passes_of(passes: [Pass], sweeps: [EmptySweep], scenario: Scenario) -> Bool {
+  passes.size == sweeps.size and every at, sweep in sweeps {
+    (passes[at].area, passes[at].minute) == (sweep.area, sweep.minute)
+      and passes[at].percent == (sweep.detects.get(scenario.name) else 0)
+  }
 }
 
-// By layer and pass, how much of each square lay in the swept water.
-fn shares_by_area(courses: [Course?], passes: [Pass]) -> List<List<Shares>> {
-  looks = passes.map(pass => pass.look)
-  courses.map(course => if course is some(moving) { trace(moving, looks) } else { [] })
+fn passes_of(sweeps: [EmptySweep], scenario: Scenario) -> List<Pass> {
+  claim are_passes_of(result, sweeps, scenario)
+
+  sweeps.map(sweep => Pass {
+    area: sweep.area,
+    minute: sweep.minute,
+    percent: percent_detected(sweep.detects, scenario),
+  })
 }
 
-fn trace(course: Course, looks: [Look]) -> List<Shares> {
-  var swarm = Swarm(course), shares = List.filled(looks.size, Shares {})
-  for at in by_minute(looks) {
-    swarm.wait_until(looks[at].minute)
-    shares[at] = shares_of(swarm.overlaps(looks[at].area), course.starts)
+// A cover for each of the report's sweeps. Their minutes have to be within the forecast.
+pub spec fn covers_of(swept: SweptWater) -> List<Cover> {
+  covers_from(swept, area_shares_by_layer(swept.layers))
+}
+
+// Covers that were worked out ahead of time, which can take seconds.
+pub type Tracing {
+  swept: SweptWater,
+  area_shares: Frozen<List<List<Shares>>>,
+  pub readonly covers: Frozen<List<Cover>>,
+}
+  claim @area_shares.value == area_shares_by_layer(@swept.layers)
+  claim @covers.value == covers_of(@swept)
+
+// It only does the work that `ready` hasn't. If other reports have been saved since, that's just
+// the second step.
+pub fn Tracing.new(take swept: SweptWater, ready: Tracing?) -> Tracing {
+  claim result.swept == old swept
+
+  if ready is some(tracing) and tracing.swept == swept { return tracing }
+
+  area_shares = match ready {
+    some(tracing) if tracing.swept.layers == swept.layers => tracing.area_shares
+    else => Frozen.of(area_shares_by_layer(swept.layers))
+  }
+
+  covers = Frozen.of(covers_from(swept, area_shares.value))
+  Tracing { swept, area_shares, covers }
+}
+
+fn area_shares_by_layer(layers: [DriftingLayer?]) -> List<List<Shares>> {
+  layers.map(layer => {
+    if layer is some(drifting) { area_shares_of(drifting.course, drifting.passes) } else { [] }
+  })
+}
+
+// By pass, how much of each square's area lay in the swept water.
+fn area_shares_of(course: Course, passes: [Pass]) -> List<Shares> {
+  var swarm = Swarm(course), shares = List.filled(passes.size, Shares {})
+  for at in List.filled_by(passes.size, at => at).sorted_by(at => passes[at].minute) {
+    swarm.wait_until(passes[at].minute)
+    shares[at] = shares_of(swarm.swaths_in(passes[at].area), course.starts)
   }
 
   shares
 }
 
-fn shares_of(overlaps: [Overlap], starts: [Start]) -> Shares {
-  last = overlaps.last() else return Shares {}
-  first = starts[overlaps[0].start].parcel
-  var run = List.filled(starts[last.start].parcel - first + 1, Share(0))
-  for overlap in overlaps {
-    run[starts[overlap.start].parcel - first] = overlap.swath.share()
-  }
+fn shares_of(swaths: [(Size, Swath)], starts: [Start]) -> Shares {
+  (last, _) = swaths.last() else return Shares {}
+  first = starts[swaths[0].0].parcel
+  var run = List.filled(starts[last].parcel - first + 1, Share(0))
+  for (start, swath) in swaths { run[starts[start].parcel - first] = swath.share() }
 
   Shares { first, run }
 }
 
-fn covers_from(question: Question, take by_layer: List<List<Shares>>) -> List<Cover> {
-  claim result.size == question.passes.size
+fn covers_from(swept: SweptWater, area_shares: [List<Shares>]) -> List<Cover> {
+  claim result.size == swept.areas.size
   claim every at, cover in result {
-    cover.area == question.passes[at].look.area and every layer, course in question.courses {
-      (shares_in(cover, layer) is none) == (course is none)
+    cover.area == swept.areas[at] and every number, layer in swept.layers {
+      (shares_in(cover, number) is none) == (layer is none)
     }
   }
 
-  for layer, course in question.courses {
-    if course is some(moving) {
-      allow_for_overlaps(edit by_layer[layer], question, moving, layer)
-    }
-  }
+  var by_layer = List.filled_by(swept.layers.size, number => {
+    layer = swept.layers[number] else return List<Shares>()
+    odds_shares_of(layer, swept.earlier[number], area_shares[number])
+  })
 
   var covers = List<Cover>()
-  for at, pass in question.passes {
+  for at, area in swept.areas {
     var drifted = List<Shares?>()
-    for layer, course in question.courses {
-      drifted.push(if course is none { none } else { replace(edit by_layer[layer][at], Shares {}) })
+    for number, layer in swept.layers {
+      drifted.push(if layer is none { none } else { replace(edit by_layer[number][at], Shares {}) })
     }
 
-    covers.push(Cover { area: pass.look.area, drifted })
+    covers.push(Cover { area, drifted })
   }
 
   covers
 }
 
-// Whether a sweep's edge ran through the square. One that covers all of it lowers each part alike,
-// so it has no bearing on the others.
-fn is_cut(share: Share) -> Bool { 0 < share < whole }
+// By pass, how much of the odds that each square has left lay in the swept water.
+fn odds_shares_of(layer: DriftingLayer, earlier: [Pass], area_shares: [Shares]) -> List<Shares> {
+  detecting = earlier.filter(pass => pass.percent > 0)
 
-// Once a square has been cut, its odds no longer lie evenly, so a share of its area isn't the same
-// share of its odds. This corrects the passes' shares of the squares that are cut more than once.
-fn allow_for_overlaps(edit shares: [Shares], question: Question, course: Course, layer: Size) {
-  earlier = question.earlier.filter(pass => pass.percents[layer] > 0)
-  passes = question.passes + earlier
-  detected = passes.map(pass => F64(pass.percents[layer]) / 100.0)
-  fewest_cuts = if earlier.is_empty() { 2 } else { 1 }
-  starts = course.starts.filter(start => {
-    shares.count(of_pass => is_cut(of_pass.of(start.parcel))) >= fewest_cuts
-  })
+  // In any other square, the odds still lie evenly when it's divided, so the two shares are equal.
+  starts = layer.course.starts.filter(start => may_be_divided_twice(start, detecting, area_shares))
 
-  each_history(Course { ..course, starts }, passes.map(pass => pass.look), (parcel, hits) => {
-    old_hits = hits.filter(hit => hit.look >= shares.size and is_cut(hit.swath.share()))
-    new_hits = hits.filter(hit => {
-      hit.look < shares.size and detected[hit.look] > 0.0 and is_cut(shares[hit.look].of(parcel))
-    })
+  var odds_shares = copy area_shares
+  each_history(Course { ..layer.course, starts }, detecting, layer.passes, (parcel, history) => {
+    old_cuts = history.earlier.filter(cut => divides(cut.swath.share()))
+    new_cuts =
+      history.new.filter(cut => cut.percent > 0 and divides(area_shares[cut.pass].of(parcel)))
 
-    // Only what they leave between them matters, so each takes all that it can of the loss.
-    var left = left_by(old_hits + new_hits, detected) / left_by(old_hits, detected)
-    for hit in new_hits {
-      share = nearest_share((1.0 - left) / detected[hit.look])
-      shares[hit.look].set(parcel, share)
-      left /= 1.0 - F64(share) / F64(whole) * detected[hit.look]
+    // Only what the new cuts leave between them matters, so each takes all that it can of the loss.
+    var left = left_by(old_cuts + new_cuts) / left_by(old_cuts)
+    for cut in new_cuts {
+      share = nearest_share((1.0 - left) / cut.detected())
+      odds_shares[cut.pass].set(parcel, share)
+      left /= 1.0 - F64(share) / F64(whole) * cut.detected()
     }
   })
+
+  odds_shares
 }
 
-fn left_by(hits: [Hit], detected: [F64]) -> F64 {
-  cuts = hits.map(hit => Cut { swath: hit.swath, missed: 1.0 - detected[hit.look] })
-  max(left_after(cuts), least_left)
+// Whether a sweep's edge ran through the square. One that covers all of it lowers each part alike,
+// so it has no bearing on the others.
+fn divides(area_share: Share) -> Bool { 0 < area_share < whole }
+
+// Whether a new pass divides the square, and another pass may too. Where the earlier ones fell
+// isn't saved, so any of them may have.
+fn may_be_divided_twice(start: Start, earlier: [Pass], area_shares: [Shares]) -> Bool {
+  times = area_shares.count(shares => divides(shares.of(start.parcel)))
+  times >= 2 or (times == 1 and not earlier.is_empty())
 }
+
+fn left_by(take cuts: List<Cut>) -> F64 { max(left_after(cuts), least_left) }
 
 fn nearest_share(fraction: F64) -> Share {
   u32((fraction * F64(whole) + 0.5).to_int_clamped(0, whole))
-}
-
-// Covers that were worked out ahead of time, which can take seconds.
-pub type Tracing {
-  question: Question,
-  by_area: Frozen<List<List<Shares>>>,
-  pub readonly covers: Frozen<List<Cover>>,
-}
-  claim @by_area.value == shares_by_area(@question.courses, @question.passes)
-  claim @covers.value == covers_of(@question)
-
-// It only does the work that `ready` hasn't. If other reports have been saved since, that's just
-// for the squares that this one cuts.
-pub fn Tracing.new(take question: Question, ready: Tracing?) -> Tracing {
-  claim result.question == old question
-
-  if ready is some(tracing) and tracing.question == question { return tracing }
-
-  by_area = match ready {
-    some(tracing)
-      if tracing.question.courses == question.courses
-        and tracing.question.passes == question.passes => tracing.by_area
-    else => Frozen.of(shares_by_area(question.courses, question.passes))
-  }
-
-  covers = Frozen.of(covers_from(question, by_area.value))
-  Tracing { question, by_area, covers }
 }

@@ -52,7 +52,7 @@ fn plan_of(voyage: Voyage, quarries: [Quarry]) -> Plan {
   claim identical(result.boat, voyage.boat)
   claim result.sweeps == voyage.sweeps and result.home_minute == voyage.home_minute
 
-  chance = chance_of(quarries, voyage.sweeps)
+  chance = chance_of(quarries, voyage.boat, voyage.sweeps)
   Plan { boat: voyage.boat, sweeps: voyage.sweeps, home_minute: voyage.home_minute, chance }
 }
 

@@ -1,14 +1,16 @@
 // A scenario that the boat could detect, in a round that has a forecast.
 import ../boat { Boat, percent_detected }
 import ../forecast { Forecast }
-import ../history { Look, each_history }
+import ../history { Pass, each_history }
+import ../search { Scenario }
 import ../search_map { Layer, SearchMap }
 import ../swarm { Course }
-import ../swath { Cut, left_after }
+import ../swath { left_after }
 import ../voyage { Sweep }
 import ./common { detection_of }
 
 pub data Quarry {
+  scenario: Scenario,
   course: Course,
   odds: List<F64>,       // probabilities, by parcel
   detection: List<F64>,  // probabilities, by equipment
@@ -17,6 +19,7 @@ pub data Quarry {
 pub fn quarries_of(map: SearchMap, forecast: Forecast, boat: Boat) -> List<Quarry> {
   total = F64(map.total())
   map.layers.filter(layer => is_sought(layer, boat)).map(layer => Quarry {
+    scenario: layer.scenario,
     course: Course(layer, map.grid, forecast),
     odds: layer.parcels(map.grid).map(parcel => F64(parcel.mass) / total),
     detection: detection_of(layer.scenario, boat),
@@ -29,15 +32,16 @@ fn is_sought(layer: Layer, boat: Boat) -> Bool {
 }
 
 // The probability that one of the sweeps finds the glider.
-pub fn chance_of(quarries: [Quarry], sweeps: [Sweep]) -> F64 {
+pub fn chance_of(quarries: [Quarry], boat: Boat, sweeps: [Sweep]) -> F64 {
   var chance = 0.0
   for quarry in quarries {
-    useful = sweeps.filter(sweep => quarry.detection[sweep.equipment] > 0.0)
-    looks = useful.map(sweep => Look { area: sweep.cell.area(), minute: sweep.minute() })
-    missed = useful.map(sweep => 1.0 - quarry.detection[sweep.equipment])
-    each_history(quarry.course, looks, (parcel, hits) => {
-      cuts = hits.map(hit => Cut { swath: hit.swath, missed: missed[hit.look] })
-      chance += quarry.odds[parcel] * (1.0 - left_after(cuts))
+    percents = boat.equipment.map(item => percent_detected(item.detects, quarry.scenario))
+    passes = sweeps.filter(sweep => percents[sweep.equipment] > 0).map(sweep => {
+      Pass { area: sweep.cell.area(), minute: sweep.minute(), percent: percents[sweep.equipment] }
+    })
+
+    each_history(quarry.course, [], passes, (parcel, history) => {
+      chance += quarry.odds[parcel] * (1.0 - left_after(history.new))
     })
   }
 

@@ -6,13 +6,14 @@ fn any_extent() -> Extent {
 }
 
 test "a sketch has about as much left of a square as there is" (_seed: sim.Seed) {
-  cuts = List.filled_by(Sim.below(8), _ => Cut {
+  cuts = List.filled_by(Sim.below(8), at => Cut {
     swath: Swath { across: any_extent(), up: any_extent() },
-    missed: F64(1 + Sim.below(100)) / 100.0,
+    percent: u8(99 - Sim.below(100)),
+    pass: u16(at),
   })
 
   var sketch = Sketch([1.0])
-  for cut in cuts { _ = sketch.sweep(0, Outline(cut.swath), 1.0 - cut.missed) }
+  for cut in cuts { _ = sketch.sweep(0, Outline(cut.swath), cut.detected()) }
   all = Outline(Swath { across: full_side, up: full_side })
   expect sketch.odds_in(0, all).is_near(left_after(cuts), 0.1)
 }

@@ -25,7 +25,7 @@ test "no trip straight to one sweep is much better than the one that's found" (_
 
   var chance = to_beat
   if better_than(to_beat, quarries, grid, boat) is some(found) {
-    chance = chance_of(quarries, [found])
+    chance = chance_of(quarries, boat, [found])
     expect chance > to_beat
   }
 
@@ -33,7 +33,7 @@ test "no trip straight to one sweep is much better than the one that's found" (_
     for equipment in 0..2 {
       var voyage = Voyage(boat, grid)
       if voyage.add(grid.cell_at(at), equipment) {
-        expect chance_of(quarries, voyage.sweeps) <= chance + 0.01
+        expect chance_of(quarries, boat, voyage.sweeps) <= chance + 0.01
       }
     }
   }
