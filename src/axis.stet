@@ -22,36 +22,38 @@ pub data Axis { edges: List<Units> }
 
 // An axis is divided into bands. Band 0 is all that's below the first edge, band 1 is that edge
 // itself, band 2 is what's between it and the second, and so on.
-pub data Spot { at: Units, band: Int }
+pub data Location { at: Units, band: Int }
 
 pub fn is_edge(band: Int) -> Bool { band % 2 == 1 }
 
 pub fn Axis.band_count(self) -> Int { 2 * @edges.size + 1 }
 
-pub fn Axis.locate(self, at: Units) -> Spot {
+pub fn Axis.locate(self, at: Units) -> Location {
   next = @edges.partition_point(edge => edge < at - hair)
   if @edges.get(next) is some(edge) and edge <= at + hair { return @on_edge(next) }
-  Spot { at, band: 2 * next }
+  Location { at, band: 2 * next }
 }
 
 // Returns none if there's no edge ahead.
-pub fn Axis.ticks_to_edge(self, spot: Spot, speed: UnitsPerTick) -> Ticks? {
+pub fn Axis.ticks_to_edge(self, from: Location, speed: UnitsPerTick) -> Ticks? {
   if speed == 0 { return none }
-  edge = try @edges.get(edge_ahead(spot, speed))
-  ((edge - spot.at).abs() + speed.abs() - 1) / speed.abs()
+  edge = try @edges.get(edge_ahead(from, speed))
+  ((edge - from.at).abs() + speed.abs() - 1) / speed.abs()
 }
 
 // `ticks` can't be more than `ticks_to_edge`.
-pub fn Axis.advance(self, spot: Spot, speed: UnitsPerTick, ticks: Ticks) -> Spot {
-  if speed == 0 { return spot }
-  (at, next) = (spot.at + speed * ticks, edge_ahead(spot, speed))
+pub fn Axis.advance(self, from: Location, speed: UnitsPerTick, ticks: Ticks) -> Location {
+  if speed == 0 { return from }
+  (at, next) = (from.at + speed * ticks, edge_ahead(from, speed))
   if @edges.get(next) is some(edge) and (edge - at).abs() <= hair { return @on_edge(next) }
-  Spot { at, band: 2 * next + 1 - speed.sign() }
+  Location { at, band: 2 * next + 1 - speed.sign() }
 }
 
-fn Axis.on_edge(self, index: Int) -> Spot { Spot { at: @edges[index], band: 2 * index + 1 } }
+fn Axis.on_edge(self, index: Int) -> Location {
+  Location { at: @edges[index], band: 2 * index + 1 }
+}
 
 // The index is out of range if there's no edge ahead.
-fn edge_ahead(spot: Spot, speed: UnitsPerTick) -> Int {
-  if speed > 0 { (spot.band + 1) / 2 } else { spot.band / 2 - 1 }
+fn edge_ahead(from: Location, speed: UnitsPerTick) -> Int {
+  if speed > 0 { (from.band + 1) / 2 } else { from.band / 2 - 1 }
 }

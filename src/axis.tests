@@ -2,7 +2,7 @@ const axis = Axis { edges: [0, 10 * one_mm] }
 
 test "each edge is a band of its own" {
   expect [-1, 0, 1, 10, 11].map(mm => axis.locate(mm * one_mm).band) == [0, 1, 2, 3, 4]
-  expect axis.locate(each(-hair, hair)) == Spot { at: 0, band: 1 }
+  expect axis.locate(each(-hair, hair)) == Location { at: 0, band: 1 }
 }
 
 test "a move ends on the next edge, or in the band before it" (speed: UnitsPerTick) {

@@ -135,10 +135,10 @@ fn pool_layer(grid: Grid, scenario: Scenario, opinions: [Opinion]) -> Layer {
   }
 }
 
-type Share = Int where 1 <= it <= say
+type Allotment = Int where 1 <= it <= say
 
 // What one mark adds to each cell of its area.
-data Stake { area: Area, per_cell: Share }
+data Stake { area: Area, per_cell: Allotment }
 
 spec fn is_staked(cell: Cell, stakes: [Stake]) -> Bool {
   any stake in stakes { lies_in(cell, stake.area) }
@@ -172,15 +172,18 @@ fn stakes_on(scenario: Scenario, opinion: Opinion) -> List<Stake> {
     }
 
     if belief.scenario == scenario.name {
-      stakes += spread(share_of(say, belief.weight, all_weights), belief)
+      stakes += spread(allotment_of(say, belief.weight, all_weights), belief)
     }
   }
 
   stakes
 }
 
-fn spread(share: Share, belief: Belief) -> List<Stake> {
-  claim every cell: Cell { staked_on(cell, result) == belief_gives(share, belief, cell) }
+fn spread(allotment: Allotment, belief: Belief) -> List<Stake> {
+  claim every cell: Cell {
+    staked_on(cell, result) == belief_gives(allotment, belief, cell)
+  }
+
   claim every cell: Cell {
     is_staked(cell, result) == any mark in belief.marks { lies_in(cell, mark.area) }
   }
@@ -188,11 +191,11 @@ fn spread(share: Share, belief: Belief) -> List<Stake> {
   all_weights = belief.marks.sum(mark => mark.weight)
   belief.marks.map(mark => Stake {
     area: mark.area,
-    per_cell: share_of(share, mark.weight, all_weights).ceil_div(mark.area.cell_count()),
+    per_cell: allotment_of(allotment, mark.weight, all_weights).ceil_div(mark.area.cell_count()),
   })
 }
 
-fn share_of(whole: Share, weight: Weight, all_weights: Int) -> Share {
+fn allotment_of(whole: Allotment, weight: Weight, all_weights: Int) -> Allotment {
   require weight <= all_weights
   claim result == portion(whole, weight, all_weights)
 

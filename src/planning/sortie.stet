@@ -12,7 +12,7 @@ import ./quarry { Quarry }
 const least_gain = 0.005
 
 // Odds are counted for this many columns and rows beyond each edge of the grid.
-const margin = 30
+const border = 30
 
 // Returns none unless there's one that beats `chance`.
 pub fn better_than(chance: F64, quarries: [Quarry], grid: Grid, boat: Boat) -> Sweep? {
@@ -60,7 +60,7 @@ data Scout {
   quarry: read Quarry,
   swarm: Swarm,
   reach: F64 = 0.0,  // the swarm's, at the time
-  // By row and column, from the margin's corner, the odds to the south and west of each line.
+  // By row and column, from the border's corner, the odds to the south and west of each line.
   sums: List<List<F64>> = [],
 }
 
@@ -72,12 +72,12 @@ fn Scout.new(quarry: Quarry) -> Scout {
 
 fn Scout.count(edit self) {
   course = @quarry.course
-  (columns, rows) = (course.grid.columns + 2 * margin, course.grid.rows + 2 * margin)
+  (columns, rows) = (course.grid.columns + 2 * border, course.grid.rows + 2 * border)
   @reach = @swarm.reach
   @sums = List.filled(rows + 1, List.filled(columns + 1, 0.0))
   for at, start in course.starts {
     center = @swarm.find(at)
-    (east, north) = (center.east + F64(margin), center.north + F64(margin))
+    (east, north) = (center.east + F64(border), center.north + F64(border))
     west = east.floor().to_int(-1, columns - 1) else continue
     south = north.floor().to_int(-1, rows - 1) else continue
     for row in max(south, 0)..min(south + 2, rows) {
@@ -105,9 +105,9 @@ fn Scout.range(self) -> Int {
 // There are no more odds than this in the cell now.
 fn Scout.odds_near(self, cell: Cell) -> F64 {
   range = @range()
-  if range > margin { return 1.0 }
+  if range > border { return 1.0 }
 
-  (west, south) = (cell.column + margin - range, cell.row + margin - range)
+  (west, south) = (cell.column + border - range, cell.row + border - range)
   (east, north) = (west + 2 * range + 1, south + 2 * range + 1)
   @sums[north][east] - @sums[north][west] - @sums[south][east] + @sums[south][west]
 }
