@@ -1,6 +1,6 @@
 // The boat that's available for a round, and what it carries.
 import json { Json }
-import ./grid { Cell, Grid }
+import ./grid { Grid, Position }
 import ./search { Name, Scenario, Search, check_input }
 
 // No equipment is perfect, so an empty sweep never rules a cell out altogether.
@@ -38,12 +38,6 @@ pub type Knots = Tenths where 0.1 <= it <= 100
 
 pub data Equipment is Json { name: Name, minutes_per_cell: SweepMinutes, detects: Detection }
 pub type EquipmentList = List<Equipment> where 1 <= it.size <= max_equipment
-
-// The center of a cell, where the grid is continued beyond its edges.
-pub data Position is Json { column: Offset, row: Offset }
-pub type Offset = Int where -10_000 <= it <= 10_000
-
-pub fn center_of(cell: Cell) -> Position { Position { column: cell.column, row: cell.row } }
 
 pub data Boat is Json {
   home: Position,

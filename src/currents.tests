@@ -1,5 +1,5 @@
 import error
-import ./boat { Position }
+import ./grid { Position }
 import ./samples { bottom, just, search_on, small_grid, surface }
 import ./search_map { Parcel }
 

@@ -3,9 +3,8 @@
 // Each cell's mass travels as one parcel through all of the periods, and is only then put back on
 // the grid. Doing that after each step would smear the map, even where a tide comes straight back.
 import ./axis { Units, one_mm, ticks_per_second }
-import ./boat { Position }
 import ./currents { Period }
-import ./grid { Cell, Grid }
+import ./grid { Cell, Grid, Position }
 import ./search_map { Layer, Mass, Parcel, SearchMap, mass_of }
 import ./track { Place, follow }
 import ./water { Water }

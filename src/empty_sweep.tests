@@ -1,5 +1,5 @@
 import sim
-import ./boat { Position }
+import ./grid { Position }
 import ./samples { all_of, any_area, just, map_with, small_grid, sonar }
 
 const even: List<Mass> = List.filled(12, 1_000_000_000_000)

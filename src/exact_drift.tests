@@ -1,9 +1,8 @@
 // A slow model of where the currents lead, in exact fractions. It goes a cell at a time, and shares
 // no code with the drift that it checks.
 import big { Integer }
-import ./boat { Position }
 import ./currents { Flow, Period }
-import ./grid { Grid }
+import ./grid { Grid, Position }
 
 // A path that spirals into a corner has no last leg.
 const max_legs = 120

@@ -1,7 +1,6 @@
 import error
-import ./boat { Position }
 import ./currents { Patch }
-import ./grid { Grid }
+import ./grid { Grid, Position }
 import ./samples { boat_with, flowing, forecast_of, just, search_on, surface }
 import ./search_map { Parcel }
 

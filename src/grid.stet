@@ -12,6 +12,12 @@ pub data Grid is Json { columns: Side, rows: Side, cell_meters: CellMeters }
 
 pub data Cell is Json { column: Coordinate, row: Coordinate }
 
+// The center of a cell, where the grid is continued beyond its edges.
+pub data Position is Json { column: Offset, row: Offset }
+pub type Offset = Int where -10_000 <= it <= 10_000
+
+pub fn center_of(cell: Cell) -> Position { Position { column: cell.column, row: cell.row } }
+
 pub fn Grid.cell_count(self) -> Int { @columns * @rows }
 
 pub fn Grid.has(self, cell: Cell) -> Bool { cell.column < @columns and cell.row < @rows }

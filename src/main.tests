@@ -9,9 +9,9 @@ import server/scenarios {
   count_writes_containing, day, kill, run_command, set_disk_fault, start, wait,
 }
 import server/two_worlds
-import ./boat { Boat, BoatMinutes, Detection, Equipment, Offset, Percent, Position }
+import ./boat { Boat, BoatMinutes, Detection, Equipment, Percent }
 import ./currents { Flow, Patch, Period, PeriodMinutes, Speed }
-import ./grid { Area, Cell, Coordinate }
+import ./grid { Area, Cell, Coordinate, Offset, Position }
 import ./opinion { Belief, Mark, Opinion }
 import ./plain_search { PlainMap, scenario_names }
 import ./report { Report }

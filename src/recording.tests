@@ -1,9 +1,9 @@
 import error
 import sim
-import ./boat { center_of }
 import ./currents { Period }
 import ./exact_drift
 import ./forecast { Forecast }
+import ./grid { center_of }
 import ./plain_square { chance_missed }
 import ./round { open_round }
 import ./samples {

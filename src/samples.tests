@@ -1,9 +1,9 @@
 // Values that several modules' tests use.
 import sim
-import ./boat { Boat, BoatMinutes, Equipment, Position, center_of }
+import ./boat { Boat, BoatMinutes, Equipment }
 import ./currents { Flow, Patch, Period, PeriodMinutes, Speed }
 import ./forecast { Forecast }
-import ./grid { Area, Cell, Coordinate, Grid }
+import ./grid { Area, Cell, Coordinate, Grid, Position, center_of }
 import ./opinion { Belief, Mark }
 import ./search { Scenario, Search }
 import ./search_map { Layer, Mass, SearchMap }

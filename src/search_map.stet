@@ -3,8 +3,7 @@
 // Odds are kept as whole numbers, called masses, and a cell's probability is its mass over the
 // map's total. Unlike a float, a mass that's always rounded up can't underflow to zero.
 import bytes { Bytes }
-import ./boat { Position, center_of }
-import ./grid { Grid }
+import ./grid { Grid, Position, center_of }
 import ./search { Scenario }
 
 pub type Mass = Int where 0 <= it

@@ -3,11 +3,10 @@
 // Each cell's odds travel as a cell-sized square, as they do in drift.stet. A square is only moved
 // when it's asked for or the flow changes, since most are nowhere near any one sweep.
 import ./axis { Units, ticks_per_second }
-import ./boat { Position }
 import ./currents { Flow }
 import ./drift { Point, place_of, point_of, side_of }
 import ./forecast { Forecast }
-import ./grid { Area, Grid }
+import ./grid { Area, Grid, Position }
 import ./search_map { Layer }
 import ./swath { Swath, swath_in }
 import ./track { Place, follow }

@@ -1,7 +1,7 @@
 import sim
-import ./boat { center_of }
 import ./currents { Period }
 import ./exact_drift
+import ./grid { center_of }
 import ./samples { any_area, any_flowing, flowing, forecast_of, just, small_grid, surface }
 import ./search_map { Parcel }
 import ./swath { Share, whole }

@@ -1,7 +1,7 @@
 // A trip from the boat's home and back. It only accepts sweeps that fit, so a planner can be as
 // clever as it likes, and needs no proof of its own.
-import ./boat { Boat, Position, can_sail, center_of, waiting_is_harmless }
-import ./grid { Cell, Grid }
+import ./boat { Boat, can_sail, waiting_is_harmless }
+import ./grid { Cell, Grid, Position, center_of }
 
 // One pass over a cell. `equipment` is a position in the boat's list, and the minutes count from
 // leaving home.

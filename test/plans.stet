@@ -5,9 +5,9 @@ import json { Json }
 import random { Rng }
 import settings
 import web
-import /src/boat { Boat, Equipment, Position, SweepMinutes }
+import /src/boat { Boat, Equipment, SweepMinutes }
 import /src/currents { Flow, Patch, Period, PeriodMinutes, Speed }
-import /src/grid { Area, CellMeters, Coordinate, Grid }
+import /src/grid { Area, CellMeters, Coordinate, Grid, Position }
 import /src/opinion { Belief, Mark, Opinion, Weight }
 import /src/search { Scenario }
 import ./run { Joined, Opened, send, start }

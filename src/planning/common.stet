@@ -1,6 +1,6 @@
 // What the two planners share.
-import ../boat { Boat, Position, center_of, percent_detected }
-import ../grid { Cell, Grid }
+import ../boat { Boat, percent_detected }
+import ../grid { Cell, Grid, Position, center_of }
 import ../search { Scenario }
 import ../voyage { Sweep }
 

@@ -1,8 +1,8 @@
 // Plans with a forecast. still_planner.tests has those without one.
 import sim
-import ../boat { Equipment, Position, center_of }
+import ../boat { Equipment }
 import ../currents { PeriodMinutes }
-import ../grid { Area, Grid }
+import ../grid { Area, Grid, Position, center_of }
 import ../plain_square { Pass, chance_missed }
 import ../samples {
   any_flowing, any_lure, boat_with, flowing, forecast_of, lesser_boats, lookout, map_with,

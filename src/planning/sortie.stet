@@ -2,8 +2,8 @@
 //
 // It goes by each sweep's own minute, which a large map's frames can't. To save following every
 // square to every minute, a sweep is first given all the odds that could have drifted to it.
-import ../boat { Boat, center_of }
-import ../grid { Cell, Grid }
+import ../boat { Boat }
+import ../grid { Cell, Grid, center_of }
 import ../swarm { Swarm }
 import ../voyage { Sweep }
 import ./quarry { Quarry }

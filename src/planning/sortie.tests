@@ -1,5 +1,6 @@
 import sim
-import ../boat { Equipment, Position }
+import ../boat { Equipment }
+import ../grid { Position }
 import ../samples { any_flowing, boat_with, forecast_of, lookout, map_with, small_grid, sonar }
 import ../search_map { Parcel }
 import ../voyage { Voyage }

@@ -1,7 +1,7 @@
 import random
 import sim
-import ../boat { Equipment, Position, center_of }
-import ../grid { Area }
+import ../boat { Equipment }
+import ../grid { Area, Position, center_of }
 import ../samples {
   all_of, any_lure, around, boat_with, lesser_boats, lookout, map_with, marked, sonar,
 }
