@@ -1,12 +1,31 @@
 // Where the Glider Went: pools pilots' sealed opinions about a lost glider into a search map.
 //
-// pooling.stet makes the map, drift.stet and empty_sweep.stet update it, and planner.stet proposes
-// sweeps, which voyage.stet keeps within the boat's minutes. If a round has a forecast, swarm.stet
-// follows the odds through it, swath.stet works out what sweeps leave of each square, pursuit.stet
-// proposes the sweeps, and tracing.stet finds what each reported one covered. All of those are
-// pure. state.stet has the stored data, access.stet says who may see it, and the modules
-// named *_routes are the API. secrecy.stet proves that their replies give no opinion away, and
-// proofs/true_trial.stet that a trial shows the round that would open.
+// The server. accounts.stet and the modules named *_routes are the API. state.stet has the stored
+// data, access.stet says who may see it, and join_code.stet who may sign up. The rest is pure.
+//
+// What a team sends. That's in search.stet, grid.stet, opinion.stet, currents.stet, forecast.stet,
+// boat.stet and report.stet, each with its checks.
+//
+// The map. search_map.stet holds the odds, and pooling.stet makes them from the opinions. As
+// round.stet opens a round, drift.stet moves them along the paths that track.stet follows, with
+// axis.stet, water.stet and whirl.stet.
+//
+// A forecast. swarm.stet follows each cell's square through it, history.stet lists the sweeps that
+// pass over a square, and swath.stet works out what those leave of it.
+//
+// Plans. voyage.stet keeps the sweeps within the boat's minutes, and planning/ proposes them:
+// - planner.stet chooses between the two planners, and common.stet has what they share.
+// - still_planner.stet is for odds that stay put during the round.
+// - moving_planner.stet is for odds that a forecast moves. quarry.stet has those that the boat
+//   could detect, and outlook.stet shows where they'll be. pursuit.stet tries out voyages, with
+//   sketch.stet for what each has left, and sortie.stet finds the best single sweep.
+//
+// Reports. recording.stet takes one in. tracing.stet finds what each of its sweeps covered, as
+// cover.stet describes, and empty_sweep.stet then lowers those odds.
+//
+// Proofs. Most are beside their code. In proofs/, secrecy.stet shows that replies give no opinion
+// away, and true_trial.stet that a trial shows the round that would open. Both compare replies by
+// outcome.stet. equal_say.stet shows that every pilot has an equal say.
 
 import cores
 import settings
@@ -25,12 +44,12 @@ import ./empty_sweep
 import ./join_code
 import ./map_routes
 import ./opinion_routes
+import ./proofs/secrecy
 import ./proofs/true_trial
 import ./recording
 import ./report_routes
 import ./round_routes
 import ./search_routes
-import ./secrecy
 import ./state { database }
 
 // Only these functions can unlock a Private row.

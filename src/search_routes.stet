@@ -121,7 +121,7 @@ fn listed_keys(state: State, id: Str) -> List<(Text, Text)> {
     if state.opinions.has((id, author)) { result.has((id, author)) }
   }
 
-  // The proof in secrecy.stet sees only the claims here, so it needs the whole list.
+  // The proof in proofs/secrecy.stet sees only the claims here, so it needs the whole list.
   claim result
     == state.seats.keys_in(:under(id))
       + state.opinions.keys_in(:under(id)).filter(key => not state.seats.has(key))

@@ -2,8 +2,8 @@
 import server/http { SignedIn }
 import ../map_routes
 import ../round_routes { Conditions, TrialView }
-import ../secrecy { outcome }
 import ../state { State }
+import ./outcome { outcome }
 
 // From round 1 until the last, any teammate's trial has the reply to opening the next round and the
 // map that they'd then see, or else the same refusal.

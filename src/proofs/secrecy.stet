@@ -6,15 +6,16 @@ import error
 import server/http { SignedIn }
 import server/members { Members }
 import server/private_rows { Private }
-import ./map_routes
-import ./opinion { Opinion }
-import ./opinion_routes
-import ./report { Report }
-import ./report_routes
-import ./round { RoundNumber }
-import ./round_routes { Conditions }
-import ./search_routes { Wanted }
-import ./state { State }
+import ../map_routes
+import ../opinion { Opinion }
+import ../opinion_routes
+import ../report { Report }
+import ../report_routes
+import ../round { RoundNumber }
+import ../round_routes { Conditions }
+import ../search_routes { Wanted }
+import ../state { State }
+import ./outcome { outcome }
 
 // Something else that one pilot might have written.
 pub data Swap { search: Text, author: Text, opinion: Opinion }
@@ -25,12 +26,6 @@ fn swapped(state: State, swap: Swap) -> State {
   key = (swap.search, swap.author)
   if other.opinions.has(key) { other.opinions.put(key, Private(swap.author, swap.opinion)) }
   other
-}
-
-pub type Outcome<T> = replied(T) | refused(error.Error)
-
-pub fn outcome<T>(answer: fn() -> T fails error.Error) -> Outcome<T> {
-  :replied(answer() catch refusal { return :refused(refusal) })
 }
 
 // Whether the swap makes no difference to an answer, or to a refusal.
