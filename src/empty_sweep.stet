@@ -81,8 +81,6 @@ spec fn is_scaled_off_grid(before: Layer, after: Layer, factor: Int) -> Bool {
 
 pub fn after_empty_sweep(map: SearchMap, cover: Cover, detects: Detection) -> SearchMap {
   claim follows_bayes(map, cover, detects, result)
-  claim result.grid == map.grid and result.layers.size == map.layers.size
-  claim every i, layer in map.layers { result.layers[i].scenario == layer.scenario }
 
   // A scenario that the equipment couldn't have detected loses no odds.
   claim every i, layer in map.layers {

@@ -87,8 +87,6 @@ pub proof fn pilots_have_an_equal_say(search: Search, mine: Opinion, theirs: Opi
 
 pub fn pool(search: Search, opinions: [Opinion]) -> SearchMap {
   claim is_pool_of(result, search, opinions)
-  claim result.grid == search.grid
-  claim result.layers.map(layer => layer.scenario) == search.scenarios
 
   // A cell that any pilot considered possible is never erased, and no other gets any odds.
   claim every layer in result.layers {

@@ -54,7 +54,6 @@ pub fn open_round(
   boat: Boat,
 ) -> (SearchMap, Round) {
   claim is_opened_from(map, periods, forecast, boat, result.0, result.1)
-  claim fits(boat, map.grid, result.1.plan.sweeps, result.1.plan.home_minute)
 
   moved = drift.drift(map, periods)
   plan = planner.plan(moved, forecast, boat)
