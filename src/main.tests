@@ -4,185 +4,26 @@ import sim
 import tasks
 import server/access_test { Customer }
 import server/request_search
-import server/scenarios {
-  Reply, TestClient, anonymous, as_user, checkpoint, count_files_containing,
-  count_writes_containing, day, kill, run_command, set_disk_fault, start, wait,
-}
-import server/two_worlds
-import ./boat { Boat, BoatMinutes, Detection, Equipment, Percent }
-import ./currents { Flow, Patch, Period, PeriodMinutes, Speed }
-import ./grid { Area, Cell, Coordinate, Offset, Position }
-import ./opinion { Belief, Mark, Opinion }
+import server/scenarios { Reply, TestClient, anonymous }
+import ./boat { Detection, Equipment, Percent }
+import ./currents { Flow, Patch, Period, PeriodMinutes }
+import ./grid { Area, Cell, Coordinate }
+import ./opinion { Opinion }
 import ./plain_search { PlainMap, scenario_names }
 import ./report { Report }
 import ./round { OtherSweep }
 import ./round_routes { Conditions }
 import ./samples { any_area, any_belief, boat_with, flowing, just, sonar }
 import ./scenes/helpers {
-  SearchClient, afloat_or_sunk, deep_search, divided_team, drifting, flight, flight_over,
-  just_in_time, lookout_from, marking, misspelled_sonar, odds_in, one_cell_east, open_search,
-  restart, send_login, sign_up, small_search, sure_of, turning_tide, wide_search, with_sonar,
+  SearchClient, afloat_or_sunk, deep_search, divided_team, drifting, drifting_east, flight,
+  flight_over, just_in_time, lookout_from, marking, misspelled_sonar, odds_in, one_cell_east,
+  open_search, restart, sign_up, sure_of, turning_tide, wide_search, with_sonar,
 }
 
-fn with_server(scene: fn()) { scenarios.run(main, scene) }
+pub fn with_server(scene: fn()) { scenarios.run(main, scene) }
 
-test "a member opens a search" with scenarios {
-  with_server(() => {
-    expect anonymous().post("/searches", small_search).status() == 401
-    opened = sign_up("ann").post("/searches", small_search)
-    expect opened.status() == 201 and opened.text_at("scenarios.1.name") == "bottom"
-  })
-}
-
-test "a search needs a grid and distinct scenarios" with scenarios {
-  with_server(() => {
-    ann = sign_up("ann")
-    no_rows = ann.post("/searches", small_search.replace(`"rows": 3`, `"rows": 0`))
-    expect no_rows.status() == 400 and no_rows.text_at("field") == "grid.rows"
-    twins = ann.post("/searches", small_search.replace("surface", "bottom"))
-    expect twins.status() == 400 and twins.text_at("field") == "scenarios"
-  })
-}
-
-test "an old session needs the password to delete the account" with scenarios {
-  with_server(() => {
-    ann = sign_up("ann")
-    wait(day)
-    expect ann.delete("/me").status() == 403
-    expect ann.call("DELETE", "/me", `{"password":"ann password"}`).status() == 204
-  })
-}
-
-const right_code = "north-sea-unit-412"
-
-fn with_code(code: Str) -> TestClient { anonymous().with_header("Join-Code", code) }
-
-test "once a join code is set, signing up needs it, and logging in doesn't" with scenarios {
-  with_server(() => {
-    expect send_login(with_code("ignored"), "/join", "ann").status() == 200
-    since = checkpoint()
-    start(["JOIN_CODE={right_code}"])
-    expect send_login(anonymous(), "/login", "ann").status() == 200
-
-    wrong_codes: List<Text> = ["North-Sea-Unit-412", "north-sea-unit-41", "{right_code}2", ""]
-    for stranger in [anonymous()] + wrong_codes.map(code => with_code(code)) {
-      for name in ["bo", "ann", ""] {
-        refusal = send_login(stranger, "/join", name)
-        expect refusal.status() == 403 and refusal.text_at("error") == "bad_code"
-        expect not refusal.contains(right_code)
-      }
-    }
-
-    expect send_login(anonymous(), "/login", "bo").status() == 401
-    joined = send_login(with_code(right_code).with_header("idempotency-key", "k"), "/join", "bo")
-    expect as_user("bo").with_login(joined).get("/searches").status() == 200
-    expect send_login(anonymous().with_header("idempotency-key", "k"), "/join", "bo").status()
-      == 403
-    expect send_login(with_code(right_code), "/join", "ann").status() == 409
-
-    wait(1m)
-    expect not joined.contains(right_code) and since.places_reached(right_code).is_empty()
-    expect count_writes_containing(right_code) == 0
-  })
-}
-
-// test/join_code.stet tries an empty code.
-test "a malformed join code stops the server before it touches its data" with scenarios {
-  code = each("short", " {right_code}", "{right_code}\n", "north_sea_unit_412")
-  scenarios.run(main, autostart: false, settings: ["JOIN_CODE={code}"], () => {
-    ended = run_command("")
-    expect ended.exit_code == 2
-    expect ended.stderr.contains("JOIN_CODE: must be 16 to 100 ASCII letters, digits or hyphens")
-    expect not (ended.stdout + ended.stderr).contains(code.trim())
-    expect count_files_containing("") == 0
-
-    start(["JOIN_CODE={right_code}"])
-    expect count_files_containing("") > 0
-  })
-}
-
-test "only the team sees a search, and only its lead manages it" with scenarios {
-  with_server(() => {
-    (ann, bo, cy) = (sign_up("ann"), sign_up("bo"), sign_up("cy"))
-    search = open_search(ann, ["bo"])
-    expect search.by(bo).get().text_at("name") == "Unit 412"
-    expect bo.get("/searches").int_at("searches.size") == 1
-    expect search.by(cy).get().status() == 404 and cy.get("/searches").int_at("searches.size") == 0
-    expect search.by(bo).post("/pilots", `{"name":"cy"}`).status() == 403
-    expect search.post("/pilots", `{"name":"nobody"}`).status() == 400
-    expect search.post("/pilots", `{"name":"ann"}`).status() == 409
-
-    cys_seat = search.add_pilot("cy")
-    anns_seat = "{search.path}/pilots/{search.by(cy).get("/pilots").text_at("pilots.0.id")}"
-    expect bo.delete(cys_seat).status() == 403 and ann.delete(anns_seat).status() == 409
-    expect cy.delete(cys_seat).status() == 204 and search.by(cy).get().status() == 404
-
-    expect bo.delete(search.path).status() == 403
-    expect ann.delete(search.path).status() == 204 and search.by(bo).get().status() == 404
-  })
-}
-
-test "a deleted account takes its seats and the searches that it led" with scenarios {
-  with_server(() => {
-    (ann, bo) = (sign_up("ann"), sign_up("bo"))
-    (anns, bos) = (open_search(ann, ["bo"]), open_search(bo, ["ann"]))
-    expect ann.delete("/me").status() == 204
-    wait(1m)
-    expect anns.by(bo).get().status() == 404
-    expect bos.get("/pilots").int_at("pilots.size") == 1
-  })
-}
-
-test "a pilot reads back and revises only their own opinion" with scenarios {
-  with_server(() => {
-    (ann, bo) = (sign_up("ann"), sign_up("bo"))
-    search = open_search(ann, ["bo"])
-    expect search.by(bo).seal(sure_of("surface", 0, 0)).status() == 204
-    expect search.by(bo).seal(sure_of("bottom", 3, 2)).status() == 204
-    expect search.by(bo).get("/opinion").body == sure_of("bottom", 3, 2)
-    expect search.get("/opinion").status() == 404
-
-    team = search.get("/pilots")
-    expect team.json_at("pilots.0.has_opinion") == "false"
-    expect team.json_at("pilots.1.has_opinion") == "true"
-  })
-}
-
-test "an opinion has to fit the search" with scenarios {
-  with_server(() => {
-    ann = sign_up("ann")
-    search = open_search(ann)
-    expect search.seal(sure_of("stolen", 0, 0)).text_at("field") == "beliefs[0].scenario"
-    expect search.seal(sure_of("bottom", 4, 0)).text_at("field") == "beliefs[0].marks[0].area"
-    expect search.seal(sure_of("bottom", 0, 3)).text_at("field") == "beliefs[0].marks[0].area"
-    expect search.seal(`{"beliefs": []}`).status() == 400
-
-    once = json.decode<Opinion>(sure_of("bottom", 0, 0)).beliefs
-    twice = json.encode(Opinion { beliefs: once + once })
-    expect search.seal(twice).text_at("field") == "beliefs[1].scenario"
-  })
-}
-
-test "not even the lead can tell what a pilot thinks, short of closing" with scenarios {
-  two_worlds.run(
-    with_server,
-    worlds => {
-      (ann, bo, cy) = (sign_up("ann"), sign_up("bo"), sign_up("cy"))
-      search = open_search(ann, ["bo", "cy"])
-      _ = worlds.secretly_either(
-        owner: bo,
-        outsiders: [ann, cy, anonymous()],
-        () => search.by(bo).seal(sure_of("surface", 0, 0)),
-        () => search.by(bo).seal(sure_of("bottom", 3, 2)),
-      )
-
-      for outsider in [ann, cy, anonymous()] {
-        _ = search.by(outsider).report([flight])
-        _ = search.by(outsider).trial(with_sonar())
-      }
-    },
-    except: ["POST /searches/:id/close"],
-  )
+pub fn with_stopped_server(variables: [Text], scene: fn()) {
+  scenarios.run(main, autostart: false, settings: variables, scene)
 }
 
 test "closing reveals the pooled map, and fixes the opinions" with scenarios {
@@ -210,76 +51,6 @@ test "closing reveals the pooled map, and fixes the opinions" with scenarios {
   })
 }
 
-test "the lead can't drop an opinion by removing its pilot" with scenarios {
-  with_server(() => {
-    (ann, bo) = (sign_up("ann"), sign_up("bo"))
-    search = open_search(ann)
-    seat = search.add_pilot("bo")
-    expect search.by(bo).seal(sure_of("bottom", 3, 2)).status() == 204
-    expect ann.delete(seat).status() == 204
-    _ = search.open_round(1, with_sonar())
-    expect search.get("/map").json_at("rows.2.3") == "1"
-  })
-}
-
-test "a removed pilot can no longer revise an opinion, or see the map" with scenarios {
-  with_server(() => {
-    (ann, bo) = (sign_up("ann"), sign_up("bo"))
-    search = open_search(ann)
-    seat = search.add_pilot("bo")
-    expect search.by(bo).seal(sure_of("bottom", 3, 2)).status() == 204
-    expect ann.delete(seat).status() == 204
-    expect search.by(bo).seal(sure_of("bottom", 0, 0)).status() == 404
-    expect search.open_round(1, with_sonar()).status() == 201
-    expect search.by(bo).get("/map").status() == 404
-      and search.by(bo).report([flight]).status() == 404
-  })
-}
-
-test "a deleted account's opinion is left out of a pool, but not taken out of one" with scenarios {
-  with_server(() => {
-    (ann, bo) = (sign_up("ann"), sign_up("bo"))
-    (early, late) = (open_search(ann, ["bo"]), open_search(ann, ["bo"]))
-    for search in [early, late] {
-      expect search.seal(sure_of("surface", 0, 0)).status() == 204
-      expect search.by(bo).seal(sure_of("bottom", 1, 0)).status() == 204
-    }
-
-    expect early.open_round(1, with_sonar()).status() == 201
-    expect bo.delete("/me").status() == 204
-    wait(1m)
-    expect early.open_round(2, with_sonar()).status() == 201
-    expect late.open_round(1, with_sonar()).status() == 201
-    expect early.get("/map").json_at("rows.0") == "[0.5,0.5,0,0]"
-    expect late.get("/map").json_at("rows.0") == "[1,0,0,0]"
-  })
-}
-
-test "even after closing, the lead can't tell which pilot said what" with scenarios {
-  set_time_limit(5m)
-  two_worlds.run(with_server, worlds => {
-    (ann, bo, cy) = (sign_up("ann"), sign_up("bo"), sign_up("cy"))
-    search = open_search(ann, ["bo", "cy"])
-    _ = worlds.secretly_either(
-      owner: bo,
-      outsiders: [ann, anonymous()],
-      () => disagree(search.by(bo), search.by(cy)),
-      () => disagree(search.by(cy), search.by(bo)),
-    )
-
-    expect search.open_round(1, with_sonar(one_cell_east)).status() == 201
-    expect search.report([flight]).status() == 204
-    expect search.trial(with_sonar(one_cell_east)).status() == 200
-    expect search.open_round(2, with_sonar()).status() == 201
-    expect search.get("/rounds/2").status() == 200
-  })
-}
-
-fn disagree(hopeful: SearchClient, gloomy: SearchClient) -> Reply {
-  expect hopeful.seal(sure_of("surface", 0, 0)).status() == 204
-  gloomy.seal(sure_of("bottom", 1, 0))
-}
-
 test "an opinion that races with closing is pooled or refused, and can't hold it up"
     with scenarios {
   with_server(() => {
@@ -297,17 +68,6 @@ test "an opinion that races with closing is pooled or refused, and can't hold it
     expect replies[0].status() == 201
     expected = if replies[1].status() == 204 { "0.5" } else { "0" }
     expect search.get("/map").json_at("rows.2.3") == expected
-  })
-}
-
-// How long a round takes to plan shows where the odds are. A used key is only noticed after that.
-test "the lead can't time a plan on the opinions, and then revise their own" with scenarios {
-  with_server(() => {
-    (ann, _, search) = divided_team()
-    prying = ann.with_header("idempotency-key", "used")
-    _ = open_search(prying)
-    expect search.by(prying).open_round(1, with_sonar()).text_at("error") == "key_reused"
-    expect search.seal(sure_of("bottom", 3, 2)).status() == 409
   })
 }
 
@@ -501,121 +261,6 @@ test "whatever fails, what was acknowledged is kept, and a retry doesn't count t
     if closed.end is :status(201) { expect closed_again.text_at("error") == "closed" }
     if reported.end is :status(204) { expect reported_again.text_at("error") == "already_reported" }
     expect search.get("/map").json_at("scenarios.0.rows.0") == "[0,0.2,0,0]"
-  })
-}
-
-// Each pilot's name and role, with a star if they have an opinion.
-fn roster(search: SearchClient) -> Text {
-  team = search.get("/pilots")
-  List
-    .filled_by(team.int_at("pilots.size"), at => {
-      star = if team.json_at("pilots.{at}.has_opinion") == "true" { "*" } else { "" }
-      "{team.text_at("pilots.{at}.name")} {team.text_at("pilots.{at}.role")}{star}"
-    })
-    .join(", ")
-}
-
-data ThinnedTeam {
-  search: SearchClient,
-  ann: TestClient,
-  bo: TestClient,
-  cy: TestClient,
-  di: TestClient,
-}
-
-// Only Ann and Bo are left. Cy, Di and Ed agreed with Ann, and Fay gave no opinion.
-fn thinned_team() -> ThinnedTeam {
-  (fay, ed, di) = (sign_up("fay"), sign_up("ed"), sign_up("di"))
-  (cy, bo, ann) = (sign_up("cy"), sign_up("bo"), sign_up("ann"))
-  search = open_search(ann, body: wide_search)
-  seats = Map.of(["bo", "cy", "di", "ed", "fay"], name => (Text(name), search.add_pilot(name)))
-  expect search.by(bo).seal(sure_of("bottom", 8, 8)).status() == 204
-  for pilot in [ann, cy, di, ed] {
-    expect search.by(pilot).seal(sure_of("bottom", 1, 1)).status() == 204
-  }
-
-  for name in ["cy", "di", "fay"] { expect ann.delete(seats[name]).status() == 204 }
-  expect ed.delete(seats["ed"]).status() == 204 and search.by(fay).get().status() == 404
-  ThinnedTeam { search, ann, bo, cy, di }
-}
-
-test "a former pilot is listed while their opinion counts, but has no access" with scenarios {
-  with_server(() => {
-    ThinnedTeam { search, ann, bo, cy, di: _ } = thinned_team()
-    expect roster(search.by(bo)) == "ann lead*, bo pilot*, cy former*, di former*, ed former*"
-    expect search.by(cy).get().status() == 404 and search.by(cy).get("/pilots").status() == 404
-    expect cy.get("/searches").int_at("searches.size") == 0
-    cys_id = search.by(bo).get("/pilots").text_at("pilots.2.id")
-    expect ann.delete("{search.path}/pilots/{cys_id}").status() == 404
-
-    expect search.post("/pilots", `{"name":"cy"}`).text_at("role") == "pilot"
-    expect search.post("/pilots", `{"name":"fay"}`).status() == 201
-    expect search.open_round(1, with_sonar()).status() == 201
-    expect roster(search.by(cy))
-      == "ann lead*, bo pilot*, cy pilot*, di former*, ed former*, fay pilot"
-    expect search.by(bo).odds() == "0.8000 at (1, 1), 0.2000 at (8, 8)"
-  })
-}
-
-test "a search counts its sealed opinions, whoever is still on the team" with scenarios {
-  with_server(() => {
-    ThinnedTeam { search, ann, bo, cy: _, di: _ } = thinned_team()
-    expect ann.post("/searches", wide_search).int_at("opinion_count") == 0
-    expect search.by(bo).seal(sure_of("bottom", 9, 9)).status() == 204
-    expect search.by(bo).get().int_at("opinion_count") == 5
-    page = bo.get("/searches")
-    expect page.int_at("searches.0.opinion_count") == 5 and not page.contains(`"next"`)
-  })
-}
-
-test "the count of pooled opinions outlasts an author's account" with scenarios {
-  with_server(() => {
-    ThinnedTeam { search, ann: _, bo, cy: _, di } = thinned_team()
-    expect search.open_round(1, with_sonar()).status() == 201
-    expect di.delete("/me").status() == 204
-    wait(1m)
-    restart()
-    expect roster(search.by(bo)) == "ann lead*, bo pilot*, cy former*, ed former*"
-    expect search.by(bo).get().int_at("opinion_count") == 5
-
-    expect search.open_round(2, with_sonar()).status() == 201
-    expect search.by(bo).get().int_at("opinion_count") == 5
-    expect search.by(bo).odds() == "0.8000 at (1, 1), 0.2000 at (8, 8)"
-  })
-}
-
-test "an opinion stops counting the moment that its author's account is deleted" with scenarios {
-  with_server(() => {
-    ThinnedTeam { search, ann: _, bo, cy: _, di } = thinned_team()
-    set_disk_fault(:slow(1s))  // This keeps any clean-up in the background from finishing first.
-    expect di.delete("/me").status() == 204
-    expect search.by(bo).get().int_at("opinion_count") == 4
-    expect search.open_round(1, with_sonar()).status() == 201
-    expect search.by(bo).get().int_at("opinion_count") == 4
-    expect search.by(bo).odds() == "0.7500 at (1, 1), 0.2500 at (8, 8)"
-  })
-}
-
-test "an account that's deleted during closing is in both the pool and its count, or in neither"
-    with scenarios {
-  with_server(() => {
-    (_, bo, search) = divided_team()
-    replies = simulate(only: [], () => {
-      tasks.map_index(2, i => if i == 0 {
-        search.open_round(1, with_sonar())
-      } else {
-        bo.delete("/me")
-      })
-    })
-
-    expect replies[1].status() == 204
-    if replies[0].status() != 201 {
-      expect replies[0].text_at("error") == "changed"
-        and search.open_round(1, with_sonar()).status() == 201
-    }
-
-    shown = (search.get().int_at("opinion_count"), search.get("/map").json_at("rows.0"))
-    expect shown == (2, "[0.5,0.5,0,0]") or shown == (1, "[1,0,0,0]")
   })
 }
 
@@ -856,15 +501,6 @@ test "odds that straddle two cells are wholly swept by an area that has both" wi
     expect search.report([flight_over(both, 50)]).status() == 204
     expect search.odds_at(0) == "0.1667 at (5, 5)"
   })
-}
-
-// A search whose surface odds go east from (5, 5), at 3 cells in 100 minutes. The boat stays home.
-fn drifting_east() -> SearchClient {
-  search = afloat_or_sunk(5)
-  expect search.open_round(1, Conditions { ..just_in_time(), boat: lookout_from(8, -24, 0) })
-      .status()
-    == 201
-  search
 }
 
 // At minute 50, the first three cover the west half of the surface's square, and the last its east.
@@ -1351,39 +987,6 @@ test "two pieces of equipment with the same name leave the search open" with sce
     refusal = search.open_round(1, twins)
     expect refusal.status() == 400 and refusal.text_at("field") == "boat.equipment[1].name"
     expect search.seal(marking(just(6, 5), ["surface", "bottom"])).status() == 204
-  })
-}
-
-test "a member's searches come in pages of a size that they choose" with scenarios {
-  with_server(() => {
-    ann = sign_up("ann")
-    paths = List.filled_by(3, _ => open_search(ann, body: wide_search).path)
-    first = ann.get("/searches?limit=2")
-    second = ann.get("/searches?limit=2&from={first.text_at("next").percent_encode()}")
-    expect first.int_at("searches.size") == 2 and second.int_at("searches.size") == 1
-    expect not second.contains(`"next"`)
-
-    ids = [
-      first.text_at("searches.0.id"),
-      first.text_at("searches.1.id"),
-      second.text_at("searches.0.id"),
-    ]
-    expect ids.map(id => "/searches/{id}").sorted() == paths.sorted()
-    for limit in [0, 201] {
-      refusal = ann.get("/searches?limit={limit}")
-      expect refusal.status() == 400 and refusal.text_at("field") == "limit"
-    }
-  })
-}
-
-test "logging out ends the session, and logging in again shows the same searches" with scenarios {
-  with_server(() => {
-    ann = sign_up("ann")
-    search = open_search(ann, body: wide_search)
-    expect ann.post("/logout", "").status() == 204 and ann.get("/searches").status() == 401
-
-    back = as_user("ann").with_login(send_login(anonymous(), "/login", "ann"))
-    expect "/searches/{back.get("/searches").text_at("searches.0.id")}" == search.path
   })
 }
 

@@ -227,3 +227,12 @@ pub fn afloat_or_sunk(column: Coordinate) -> SearchClient {
   expect search.seal(marking(just(column, 5), ["surface", "bottom"])).status() == 204
   search
 }
+
+// A search whose surface odds go east from (5, 5), at 3 cells in 100 minutes. The boat stays home.
+pub fn drifting_east() -> SearchClient {
+  search = afloat_or_sunk(5)
+  expect search.open_round(1, Conditions { ..just_in_time(), boat: lookout_from(8, -24, 0) })
+      .status()
+    == 201
+  search
+}
