@@ -25,6 +25,13 @@ pub fn map_with(floating: [Mass], sunk: [Mass], grid: Grid = small_grid) -> Sear
   }
 }
 
+// The small grid's cells, with no odds.
+pub const nowhere: List<Mass> = List.filled(12, 0)
+
+pub fn only_at(index: Int, mass: Mass = 100) -> List<Mass> {
+  List.filled_by(12, at => if at == index { mass } else { 0 })
+}
+
 pub fn just(column: Coordinate, row: Coordinate) -> Area {
   Area { west: column, east: column, south: row, north: row }
 }

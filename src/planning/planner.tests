@@ -5,18 +5,12 @@ import ../currents { PeriodMinutes }
 import ../grid { Area, Grid, Position, center_of }
 import ../plain_square { Pass, chance_missed }
 import ../samples {
-  any_flowing, any_lure, boat_with, flowing, forecast_of, lesser_boats, lookout, map_with,
-  small_grid, sonar,
+  any_flowing, any_lure, boat_with, flowing, forecast_of, lesser_boats, lookout, map_with, nowhere,
+  only_at, small_grid, sonar,
 }
 import ../search { Scenario }
 import ../search_map { Layer, Mass, Parcel }
 import ../voyage { Sweep }
-
-const nowhere: List<Mass> = List.filled(12, 0)
-
-fn only_at(index: Int) -> List<Mass> {
-  List.filled_by(12, at => if at == index { 100 } else { 0 })
-}
 
 test "a forecast changes no plan if the boat can detect nothing that it moves" {
   (speed, equipment) = each((500, sonar), (0, lookout))

@@ -3,15 +3,10 @@ import sim
 import ../boat { Equipment }
 import ../grid { Area, Position, center_of }
 import ../samples {
-  all_of, any_lure, around, boat_with, lesser_boats, lookout, map_with, marked, sonar,
+  all_of, any_lure, around, boat_with, lesser_boats, lookout, map_with, marked, nowhere, only_at,
+  sonar,
 }
 import ../search_map { Mass }
-
-const nowhere: List<Mass> = List.filled(12, 0)
-
-fn only_at(index: Int, mass: Mass) -> List<Mass> {
-  List.filled_by(12, at => if at == index { mass } else { 0 })
-}
 
 test "each cell is swept with equipment that can detect what may be there" {
   proposed = plan(map_with(only_at(1, 50), only_at(2, 50)), boat_with(200, [sonar, lookout]))
