@@ -2,119 +2,82 @@
 // get 10 seconds, the heaviest that's allowed when every cell outside the grid has odds, and one
 // that gathers the whole map under hundreds of sweeps.
 import exec
-import json { Json }
 import random
-import settings
 import web
-import ./run {
-  Joined, Opened, Round, SearchMap, copies, largest_conditions, largest_opinion, largest_report,
-  largest_search, longest_paths, period, send, speeds, spreading, start, try_then_open,
+import /src/boat { Boat, Equipment }
+import /src/currents { Patch, Period }
+import /src/grid { Area, Position }
+import ./support/bodies {
+  Conditions, Flight, Report, cases, detecting, eddy, fastest_boat, largest_opinion, largest_report,
+  largest_search, period, sink, southwest, spreading, week,
 }
+import ./support/built_server {
+  Round, SearchMap, open_round, open_search, send_report, sign_in, start, try_then_open,
+}
+
+const middle = Position { column: 50, row: 50 }
 
 // Each hour's flows differ, and have 10 patches. No speed is over 500.
-fn busy_hour(hour: Int) -> Text {
+fn busy_hour(hour: Int) -> Period {
   patches = List.filled_by(10, at => {
     (west, south) = ((hour * 7 + at * 29) % 70, (hour * 13 + at * 17) % 70)
-    area = "\"west\": {west}, \"east\": {west + 30}, \"south\": {south}, \"north\": {south + 30}"
-    flow = speeds((hour * 131 + at * 377) % 1001 - 500, (hour * 457 + at * 211) % 1001 - 500)
-    `{"area": {` + area + `}, ` + flow + `}`
+    Patch {
+      area: Area { west, east: west + 30, south, north: south + 30 },
+      east_mm_s: (hour * 131 + at * 377) % 1001 - 500,
+      north_mm_s: (hour * 457 + at * 211) % 1001 - 500,
+    }
   })
 
-  period(60, 500 - hour * 90, hour * 70 - 400, patches.join(","))
-}
-
-fn open_everywhere(api: web.Client, search: Str) -> Text {
-  id = api.post_json<Opened>("/searches", search).id
-  send(api, "PUT", "/searches/{id}/opinion", largest_opinion())
-  id
+  period(60, 500 - hour * 90, hour * 70 - 400, patches)
 }
 
 fn busy_day(api: web.Client) {
-  id = open_everywhere(api, largest_search())
-  lookout = `{"name": "lookout", "minutes_per_cell": 12, "detects": {$}}`.replace(
-    "$",
-    copies(8, `"case #": 60`),
-  )
-  boat =
-    `{"home": {"column": 50, "row": 50}, "knots": 10, "minutes": 720, "equipment": [$]}`.replace(
-      "$",
-      lookout,
-    )
-  forecast = List.filled_by(12, hour => busy_hour(hour)).join(",")
-  conditions = `{"currents": [], "forecast": [` + forecast + `], "boat": ` + boat + `}`
-  send(api, "POST", "/searches/{id}/close", conditions)
+  id = open_search(api, largest_search(1000), largest_opinion())
+  detects = detecting(cases(8), 60)
+  lookout = Equipment { name: "lookout", minutes_per_cell: 12, detects }
+  boat = Boat { home: middle, knots: 10, minutes: 720, equipment: [lookout] }
+  forecast = List.filled_by(12, hour => busy_hour(hour))
+  _ = open_round(api, id, 1, Conditions { forecast, boat })
   _ = api.get_json<SearchMap>("/searches/{id}/map?minute=720")
 
-  numbers = api.get_json<Round>("/searches/{id}/rounds/1").sweeps.map(sweep => sweep.number)
-  if numbers.size < 20 { panic("the day is badly used") }
-  report = json.object().put("proposed", numbers).finish()
-  send(api, "POST", "/searches/{id}/rounds/1/empty-sweeps", report)
+  proposed = api.get_json<Round>("/searches/{id}/rounds/1").sweeps.map(sweep => sweep.number)
+  if proposed.size < 20 { panic("the day is badly used") }
+  send_report(api, id, Report { proposed })
 
   var rng = random.new(8)
-  flights = List.filled_by(200, at => {
+  other = List.filled_by(200, at => {
     (west, south) = (rng.below(100), rng.below(100))
-    area = area_json(west, rng.between(west, 99), south, rng.between(south, 99))
-    flight("flight {at}", area, rng.below(721), copies(8, `"case #": 60`))
+    area = Area { west, east: rng.between(west, 99), south, north: rng.between(south, 99) }
+    Flight { name: "flight {at}", area, detects, minute: rng.below(721) }
   })
 
-  report_flights(api, id, flights)
-}
-
-fn area_json(west: Int, east: Int, south: Int, north: Int) -> Text {
-  json.object().put("west", west).put("east", east).put("south", south).put("north", north).finish()
-}
-
-fn flight(name: Str, area: Str, minute: Int, detects: Str) -> Text {
-  `{`
-    + "\"name\": \"{name}\", \"area\": {area}, \"minute\": {minute}"
-    + `, "detects": {`
-    + detects
-    + `}}`
-}
-
-fn report_flights(api: web.Client, id: Str, flights: [Text]) {
-  body = `{"other": [$]}`.replace("$", flights.join(","))
-  send(api, "POST", "/searches/{id}/rounds/1/empty-sweeps", body)
+  send_report(api, id, Report { other })
 }
 
 // Within 90 minutes, every square of seven scenarios lies over the grid's four central cells. The
 // eighth stays where it is.
 fn gathered_map(api: web.Client) {
-  id = open_everywhere(
-    api,
-    largest_search().replace(`"case 7", "drifts": true`, `"case 7", "drifts": false`),
-  )
-  quarters = [(0, 0), (0, 50), (50, 0), (50, 50)].map(((west, south)) => {
-    area = area_json(west, west + 49, south, south + 49)
-    `{"area": ` + area + `, ` + speeds(10_000 - 400 * west, 10_000 - 400 * south) + `}`
-  })
+  var search = largest_search(1000)
+  search.scenarios[7].drifts = false
+  id = open_search(api, search, largest_opinion())
 
-  sink = copies(7, `"case #": {` + speeds(0, 0) + `, "patches": [` + quarters.join(",") + `]}`)
-  equipment = `
-    {"name": "lookout", "minutes_per_cell": 1, "detects": {$}},
-    {"name": "sonar", "minutes_per_cell": 10, "detects": {"case 7": 80}}
-    `.replace("$", copies(7, `"case #": 1`))
-  conditions: Text = `{"currents": [], "forecast": [{"minutes": 1440, "flows": {`
-    + sink
-    + `}}], "boat": `
-    + `{"home": {"column": 50, "row": 50}, "knots": 10, "minutes": 1440, "equipment": [`
-    + equipment
-    + `]}}`
+  detects = detecting(cases(7), 1)
+  lookout = Equipment { name: "lookout", minutes_per_cell: 1, detects }
+  sonar = Equipment { name: "sonar", minutes_per_cell: 10, detects: detecting(["case 7"], 80) }
+  boat = Boat { home: middle, knots: 10, minutes: 1440, equipment: [lookout, sonar] }
+  gathering = Period { minutes: 1440, flows: Map.of(cases(7), name => (name, sink)) }
 
   // The planner tires of the crowded cells, and goes on with the sonar.
-  round = api.post_json<Round>("/searches/{id}/close", conditions)
+  round = open_round(api, id, 1, Conditions { forecast: [gathering], boat }).decode<Round>()
   if round.home_minute < 1400 or round.sweeps.size < 400 { panic("the day is badly used") }
 
   // These all cover the same quarter of each square.
   for first in [0, 200] {
-    report_flights(api, id, List.filled_by(200, at => {
-      flight(
-        "flight {first + at}",
-        area_json(0, 49, 0, 49),
-        100 + first + at,
-        copies(7, `"case #": 1`),
-      )
-    }))
+    other = List.filled_by(200, at => {
+      Flight { name: "flight {first + at}", area: southwest, detects, minute: 100 + first + at }
+    })
+
+    send_report(api, id, Report { other })
   }
 
   left = 0.75 + 0.25 * 0.99.powi(400)
@@ -143,20 +106,17 @@ fn squares_left_overhanging() -> F64 {
 }
 
 fn heaviest_week(api: web.Client) {
-  id = open_everywhere(api, largest_search().replace(`"cell_meters": 1000`, `"cell_meters": 600`))
+  id = open_search(api, largest_search(600), largest_opinion())
 
   // This is as fast as the eddy may turn for a week.
-  eddy = period(10_080, 0, 0, longest_paths().replace("10000", "310"))
-  conditions =
-    largest_conditions(spreading()).replace(`"boat"`, `"forecast": [` + eddy + `], "boat"`)
-  round = api.post_json<Round>("/searches/{id}/close", conditions)
-  if round.home_minute > 10_080 or round.sweeps.size < 5_040 { panic("the week is badly used") }
+  conditions = Conditions { forecast: [period(week, 0, 0, eddy(310))], boat: fastest_boat(week) }
+  round = open_round(api, id, 1, Conditions { ..conditions, currents: spreading() }).decode<Round>()
+  if round.home_minute > week or round.sweeps.size < week / 2 { panic("the week is badly used") }
 
   // Each flight has a minute of its own.
-  flights = largest_report().split_text(`"area"`).list()
-  report =
-    List.filled_by(200, at => "{flights[at]}\"minute\": {10_080 - 50 * at}, \"area\"").join("")
-  send(api, "POST", "/searches/{id}/rounds/1/empty-sweeps", report + flights[200])
+  var report = largest_report()
+  for at, edit flight in report.other { flight.minute = week - 50 * at }
+  send_report(api, id, report)
 
   // Of the seven scenarios that they could detect, three quarters were outside the grid.
   map = api.get_json<SearchMap>("/searches/{id}/map?minute=10080")
@@ -165,14 +125,11 @@ fn heaviest_week(api: web.Client) {
     panic("the flights didn't count")
   }
 
-  try_then_open(api, id, 1, conditions.replace(spreading().join(","), ""))
+  try_then_open(api, id, 2, conditions)
 }
 
 fn main() {
-  url = settings.url("URL") else panic("URL isn't set")
-  var api = web.Client { site: web.site(url), timeout: 10s }, server = start()
-  token = api.post_json<Joined>("/join", `{"name": "ann", "password": "a long password"}`).token
-  api.auth = web.bearer_from_secret(copy token, url)
+  var server = start(), api = sign_in("/join", 10s)
 
   busy_day(api)
   api.timeout = 5m

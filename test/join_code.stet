@@ -3,6 +3,7 @@
 import exec
 import io
 import settings
+import ./support/built_server { start }
 
 fn options_with(code: Setting) -> exec.Start {
   exec.Start {
@@ -17,9 +18,7 @@ fn saved_files() -> List<(Text, List<u8>)> {
 
 fn main() {
   program = settings.program("PROGRAM") else panic("PROGRAM isn't set")
-  options = exec.Start { ..options_with("north-sea-unit-412"), output: :pipe, error: :inherit }
-  :started(server) = exec.start(program, options) else panic("the server didn't start")
-  if Exec.stream(server, :output)?.next() is none { panic("the server didn't start") }
+  server = start(options_with("north-sea-unit-412").settings)
   _ = exec.stop(server, :kill, 0s)
 
   before = saved_files()

@@ -4,17 +4,14 @@
 import exec
 import io
 import json { Json }
-import settings
 import web
+import ./support/bodies { Conditions }
+import ./support/built_server { Round, SearchMap, open_round, sign_in, start }
 
 const old_files = embed "old_data/"
 
-data LoggedIn is Json { token: Text }
 data Search is Json { id: Text, round: Int, opinion_count: Int?? }
 data Page is Json { searches: List<Search> }
-data Round is Json { forecast_minutes: Int }
-data Odds is Json { off_grid: F64 }
-data SearchMap is Json { scenarios: List<Odds> }
 
 const ebb = `
   {
@@ -42,19 +39,10 @@ fn main() {
   io.make_folders("data")
   for (name, contents) in old_files { io.save("data/{name}", contents) }
 
-  program = settings.program("PROGRAM") else panic("PROGRAM isn't set")
-  options = exec.Start { output: :pipe, error: :inherit, overrides: exec.any_environment() }
-  :started(server) = exec.start(program, options) else panic("the server didn't start")
-  if Exec.stream(server, :output)?.next() is none { panic("the server didn't start") }
-
-  url = settings.url("URL") else panic("URL isn't set")
-  var api = web.Client { site: web.site(url) }
-  token = api.post_json<LoggedIn>("/login", `{"name": "ann", "password": "ann password"}`).token
-  api.auth = web.bearer_from_secret(copy token, url)
-
+  server = start()
+  api = sign_in("/login", 30s)
   id = check_round(api, 1)
-  next = web.Request { method: "POST", body: :bytes("application/json", ebb) }
-  _ = api.request("/searches/{id}/rounds/1/next", next)
+  _ = open_round(api, id, 2, json.decode<Conditions>(ebb))
   _ = check_round(api, 2)
   _ = exec.stop(server, :term, 10s)
 }

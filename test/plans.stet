@@ -1,27 +1,15 @@
 // Runs the built server on the largest grid with a forecast, where its planner is short of time and
 // memory, and checks that its plans are still good.
 import exec
-import json { Json }
 import random { Rng }
-import settings
 import web
 import /src/boat { Boat, Equipment, SweepMinutes }
-import /src/currents { Flow, Patch, Period, PeriodMinutes, Speed }
-import /src/grid { Area, CellMeters, Coordinate, Grid, Position }
+import /src/currents { Flow, Period, PeriodMinutes, Speed }
+import /src/grid { Area, CellMeters, Grid, Position }
 import /src/opinion { Belief, Mark, Opinion, Weight }
 import /src/search { Scenario }
-import ./run { Joined, Opened, send, start }
-
-data NewSearch is Json { name: Text = "Unit 412", grid: Grid, scenarios: List<Scenario> }
-data Conditions is Json { currents: List<Period> = [], forecast: List<Period>, boat: Boat }
-data Round is Json { chance: F64 }
-data Trial is Json { round: Round }
-
-const everywhere = Area { west: 0, east: 99, south: 0, north: 99 }
-
-fn just(column: Coordinate, row: Coordinate) -> Area {
-  Area { west: column, east: column, south: row, north: row }
-}
+import ./support/bodies { Conditions, NewSearch, everywhere, just, sink }
+import ./support/built_server { Round, open_round, open_search, sign_in, start, try_out }
 
 fn belief(scenario: Str, weight: Weight, areas: [Area]) -> Belief {
   Belief { scenario, weight, marks: areas.map(area => Mark { area }) }
@@ -56,8 +44,7 @@ fn Search.new(api: web.Client, cell_meters: CellMeters, beliefs: [Belief]) -> Se
   scenarios =
     beliefs.map(belief => Scenario { name: belief.scenario, drifts: belief.scenario == "surface" })
   search = NewSearch { grid: Grid { columns: 100, rows: 100, cell_meters }, scenarios }
-  id = api.post_json<Opened>("/searches", json.encode(search)).id
-  send(api, "PUT", "/searches/{id}/opinion", json.encode(Opinion { beliefs }))
+  id = open_search(api, search, Opinion { beliefs })
   moored = Boat {
     home: Position { column: 0, row: 0 },
     knots: 1,
@@ -65,13 +52,12 @@ fn Search.new(api: web.Client, cell_meters: CellMeters, beliefs: [Belief]) -> Se
     equipment: [lookout(1)],
   }
 
-  send(api, "POST", "/searches/{id}/close", json.encode(Conditions { forecast: [], boat: moored }))
+  _ = open_round(api, id, 1, Conditions { boat: moored })
   Search { api, id }
 }
 
 fn Search.chance(self, forecast: [Period], boat: Boat) -> F64 {
-  body = json.encode(Conditions { forecast, boat })
-  @api.post_json<Trial>("/searches/{@id}/trial", body).round.chance
+  try_out(@api, @id, Conditions { forecast, boat }).round.decode<Round>().chance
 }
 
 fn Search.expect_at_least(self, least: F64, forecast: [Period], boat: Boat) {
@@ -131,17 +117,6 @@ fn no_far_worse_than_lesser_boats(api: web.Client, edit rng: Rng) {
   search.expect_at_least(best - 0.1, forecast, boat)
 }
 
-// Carries all of the grid's odds to the corner at its center, at top speed.
-fn sink() -> Flow {
-  quarters = [(0, 0), (0, 50), (50, 0), (50, 50)].map(((west, south)) => Patch {
-    area: Area { west, east: west + 49, south, north: south + 49 },
-    east_mm_s: if west == 0 { 10_000 } else { -10_000 },
-    north_mm_s: if south == 0 { 10_000 } else { -10_000 },
-  })
-
-  Flow { east_mm_s: 0, north_mm_s: 0, patches: copy quarters }
-}
-
 // An even map is gathered in 9 minutes, just in time for a sweep of (50, 50) by a boat that sails
 // straight there, and is then carried off. That sweep covers a quarter of every square.
 fn as_good_as_one_sweep(api: web.Client, edit rng: Rng) {
@@ -149,16 +124,14 @@ fn as_good_as_one_sweep(api: web.Client, edit rng: Rng) {
   boat = Boat { home, knots: 1, minutes: 10_080, equipment: [lookout(2)] }
   grid = Grid { columns: 100, rows: 100, cell_meters: 100 }
   minute = boat.travel_minutes(grid, home, Position { column: 50, row: 50 }) + 1
-  forecast = tide(1, minute - 9, 0) + [surface_flow(9, sink())] + tide(1, 10_080 - minute, 10_000)
+  forecast = tide(1, minute - 9, 0) + [surface_flow(9, sink)] + tide(1, 10_080 - minute, 10_000)
   search = Search(api, 100, [belief("surface", 1, [everywhere])])
   search.expect_at_least(0.25 * 0.6 - 0.01, forecast, boat)
 }
 
 fn main() {
-  url = settings.url("URL") else panic("URL isn't set")
-  var api = web.Client { site: web.site(url), timeout: 2m }, server = start()
-  token = api.post_json<Joined>("/join", `{"name": "ann", "password": "a long password"}`).token
-  api.auth = web.bearer_from_secret(copy token, url)
+  server = start()
+  api = sign_in("/join", 2m)
 
   far_cell_in_a_tide(api)
   more_minutes_in_fast_water(api)
